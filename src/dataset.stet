@@ -1,0 +1,123 @@
+// A complete set of records, such as a demo or a slice of the master.
+import time { Date, days_between }
+import ./record { Record, RecordKey, is_moved }
+
+pub type Dataset {
+  pub readonly day: Date,  // The day that counts as today for these records.
+  pub readonly records: Map<RecordKey, Record>,
+}
+  claim every key, each in @records { each.key == key }
+
+  // No record refers to one outside the dataset.
+  claim every _, each in @records {
+    if each.parent is some(parent) { @records.has(parent) }
+  }
+
+pub fn Dataset.empty(day: Date) -> Dataset {
+  claim result.day == day and result.records.size == 0
+
+  Dataset { day, records: Map() }
+}
+
+// Returns none if one of the records refers to a key that none of them has.
+pub fn Dataset.of(day: Date, take list: List<Record>) -> Dataset? {
+  var records = Map<RecordKey, Record>()
+  for each in take list {
+    invariant every key, held in records { held.key == key }
+
+    records.put(copy each.key, each)
+  }
+
+  for _, each in records {
+    if each.parent is some(parent) and not records.has(parent) { return none }
+  }
+
+  Dataset { day, records }
+}
+
+pub data NoSuchRecord {}
+
+pub spec fn is_required(key: RecordKey, records: Map<RecordKey, Record>) -> Bool {
+  any _, child in records { child.parent == key }
+}
+
+// Returns the listed records and all that they require. The result is a Dataset, so it's complete.
+pub fn Dataset.slice(self, listed: [RecordKey]) -> Dataset {
+  claim succeeds == every key in listed { @records.has(key) }
+  claim if succeeds { result.day == @day }
+  claim if succeeds {
+    every key in listed { result.records.has(key) }
+  }
+
+  claim if succeeds {
+    every key, each in result.records { @records.get(key) == each }
+  }
+
+  // It takes nothing that isn't needed.
+  claim if succeeds {
+    every key, _ in result.records { listed.has(key) or is_required(key, result.records) }
+  }
+
+  var found = Map<RecordKey, Record>()
+  for at, first in listed {
+    invariant every key in listed[..at] { found.has(key) }
+    invariant every key, each in found { @records.get(key) == each }
+    invariant every _, each in found {
+      if each.parent is some(parent) { found.has(parent) }
+    }
+
+    invariant every key, _ in found { listed.has(key) or is_required(key, found) }
+
+    if not @records.has(first) { fail NoSuchRecord {} }
+
+    // Follow the references until they end, or reach a record that's already been found.
+    var next: RecordKey? = first
+    while next is some(wanted) and not found.has(wanted) {
+      invariant every key in listed[..at] { found.has(key) }
+      invariant found.has(first) or next == first
+      invariant every key, each in found { @records.get(key) == each }
+      invariant every _, each in found {
+        if each.parent is some(parent) { found.has(parent) or next == parent }
+      }
+
+      invariant every key, _ in found { listed.has(key) or is_required(key, found) }
+      invariant if next is some(key) {
+        @records.has(key) and (key == first or is_required(key, found))
+      }
+
+      found[wanted] = @records[wanted]
+      next = @records[wanted].parent
+    }
+  }
+
+  Dataset { day: @day, records: found }
+}
+
+// Returns the same records, with every date as far from `today` as it was from the dataset's day.
+pub fn Dataset.moved_to(self, today: Date) -> Dataset {
+  claim if succeeds { result.day == today and result.records.size == @records.size }
+  claim if succeeds {
+    every key: RecordKey { result.records.has(key) == @records.has(key) }
+  }
+
+  claim if succeeds {
+    every key, each in @records {
+      is_moved(result.records[key], each, days_between(@day, today))
+    }
+  }
+
+  days = days_between(@day, today)
+  var records = Map<RecordKey, Record>()
+  for key, each in @records {
+    invariant records.size + _rest.size() == @records.size
+    invariant every other: RecordKey {
+      records.has(other) == (@records.has(other) and not _rest.has(other))
+    }
+
+    invariant every other, moved in records { is_moved(moved, @records[other], days) }
+
+    records[key] = each.moved(days)
+  }
+
+  Dataset { day: today, records }
+}
