@@ -121,3 +121,36 @@ pub fn Dataset.moved_to(self, today: Date) -> Dataset {
 
   Dataset { day: today, records }
 }
+
+// How many records the two have between them, counting a key that both have once.
+pub spec fn size_with(dataset: Dataset, other: Dataset) -> Int {
+  dataset.records.size + other.records.keys().count(key => not dataset.records.has(key))
+}
+
+// Adds all of the other's records, if that makes no more than `limit`, and otherwise none of them.
+// Where both have a key, this dataset's record stays.
+pub fn Dataset.add_whole(edit self, other: Dataset, limit: Int) -> Bool {
+  proved require other.day == @day
+
+  claim @day == old @day
+  claim result == (size_with(old self, other) <= limit)
+  claim if result { @records.size == size_with(old self, other) } else { identical(self, old self) }
+  claim every key: RecordKey {
+    @records.get(key) == if (old @records).has(key) or not result { (old @records).get(key) } else { other.records.get(key) }
+  }
+
+  missing = other.records.keys().filter(key => not @records.has(key))
+  if @records.size + missing.size > limit { return false }
+
+  for at, key in missing {
+    invariant @records.size == (old @records).size + at
+    invariant @day == old @day
+    invariant every each: RecordKey {
+      @records.get(each) == if missing[..at].has(each) { other.records.get(each) } else { (old @records).get(each) }
+    }
+
+    @records[key] = other.records[key]
+  }
+
+  true
+}

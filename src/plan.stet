@@ -1,0 +1,157 @@
+// Decides what a demo holds after a reset. A new demo is the reset of an empty one.
+import time { Date, days_between }
+import ./dataset { Dataset, size_with }
+import ./record { RecordKey, is_moved }
+
+pub data Plan {
+  tenant: Dataset,
+  is_included: List<Bool>,  // For each story, in the order given.
+}
+
+// Keeps the pinned records and all that they require, and then adds the stories afresh.
+pub fn reset(
+  demo: Dataset,
+  pinned: [RecordKey],
+  stories: [Dataset],
+  limit: Int,
+  today: Date,
+) -> Plan {
+  claim if succeeds and demo.records.size <= limit { result.tenant.records.size <= limit }
+
+  // However many references away a record is from a pinned one, it's there as the presenter left
+  // it.
+  claim if succeeds {
+    every pin in pinned {
+      every steps: Size {
+        if follow(demo, pin, steps) is some(key) { holds_copy(result.tenant, demo, key) }
+      }
+    }
+  }
+
+  kept = demo.slice(pinned)
+  proof pigeonhole(kept.records.keys(), key => key, demo.records.keys())
+  prove every pin in pinned {
+    every steps: Size {
+      if follow(demo, pin, steps) is some(key) { kept.records.has(key) }
+    }
+  } by {
+    slice_is_closed(demo, kept, pin, steps)
+  }
+
+  fill(kept, stories, limit, today)
+}
+
+// Starts from the records that are kept, and then adds each story that fits. A story that's left
+// out doesn't stop a later, smaller one. Everything is moved to `today`.
+fn fill(kept: Dataset, stories: [Dataset], limit: Int, today: Date) -> Plan {
+  claim if succeeds {
+    result.tenant.day == today and result.is_included.size == stories.size
+  }
+
+  claim if succeeds and kept.records.size <= limit { result.tenant.records.size <= limit }
+
+  claim if succeeds {
+    every key, _ in kept.records { holds_copy(result.tenant, kept, key) }
+  }
+
+  // A story that's included has all of its records.
+  claim if succeeds {
+    every at, story in stories {
+      if result.is_included[at] {
+        every key, _ in story.records { result.tenant.records.has(key) }
+      }
+    }
+  }
+
+  // Every other record is a true copy from an included story, so an omitted one leaves no part.
+  claim if succeeds {
+    every key, _ in result.tenant.records {
+      kept.records.has(key) or any at in 0..stories.size {
+        result.is_included[at] and holds_copy(result.tenant, stories[at], key)
+      }
+    }
+  }
+
+  // A story is only left out if the tenant would be over its limit with it.
+  claim if succeeds {
+    every at, story in stories {
+      result.is_included[at] or size_with(result.tenant, story) > limit
+    }
+  }
+
+  var tenant = kept.moved_to(today), is_included = List<Bool>()
+  for done, story in stories {
+    invariant tenant.day == today and is_included.size == done
+    invariant if kept.records.size <= limit { tenant.records.size <= limit }
+    invariant every key, _ in kept.records { holds_copy(tenant, kept, key) }
+    invariant every at in 0..done {
+      if is_included[at] {
+        every key, _ in stories[at].records { tenant.records.has(key) }
+      }
+    }
+
+    invariant every key, _ in tenant.records {
+      kept.records.has(key)
+        or any at in 0..done { is_included[at] and holds_copy(tenant, stories[at], key) }
+    }
+
+    invariant every at in 0..done { is_included[at] or size_with(tenant, stories[at]) > limit }
+
+    moved = story.moved_to(today)
+    spec earlier = tenant
+    is_included.push(tenant.add_whole(moved, limit))
+
+    proof union_grows(earlier, moved, tenant, story)
+    prove every at in 0..done {
+      size_with(earlier, stories[at]) <= size_with(tenant, stories[at])
+    } by {
+      union_grows(earlier, stories[at], tenant, stories[at])
+    }
+  }
+
+  Plan { tenant, is_included }
+}
+
+// The tenant has the source's record, with each date as far from its day as it was from the
+// source's.
+spec fn holds_copy(tenant: Dataset, source: Dataset, key: RecordKey) -> Bool {
+  tenant.records.get(key) is some(copied)
+    and source.records.get(key) is some(original)
+    and is_moved(copied, original, days_between(source.day, tenant.day))
+}
+
+// The key that's reached from `start` by following this many references.
+spec fn follow(dataset: Dataset, start: RecordKey, steps: Int) -> RecordKey? {
+  if steps <= 0 { return start }
+  key = follow(dataset, start, steps - 1) else return none
+  dataset.records.get(key)?.parent
+}
+
+proof fn slice_is_closed(whole: Dataset, part: Dataset, start: RecordKey, steps: Int) {
+  require part.records.has(start),
+    every key, each in part.records { whole.records.get(key) == each }
+  claim if follow(whole, start, steps) is some(key) { part.records.has(key) }
+
+  if steps > 0 { slice_is_closed(whole, part, start, steps - 1) }
+}
+
+proof fn union_grows(a: Dataset, b: Dataset, more_a: Dataset, more_b: Dataset) {
+  require every key, _ in a.records { more_a.records.has(key) }
+  require every key, _ in b.records { more_b.records.has(key) }
+  claim size_with(a, b) <= size_with(more_a, more_b)
+
+  pigeonhole(keys_of_both(a, b), key => key, keys_of_both(more_a, more_b))
+}
+
+spec fn keys_of_both(a: Dataset, b: Dataset) -> [RecordKey] {
+  opaque
+
+  claim result.size == size_with(a, b)
+  claim every key: RecordKey {
+    result.has(key) == (a.records.has(key) or b.records.has(key))
+  }
+
+  claim result.all_distinct(key => key)
+
+  a.records.keys() + b.records.keys().filter(key => not a.records.has(key))
+}

@@ -1,0 +1,74 @@
+import ./record { Record }
+import ./samples { date, keys_of, master, master_records }
+
+fn stories(listed: [RecordKey]) -> List<Dataset> { listed.map(key => master().slice([key])) }
+
+fn new_demo(listed: [RecordKey], limit: Int) -> Plan {
+  reset(Dataset.empty(date("2027-03-01")), [], stories(listed), limit, date("2027-03-01"))
+}
+
+test "stories that share a record count it once" {
+  expect new_demo(["case-1", "invoice-2"], 6).is_included == [true, true]
+  expect new_demo(["case-1", "invoice-2"], 5).is_included == [true, false]
+}
+
+test "a story that can't fit is left out whole, and a later one may still fit" {
+  plan = new_demo(["case-1", "case-2"], 3)
+  expect plan.is_included == [false, true] and keys_of(plan.tenant) == "case-2 customer-bolt"
+}
+
+test "pinned records come before any story, and move with the rest" {
+  demo = new_demo(["case-1", "case-2"], 6).tenant
+  plan = reset(demo, ["case-2"], stories(["case-1", "invoice-2"]), 5, date("2027-03-11"))
+  expect plan.is_included == [false, true]
+  expect keys_of(plan.tenant) == "case-2 customer-acme customer-bolt invoice-2 order-2"
+  expect plan.tenant.records["case-2"].opened_on == date("2027-03-10")
+  expect plan.tenant.records["invoice-2"].opened_on == date("2027-03-06")
+}
+
+// ## A slow model, written from the spec's words
+
+type Pick = Int where 0 <= it < 8  // One of the sample records.
+type Limit = Int where 0 <= it <= 9
+
+fn picked(picks: [Pick]) -> List<RecordKey> { picks.map(at => copy master_records()[at].key) }
+
+fn with_all_required(keys: [RecordKey]) -> Set<RecordKey> {
+  var found = Set.of(keys)
+  for _ in master_records() {
+    for each in master_records() {
+      if found.has(each.key) and each.parent is some(parent) { found.add(parent) }
+    }
+  }
+
+  found
+}
+
+test "a reset agrees with a slow model" (
+  pins: List<Pick>,
+  chosen: List<List<Pick>>,
+  limit: Limit,
+  days: u8,
+) {
+  // The presenter has edited every record of a demo that was made on 2027-03-01.
+  edited = master_records().map(each => Record { ..each, notes: "edited" })
+  demo = (Dataset.of(master().day, edited) else panic("complete")).moved_to(date("2027-03-01"))
+  today = date("2027-03-01").plus_days(days) else panic("in the calendar")
+  plan = reset(demo, picked(pins), chosen.map(story => master().slice(picked(story))), limit, today)
+
+  kept = with_all_required(picked(pins))
+  var held = copy kept
+  for at, story in chosen {
+    with_story = held.union(with_all_required(picked(story)))
+    expect plan.is_included[at] == (with_story.size <= limit)
+    if with_story.size <= limit { held = with_story }
+  }
+
+  expect Set.of(plan.tenant.records.keys()) == held
+  for original in master_records().filter(each => held.has(each.key)) {
+    copied = plan.tenant.records[original.key]
+    expect (copied.notes == "edited") == kept.has(original.key)
+    expect days_between(copied.opened_on, today) == days_between(original.opened_on, master().day)
+    expect copied.is_overdue(today) == (original.key == "invoice-1")
+  }
+}
