@@ -53,3 +53,20 @@ pub fn accounts_for_admin(staff: Staff<Text>) -> sql.Writable<Accounts, sql.Ever
   if staff.role < Int(Role.admin) { fail error.forbidden("only an admin manages accounts") }
   Accounts.whole().for_staff(staff)
 }
+
+// Any route may read the master, since demos are copied from it. Only a curator's can write to it.
+
+pub type Master {}
+Master is tables.Shared { name = "master" }
+
+pub fn master() -> sql.Rows<Master> { Master.rows().read_only() }
+pub fn master_for_curator(_: Staff<Text>) -> sql.Writable<Master, sql.Everyone> { Master.rows() }
+
+pub type MasterRecords {}
+MasterRecords is tables.Shared { name = "master_record" }
+
+pub fn master_records() -> sql.Rows<MasterRecords> { MasterRecords.rows().read_only() }
+
+pub fn master_records_for_curator(_: Staff<Text>) -> sql.Writable<MasterRecords, sql.Everyone> {
+  MasterRecords.rows()
+}

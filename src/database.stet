@@ -23,5 +23,23 @@ pub Migrations is db.Schema {
         insert into account (name, role) values ('admin', 'admin')
         """,
     ),
+    db.step(
+      "create_master",
+      """
+        create table master (
+          id boolean primary key default true check (id),
+          day date not null);
+        create table master_record (
+          key text collate "C" primary key,
+          parent text collate "C" references master_record deferrable initially deferred,
+          title text not null,
+          notes text not null,
+          cents bigint,
+          opened_on date not null,
+          due_on date,
+          closed_on date);
+        create index master_record_by_parent on master_record (parent)
+        """,
+    ),
   ]
 }

@@ -136,7 +136,12 @@ pub fn Dataset.add_whole(edit self, other: Dataset, limit: Int) -> Bool {
   claim result == (size_with(old self, other) <= limit)
   claim if result { @records.size == size_with(old self, other) } else { identical(self, old self) }
   claim every key: RecordKey {
-    @records.get(key) == if (old @records).has(key) or not result { (old @records).get(key) } else { other.records.get(key) }
+    @records.get(key)
+      == if (old @records).has(key) or not result {
+        (old @records).get(key)
+      } else {
+        other.records.get(key)
+      }
   }
 
   missing = other.records.keys().filter(key => not @records.has(key))
@@ -146,7 +151,8 @@ pub fn Dataset.add_whole(edit self, other: Dataset, limit: Int) -> Bool {
     invariant @records.size == (old @records).size + at
     invariant @day == old @day
     invariant every each: RecordKey {
-      @records.get(each) == if missing[..at].has(each) { other.records.get(each) } else { (old @records).get(each) }
+      @records.get(each)
+        == if missing[..at].has(each) { other.records.get(each) } else { (old @records).get(each) }
     }
 
     @records[key] = other.records[key]

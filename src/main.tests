@@ -3,8 +3,10 @@
 import json
 import keys { FakeKeys }
 import server/db { Schema }
-import server/scenarios { TestClient, anonymous, as_user }
+import server/scenarios { Reply, TestClient, anonymous, as_user }
 import server/test_db
+import ./record { Record }
+import ./samples
 
 with scenarios
 
@@ -41,5 +43,88 @@ test "only an admin manages accounts, and a new token ends the last one" {
 
     expect admin().post("/accounts/2/token", "").status() == 201
     expect ann.post("/accounts/2/token", "").status() == 401
+  })
+}
+
+// ## The master
+
+fn save(curator: TestClient, records: [Record]) -> Reply {
+  curator.post("/master/records", json.object().put("records", records).finish())
+}
+
+fn sample(key: Str) -> Record {
+  samples.master_records().first_where(each => each.key == key) else panic("no such sample")
+}
+
+// Saves the sample records, children first, and returns their curator.
+fn set_up_master() -> TestClient {
+  curator = add_account("cy", :curator)
+  expect curator.put("/master", json.object().text("day", samples.master_day).finish()).status()
+    == 204
+  expect save(curator, samples.master_records().reversed()).int_at("added") == 8
+  curator
+}
+
+// The given field of each item in one of a reply's lists.
+fn listed(reply: Reply, list: Str, field: Str) -> Text {
+  List
+    .filled_by(Size(reply.int_at("{list}.size")), at => reply.text_at("{list}.{at}.{field}"))
+    .join(" ")
+}
+
+fn refusal(reply: Reply) -> Text { "{reply.status()} {reply.text_at("code")}" }
+
+test "a curator saves, replaces, lists and deletes the master's records" {
+  with_server(() => {
+    cy = set_up_master()
+    changed = Record {
+      ..sample("case-2"),
+      notes: "Solved",
+      cents: -5,
+      closed_on: samples.date("2024-03-10"),
+    }
+
+    expect save(cy, [changed, sample("order-1")]).body == `{"added":0,"changed":1,"unchanged":1}`
+    expect cy.get("/master/records/case-2").body == json.encode(changed)
+
+    first = cy.get("/master/records?kind=invoice&limit=1")
+    second = cy.get("/master/records?kind=invoice&after={first.text_at("next")}")
+    expect listed(first, "items", "key") == "invoice-1"
+      and listed(second, "items", "key") == "invoice-2"
+
+    expect refusal(cy.delete("/master/records/customer-bolt")) == "409 required"
+    expect cy.delete("/master/records/case-2").status() == 204
+    expect cy.delete("/master/records/case-2").status() == 404
+    expect cy.get("/master").body == `{"day":"2024-03-10","record_count":7}`
+  })
+}
+
+test "a batch with one bad record saves nothing" {
+  with_server(() => {
+    cy = set_up_master()
+    good = Record { ..sample("order-1"), key: "order-3" }
+    orphan = save(cy, [good, Record { ..sample("order-1"), parent: "customer-nobody" }])
+    expect refusal(orphan) == "422 no_such_record"
+      and orphan.text_at("field") == "records[1].parent"
+
+    expect refusal(save(cy, [good, good])) == "422 repeated"
+    expect refusal(save(cy, [good, Record { ..sample("case-1"), parent: "case-1" }]))
+      == "422 wrong_parent"
+    never_due = Record { ..sample("invoice-1"), due_on: samples.date("9999-12-31") }
+    expect refusal(save(cy, [good, never_due])) == "422 date_too_far"
+    expect save(cy, [good, Record { ..sample("case-1"), notes: "a\u{0}b" }]).status() == 400
+    expect cy.get("/master").int_at("record_count") == 8
+  })
+}
+
+test "the master's day comes before its records, and is then fixed" {
+  with_server(() => {
+    expect refusal(save(admin(), [sample("customer-acme")])) == "409 no_master_day"
+    expect admin().put("/master", `{"day":"0001-01-01"}`).status() == 400
+    expect admin().put("/master", `{"day":"2020-01-01"}`).status() == 204
+
+    cy = set_up_master()
+    expect refusal(cy.put("/master", `{"day":"2024-03-11"}`)) == "409 day_is_fixed"
+    expect cy.put("/master", `{"day":"2024-03-10"}`).status() == 204
   })
 }

@@ -12,7 +12,8 @@ fn sample(key: RecordKey, parent: RecordKey?, opened: Str, due: Str? = none) -> 
 
 pub const master_day: Str = "2024-03-10"
 
-// Acme has an overdue invoice with a complaint, and another that isn't due yet. Bolt has a question.
+// Acme has an overdue invoice with a complaint, and another that isn't due yet. Bolt has a
+// question.
 pub fn master_records() -> List<Record> {
   [
     sample("customer-acme", none, "2021-05-17"),
@@ -26,6 +27,8 @@ pub fn master_records() -> List<Record> {
   ]
 }
 
-pub fn master() -> Dataset { Dataset.of(date(master_day), master_records()) else panic("complete") }
+pub fn master() -> Dataset {
+  Dataset.of(date(master_day), master_records()) else panic("complete")
+}
 
 pub fn keys_of(dataset: Dataset) -> Text { dataset.records.keys().sorted().join(" ") }

@@ -1,0 +1,112 @@
+// The master dataset, which curators keep. All of its dates are as of one day, the master's day.
+import error
+import json { Json }
+import time { Date }
+import server/db { Page, Tx }
+import server/http { Staff }
+import server/row
+import server/verbs { Verbs }
+import ./access
+import ./record { Record, RecordKey }
+import ./requests { Paging, RecordFilter }
+
+const max_records = 100_000
+
+pub fn add_routes(edit router: http.Router<Text>) {
+  router.query("GET /master", show)
+  router.change("PUT /master", set_day)
+  router.read("GET /master/records", list_records)
+  router.read("GET /master/records/:key", show_record)
+  router.change("DELETE /master/records/:key", delete_record)
+  router.with(http.Options { max_body: 8 << 20, cpu: 2s }, group => {
+    group.change("POST /master/records", save_records)
+  })
+}
+
+fn find_day(edit tx: Tx) -> Date? { tx.one<Date>("select day from {access.master()}") }
+
+pub fn day(edit tx: Tx) -> Date {
+  find_day(edit tx) else fail error.conflict("the master's day isn't set", code: "no_master_day")
+}
+
+fn count_records(edit tx: Tx) -> Int {
+  row.required(tx.one<Int>("select count(*) from {access.master_records()}"))
+}
+
+data Summary { day: Date?, record_count: Int }
+Summary is Json { writes_null = true }
+
+fn show(_: Staff<Text>, edit tx: Tx) -> Summary {
+  Summary { day: find_day(edit tx), record_count: count_records(edit tx) }
+}
+
+type MasterDay = Date where 1900 <= it.year <= 2999, "must be in the years 1900 to 2999"
+data NewDay is Json { day: MasterDay }
+
+// Another day would move a reset's fresh records away from the ones that it keeps.
+fn set_day(curator: Staff<Text>, edit tx: Tx, new: NewDay) {
+  if find_day(edit tx) != new.day and count_records(edit tx) > 0 {
+    fail error.conflict("the day can't change while the master has records", code: "day_is_fixed")
+  }
+
+  tx.execute("""
+    insert into {access.master_for_curator(curator)} (day) values ({new.day})
+    on conflict (id) do update set day = excluded.day
+    """)
+}
+
+fn list_records(_: Staff<Text>, filter: RecordFilter, paging: Paging) -> Page<Record> {
+  rows = access.master_records().where("starts_with(key, {filter.key_prefix()})")
+  db.page<Record>(rows, "key", paging.page())
+}
+
+fn show_record(_: Staff<Text>, key: RecordKey) -> Record {
+  error.found(db.find<Record>(access.master_records(), key))
+}
+
+// Returns those of the records that exist.
+pub fn find_records(edit tx: Tx, keys: [RecordKey]) -> Map<RecordKey, Record> {
+  found = tx.all<Record>("select * from {access.master_records()} where key = any({keys})")
+  Map.of(found, each => (copy each.key, copy each))
+}
+
+type RecordList = List<Record> where it.size <= 1_000
+data Batch is Json { records: RecordList }
+data Saved is Json { added: Int, changed: Int, unchanged: Int }
+
+// Adds or replaces all of the records, or none. They may refer to each other, in any order.
+fn save_records(curator: Staff<Text>, edit tx: Tx, batch: Batch) -> Saved {
+  master_day = day(edit tx)
+  keys = batch.records.map(each => copy each.key)
+  stored = find_records(edit tx, keys + batch.records.filter_map(each => copy each.parent))
+
+  given = Set.of(keys)
+  if given.size < keys.size { fail requests.repeated("records") }
+  for at, each in batch.records {
+    has_parent = each.parent is some(parent) and (given.has(parent) or stored.has(parent))
+    requests.check_record(each, master_day, has_parent, path: "records[{at}].")
+  }
+
+  differing = batch.records.filter(each => stored.get(each.key) != each)
+  added = differing.count(each => not stored.has(each.key))
+  if added > 0 and count_records(edit tx) + added > max_records {
+    fail error.conflict("the master can hold {max_records} records", code: "over_quota")
+  }
+
+  _ = tx.insert_all(access.master_records_for_curator(curator), differing, """
+    (key) do update set
+      parent = excluded.parent, title = excluded.title, notes = excluded.notes,
+      cents = excluded.cents, opened_on = excluded.opened_on, due_on = excluded.due_on,
+      closed_on = excluded.closed_on
+    """)
+  Saved { added, changed: differing.size - added, unchanged: keys.size - differing.size }
+}
+
+fn delete_record(curator: Staff<Text>, edit tx: Tx, key: RecordKey) {
+  records = access.master_records_for_curator(curator)
+  if tx.one<Int>("select 1 from {records} where parent = {key} limit 1") is not none {
+    fail requests.still_required()
+  }
+
+  tx.must_change("delete from {records} where key = {key}")
+}
