@@ -70,3 +70,18 @@ pub fn master_records() -> sql.Rows<MasterRecords> { MasterRecords.rows().read_o
 pub fn master_records_for_curator(_: Staff<Text>) -> sql.Writable<MasterRecords, sql.Everyone> {
   MasterRecords.rows()
 }
+
+pub type Stories {}
+Stories is tables.Shared { name = "story" }
+
+pub fn stories() -> sql.Rows<Stories> { Stories.rows().read_only() }
+pub fn stories_for_curator(_: Staff<Text>) -> sql.Writable<Stories, sql.Everyone> { Stories.rows() }
+
+pub type StoryRecords {}
+StoryRecords is tables.Shared { name = "story_record" }
+
+pub fn story_records() -> sql.Rows<StoryRecords> { StoryRecords.rows().read_only() }
+
+pub fn story_records_for_curator(_: Staff<Text>) -> sql.Writable<StoryRecords, sql.Everyone> {
+  StoryRecords.rows()
+}

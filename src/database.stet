@@ -41,5 +41,19 @@ pub Migrations is db.Schema {
         create index master_record_by_parent on master_record (parent)
         """,
     ),
+    db.step(
+      "create_story",
+      """
+        create table story (
+          name text collate "C" primary key,
+          title text not null,
+          description text not null);
+        create table story_record (
+          story text collate "C" not null references story on delete cascade,
+          key text collate "C" not null references master_record,
+          primary key (story, key));
+        create index story_record_by_key on story_record (key)
+        """,
+    ),
   ]
 }

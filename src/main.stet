@@ -13,10 +13,12 @@ import ./access { Role }
 import ./accounts
 import ./database
 import ./master
+import ./stories
 
 fn add_routes(edit router: http.Router<Text>) {
   accounts.add_routes(edit router)
   master.add_routes(edit router)
+  stories.add_routes(edit router)
   router.health("/healthz", () => true)
 }
 

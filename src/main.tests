@@ -128,3 +128,45 @@ test "the master's day comes before its records, and is then fixed" {
     expect cy.put("/master", `{"day":"2024-03-10"}`).status() == 204
   })
 }
+
+// ## Stories
+
+fn put_story(curator: TestClient, name: Str, keys: [Str], title: Str = "A story") -> Reply {
+  curator.put("/stories/{name}", json.object().text("title", title).put("records", keys).finish())
+}
+
+// Adds stories of 4, 3 and 2 records to the samples. The first two share their customer.
+fn set_up_stories() -> TestClient {
+  curator = set_up_master()
+  expect put_story(curator, "complaint", ["case-1"]).status() == 204
+  expect put_story(curator, "due-soon", ["invoice-2"]).status() == 204
+  expect put_story(curator, "question", ["case-2"]).status() == 204
+  curator
+}
+
+test "a presenter sees the stories, and how many records each needs" {
+  with_server(() => {
+    (cy, ann) = (set_up_stories(), add_account("ann", :presenter))
+    expect listed(ann.get("/stories"), "items", "name") == "complaint due-soon question"
+    expect ann.get("/stories/complaint").int_at("size") == 4
+
+    expect put_story(cy, "complaint", ["order-2", "invoice-1"], "Unpaid").status() == 204
+    story = ann.get("/stories/complaint")
+    expect story.json_at("records") == `["invoice-1","order-2"]` and story.int_at("size") == 4
+    expect story.text_at("title") == "Unpaid"
+  })
+}
+
+test "a story never lists a record that isn't there" {
+  with_server(() => {
+    cy = set_up_stories()
+    expect refusal(put_story(cy, "question", ["case-2", "case-9"])) == "422 no_such_record"
+    expect refusal(put_story(cy, "question", ["case-2", "case-2"])) == "422 repeated"
+    expect put_story(cy, "question", []).status() == 400
+
+    expect refusal(cy.delete("/master/records/case-2")) == "409 in_story"
+    expect cy.delete("/stories/question").status() == 204
+    expect cy.get("/stories/question").status() == 404
+    expect cy.delete("/master/records/case-2").status() == 204
+  })
+}

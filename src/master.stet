@@ -7,6 +7,7 @@ import server/http { Staff }
 import server/row
 import server/verbs { Verbs }
 import ./access
+import ./dataset { Dataset }
 import ./record { Record, RecordKey }
 import ./requests { Paging, RecordFilter }
 
@@ -70,6 +71,19 @@ pub fn find_records(edit tx: Tx, keys: [RecordKey]) -> Map<RecordKey, Record> {
   Map.of(found, each => (copy each.key, copy each))
 }
 
+// Returns these records and all that they require. They have to exist.
+pub fn slice(edit tx: Tx, listed: [RecordKey]) -> Dataset {
+  var loaded = Map<RecordKey, Record>(), wanted = copy listed
+  while not wanted.is_empty() {
+    found = find_records(edit tx, wanted)
+    for key, each in found { loaded[key] = each }
+    wanted = found.filter_map((_, each) => copy each.parent).filter(key => not loaded.has(key))
+  }
+
+  part = Dataset.of(day(edit tx), loaded.values()) else panic("a foreign key keeps each parent")
+  part.slice(listed) catch _ { panic("a listed record isn't in the master") }
+}
+
 type RecordList = List<Record> where it.size <= 1_000
 data Batch is Json { records: RecordList }
 data Saved is Json { added: Int, changed: Int, unchanged: Int }
@@ -106,6 +120,10 @@ fn delete_record(curator: Staff<Text>, edit tx: Tx, key: RecordKey) {
   records = access.master_records_for_curator(curator)
   if tx.one<Int>("select 1 from {records} where parent = {key} limit 1") is not none {
     fail requests.still_required()
+  }
+
+  if tx.one<Int>("select 1 from {access.story_records()} where key = {key} limit 1") is not none {
+    fail error.conflict("a story lists this record", code: "in_story")
   }
 
   tx.must_change("delete from {records} where key = {key}")

@@ -1,0 +1,81 @@
+// A story is a list of master records that a curator has picked, such as an overdue invoice and the
+// complaint about it. It also needs whatever those records require.
+import error
+import json { Json }
+import sql { Row }
+import server/db { Page, Tx }
+import server/http { SignedIn, Staff }
+import server/row
+import server/verbs { Verbs }
+import ./access
+import ./dataset { Dataset }
+import ./master
+import ./record { Notes, RecordKey, Title }
+import ./requests { Paging }
+
+const max_stories = 1_000
+
+pub fn add_routes(edit router: http.Router<Text>) {
+  router.read("GET /stories", list_stories)
+  router.query("GET /stories/:name", show_story)
+  router.change("PUT /stories/:name", save_story)
+  router.change("DELETE /stories/:name", delete_story)
+}
+
+pub type StoryName = Text where record.is_slug(it), "must be 1 to 64 of a-z, 0-9 and -"
+
+data Story is Json { name: Text, title: Text, description: Text }
+Story is Row { keyed_by = ["name"] }
+
+fn listed_keys(edit tx: Tx, name: StoryName) -> List<RecordKey> {
+  tx.all<RecordKey>("select key from {access.story_records()} where story = {name} order by key")
+}
+
+fn list_stories(_: SignedIn<Text>, paging: Paging) -> Page<Story> {
+  db.page<Story>(access.stories(), "name", paging.page())
+}
+
+data StoryView is Json {
+  name: Text,
+  title: Text,
+  description: Text,
+  records: List<RecordKey>,
+  size: Int,  // With all that those records require.
+}
+
+fn show_story(_: SignedIn<Text>, edit tx: Tx, name: StoryName) -> StoryView {
+  Story { title, description, .. } = error.found(tx.find<Story>(access.stories(), name))
+  records = listed_keys(edit tx, name)
+  StoryView { name, title, description, records, size: master.slice(edit tx, records).records.size }
+}
+
+type ListedKeys = List<RecordKey> where 1 <= it.size <= 250
+data NewStory is Json { title: Title, description: Notes = "", records: ListedKeys }
+data Listing is Row { story: Text, key: Text }
+
+fn save_story(curator: Staff<Text>, edit tx: Tx, name: StoryName, new: NewStory) {
+  if Set.of(new.records).size < new.records.size { fail requests.repeated("records") }
+  stored = master.find_records(edit tx, new.records)
+  if new.records.find_where(key => not stored.has(key)) is some(at) {
+    fail requests.no_such_record("records[{at}]")
+  }
+
+  stories = access.stories_for_curator(curator)
+  if tx.find<Story>(stories, name) is none
+      and row.required(tx.one<Int>("select count(*) from {stories}")) >= max_stories {
+    fail error.conflict("there can be {max_stories} stories", code: "over_quota")
+  }
+
+  tx.execute("""
+    insert into {stories} (name, title, description) values ({name}, {new.title}, {new.description})
+    on conflict (name) do update set title = excluded.title, description = excluded.description
+    """)
+
+  listings = access.story_records_for_curator(curator)
+  tx.execute("delete from {listings} where story = {name}")
+  _ = tx.insert_all(listings, new.records.map(key => Listing { story: name, key }))
+}
+
+fn delete_story(curator: Staff<Text>, edit tx: Tx, name: StoryName) {
+  tx.must_change("delete from {access.stories_for_curator(curator)} where name = {name}")
+}
