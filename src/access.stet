@@ -6,7 +6,8 @@ import json { Json }
 import keys
 import sql { Row }
 import server/auth
-import server/http { Staff }
+import server/http { SignedIn, Staff }
+import server/row_ids
 import server/tables
 
 // ## Callers
@@ -84,4 +85,46 @@ pub fn story_records() -> sql.Rows<StoryRecords> { StoryRecords.rows().read_only
 
 pub fn story_records_for_curator(_: Staff<Text>) -> sql.Writable<StoryRecords, sql.Everyone> {
   StoryRecords.rows()
+}
+
+// A demo and all that's in it belong to its presenter.
+
+pub type Demos {}
+
+Demos is tables.OfMember {
+  name = "demo"
+  member_column = "presenter_id"
+}
+
+pub Demos is row_ids.Table {
+  Key = Int
+  fn column() -> row_ids.Column { Demos.whole().ids_in("id") }
+}
+
+pub fn own_demos(presenter: SignedIn<Text>) -> sql.Writable<Demos> {
+  Demos.writable(presenter.owner())
+}
+
+pub type Choices {}
+
+Choices is tables.OfParent {
+  Parent = Demos
+  name = "demo_story"
+  parent_column = "demo_id"
+}
+
+pub fn own_choices(presenter: SignedIn<Text>, demo_id: Int) -> sql.Writable<Choices> {
+  Choices.under(Demos.as_parents(presenter.owner())).writable().under_parent(demo_id)
+}
+
+pub type DemoRecords {}
+
+DemoRecords is tables.OfParent {
+  Parent = Demos
+  name = "demo_record"
+  parent_column = "demo_id"
+}
+
+pub fn own_records(presenter: SignedIn<Text>, demo_id: Int) -> sql.Writable<DemoRecords> {
+  DemoRecords.under(Demos.as_parents(presenter.owner())).writable().under_parent(demo_id)
 }

@@ -1,5 +1,6 @@
 // The tables, and the rules that the database keeps.
 import server/db
+import server/db_rules
 import server/idempotency_sql
 
 pub type Migrations {}
@@ -54,6 +55,45 @@ pub Migrations is db.Schema {
           primary key (story, key));
         create index story_record_by_key on story_record (key)
         """,
+    ),
+    // A record's foreign key has its demo's id, so it can only refer to a record of the same demo.
+    // demo_story has none to story, since a demo outlasts a story that's deleted.
+    db.step(
+      "create_demo",
+      """
+        create table demo (
+          id bigserial primary key,
+          presenter_id bigint not null references account,
+          name text not null,
+          size_limit bigint not null,
+          day date not null);
+        create index demo_by_presenter on demo (presenter_id, id);
+        create table demo_story (
+          demo_id bigint not null references demo on delete cascade,
+          position bigint not null,
+          name text collate "C" not null,
+          status text not null,
+          primary key (demo_id, position));
+        create table demo_record (
+          demo_id bigint not null references demo on delete cascade,
+          key text collate "C" not null,
+          parent text collate "C",
+          title text not null,
+          notes text not null,
+          cents bigint,
+          opened_on date not null,
+          due_on date,
+          closed_on date,
+          primary key (demo_id, key),
+          constraint parent_in_same_demo foreign key (demo_id, parent)
+            references demo_record deferrable initially deferred);
+        create index demo_record_by_parent on demo_record (demo_id, parent)
+        """,
+    ),
+    db_rules.always(
+      "demo_within_limit",
+      "demo",
+      "size_limit >= (select count(*) from demo_record where demo_id = demo.id)",
     ),
   ]
 }

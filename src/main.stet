@@ -12,6 +12,7 @@ import server/http
 import ./access { Role }
 import ./accounts
 import ./database
+import ./demos
 import ./master
 import ./stories
 
@@ -19,6 +20,7 @@ fn add_routes(edit router: http.Router<Text>) {
   accounts.add_routes(edit router)
   master.add_routes(edit router)
   stories.add_routes(edit router)
+  demos.add_routes(edit router)
   router.health("/healthz", () => true)
 }
 

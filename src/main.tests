@@ -2,6 +2,7 @@
 // clock starts on 2027-03-01.
 import json
 import keys { FakeKeys }
+import sql { Sql }
 import server/db { Schema }
 import server/scenarios { Reply, TestClient, anonymous, as_user }
 import server/test_db
@@ -168,5 +169,80 @@ test "a story never lists a record that isn't there" {
     expect cy.delete("/stories/question").status() == 204
     expect cy.get("/stories/question").status() == 404
     expect cy.delete("/master/records/case-2").status() == 204
+  })
+}
+
+// ## Demos
+
+fn create_demo(presenter: TestClient, names: [Str], size_limit: Int = 20) -> Reply {
+  body = json.object().text("name", "Monday's call").int("size_limit", size_limit)
+  presenter.post("/demos", body.put("stories", names).finish())
+}
+
+// Returns the new demo's path.
+fn demo_of(presenter: TestClient, names: [Str], size_limit: Int = 20) -> Text {
+  "/demos/{create_demo(presenter, names, size_limit).int_at("id")}"
+}
+
+test "a demo gets each story that fits, and counts a shared record once" {
+  with_server(() => {
+    (_, ann) = (set_up_stories(), add_account("ann", :presenter))
+    made = create_demo(ann, ["complaint", "due-soon", "question"], 6)
+    expect made.status() == 201 and made.int_at("size") == 6 and made.text_at("day") == "2027-03-01"
+    expect listed(made, "stories", "status") == "included included too_large"
+    expect ann.get("/demos/{made.int_at("id")}").body == made.body
+
+    small = create_demo(ann, ["complaint", "question"], 3)
+    expect listed(small, "stories", "status") == "too_large included" and small.int_at("size") == 2
+    expect create_demo(ann, ["complaint"], 1).int_at("size") == 0
+    expect ann.get("/demos").int_at("items.size") == 3
+  })
+}
+
+test "a demo is refused if its stories or its limit make no sense" {
+  with_server(() => {
+    (_, ann) = (set_up_stories(), add_account("ann", :presenter))
+    expect refusal(create_demo(ann, ["question", "heist"])) == "422 no_such_story"
+    expect refusal(create_demo(ann, ["question", "question"])) == "422 repeated"
+    expect create_demo(ann, []).status() == 400
+      and create_demo(ann, ["question"], 0).status() == 400
+    expect ann.get("/demos").int_at("items.size") == 0
+  })
+}
+
+test "only its presenter sees or deletes a demo" {
+  with_server(() => {
+    (cy, ann, bo) =
+      (set_up_stories(), add_account("ann", :presenter), add_account("bo", :presenter))
+    demo = demo_of(ann, ["complaint"])
+    for other in [bo, cy, admin()] {
+      expect other.get(demo).status() == 404 and other.delete(demo).status() == 404
+      expect other.get("/demos").int_at("items.size") == 0
+    }
+
+    expect ann.delete(demo).status() == 204 and ann.get(demo).status() == 404
+    expect test_db.rows("select key from demo_record").is_empty()
+  })
+}
+
+// Whether the database commits a statement that no route has checked.
+fn is_accepted(statement: Sql) -> Bool {
+  with db.Pool = db.new_pool(), db.Db = test_db.of_scene() {
+    db.transaction(tx => tx.execute(db.unchecked(statement))) catch _ { return false }
+  }
+
+  true
+}
+
+test "the database refuses a reference out of a demo, and a demo over its limit" {
+  with_server(() => {
+    (_, ann) = (set_up_stories(), add_account("ann", :presenter))
+    expect demo_of(ann, ["complaint"]) == "/demos/1" and demo_of(ann, ["question"]) == "/demos/2"
+
+    // The master and the second demo have Bolt, and the first doesn't.
+    expect not is_accepted("update demo_record set parent = 'customer-bolt' where key = 'case-1'")
+    expect is_accepted("update demo_record set parent = 'customer-acme' where key = 'case-1'")
+    expect not is_accepted("update demo set size_limit = 3 where id = 1")
+    expect is_accepted("update demo set size_limit = 4 where id = 1")
   })
 }

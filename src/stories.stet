@@ -31,6 +31,12 @@ fn listed_keys(edit tx: Tx, name: StoryName) -> List<RecordKey> {
   tx.all<RecordKey>("select key from {access.story_records()} where story = {name} order by key")
 }
 
+// Returns all the records that the story needs, or none if there's no such story.
+pub fn find_slice(edit tx: Tx, name: StoryName) -> Dataset? {
+  _ = try tx.find<Story>(access.stories(), name)
+  master.slice(edit tx, listed_keys(edit tx, name))
+}
+
 fn list_stories(_: SignedIn<Text>, paging: Paging) -> Page<Story> {
   db.page<Story>(access.stories(), "name", paging.page())
 }

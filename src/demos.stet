@@ -1,0 +1,144 @@
+// A demo is a presenter's private tenant, filled with copies of the stories that they chose.
+import error
+import json { Json }
+import sql { Row }
+import time { Date }
+import server/db { Page, Tx }
+import server/http { Created, SignedIn }
+import server/row
+import server/row_ids { Id }
+import server/verbs { Verbs }
+import ./access { Demos }
+import ./dataset { Dataset }
+import ./plan { Plan }
+import ./record { Title }
+import ./requests { Paging }
+import ./stories { StoryName }
+
+const max_demos_each = 100
+
+pub fn add_routes(edit router: http.Router<Text>) {
+  router.read("GET /demos", list_demos)
+  router.query("GET /demos/:id", show_demo)
+  router.change("DELETE /demos/:id", delete_demo)
+  router.with(http.Options { cpu: 2s }, group => { group.change("POST /demos", create_demo) })
+}
+
+pub fn today() -> Date { time.date(Clock.now()) }
+
+pub data Demo {
+  id: Id<Demos>,
+  name: Text,
+  size_limit: Int,
+  day: Date,  // The day that its dates were last moved to.
+}
+
+pub Demo is Json
+pub Demo is Row
+
+// Someone else's demo gets 404, as if it didn't exist.
+pub fn find(presenter: SignedIn<Text>, edit tx: Tx, id: Int) -> Demo {
+  error.found(tx.find<Demo>(access.own_demos(presenter), id))
+}
+
+pub fn count_records(presenter: SignedIn<Text>, edit tx: Tx, id: Int) -> Int {
+  row.required(tx.one<Int>("select count(*) from {access.own_records(presenter, id)}"))
+}
+
+// ## Showing
+
+type Status = included | too_large
+Status is Json
+Status is Row
+
+data ChosenStory is Json, Row { name: StoryName, status: Status }
+
+data DemoView is Json {
+  id: Id<Demos>,
+  name: Text,
+  size_limit: Int,
+  size: Int,
+  day: Date,
+  stories: List<ChosenStory>,
+}
+
+DemoView is row_ids.Searchable { skip stories }  // They last as long as their demo.
+
+fn chosen_stories(presenter: SignedIn<Text>, edit tx: Tx, id: Int) -> List<ChosenStory> {
+  tx.all<ChosenStory>("select * from {access.own_choices(presenter, id)} order by position")
+}
+
+fn show_demo(presenter: SignedIn<Text>, edit tx: Tx, id: Int) -> DemoView {
+  demo = find(presenter, edit tx, id)
+  DemoView {
+    id: demo.id,
+    name: demo.name,
+    size_limit: demo.size_limit,
+    size: count_records(presenter, edit tx, id),
+    day: demo.day,
+    stories: chosen_stories(presenter, edit tx, id),
+  }
+}
+
+fn list_demos(presenter: SignedIn<Text>, paging: Paging) -> Page<Demo> {
+  db.page<Demo>(access.own_demos(presenter), "id", paging.page())
+}
+
+// ## Making and deleting
+
+type SizeLimit = Int where 1 <= it <= 5_000
+type StoryNames = List<StoryName> where 1 <= it.size <= 20
+data NewDemo is Json { name: Title, size_limit: SizeLimit, stories: StoryNames }
+data Choice is Row { position: Int, name: Text, status: Status }
+
+fn create_demo(presenter: SignedIn<Text>, edit tx: Tx, new: NewDemo) -> Created<DemoView> {
+  if Set.of(new.stories).size < new.stories.size { fail requests.repeated("stories") }
+
+  demos = access.own_demos(presenter)
+  if row.required(tx.one<Int>("select count(*) from {demos}")) >= max_demos_each {
+    fail error.conflict("you can have {max_demos_each} demos", code: "over_quota")
+  }
+
+  var slices = List<Dataset>()
+  for at, name in new.stories {
+    slices.push(stories.find_slice(edit tx, name) else fail no_such_story(at))
+  }
+
+  day = today()
+  Plan { tenant, is_included } = plan.reset(
+    Dataset.empty(day),
+    [],
+    slices,
+    new.size_limit,
+    day,
+  ) catch _ {
+    fail error.other("the clock is within a century of the calendar's end")
+  }
+
+  id = row.required(tx.execute_one<Int>("""
+    insert into {demos} (name, size_limit, day) values ({new.name}, {new.size_limit}, {day})
+    returning id
+    """))
+  _ = tx.insert_all(access.own_records(presenter, id), tenant.records.values())
+
+  var choices = List<Choice>()
+  for position, name in new.stories {
+    choices.push(Choice {
+      position,
+      name,
+      status: if is_included[position] { :included } else { :too_large },
+    })
+  }
+
+  _ = tx.insert_all(access.own_choices(presenter, id), choices)
+  Created(show_demo(presenter, edit tx, id))
+}
+
+fn no_such_story(at: Int) -> error.Error {
+  error.with_field(error.new(422, "there's no such story", code: "no_such_story"), "stories[{at}]")
+}
+
+// Its records go with it, pinned or not.
+fn delete_demo(presenter: SignedIn<Text>, edit tx: Tx, id: Int) {
+  tx.must_change("delete from {access.own_demos(presenter)} where id = {id}")
+}
