@@ -95,5 +95,11 @@ pub Migrations is db.Schema {
       "demo",
       "size_limit >= (select count(*) from demo_record where demo_id = demo.id)",
     ),
+    db.step("add_pins", "alter table demo_record add is_pinned boolean not null default false"),
+    db_rules.on_delete(
+      "pinned_record_stays",
+      "demo_record",
+      "not old.is_pinned or not exists (select 1 from demo where demo.id = old.demo_id)",
+    ),
   ]
 }

@@ -12,6 +12,7 @@ import server/http
 import ./access { Role }
 import ./accounts
 import ./database
+import ./demo_records
 import ./demos
 import ./master
 import ./stories
@@ -21,6 +22,7 @@ fn add_routes(edit router: http.Router<Text>) {
   master.add_routes(edit router)
   stories.add_routes(edit router)
   demos.add_routes(edit router)
+  demo_records.add_routes(edit router)
   router.health("/healthz", () => true)
 }
 

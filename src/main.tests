@@ -4,7 +4,7 @@ import json
 import keys { FakeKeys }
 import sql { Sql }
 import server/db { Schema }
-import server/scenarios { Reply, TestClient, anonymous, as_user }
+import server/scenarios { Reply, TestClient, anonymous, as_user, day, kill, start, wait }
 import server/test_db
 import ./record { Record }
 import ./samples
@@ -244,5 +244,95 @@ test "the database refuses a reference out of a demo, and a demo over its limit"
     expect is_accepted("update demo_record set parent = 'customer-acme' where key = 'case-1'")
     expect not is_accepted("update demo set size_limit = 3 where id = 1")
     expect is_accepted("update demo set size_limit = 4 where id = 1")
+  })
+}
+
+// ## A demo's records
+
+fn keys_in(presenter: TestClient, demo: Str, query: Str = "") -> Text {
+  listed(presenter.get("{demo}/records{query}"), "items", "key")
+}
+
+fn pin(presenter: TestClient, demo: Str, key: Str) -> Reply {
+  presenter.put("{demo}/records/{key}/pin", "")
+}
+
+// Time passes quickest while the server is off.
+fn let_days_pass(days: Int) {
+  kill()
+  wait(day * days)
+  start([])
+}
+
+test "a demo's dates are as far from today as the master's are from its day" {
+  with_server(() => {
+    (_, ann) = (set_up_stories(), add_account("ann", :presenter))
+    demo = demo_of(ann, ["complaint", "due-soon"])
+    records = ann.get("{demo}/records")
+    expect listed(records, "items", "key")
+      == "case-1 customer-acme invoice-1 invoice-2 order-1 order-2"
+    expect listed(records, "items", "opened_on")
+      == "2027-02-27 2024-05-07 2027-01-20 2027-02-24 2027-01-05 2027-02-20"
+
+    invoices = ann.get("{demo}/records?kind=invoice")
+    expect listed(invoices, "items", "due_on") == "2027-02-19 2027-03-06"
+    expect listed(invoices, "items", "is_overdue") == "true false"
+
+    // The case is due today.
+    expect ann.get("{demo}/records/case-1").json_at("is_overdue") == "false"
+    let_days_pass(1)
+    expect ann.get("{demo}/records/case-1").json_at("is_overdue") == "true"
+  })
+}
+
+test "an edit reaches neither the master nor another demo" {
+  with_server(() => {
+    (cy, ann) = (set_up_stories(), add_account("ann", :presenter))
+    (demo, other) = (demo_of(ann, ["complaint"]), demo_of(ann, ["complaint"]))
+    untouched = ann.get("{other}/records").body
+    expect ann.patch("{demo}/records/invoice-1", `{"cents":900,"due_on":null}`).status() == 204
+    expect ann.delete("{demo}/records/case-1").status() == 204
+    expect pin(ann, demo, "order-1").status() == 204
+
+    edited = ann.get("{demo}/records/invoice-1")
+    expect edited.int_at("cents") == 900 and not edited.contains("due_on")
+    expect keys_in(ann, demo) == "customer-acme invoice-1 order-1"
+    expect ann.get("{other}/records").body == untouched
+    expect cy.get("/master/records/invoice-1").body == json.encode(sample("invoice-1"))
+  })
+}
+
+test "an edit can't refer out of its demo, leave a record without its parent or pass the limit" {
+  with_server(() => {
+    (_, ann) = (set_up_stories(), add_account("ann", :presenter))
+    (demo, _) = (demo_of(ann, ["complaint"], 5), demo_of(ann, ["question"]))
+    case = "{demo}/records/case-1"
+    expect refusal(ann.patch(case, `{"parent":"customer-bolt"}`)) == "422 no_such_record"
+    expect refusal(ann.patch(case, `{"parent":null}`)) == "422 wrong_parent"
+    expect refusal(ann.patch(case, `{"key":"case-7"}`)) == "422 key_is_fixed"
+    expect refusal(ann.patch(case, `{"due_on":"9999-12-31"}`)) == "422 date_too_far"
+    expect refusal(ann.delete("{demo}/records/invoice-1")) == "409 required"
+
+    records = "{demo}/records"
+    expect refusal(ann.post(records, json.encode(sample("case-2")))) == "422 no_such_record"
+    expect refusal(ann.post(records, json.encode(sample("order-1")))) == "409 key_taken"
+    expect ann.post(records, json.encode(sample("order-2"))).status() == 201
+    expect refusal(ann.post(records, json.encode(sample("invoice-2")))) == "409 demo_full"
+  })
+}
+
+test "a pinned record is only deleted with its demo" {
+  with_server(() => {
+    (_, ann) = (set_up_stories(), add_account("ann", :presenter))
+    demo = demo_of(ann, ["complaint"])
+    expect pin(ann, demo, "case-1").status() == 204 and pin(ann, demo, "case-2").status() == 404
+    expect refusal(ann.delete("{demo}/records/case-1")) == "409 pinned"
+    expect not is_accepted("delete from demo_record where key = 'case-1'")
+
+    expect pin(ann, demo, "order-1").status() == 204
+    expect keys_in(ann, demo, "?is_pinned=true") == "case-1 order-1"
+    expect ann.delete("{demo}/records/case-1/pin").status() == 204
+    expect ann.delete("{demo}/records/case-1").status() == 204
+    expect ann.delete(demo).status() == 204 and ann.get("{demo}/records").status() == 404
   })
 }

@@ -1,0 +1,135 @@
+// A presenter reads, edits and pins the records of their demo.
+import error
+import format { Flat }
+import json { Json }
+import sql { Row }
+import time { Date }
+import server/db { Page, Tx }
+import server/http { SignedIn }
+import server/verbs { Verbs }
+import ./access
+import ./demos { Demo }
+import ./record { Kind, Record, RecordKey }
+import ./requests { Paging, RecordFilter }
+
+pub fn add_routes(edit router: http.Router<Text>) {
+  router.query("GET /demos/:id/records", list_records)
+  router.read("GET /demos/:id/records/:key", show_record)
+  router.change("POST /demos/:id/records", add_record)
+  router.change("PATCH /demos/:id/records/:key", edit_record)
+  router.change("DELETE /demos/:id/records/:key", delete_record)
+  router.change("PUT /demos/:id/records/:key/pin", pin)
+  router.change("DELETE /demos/:id/records/:key/pin", unpin)
+}
+
+// ## Reading
+
+data Stored { record: Record, is_pinned: Bool }
+Stored is Row { keyed_by = ["key"] }
+
+data RecordView is Json { kind: Kind, record: Flat<Record>, is_pinned: Bool, is_overdue: Bool }
+
+fn Stored.view(self, today: Date) -> RecordView {
+  RecordView {
+    kind: @record.kind(),
+    record: Flat(@record),
+    is_pinned: @is_pinned,
+    is_overdue: @record.is_overdue(today),
+  }
+}
+
+data PinFilter is http.Query { is_pinned: Bool? = none }
+
+fn list_records(
+  presenter: SignedIn<Text>,
+  edit tx: Tx,
+  id: Int,
+  filter: RecordFilter,
+  pins: PinFilter,
+  paging: Paging,
+) -> Page<RecordView> {
+  _ = demos.find(presenter, edit tx, id)
+
+  var rows = access.own_records(presenter, id).where("starts_with(key, {filter.key_prefix()})")
+  if pins.is_pinned is some(is_pinned) { rows = rows.where("is_pinned = {is_pinned}") }
+  page = tx.page<Stored>(rows, "key", paging.page())
+  today = demos.today()
+  Page { items: page.items.map(stored => stored.view(today)), next: page.next }
+}
+
+fn show_record(presenter: SignedIn<Text>, id: Int, key: RecordKey) -> RecordView {
+  error.found(db.find<Stored>(access.own_records(presenter, id), key)).view(demos.today())
+}
+
+// ## Editing
+
+// The parent is only looked for in this demo.
+fn check_in_demo(presenter: SignedIn<Text>, edit tx: Tx, demo: Demo, new: Record) {
+  records = access.own_records(presenter, demo.id.value)
+  has_parent = new.parent is some(parent) and tx.find<Record>(records, parent) is not none
+  requests.check_record(new, demo.day, has_parent)
+}
+
+fn add_record(presenter: SignedIn<Text>, edit tx: Tx, id: Int, new: Record) -> http.Response {
+  demo = demos.find(presenter, edit tx, id)
+  check_in_demo(presenter, edit tx, demo, new)
+
+  records = access.own_records(presenter, id)
+  if tx.find<Record>(records, new.key) is not none {
+    fail error.conflict("the demo has a record with that key", code: "key_taken")
+  }
+
+  if demos.count_records(presenter, edit tx, id) >= demo.size_limit {
+    fail error.conflict("the demo is at its limit of {demo.size_limit} records", code: "demo_full")
+  }
+
+  tx.insert(records, new)
+  http.empty(201)
+}
+
+fn edit_record(
+  presenter: SignedIn<Text>,
+  edit tx: Tx,
+  id: Int,
+  key: RecordKey,
+  patch: http.Patch<Record>,
+) {
+  demo = demos.find(presenter, edit tx, id)
+  records = access.own_records(presenter, id)
+  before = error.found(tx.find<Record>(records, key))
+  after = patch.applied_to(before)
+  if after.key != key {
+    fail error.with_field(error.new(422, "can't be changed", code: "key_is_fixed"), "key")
+  }
+
+  check_in_demo(presenter, edit tx, demo, after)
+  tx.save(records, before, after)
+}
+
+fn delete_record(presenter: SignedIn<Text>, edit tx: Tx, id: Int, key: RecordKey) {
+  records = access.own_records(presenter, id)
+  stored = error.found(tx.find<Stored>(records, key))
+  if stored.is_pinned {
+    fail error.conflict("unpin the record first", code: "pinned")
+  }
+
+  if tx.one<Int>("select 1 from {records} where parent = {key} limit 1") is not none {
+    fail requests.still_required()
+  }
+
+  tx.delete(records, stored)
+}
+
+// ## Pinning
+
+fn pin(presenter: SignedIn<Text>, edit tx: Tx, id: Int, key: RecordKey) {
+  tx.must_change(
+    "update {access.own_records(presenter, id)} set is_pinned = true where key = {key}"
+  )
+}
+
+fn unpin(presenter: SignedIn<Text>, edit tx: Tx, id: Int, key: RecordKey) {
+  tx.must_change(
+    "update {access.own_records(presenter, id)} set is_pinned = false where key = {key}"
+  )
+}
