@@ -4,7 +4,9 @@
 
 - **Does a reset move a pinned record's dates?** Here it does, by the days since the demo was made or
   last reset. Left where they were, they would drift away from the fresh records that they're related
-  to. Nothing else in a kept record changes.
+  to. Nothing else in a kept record changes. That goes for a date that the presenter typed too, which
+  in a week-old demo moves by a week, and may land in the future. So a reset with `keep_dates=true`
+  moves nothing, and copies the fresh records to the demo's old day.
 - **Is a record that a pinned one requires kept as the presenter left it, or copied afresh?** It's
   kept as it was left, since the pinned edit may depend on it.
 - **Whose "today"?** The date in UTC.

@@ -11,7 +11,7 @@ import server/verbs { Verbs }
 import ./access { Demos }
 import ./dataset { Dataset }
 import ./plan { Plan }
-import ./record { Title }
+import ./record { Record, RecordKey, Title }
 import ./requests { Paging }
 import ./stories { StoryName }
 
@@ -21,7 +21,10 @@ pub fn add_routes(edit router: http.Router<Text>) {
   router.read("GET /demos", list_demos)
   router.query("GET /demos/:id", show_demo)
   router.change("DELETE /demos/:id", delete_demo)
-  router.with(http.Options { cpu: 2s }, group => { group.change("POST /demos", create_demo) })
+  router.with(http.Options { cpu: 2s }, group => {
+    group.change("POST /demos", create_demo)
+    group.change("POST /demos/:id/reset", reset_demo)
+  })
 }
 
 pub fn today() -> Date { time.date(Clock.now()) }
@@ -47,7 +50,7 @@ pub fn count_records(presenter: SignedIn<Text>, edit tx: Tx, id: Int) -> Int {
 
 // ## Showing
 
-type Status = included | too_large
+type Status = included | too_large | deleted
 Status is Json
 Status is Row
 
@@ -89,7 +92,6 @@ fn list_demos(presenter: SignedIn<Text>, paging: Paging) -> Page<Demo> {
 type SizeLimit = Int where 1 <= it <= 5_000
 type StoryNames = List<StoryName> where 1 <= it.size <= 20
 data NewDemo is Json { name: Title, size_limit: SizeLimit, stories: StoryNames }
-data Choice is Row { position: Int, name: Text, status: Status }
 
 fn create_demo(presenter: SignedIn<Text>, edit tx: Tx, new: NewDemo) -> Created<DemoView> {
   if Set.of(new.stories).size < new.stories.size { fail requests.repeated("stories") }
@@ -99,39 +101,16 @@ fn create_demo(presenter: SignedIn<Text>, edit tx: Tx, new: NewDemo) -> Created<
     fail error.conflict("you can have {max_demos_each} demos", code: "over_quota")
   }
 
-  var slices = List<Dataset>()
-  for at, name in new.stories {
-    slices.push(stories.find_slice(edit tx, name) else fail no_such_story(at))
+  if new.stories.find_where(name => not stories.exists(edit tx, name)) is some(at) {
+    fail no_such_story(at)
   }
 
-  day = today()
-  Plan { tenant, is_included } = plan.reset(
-    Dataset.empty(day),
-    [],
-    slices,
-    new.size_limit,
-    day,
-  ) catch _ {
-    fail error.other("the clock is within a century of the calendar's end")
-  }
-
-  id = row.required(tx.execute_one<Int>("""
-    insert into {demos} (name, size_limit, day) values ({new.name}, {new.size_limit}, {day})
-    returning id
+  demo = row.required(tx.execute_one<Demo>("""
+    insert into {demos} (name, size_limit, day) values ({new.name}, {new.size_limit}, {today()})
+    returning *
     """))
-  _ = tx.insert_all(access.own_records(presenter, id), tenant.records.values())
-
-  var choices = List<Choice>()
-  for position, name in new.stories {
-    choices.push(Choice {
-      position,
-      name,
-      status: if is_included[position] { :included } else { :too_large },
-    })
-  }
-
-  _ = tx.insert_all(access.own_choices(presenter, id), choices)
-  Created(show_demo(presenter, edit tx, id))
+  refill(presenter, edit tx, demo, new.stories, demo.day)
+  Created(show_demo(presenter, edit tx, demo.id.value))
 }
 
 fn no_such_story(at: Int) -> error.Error {
@@ -141,4 +120,57 @@ fn no_such_story(at: Int) -> error.Error {
 // Its records go with it, pinned or not.
 fn delete_demo(presenter: SignedIn<Text>, edit tx: Tx, id: Int) {
   tx.must_change("delete from {access.own_demos(presenter)} where id = {id}")
+}
+
+// ## Resetting
+
+data ResetOptions is http.Query { keep_dates: Bool = false }
+
+fn reset_demo(presenter: SignedIn<Text>, edit tx: Tx, id: Int, options: ResetOptions) -> DemoView {
+  demo = find(presenter, edit tx, id)
+  names = chosen_stories(presenter, edit tx, id).map(chosen => copy chosen.name)
+  refill(presenter, edit tx, demo, names, if options.keep_dates { demo.day } else { today() })
+  show_demo(presenter, edit tx, id)
+}
+
+data Choice is Row { position: Int, name: Text, status: Status }
+
+// Replaces the demo's contents with its pinned records, all that they require, and fresh copies of
+// the stories that fit, with every date moved to `day`.
+fn refill(presenter: SignedIn<Text>, edit tx: Tx, demo: Demo, names: [StoryName], day: Date) {
+  records = access.own_records(presenter, demo.id.value)
+  current = Dataset.of(demo.day, tx.all<Record>("select * from {records}"))
+    else panic("a foreign key keeps each parent")
+  pinned = tx.all<RecordKey>("select key from {records} where is_pinned")
+
+  // A story counts as deleted until its records are found.
+  var choices = List<Choice>(), slices = List<Dataset>(), positions = List<Int>()
+  for position, name in names {
+    choices.push(Choice { position, name, status: :deleted })
+    slices.push(stories.find_slice(edit tx, name) else continue)
+    positions.push(position)
+  }
+
+  Plan { tenant, is_included } = plan.reset(current, pinned, slices, demo.size_limit, day) catch e {
+    match e {
+      dataset.NoSuchRecord(_) => panic("a pinned record is in its demo")
+      record.OutsideCalendar(_) => fail error.other("the clock is near the end of the calendar")
+    }
+  }
+
+  for at, position in positions {
+    choices[position].status = if is_included[at] { :included } else { :too_large }
+  }
+
+  // The pinned rows stay in place, so they keep their pins. Only their dates can differ.
+  tx.execute("delete from {records} where not is_pinned")
+  _ = tx.insert_all(records, tenant.records.values(), """
+    (key) do update set
+      opened_on = excluded.opened_on, due_on = excluded.due_on, closed_on = excluded.closed_on
+    """)
+
+  stored_choices = access.own_choices(presenter, demo.id.value)
+  tx.execute("delete from {stored_choices}")
+  _ = tx.insert_all(stored_choices, choices)
+  tx.must_change("update {access.own_demos(presenter)} set day = {day} where id = {demo.id}")
 }

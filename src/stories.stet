@@ -27,13 +27,17 @@ pub type StoryName = Text where record.is_slug(it), "must be 1 to 64 of a-z, 0-9
 data Story is Json { name: Text, title: Text, description: Text }
 Story is Row { keyed_by = ["name"] }
 
+pub fn exists(edit tx: Tx, name: StoryName) -> Bool {
+  tx.find<Story>(access.stories(), name) is not none
+}
+
 fn listed_keys(edit tx: Tx, name: StoryName) -> List<RecordKey> {
   tx.all<RecordKey>("select key from {access.story_records()} where story = {name} order by key")
 }
 
 // Returns all the records that the story needs, or none if there's no such story.
 pub fn find_slice(edit tx: Tx, name: StoryName) -> Dataset? {
-  _ = try tx.find<Story>(access.stories(), name)
+  if not exists(edit tx, name) { return none }
   master.slice(edit tx, listed_keys(edit tx, name))
 }
 
@@ -67,7 +71,7 @@ fn save_story(curator: Staff<Text>, edit tx: Tx, name: StoryName, new: NewStory)
   }
 
   stories = access.stories_for_curator(curator)
-  if tx.find<Story>(stories, name) is none
+  if not exists(edit tx, name)
       and row.required(tx.one<Int>("select count(*) from {stories}")) >= max_stories {
     fail error.conflict("there can be {max_stories} stories", code: "over_quota")
   }
