@@ -128,3 +128,19 @@ DemoRecords is tables.OfParent {
 pub fn own_records(presenter: SignedIn<Text>, demo_id: Int) -> sql.Writable<DemoRecords> {
   DemoRecords.under(Demos.as_parents(presenter.owner())).writable().under_parent(demo_id)
 }
+
+// A curator can see whose each demo is and which stories it uses, but not its records.
+
+pub data AccountName is Row { id: Int, name: Text }
+
+pub fn account_names(curator: Staff<Text>) -> sql.Rows<AccountName> {
+  "select id, name from {Accounts.whole().for_staff(curator)}"
+}
+
+pub fn demos_for_curator(curator: Staff<Text>) -> sql.Rows<Demos> {
+  Demos.whole().for_staff(curator).read_only()
+}
+
+pub fn choices_for_curator(curator: Staff<Text>) -> sql.Rows<Choices> {
+  Choices.whole(Demos.whole()).for_staff(curator).read_only()
+}

@@ -101,5 +101,13 @@ pub Migrations is db.Schema {
       "demo_record",
       "not old.is_pinned or not exists (select 1 from demo where demo.id = old.demo_id)",
     ),
+    // Revisions come from one sequence, so a story that's deleted and made again can't reuse one.
+    db.step(
+      "add_revisions",
+      """
+        alter table story add revision bigserial;
+        alter table demo_story add revision bigint
+        """,
+    ),
   ]
 }

@@ -133,7 +133,7 @@ fn reset_demo(presenter: SignedIn<Text>, edit tx: Tx, id: Int, options: ResetOpt
   show_demo(presenter, edit tx, id)
 }
 
-data Choice is Row { position: Int, name: Text, status: Status }
+data Choice is Row { position: Int, name: Text, status: Status, revision: Int? }
 
 // Replaces the demo's contents with its pinned records, all that they require, and fresh copies of
 // the stories that fit, with every date moved to `day`.
@@ -146,8 +146,10 @@ fn refill(presenter: SignedIn<Text>, edit tx: Tx, demo: Demo, names: [StoryName]
   // A story counts as deleted until its records are found.
   var choices = List<Choice>(), slices = List<Dataset>(), positions = List<Int>()
   for position, name in names {
-    choices.push(Choice { position, name, status: :deleted })
-    slices.push(stories.find_slice(edit tx, name) else continue)
+    found = stories.find_contents(edit tx, name)
+    choices.push(Choice { position, name, status: :deleted, revision: found?.revision })
+    contents = take found else continue
+    slices.push(take contents.slice)
     positions.push(position)
   }
 

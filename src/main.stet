@@ -15,6 +15,7 @@ import ./database
 import ./demo_records
 import ./demos
 import ./master
+import ./stale
 import ./stories
 
 fn add_routes(edit router: http.Router<Text>) {
@@ -23,6 +24,7 @@ fn add_routes(edit router: http.Router<Text>) {
   stories.add_routes(edit router)
   demos.add_routes(edit router)
   demo_records.add_routes(edit router)
+  stale.add_routes(edit router)
   router.health("/healthz", () => true)
 }
 

@@ -6,7 +6,7 @@ import sql { Sql }
 import server/db { Schema }
 import server/scenarios { Reply, TestClient, anonymous, as_user, day, kill, start, wait }
 import server/test_db
-import ./record { Record }
+import ./record { Record, Title }
 import ./samples
 
 with scenarios
@@ -424,5 +424,72 @@ test "a pinned record outlasts its story and its original" {
 
     expect listed(reset(ann, demo), "stories", "status") == "deleted included"
     expect keys_in(ann, demo) == "case-2 customer-acme customer-bolt invoice-1 order-1"
+  })
+}
+
+// ## Stale demos
+
+// Each stale demo's id and changed stories.
+fn stale_demos(curator: TestClient, query: Str = "") -> Text {
+  reply = curator.get("/stale-demos{query}")
+  List
+    .filled_by(Size(reply.int_at("items.size")), at => {
+      "{reply.int_at("items.{at}.id")}{reply.json_at("items.{at}.changed_stories")}"
+    })
+    .join(" ")
+}
+
+fn retitle(curator: TestClient, key: Str, title: Title = "Retitled") -> Reply {
+  save(curator, [Record { ..sample(key), title }])
+}
+
+test "a demo is stale once a record that its story needs has changed, until it's reset" {
+  with_server(() => {
+    (cy, ann, bo) =
+      (set_up_stories(), add_account("ann", :presenter), add_account("bo", :presenter))
+    (first, second) = (demo_of(ann, ["due-soon", "complaint"]), demo_of(bo, ["complaint"]))
+    _ = demo_of(bo, ["complaint", "question"], 2)  // This one leaves the complaint out.
+    expect stale_demos(cy) == "" and ann.get("/stale-demos").status() == 403
+
+    // The complaint is three references away from its customer.
+    expect retitle(cy, "customer-acme").status() == 200
+    expect stale_demos(cy) == `1["due-soon","complaint"] 2["complaint"]`
+    expect stale_demos(cy, "?story=due-soon") == `1["due-soon","complaint"]`
+    expect listed(cy.get("/stale-demos"), "items", "presenter") == "ann bo"
+    page = cy.get("/stale-demos?limit=1")
+    expect stale_demos(cy, "?after={page.text_at("next")}") == `2["complaint"]`
+    expect ann.get("{first}/records/customer-acme").text_at("title") == "About customer-acme"
+
+    expect reset(ann, first).status() == 200 and bo.delete(second).status() == 204
+    expect ann.get("{first}/records/customer-acme").text_at("title") == "Retitled"
+    expect stale_demos(cy) == ""
+  })
+}
+
+test "a change that wouldn't show in a copy leaves a demo fresh" {
+  with_server(() => {
+    (cy, ann) = (set_up_stories(), add_account("ann", :presenter))
+    _ = demo_of(ann, ["complaint"])
+    expect save(cy, samples.master_records()).int_at("unchanged") == 8
+    expect retitle(cy, "order-2").int_at("changed") == 1
+    expect save(cy, [Record { ..sample("case-1"), key: "case-3" }]).int_at("added") == 1
+    expect put_story(cy, "complaint", ["order-1", "case-1"], "Another title").status() == 204
+    expect stale_demos(cy) == ""
+  })
+}
+
+test "a story changes when it gains or loses records, or is deleted" {
+  with_server(() => {
+    (cy, ann) = (set_up_stories(), add_account("ann", :presenter))
+    demo = demo_of(ann, ["complaint", "due-soon", "question"])
+    expect put_story(cy, "due-soon", ["order-2"]).status() == 204
+    expect stale_demos(cy) == `1["due-soon"]`
+    expect save(cy, [Record { ..sample("invoice-1"), parent: "order-2" }]).status() == 200
+    expect stale_demos(cy) == `1["complaint","due-soon"]`
+
+    expect reset(ann, demo).status() == 200 and cy.delete("/stories/question").status() == 204
+    expect stale_demos(cy) == `1["question"]`
+    expect put_story(cy, "question", ["customer-bolt"]).status() == 204
+    expect stale_demos(cy) == `1["question"]`
   })
 }

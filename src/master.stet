@@ -10,6 +10,7 @@ import ./access
 import ./dataset { Dataset }
 import ./record { Record, RecordKey }
 import ./requests { Paging, RecordFilter }
+import ./stories
 
 const max_records = 100_000
 
@@ -113,7 +114,10 @@ fn save_records(curator: Staff<Text>, edit tx: Tx, batch: Batch) -> Saved {
       cents = excluded.cents, opened_on = excluded.opened_on, due_on = excluded.due_on,
       closed_on = excluded.closed_on
     """)
-  Saved { added, changed: differing.size - added, unchanged: keys.size - differing.size }
+
+  changed = differing.map(each => copy each.key).filter(key => stored.has(key))
+  stories.revise_those_needing(curator, edit tx, changed)
+  Saved { added, changed: changed.size, unchanged: keys.size - differing.size }
 }
 
 fn delete_record(curator: Staff<Text>, edit tx: Tx, key: RecordKey) {

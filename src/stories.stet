@@ -35,10 +35,32 @@ fn listed_keys(edit tx: Tx, name: StoryName) -> List<RecordKey> {
   tx.all<RecordKey>("select key from {access.story_records()} where story = {name} order by key")
 }
 
-// Returns all the records that the story needs, or none if there's no such story.
-pub fn find_slice(edit tx: Tx, name: StoryName) -> Dataset? {
-  if not exists(edit tx, name) { return none }
-  master.slice(edit tx, listed_keys(edit tx, name))
+pub data Contents {
+  revision: Int,
+  slice: Dataset,  // All the records that the story needs.
+}
+
+pub fn find_contents(edit tx: Tx, name: StoryName) -> Contents? {
+  revision = try tx.one<Int>("select revision from {access.stories()} where name = {name}")
+  Contents { revision, slice: master.slice(edit tx, listed_keys(edit tx, name)) }
+}
+
+// Gives a new revision to each story that needs one of these master records, which have just been
+// changed. That includes a story that lost records when one of these got another parent, since it
+// still needs the one that did.
+pub fn revise_those_needing(curator: Staff<Text>, edit tx: Tx, changed: [RecordKey]) {
+  var affected = List<RecordKey>(), generation = copy changed
+  while not generation.is_empty() {
+    affected.extend(generation)
+    generation = tx.all<RecordKey>(
+      "select key from {access.master_records()} where parent = any({generation})"
+    )
+  }
+
+  tx.execute("""
+    update {access.stories_for_curator(curator)} set revision = default
+    where name in (select listing.story from {access.story_records()} listing where listing.key = any({affected}))
+    """)
 }
 
 fn list_stories(_: SignedIn<Text>, paging: Paging) -> Page<Story> {
@@ -71,8 +93,8 @@ fn save_story(curator: Staff<Text>, edit tx: Tx, name: StoryName, new: NewStory)
   }
 
   stories = access.stories_for_curator(curator)
-  if not exists(edit tx, name)
-      and row.required(tx.one<Int>("select count(*) from {stories}")) >= max_stories {
+  before = find_contents(edit tx, name)
+  if before is none and row.required(tx.one<Int>("select count(*) from {stories}")) >= max_stories {
     fail error.conflict("there can be {max_stories} stories", code: "over_quota")
   }
 
@@ -84,6 +106,11 @@ fn save_story(curator: Staff<Text>, edit tx: Tx, name: StoryName, new: NewStory)
   listings = access.story_records_for_curator(curator)
   tx.execute("delete from {listings} where story = {name}")
   _ = tx.insert_all(listings, new.records.map(key => Listing { story: name, key }))
+
+  // A title or a description isn't copied, so only the records count as a change.
+  if before is some(contents) and contents.slice != master.slice(edit tx, new.records) {
+    tx.must_change("update {stories} set revision = default where name = {name}")
+  }
 }
 
 fn delete_story(curator: Staff<Text>, edit tx: Tx, name: StoryName) {

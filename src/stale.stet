@@ -1,0 +1,42 @@
+// Curators see which live demos use stories that have since changed. A story gets a new revision
+// whenever its copy would differ, and a demo remembers the revisions that it was filled from.
+import json { Json }
+import sql { Row }
+import time { Date }
+import server/db { Page }
+import server/http { Staff }
+import server/verbs { Verbs }
+import ./access
+import ./requests { Paging }
+import ./stories { StoryName }
+
+pub fn add_routes(edit router: http.Router<Text>) {
+  router.read("GET /stale-demos", list_stale_demos)
+}
+
+data StaleDemo is Json, Row {
+  id: Int,
+  name: Text,
+  presenter_id: Int,
+  presenter: Text,
+  day: Date,
+  changed_stories: List<Text>,
+}
+
+data StoryFilter is http.Query { story: StoryName? = none }
+
+// A story that has been deleted has no revision, so it counts as changed.
+fn list_stale_demos(curator: Staff<Text>, filter: StoryFilter, paging: Paging) -> Page<StaleDemo> {
+  var rows: sql.Rows<StaleDemo> = """
+    select demo.id, demo.name, demo.presenter_id, presenter.name as presenter, demo.day,
+      array_agg(choice.name order by choice.position) as changed_stories
+    from {access.demos_for_curator(curator)} demo
+    join {access.account_names(curator)} presenter on presenter.id = demo.presenter_id
+    join {access.choices_for_curator(curator)} choice on choice.demo_id = demo.id
+    left join {access.stories()} story on story.name = choice.name
+    where choice.status = 'included' and story.revision is distinct from choice.revision
+    group by demo.id, demo.name, demo.presenter_id, presenter.name, demo.day
+    """
+  if filter.story is some(name) { rows = rows.where("{name} = any(changed_stories)") }
+  db.page<StaleDemo>(rows, "id", paging.page())
+}
