@@ -3,7 +3,10 @@
 import json
 import keys { FakeKeys }
 import sql { Sql }
+import tasks
+import server/access_test { Customer }
 import server/db { Schema }
+import server/request_search
 import server/scenarios { Reply, TestClient, anonymous, as_user, day, kill, start, wait }
 import server/test_db
 import ./record { Record, Title }
@@ -492,4 +495,178 @@ test "a story changes when it gains or loses records, or is deleted" {
     expect put_story(cy, "question", ["customer-bolt"]).status() == 204
     expect stale_demos(cy) == `1["question"]`
   })
+}
+
+// ## Several callers at once, and failures
+
+test "a pin that races a reset is either kept or refused" {
+  with_server(() => {
+    (_, ann) = (set_up_stories(), add_account("ann", :presenter))
+    demo = demo_of(ann, ["complaint"])
+    expect ann.post("{demo}/records", json.encode(sample("order-2"))).status() == 201
+
+    delay = each(0..12)
+    statuses = tasks.map_index(2, i => {
+      if i == 0 { return reset(ann, demo).status() }
+      wait(1ms * delay)
+      pin(ann, demo, "order-2").status()
+    })
+
+    expect statuses[0] == 200 and statuses[1] is 204 | 404
+    expect ann.get("{demo}/records/order-2").status() == if statuses[1] == 204 { 200 } else { 404 }
+  })
+}
+
+test "of two records that are added at once, only one gets the last place" {
+  with_server(() => {
+    (_, ann) = (set_up_stories(), add_account("ann", :presenter))
+    (demo, keys) = (demo_of(ann, ["complaint"], 5), ["order-2", "customer-bolt"])
+    statuses =
+      tasks.map_index(2, i => ann.post("{demo}/records", json.encode(sample(keys[i]))).status())
+    expect statuses.sorted() == [201, 409] and ann.get(demo).int_at("size") == 5
+  })
+}
+
+test "a demo that's made while the master changes is stale exactly if it missed the change" {
+  with_server(() => {
+    (cy, ann) = (set_up_stories(), add_account("ann", :presenter))
+    changes = ["case-1", "customer-acme"].map(key => Record { ..sample(key), title: "New" })
+    delay = each(0..12)
+    statuses = tasks.map_index(2, i => {
+      if i == 0 { return save(cy, changes).status() }
+      wait(1ms * delay)
+      create_demo(ann, ["complaint"]).status()
+    })
+
+    expect statuses == [200, 201]
+
+    demo = "/demos/{ann.get("/demos").int_at("items.0.id")}"
+    is_new = changes.map(change => ann.get("{demo}/records/{change.key}").text_at("title") == "New")
+    expect is_new[0] == is_new[1] and is_new[0] == (stale_demos(cy) == "")
+  })
+}
+
+test "a reset that meets a failure is done whole or not at all" {
+  set_time_limit(5m)
+  with_server(() => {
+    (_, ann) = (set_up_stories(), add_account("ann", :presenter))
+    demo = demo_of(ann, ["complaint"])
+    expect ann.patch("{demo}/records/order-1", `{"notes":"pinned"}`).status() == 204
+    expect pin(ann, demo, "order-1").status() == 204
+    fresh = ann.get("{demo}/records").body
+    expect ann.patch("{demo}/records/invoice-1", `{"notes":"loose"}`).status() == 204
+    expect ann.delete("{demo}/records/case-1").status() == 204
+    edited = ann.get("{demo}/records").body
+
+    reply = simulate(() => reset(ann, demo))
+    after = ann.get("{demo}/records").body
+    expect after == fresh or (after == edited and reply.end is not :status(200))
+  })
+}
+
+test "a retry doesn't make a second demo, even if a reply is lost" {
+  set_time_limit(2m)
+  with_server(() => {
+    _ = set_up_stories()
+    ann = add_account("ann", :presenter).with_header("idempotency-key", "k")
+    _ = simulate(only: [:lost_reply], () => create_demo(ann, ["complaint"]))
+    expect create_demo(ann, ["complaint"]).status() == 201
+    expect ann.get("/demos").int_at("items.size") == 1
+  })
+}
+
+// ## Every route, as every caller
+
+// Demos are numbered from 1001 here. Otherwise the access test takes one presenter's demo 3 for
+// another's account 3.
+fn with_stories(scene: fn()) {
+  test_db.run(
+    main,
+    database.Migrations.steps,
+    inserts: ["select setval('demo_id_seq', 1000)"],
+    () => {
+      _ = set_up_stories()
+      scene()
+    },
+  )
+}
+
+fn set_up_presenter(name: Str) -> Customer {
+  (presenter, curator) = (add_account(name, :presenter), add_account("curator", :curator))
+  body = json.object()
+    .text("name", name)
+    .int("size_limit", 8)
+    .put("stories", ["complaint", "question"])
+    .finish()
+  _ = presenter.post("/demos", body)
+  demo = "/demos/{presenter.post("/demos", body).int_at("id")}"
+  _ = presenter.post("{demo}/records", json.encode(Record {
+    ..sample("order-2"),
+    notes: "By {name}",
+  }))
+
+  _ = presenter.patch(
+    "{demo}/records/invoice-1",
+    json.object().text("notes", "For {name}").finish(),
+  )
+  _ = pin(presenter, demo, "invoice-1")
+  _ = presenter.get("/demos?after={presenter.get("/demos?limit=1").text_at("next")}")
+  _ = presenter.get(
+    "{demo}/records?after={presenter.get("{demo}/records?limit=1").text_at("next")}"
+  )
+  closed_on = samples.date("2024-03-09")
+  _ = save(curator, [Record { ..sample("case-1"), key: "case-3", cents: 5, closed_on }])
+  _ = put_story(curator, "due-soon", ["invoice-2", "order-2"])
+  _ = curator.delete("/master/records/case-3")
+  Customer {
+    people: [presenter],
+    staff: [admin(), curator],
+    staff_only: ["/accounts/*", "/master/*", "PUT DELETE /stories/*", "/stale-demos"],
+    never_changes: [
+      ([presenter], "select * from master_record"),
+      ([presenter], "select * from story join story_record on story = name"),
+    ],
+    never_sees: [([curator], "select notes from demo_record")],
+  }
+}
+
+test "nobody else reaches a demo's records, whatever their role" {
+  with_server(() => {
+    (cy, ann, bo) =
+      (set_up_stories(), add_account("ann", :presenter), add_account("bo", :presenter))
+    (demo, _) = (demo_of(ann, ["complaint"]), demo_of(bo, ["complaint"]))
+    (records, case) = ("{demo}/records", "{demo}/records/case-1")
+    before = ann.get(records).body
+    for other in [bo, cy, admin()] {
+      replies = [
+        other.get(records),
+        other.post(records, json.encode(sample("order-2"))),
+        other.get(case),
+        other.patch(case, `{"notes":"mine"}`),
+        other.delete(case),
+        other.put("{case}/pin", ""),
+        other.delete("{case}/pin"),
+        reset(other, demo),
+      ]
+      expect replies.all(reply => reply.status() == 404)
+    }
+
+    expect ann.get(records).body == before
+  })
+}
+
+// This finds each route by itself, including any that's added later.
+test "each route keeps presenters apart" {
+  set_time_limit(10m)
+  access_test.run(
+    with_stories,
+    set_up_presenter,
+    [:shared("GET /stories/*")],
+    read_rows: test_db.rows,
+  )
+}
+
+test "no run of requests breaks a rule or gets a 500" (seed: request_search.Seed) {
+  set_time_limit(10m)
+  request_search.run(with_stories, seed, set_up_presenter, requests: 300)
 }
