@@ -1,0 +1,182 @@
+#!/usr/bin/env python3
+"""Runs the built server at each of its limits, and then with many callers at once."""
+import collections
+import concurrent.futures
+import datetime
+import json
+import os
+import subprocess
+import time
+import urllib.error
+import urllib.request
+
+ADMIN = "the admin's token for this script"
+MASTER_DAY = datetime.date(2024, 3, 10)
+KINDS = ["customer", "order", "invoice", "case"]
+slowest = collections.defaultdict(float)
+
+
+def call(token, method, path, body=None, expect=200, label=None):
+    request = urllib.request.Request(
+        os.environ["URL"] + path,
+        data=None if body is None else json.dumps(body, ensure_ascii=False).encode(),
+        method=method,
+        headers={"Authorization": f"Bearer {token}", "Content-Type": "application/json"},
+    )
+    began = time.monotonic()
+    try:
+        reply = urllib.request.urlopen(request, timeout=60)
+    except urllib.error.HTTPError as refusal:
+        reply = refusal
+    text = reply.read()
+    if label:
+        slowest[label] = max(slowest[label], time.monotonic() - began)
+    assert reply.status == expect, (method, path, reply.status, text[:300])
+    return json.loads(text) if text else None
+
+
+def wait_until_up():
+    for _ in range(600):
+        try:
+            return urllib.request.urlopen(os.environ["URL"] + "/healthz", timeout=5)
+        except OSError:
+            time.sleep(0.1)
+    raise TimeoutError("the server didn't start")
+
+
+def add_account(name, role):
+    account = call(ADMIN, "POST", "/accounts", {"name": name, "role": role}, 201)
+    return call(ADMIN, "POST", f"/accounts/{account['id']}/token", expect=201)["token"]
+
+
+def key(kind, number):
+    return f"{kind}-{number}-".ljust(64, "x")
+
+
+def chain(number, is_long):
+    """A customer with an order, an overdue invoice and a case."""
+    return [
+        {
+            "key": key(kind, number),
+            "parent": key(KINDS[at - 1], number) if at else None,
+            "title": "\U0001f9fe" * 200 if is_long else "Short",
+            "notes": "n" * 2000 if is_long else "",
+            "opened_on": str(MASTER_DAY - datetime.timedelta(40 - at)),
+            "due_on": str(MASTER_DAY - datetime.timedelta(10)) if kind == "invoice" else None,
+        }
+        for at, kind in enumerate(KINDS)
+    ]
+
+
+def batch(number):
+    """1,000 records. Those of the first 20 batches are as long as they can be."""
+    chains = range(number * 250, (number + 1) * 250)
+    return {"records": [record for each in chains for record in chain(each, number < 20)]}
+
+
+def put_story(curator, name, chains, expect=204):
+    body = {"title": name, "records": [key("case", number) for number in chains]}
+    call(curator, "PUT", f"/stories/{name}", body, expect, "save a story")
+
+
+def all_records(presenter, demo):
+    records, after = [], ""
+    while after is not None:
+        page = call(presenter, "GET", f"{demo}/records?limit=200&after={after}", label="list")
+        records += page["items"]
+        after = page.get("next")
+    return records
+
+
+def fill_master(curator):
+    call(curator, "PUT", "/master", {"day": str(MASTER_DAY)}, 204)
+    for number in range(100):
+        call(curator, "POST", "/master/records", batch(number), label="save a batch")
+    call(curator, "POST", "/master/records", batch(100), 409)
+
+    for number in range(20):
+        put_story(curator, f"large-{number}", range(number * 250, (number + 1) * 250))
+    for number in range(980):
+        put_story(curator, f"small-{number}", range(5000 + number * 5, 5005 + number * 5))
+    put_story(curator, "one-too-many", [0], 409)
+
+
+def largest_demo(curator, presenter):
+    body = {"name": "Large", "size_limit": 5000, "stories": [f"large-{n}" for n in range(20)]}
+    made = call(presenter, "POST", "/demos", body, 201, "make the largest demo")
+    assert [story["status"] for story in made["stories"]] == ["included"] * 5 + ["too_large"] * 15
+    demo = f"/demos/{made['id']}"
+
+    pinned = [key("case", number) for number in range(0, 1250, 5)]
+    for each in pinned:
+        call(presenter, "PUT", f"{demo}/records/{each}/pin", expect=204, label="pin")
+
+    changed = batch(0)
+    for record in changed["records"]:
+        record["cents"] = 1
+    call(curator, "POST", "/master/records", changed, label="change a batch")
+    assert call(curator, "GET", "/stale-demos")["items"][0]["changed_stories"] == ["large-0"]
+
+    after = call(presenter, "POST", f"{demo}/reset", label="reset the largest demo")
+    records = all_records(presenter, demo)
+    assert len(records) == after["size"] == 5000
+    assert {record["key"] for record in records if record["is_pinned"]} == set(pinned)
+    assert sum("cents" in record for record in records) == 800  # The other 200 were kept.
+    due = str(datetime.date.fromisoformat(after["day"]) - datetime.timedelta(10))
+    assert sum(record["is_overdue"] and record["due_on"] == due for record in records) == 1250
+    call(presenter, "DELETE", demo, expect=204, label="delete the largest demo")
+
+
+def hold_meetings(presenter):
+    """Makes as many demos as a presenter may have, and checks that resets keep their pins."""
+    body = {"name": "Small", "size_limit": 100, "stories": [f"small-{n}" for n in range(5)]}
+    for number in range(100):
+        made = call(presenter, "POST", "/demos", body, 201, "make a demo among many")
+        if number % 5 == 0:
+            demo = f"/demos/{made['id']}"
+            invoice = f"{demo}/records/{key('invoice', 5000)}"
+            call(presenter, "PATCH", invoice, {"cents": number}, 204)
+            call(presenter, "PUT", f"{invoice}/pin", expect=204)
+            call(presenter, "POST", f"{demo}/reset", label="reset a demo among many")
+            assert call(presenter, "GET", invoice)["cents"] == number
+    call(presenter, "POST", "/demos", body, 409)
+
+
+def many_at_once(curator):
+    presenters = [add_account(f"presenter {n}", "presenter") for n in range(8)]
+    with concurrent.futures.ThreadPoolExecutor(len(presenters)) as pool:
+        meetings = [pool.submit(hold_meetings, presenter) for presenter in presenters]
+        for cents in range(20):
+            change = {"records": [chain(5000, False)[0] | {"cents": cents}]}
+            call(curator, "POST", "/master/records", change, label="change a record among many")
+            time.sleep(0.1)
+        for meeting in meetings:
+            meeting.result()
+
+    call(curator, "DELETE", "/stories/small-1", expect=204)
+    stale = call(curator, "GET", "/stale-demos?limit=200&story=small-1", label="list stale demos")
+    assert len(stale["items"]) == 200
+
+
+def main():
+    with open("server.log", "w") as log:
+        environment = os.environ | {"ADMIN_TOKEN": ADMIN}
+        server = subprocess.Popen([os.environ["PROGRAM"]], env=environment, stderr=log)
+    try:
+        wait_until_up()
+        curator = add_account("cy", "curator")
+        fill_master(curator)
+        largest_demo(curator, add_account("ann", "presenter"))
+        many_at_once(curator)
+    except BaseException:
+        with open("server.log") as log:
+            print("".join(log.readlines()[-20:]))
+        raise
+    finally:
+        server.terminate()
+        server.wait()
+        for label, seconds in slowest.items():
+            print(f"{seconds:6.2f} s  {label}")
+
+
+main()
