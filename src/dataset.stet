@@ -20,12 +20,21 @@ pub fn Dataset.empty(day: Date) -> Dataset {
 }
 
 // Returns none if one of the records refers to a key that none of them has.
-pub fn Dataset.of(day: Date, take list: List<Record>) -> Dataset? {
-  var records = Map<RecordKey, Record>()
-  for each in take list {
-    invariant every key, held in records { held.key == key }
+pub fn Dataset.of(day: Date, list: [Record]) -> Dataset? {
+  claim if result is some(made) {
+    made.day == day and every each in list { made.records.has(each.key) }
+  }
 
-    records.put(copy each.key, each)
+  claim if result is some(made) {
+    every _, each in made.records { list.has(each) }
+  }
+
+  var records = Map<RecordKey, Record>()
+  for at, each in list {
+    invariant every key, held in records { held.key == key and list.has(held) }
+    invariant every earlier in list[..at] { records.has(earlier.key) }
+
+    records[each.key] = each
   }
 
   for _, each in records {

@@ -8,7 +8,8 @@ pub data Plan {
   is_included: List<Bool>,  // For each story, in the order given.
 }
 
-// Keeps the pinned records and all that they require, and then adds the stories afresh.
+// Keeps the pinned records and all that they require, and then adds each story that fits. One
+// that's left out doesn't stop a later, smaller one. Everything is moved to `today`.
 pub fn reset(
   demo: Dataset,
   pinned: [RecordKey],
@@ -16,6 +17,10 @@ pub fn reset(
   limit: Int,
   today: Date,
 ) -> Plan {
+  claim if succeeds {
+    result.tenant.day == today and result.is_included.size == stories.size
+  }
+
   claim if succeeds and demo.records.size <= limit { result.tenant.records.size <= limit }
 
   // However many references away a record is from a pinned one, it's there as the presenter left
@@ -25,6 +30,32 @@ pub fn reset(
       every steps: Size {
         if follow(demo, pin, steps) is some(key) { holds_copy(result.tenant, demo, key) }
       }
+    }
+  }
+
+  // A story that's included has all of its records.
+  claim if succeeds {
+    every at, story in stories {
+      if result.is_included[at] {
+        every key, _ in story.records { result.tenant.records.has(key) }
+      }
+    }
+  }
+
+  // Every record that isn't kept is a true copy from an included story. So no other edit survives,
+  // and an omitted story leaves no part of itself.
+  claim if succeeds {
+    every key, _ in result.tenant.records {
+      demo.slice(pinned).records.has(key) or any at in 0..stories.size {
+        result.is_included[at] and holds_copy(result.tenant, stories[at], key)
+      }
+    }
+  }
+
+  // A story is only left out if the tenant would be over its limit with it.
+  claim if succeeds {
+    every at, story in stories {
+      result.is_included[at] or size_with(result.tenant, story) > limit
     }
   }
 
@@ -38,52 +69,11 @@ pub fn reset(
     slice_is_closed(demo, kept, pin, steps)
   }
 
-  fill(kept, stories, limit, today)
-}
-
-// Starts from the records that are kept, and then adds each story that fits. A story that's left
-// out doesn't stop a later, smaller one. Everything is moved to `today`.
-fn fill(kept: Dataset, stories: [Dataset], limit: Int, today: Date) -> Plan {
-  claim if succeeds {
-    result.tenant.day == today and result.is_included.size == stories.size
-  }
-
-  claim if succeeds and kept.records.size <= limit { result.tenant.records.size <= limit }
-
-  claim if succeeds {
-    every key, _ in kept.records { holds_copy(result.tenant, kept, key) }
-  }
-
-  // A story that's included has all of its records.
-  claim if succeeds {
-    every at, story in stories {
-      if result.is_included[at] {
-        every key, _ in story.records { result.tenant.records.has(key) }
-      }
-    }
-  }
-
-  // Every other record is a true copy from an included story, so an omitted one leaves no part.
-  claim if succeeds {
-    every key, _ in result.tenant.records {
-      kept.records.has(key) or any at in 0..stories.size {
-        result.is_included[at] and holds_copy(result.tenant, stories[at], key)
-      }
-    }
-  }
-
-  // A story is only left out if the tenant would be over its limit with it.
-  claim if succeeds {
-    every at, story in stories {
-      result.is_included[at] or size_with(result.tenant, story) > limit
-    }
-  }
-
   var tenant = kept.moved_to(today), is_included = List<Bool>()
   for done, story in stories {
     invariant tenant.day == today and is_included.size == done
-    invariant if kept.records.size <= limit { tenant.records.size <= limit }
-    invariant every key, _ in kept.records { holds_copy(tenant, kept, key) }
+    invariant if demo.records.size <= limit { tenant.records.size <= limit }
+    invariant every key, _ in kept.records { holds_copy(tenant, demo, key) }
     invariant every at in 0..done {
       if is_included[at] {
         every key, _ in stories[at].records { tenant.records.has(key) }
