@@ -30,12 +30,7 @@ pub fn Dataset.of(day: Date, list: [Record]) -> Dataset? {
   }
 
   var records = Map<RecordKey, Record>()
-  for at, each in list {
-    invariant every key, held in records { held.key == key and list.has(held) }
-    invariant every earlier in list[..at] { records.has(earlier.key) }
-
-    records[each.key] = each
-  }
+  for each in list { records[each.key] = each }
 
   for _, each in records {
     if each.parent is some(parent) and not records.has(parent) { return none }

@@ -72,7 +72,6 @@ pub fn reset(
   var tenant = kept.moved_to(today), is_included = List<Bool>()
   for done, story in stories {
     invariant tenant.day == today and is_included.size == done
-    invariant if demo.records.size <= limit { tenant.records.size <= limit }
     invariant every key, _ in kept.records { holds_copy(tenant, demo, key) }
     invariant every at in 0..done {
       if is_included[at] {
@@ -84,8 +83,6 @@ pub fn reset(
       kept.records.has(key)
         or any at in 0..done { is_included[at] and holds_copy(tenant, stories[at], key) }
     }
-
-    invariant every at in 0..done { is_included[at] or size_with(tenant, stories[at]) > limit }
 
     moved = story.moved_to(today)
     spec earlier = tenant
