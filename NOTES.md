@@ -24,3 +24,24 @@
 6. Nobody else can read or change my demo's records, and nothing that I do changes the master.
 7. As a curator, I see each live demo that uses a story which has changed since it was copied, and
    no others.
+
+## Other rules
+
+- The master's day has to be set before it gets records, and can't change while it has any.
+- A record is overdue from the day after `due_on` until `closed_on`. A demo's records are judged by
+  the real date, so more of them fall due as days pass between resets.
+- Stories are tried in the order chosen, after the kept records, at every reset. One that's left out
+  doesn't stop a later one, and a demo that no story fits is made empty.
+- A kept record stays even if its story is left out or deleted. It stands in for the master's record
+  with the same key, so a curator's change to that doesn't reach the demo while it's kept.
+- A reset copies stories as they are now, and takes the demo off the stale list.
+- A story changes when the records that it needs change, even if they're changed back, or when it's
+  deleted. Its title and description don't count. A story that a demo left out doesn't make it stale.
+- A curator sees a stale demo's name, presenter, day and changed stories, and none of its records.
+- A record can't be deleted while another refers to it, a story lists it or it's pinned. Its key
+  can't be changed. A presenter's own records count toward the demo's limit.
+- A date has to be within 100 years of the master's day, or of the demo's, and the master's day in the
+  years 1900 to 2999.
+- Quotas: 100,000 master records, 1,000 in a batch; 1,000 stories, each listing up to 250 records; 100
+  demos for each presenter, each of up to 20 stories and 5,000 records. A key or a story's name has up
+  to 64 characters, a title 200, and notes or a description 2,000 bytes.
