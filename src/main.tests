@@ -430,6 +430,128 @@ test "a pinned record outlasts its story and its original" {
   })
 }
 
+// ## Days passing
+
+// Saves the master and the story of README.md's example, and returns their curator.
+fn set_up_dispute() -> TestClient {
+  curator = add_account("cy", :curator)
+  expect curator.put("/master", `{"day":"2024-03-10"}`).status() == 204
+  expect save(curator, [
+    Record { ..sample("customer-acme"), title: "Acme Tools" },
+    Record { ..sample("order-1"), title: "40 anvils" },
+    Record { ..sample("invoice-1"), title: "Invoice 1", cents: 480_000 },
+    Record { ..sample("case-1"), title: "Wrong tax rate", due_on: none },
+  ]).int_at("added") == 4
+  expect put_story(curator, "dispute", ["case-1"]).status() == 204
+  curator
+}
+
+// A record's dates as its presenter reads them, and whether it's overdue.
+fn dates(presenter: TestClient, demo: Str, key: Str) -> Text {
+  reply = presenter.get("{demo}/records/{key}")
+  shown = json.decode<Record>(reply.body)
+  var text = "opened {shown.opened_on}"
+  if shown.due_on is some(date) { text.add(", due {date}") }
+  if shown.closed_on is some(date) { text.add(", closed {date}") }
+  if reply.json_at("is_overdue") == "true" { text.add(", overdue") }
+  text
+}
+
+test "an invoice that's paid and pinned in a week-old demo stays paid through resets" {
+  with_server(() => {
+    (_, ann) = (set_up_dispute(), add_account("ann", :presenter))
+    demo = demo_of(ann, ["dispute"])
+
+    let_days_pass(7)
+    expect dates(ann, demo, "invoice-1") == "opened 2027-01-27, due 2027-02-26, overdue"
+    expect ann.get(demo).text_at("day") == "2027-03-01"
+    expect ann.patch("{demo}/records/invoice-1", `{"closed_on":"2027-03-08"}`).status() == 204
+    expect pin(ann, demo, "invoice-1").status() == 204
+    for _ in 0..2 {
+      expect dates(ann, demo, "invoice-1") == "opened 2027-01-27, due 2027-02-26, closed 2027-03-08"
+      expect reset(ann, demo).text_at("day") == "2027-03-08"
+    }
+
+    let_days_pass(3)
+    for _ in 0..2 {
+      expect dates(ann, demo, "invoice-1") == "opened 2027-01-30, due 2027-03-01, closed 2027-03-11"
+      expect dates(ann, demo, "order-1") == "opened 2027-01-15"
+      expect reset(ann, demo).text_at("day") == "2027-03-11"
+    }
+  })
+}
+
+test "an invoice that's due in two days still is a week later" {
+  with_server(() => {
+    (cy, ann) = (set_up_dispute(), add_account("ann", :presenter))
+    due_soon = Record {
+      ..sample("invoice-2"),
+      parent: "order-1",
+      due_on: samples.date("2024-03-12"),
+    }
+
+    expect save(cy, [due_soon]).int_at("added") == 1
+    expect put_story(cy, "dispute", ["case-1", "invoice-2"]).status() == 204
+    demo = demo_of(ann, ["dispute"])
+
+    let_days_pass(7)
+    expect dates(ann, demo, "invoice-2") == "opened 2027-03-03, due 2027-03-10"
+    invoices = ann.get("{demo}/records?kind=invoice")
+    expect listed(invoices, "items", "due_on") == "2027-02-26 2027-03-10"
+    expect listed(invoices, "items", "is_overdue") == "true false"
+  })
+}
+
+test "a date reads back as it was sent on that day, and then moves with the others" {
+  with_server(() => {
+    (_, ann) = (set_up_dispute(), add_account("ann", :presenter))
+    demo = demo_of(ann, ["dispute"])
+
+    let_days_pass(7)
+    added = Record {
+      key: "case-9",
+      parent: "invoice-1",
+      title: "Call back",
+      opened_on: samples.date("2027-03-08"),
+      due_on: samples.date("2027-03-09"),
+    }
+
+    expect ann.post("{demo}/records", json.encode(added)).status() == 201
+    expect pin(ann, demo, "case-9").status() == 204
+    expect ann.patch("{demo}/records/order-1", `{"title":"50 anvils"}`).status() == 204
+    for _ in 0..2 {
+      expect dates(ann, demo, "case-9") == "opened 2027-03-08, due 2027-03-09"
+      expect dates(ann, demo, "order-1") == "opened 2027-01-12"
+      expect ann.get("{demo}/records/order-1").text_at("title") == "50 anvils"
+      expect reset(ann, demo).status() == 200
+    }
+
+    let_days_pass(12)
+    expect dates(ann, demo, "case-9") == "opened 2027-03-20, due 2027-03-21"
+  })
+}
+
+test "the limit of 100 years counts from today, and a date at the limit stays within it" {
+  with_server(() => {
+    (_, ann) = (set_up_dispute(), add_account("ann", :presenter))
+    demo = demo_of(ann, ["dispute"])
+    case = "{demo}/records/case-1"
+
+    let_days_pass(7)
+    for text in ["0000-01-01", "1927-03-07", "2127-03-10", "9999-12-31"] {
+      expect refusal(ann.patch(case, json.object().text("due_on", text).finish()))
+        == "422 date_too_far"
+      added = Record { ..sample("order-2"), opened_on: samples.date(text) }
+      expect refusal(ann.post("{demo}/records", json.encode(added))) == "422 date_too_far"
+    }
+
+    expect ann.patch(case, `{"opened_on":"1927-03-08","due_on":"2127-03-09"}`).status() == 204
+    let_days_pass(1)
+    expect ann.patch(case, `{"title":"Slow"}`).status() == 204
+    expect dates(ann, demo, "case-1") == "opened 1927-03-09, due 2127-03-10"
+  })
+}
+
 // ## Stale demos
 
 // Each stale demo's id and changed stories.
