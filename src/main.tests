@@ -4,12 +4,15 @@ import json
 import keys { FakeKeys }
 import sql { Sql }
 import tasks
+import time { Date, days_between }
 import server/access_test { Customer }
 import server/db { Schema }
 import server/request_search
-import server/scenarios { Reply, TestClient, anonymous, as_user, day, kill, start, wait }
+import server/scenarios {
+  Reply, TestClient, anonymous, as_user, day, kill, move_clock, start, wait,
+}
 import server/test_db
-import ./record { Record, Title }
+import ./record { Record, RecordKey, Title }
 import ./samples
 
 with scenarios
@@ -448,7 +451,10 @@ fn set_up_dispute() -> TestClient {
 
 // A record's dates as its presenter reads them, and whether it's overdue.
 fn dates(presenter: TestClient, demo: Str, key: Str) -> Text {
-  reply = presenter.get("{demo}/records/{key}")
+  dates_in(presenter.get("{demo}/records/{key}"))
+}
+
+fn dates_in(reply: Reply) -> Text {
   shown = json.decode<Record>(reply.body)
   var text = "opened {shown.opened_on}"
   if shown.due_on is some(date) { text.add(", due {date}") }
@@ -549,6 +555,115 @@ test "the limit of 100 years counts from today, and a date at the limit stays wi
     let_days_pass(1)
     expect ann.patch(case, `{"title":"Slow"}`).status() == 204
     expect dates(ann, demo, "case-1") == "opened 1927-03-09, due 2127-03-10"
+  })
+}
+
+// ## A model of a demo's dates
+// It holds each date as a number of days from today, so days passing do nothing to it.
+
+// Each of these records requires those before it.
+const chain: List<RecordKey> = ["customer-acme", "order-1", "invoice-1", "case-1"]
+type Link = Int where 0 <= it < 4
+
+type Offset = Int where -3 <= it <= 3
+data Offsets { opened: Int, due: Int? = none, closed: Int? = none }
+
+// Those of the dispute, in the chain's order.
+const master_offsets: List<Offsets> = [
+  Offsets { opened: -1_028 },
+  Offsets { opened: -55 },
+  Offsets { opened: -40, due: -10 },
+  Offsets { opened: -2 },
+]
+
+fn from_today(days: Int) -> Date {
+  time.date(Clock.now()).plus_days(days) else panic("in the calendar")
+}
+
+fn Offsets.text(self) -> Text {
+  var text = "opened {from_today(@opened)}"
+  if @due is some(days) { text.add(", due {from_today(days)}") }
+  if @closed is some(days) { text.add(", closed {from_today(days)}") }
+  is_closed = @closed is some(closed) and closed <= 0
+  if @due is some(due) and due < 0 and not is_closed { text.add(", overdue") }
+  text
+}
+
+type DateStep =
+  | pass_hours(u8)
+  | set_opened(Link, Offset)
+  | set_due(Link, Offset)
+  | set_closed(Link, Offset)
+  | edit_notes(Link)
+  | add_case_again(Offset)
+  | toggle_pin(Link)
+  | reset
+
+fn send_date(presenter: TestClient, path: Str, field: Str, days: Int) {
+  expect presenter.patch(path, json.object().put(field, from_today(days)).finish()).status() == 204
+}
+
+test "only an edit or a reset changes how far a date is from today" (steps: [DateStep; 24]) {
+  set_time_limit(2m)
+  with_server(() => {
+    (_, ann) = (set_up_dispute(), add_account("ann", :presenter))
+    demo = demo_of(ann, ["dispute"])
+    paths = chain.map(key => "{demo}/records/{key}")
+    var model = copy master_offsets, is_pinned = [false; 4], last_reset = from_today(0)
+    for step in steps {
+      match step {
+        :pass_hours(hours) => move_clock(1h * Int(hours))
+        :set_opened(at, days) => {
+          send_date(ann, paths[at], "opened_on", days)
+          model[at].opened = days
+        }
+        :set_due(at, days) => {
+          send_date(ann, paths[at], "due_on", days)
+          model[at].due = days
+        }
+        :set_closed(at, days) => {
+          send_date(ann, paths[at], "closed_on", days)
+          model[at].closed = days
+        }
+        :edit_notes(at) => expect ann.patch(paths[at], `{"notes":"edited"}`).status() == 204
+        :add_case_again(days) => if not is_pinned[3] {
+          added = Record { ..sample("case-1"), opened_on: from_today(0), due_on: from_today(days) }
+          expect ann.delete(paths[3]).status() == 204
+          expect ann.post("{demo}/records", json.encode(added)).status() == 201
+          model[3] = Offsets { opened: 0, due: days }
+        }
+        :toggle_pin(at) => {
+          reply = if is_pinned[at] {
+            ann.delete("{paths[at]}/pin")
+          } else {
+            pin(ann, demo, chain[at])
+          }
+
+          expect reply.status() == 204
+          is_pinned[at] = not is_pinned[at]
+        }
+        :reset => {
+          before = paths.map(path => ann.get(path).body)
+          expect reset(ann, demo).status() == 200
+          last_reset = from_today(0)
+          for at, path in paths {
+            if is_pinned[at..].has(true) {
+              expect ann.get(path).body == before[at]
+            } else {
+              model[at] = master_offsets[at]
+            }
+          }
+        }
+      }
+
+      expect ann.get(demo).text_at("day") == "{last_reset}"
+      list = ann.get("{demo}/records")
+      for at, path in paths {
+        alone = ann.get(path)
+        expect dates_in(alone) == model[at].text()
+        expect list.body.contains(alone.body)
+      }
+    }
   })
 }
 
