@@ -2,23 +2,15 @@
 
 ## Open questions about the spec
 
-- **Does a reset move a pinned record's dates?** Here it does, by the days since the demo was made or
-  last reset. Left where they were, they would drift away from the fresh records that they're related
-  to. Nothing else in a kept record changes. That goes for a date that the presenter typed too, which
-  in a week-old demo moves by a week, and may land in the future. So a reset with `keep_dates=true`
-  moves nothing, and copies the fresh records to the demo's old day.
-- **Is a record that a pinned one requires kept as the presenter left it, or copied afresh?** It's
-  kept as it was left, since the pinned edit may depend on it.
-- **Whose "today"?** The date in UTC.
-- **What does the size limit count?** Records, each once, however many stories share it.
-- **When does a demo stop being live?** When its presenter deletes it. Demos don't expire.
+None.
 
 ## Rules that must always hold
 
 1. My demo never refers to a record in the master or in another tenant, or to one that's missing.
 2. The days between any two dates in my demo are exactly those in the master, and what was overdue
-   there is overdue today.
-3. A reset keeps every record that I pinned, and all that it requires.
+   there is overdue today. Days passing never change the days between its dates, or what's overdue.
+3. A reset keeps every record that I pinned, and all that it requires. Each reads exactly the same
+   just after the reset as just before it.
 4. A story is in my demo whole or not at all, and it's only left out if it can't fit.
 5. My demo never holds more records than the limit that I chose.
 6. Nobody else can read or change my demo's records, and nothing that I do changes the master.
@@ -28,8 +20,9 @@
 ## Other rules
 
 - The master's day has to be set before it gets records, and can't change while it has any.
-- A record is overdue from the day after `due_on` until `closed_on`. A demo's records are judged by
-  the real date, so more of them fall due as days pass between resets.
+- A record is overdue from the day after `due_on` until `closed_on`.
+- The size limit counts records, each once, however many stories share it.
+- A demo is live until its presenter deletes it.
 - Stories are tried in the order chosen, after the kept records, at every reset. One that's left out
   doesn't stop a later one, and a demo that no story fits is made empty.
 - A kept record stays even if its story is left out or deleted. It stands in for the master's record
@@ -40,8 +33,8 @@
 - A curator sees a stale demo's name, presenter, day and changed stories, and none of its records.
 - A record can't be deleted while another refers to it, a story lists it or it's pinned. Its key
   can't be changed. A presenter's own records count toward the demo's limit.
-- A date has to be within 100 years of the master's day, or of the demo's, and the master's day in the
-  years 1900 to 2999.
+- A date has to be within 100 years of the master's day, or in a demo of today, and the master's day
+  in the years 1900 to 2999.
 - Quotas: 100,000 master records, 1,000 in a batch; 1,000 stories, each listing up to 250 records; 100
   demos for each presenter, each of up to 20 stories and 5,000 records. A key or a story's name has up
   to 64 characters, a title 200, and notes or a description 2,000 bytes.

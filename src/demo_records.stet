@@ -14,7 +14,7 @@ import ./requests { Paging, RecordFilter }
 
 pub fn add_routes(edit router: http.Router<Text>) {
   router.query("GET /demos/:id/records", list_records)
-  router.read("GET /demos/:id/records/:key", show_record)
+  router.query("GET /demos/:id/records/:key", show_record)
   router.change("POST /demos/:id/records", add_record)
   router.change("PATCH /demos/:id/records/:key", edit_record)
   router.change("DELETE /demos/:id/records/:key", delete_record)
@@ -29,12 +29,13 @@ Stored is Row { keyed_by = ["key"] }
 
 data RecordView is Json { kind: Kind, record: Flat<Record>, is_pinned: Bool, is_overdue: Bool }
 
-fn Stored.view(self, today: Date) -> RecordView {
+fn Stored.view(self, demo: Demo, today: Date) -> RecordView {
+  shown = demo.shown(@record, today)
   RecordView {
-    kind: @record.kind(),
-    record: Flat(@record),
+    kind: shown.kind(),
+    record: Flat(shown),
     is_pinned: @is_pinned,
-    is_overdue: @record.is_overdue(today),
+    is_overdue: shown.is_overdue(today),
   }
 }
 
@@ -48,31 +49,33 @@ fn list_records(
   pins: PinFilter,
   paging: Paging,
 ) -> Page<RecordView> {
-  _ = demos.find(presenter, edit tx, id)
+  demo = demos.find(presenter, edit tx, id)
 
   var rows = access.own_records(presenter, id).where("starts_with(key, {filter.key_prefix()})")
   if pins.is_pinned is some(is_pinned) { rows = rows.where("is_pinned = {is_pinned}") }
   page = tx.page<Stored>(rows, "key", paging.page())
   today = demos.today()
-  Page { items: page.items.map(stored => stored.view(today)), next: page.next }
+  Page { items: page.items.map(stored => stored.view(demo, today)), next: page.next }
 }
 
-fn show_record(presenter: SignedIn<Text>, id: Int, key: RecordKey) -> RecordView {
-  error.found(db.find<Stored>(access.own_records(presenter, id), key)).view(demos.today())
+fn show_record(presenter: SignedIn<Text>, edit tx: Tx, id: Int, key: RecordKey) -> RecordView {
+  demo = demos.find(presenter, edit tx, id)
+  error.found(tx.find<Stored>(access.own_records(presenter, id), key)).view(demo, demos.today())
 }
 
 // ## Editing
 
 // The parent is only looked for in this demo.
-fn check_in_demo(presenter: SignedIn<Text>, edit tx: Tx, demo: Demo, new: Record) {
+fn check_in_demo(presenter: SignedIn<Text>, edit tx: Tx, demo: Demo, new: Record, today: Date) {
   records = access.own_records(presenter, demo.id.value)
   has_parent = new.parent is some(parent) and tx.find<Record>(records, parent) is not none
-  requests.check_record(new, demo.day, has_parent)
+  requests.check_record(new, today, has_parent)
 }
 
 fn add_record(presenter: SignedIn<Text>, edit tx: Tx, id: Int, new: Record) -> http.Response {
   demo = demos.find(presenter, edit tx, id)
-  check_in_demo(presenter, edit tx, demo, new)
+  today = demos.today()
+  check_in_demo(presenter, edit tx, demo, new, today)
 
   records = access.own_records(presenter, id)
   if tx.find<Record>(records, new.key) is not none {
@@ -83,7 +86,7 @@ fn add_record(presenter: SignedIn<Text>, edit tx: Tx, id: Int, new: Record) -> h
     fail error.conflict("the demo is at its limit of {demo.size_limit} records", code: "demo_full")
   }
 
-  tx.insert(records, new)
+  tx.insert(records, demo.to_store(new, today))
   http.empty(201)
 }
 
@@ -97,13 +100,14 @@ fn edit_record(
   demo = demos.find(presenter, edit tx, id)
   records = access.own_records(presenter, id)
   before = error.found(tx.find<Record>(records, key))
-  after = patch.applied_to(before)
+  today = demos.today()
+  after = patch.applied_to(demo.shown(before, today))
   if after.key != key {
     fail error.with_field(error.new(422, "can't be changed", code: "key_is_fixed"), "key")
   }
 
-  check_in_demo(presenter, edit tx, demo, after)
-  tx.save(records, before, after)
+  check_in_demo(presenter, edit tx, demo, after, today)
+  tx.save(records, before, demo.to_store(after, today))
 }
 
 fn delete_record(presenter: SignedIn<Text>, edit tx: Tx, id: Int, key: RecordKey) {

@@ -2,7 +2,7 @@
 import error
 import json { Json }
 import sql { Row }
-import time { Date }
+import time { Date, days_between }
 import server/db { Page, Tx }
 import server/http { Created, SignedIn }
 import server/row
@@ -11,7 +11,7 @@ import server/verbs { Verbs }
 import ./access { Demos }
 import ./dataset { Dataset }
 import ./plan { Plan }
-import ./record { Record, RecordKey, Title }
+import ./record { Record, RecordKey, Title, is_moved }
 import ./requests { Paging }
 import ./stories { StoryName }
 
@@ -33,11 +33,30 @@ pub data Demo {
   id: Id<Demos>,
   name: Text,
   size_limit: Int,
-  day: Date,  // The day that its dates were last moved to.
+  day: Date,  // When it was made or last reset.
 }
 
 pub Demo is Json
 pub Demo is Row
+
+// A demo's dates are stored as of its day, but its presenter reads and sends them as of today. So
+// each record goes through one of these two, and a request takes `today` from the clock just once.
+
+pub fn Demo.shown(self, stored: Record, today: Date) -> Record {
+  claim if succeeds { is_moved(result, stored, days_between(@day, today)) }
+
+  stored.moved(days_between(@day, today)) catch _ { fail near_end_of_calendar() }
+}
+
+pub fn Demo.to_store(self, sent: Record, today: Date) -> Record {
+  claim if succeeds { is_moved(sent, result, days_between(@day, today)) }
+
+  sent.moved(days_between(today, @day)) catch _ { fail near_end_of_calendar() }
+}
+
+fn near_end_of_calendar() -> error.Error {
+  error.other("the clock is near the end of the calendar")
+}
 
 // Someone else's demo gets 404, as if it didn't exist.
 pub fn find(presenter: SignedIn<Text>, edit tx: Tx, id: Int) -> Demo {
@@ -124,12 +143,10 @@ fn delete_demo(presenter: SignedIn<Text>, edit tx: Tx, id: Int) {
 
 // ## Resetting
 
-data ResetOptions is http.Query { keep_dates: Bool = false }
-
-fn reset_demo(presenter: SignedIn<Text>, edit tx: Tx, id: Int, options: ResetOptions) -> DemoView {
+fn reset_demo(presenter: SignedIn<Text>, edit tx: Tx, id: Int) -> DemoView {
   demo = find(presenter, edit tx, id)
   names = chosen_stories(presenter, edit tx, id).map(chosen => copy chosen.name)
-  refill(presenter, edit tx, demo, names, if options.keep_dates { demo.day } else { today() })
+  refill(presenter, edit tx, demo, names, today())
   show_demo(presenter, edit tx, id)
 }
 
@@ -156,7 +173,7 @@ fn refill(presenter: SignedIn<Text>, edit tx: Tx, demo: Demo, names: [StoryName]
   Plan { tenant, is_included } = plan.reset(current, pinned, slices, demo.size_limit, day) catch e {
     match e {
       dataset.NoSuchRecord(_) => panic("a pinned record is in its demo")
-      record.OutsideCalendar(_) => fail error.other("the clock is near the end of the calendar")
+      record.OutsideCalendar(_) => fail near_end_of_calendar()
     }
   }
 

@@ -284,10 +284,10 @@ test "a demo's dates are as far from today as the master's are from its day" {
     expect listed(invoices, "items", "due_on") == "2027-02-19 2027-03-06"
     expect listed(invoices, "items", "is_overdue") == "true false"
 
-    // The case is due today.
-    expect ann.get("{demo}/records/case-1").json_at("is_overdue") == "false"
+    // The case is due today, whichever day that is.
+    expect dates(ann, demo, "case-1") == "opened 2027-02-27, due 2027-03-01"
     let_days_pass(1)
-    expect ann.get("{demo}/records/case-1").json_at("is_overdue") == "true"
+    expect dates(ann, demo, "case-1") == "opened 2027-02-28, due 2027-03-02"
   })
 }
 
@@ -381,20 +381,15 @@ test "a reset keeps a pinned record and what it requires, as they were left" {
   })
 }
 
-test "a later reset moves kept and fresh records together, or neither" {
+test "a later reset moves kept and fresh records together, even if it's asked not to" {
   with_server(() => {
     (_, ann) = (set_up_stories(), add_account("ann", :presenter))
     demo = demo_of(ann, ["complaint"])
     expect ann.patch("{demo}/records/invoice-1", `{"closed_on":"2027-02-25"}`).status() == 204
     expect pin(ann, demo, "invoice-1").status() == 204
-    before = ann.get("{demo}/records?kind=invoice").body
 
     let_days_pass(10)
-    expect ann.post("{demo}/reset?keep_dates=true", "").text_at("day") == "2027-03-01"
-    expect ann.get("{demo}/records?kind=invoice").body == before
-    expect ann.get("{demo}/records/case-1").text_at("opened_on") == "2027-02-27"
-
-    expect reset(ann, demo).text_at("day") == "2027-03-11"
+    expect ann.post("{demo}/reset?keep_dates=true", "").text_at("day") == "2027-03-11"
     opened = listed(ann.get("{demo}/records"), "items", "opened_on")
     expect opened == "2027-03-09 2024-05-17 2027-01-30 2027-01-15"
     invoice = ann.get("{demo}/records/invoice-1")

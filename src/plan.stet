@@ -1,7 +1,7 @@
 // Decides what a demo holds after a reset. A new demo is the reset of an empty one.
 import time { Date, days_between }
 import ./dataset { Dataset, size_with }
-import ./record { RecordKey, is_moved }
+import ./record { Record, RecordKey, is_moved }
 
 pub data Plan {
   tenant: Dataset,
@@ -105,6 +105,21 @@ spec fn holds_copy(tenant: Dataset, source: Dataset, key: RecordKey) -> Bool {
   tenant.records.get(key) is some(copied)
     and source.records.get(key) is some(original)
     and is_moved(copied, original, days_between(source.day, tenant.day))
+}
+
+// A demo's records are read moved from its day to today. On the day of a reset or any other, a kept
+// record then reads just as it would have without the reset.
+pub proof fn kept_reads_the_same(demo: Dataset, tenant: Dataset, key: RecordKey, today: Date) {
+  require holds_copy(tenant, demo, key)
+
+  claim every before: Record {
+    every after: Record {
+      if is_moved(before, demo.records[key], days_between(demo.day, today))
+          and is_moved(after, tenant.records[key], days_between(tenant.day, today)) {
+        after == before
+      }
+    }
+  }
 }
 
 // The key that's reached from `start` by following this many references.
