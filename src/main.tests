@@ -729,6 +729,87 @@ test "a story changes when it gains or loses records, or is deleted" {
   })
 }
 
+// ## Old copies
+
+fn title_in(presenter: TestClient, demo: Str, key: Str) -> Text {
+  presenter.get("{demo}/records/{key}").text_at("title")
+}
+
+fn in_master(curator: TestClient, key: Str) -> Record {
+  json.decode<Record>(curator.get("/master/records/{key}").body)
+}
+
+test "a demo stays stale until a reset no longer keeps its old copy" {
+  with_server(() => {
+    (cy, ann) = (set_up_dispute(), add_account("ann", :presenter))
+    demo = demo_of(ann, ["dispute"])
+    expect pin(ann, demo, "case-1").status() == 204
+    expect retitle(cy, "customer-acme", "Acme Ltd").int_at("changed") == 1
+    for _ in 0..2 {
+      expect reset(ann, demo).status() == 200
+      expect title_in(ann, demo, "customer-acme") == "Acme Tools"
+      expect stale_demos(cy) == `1["dispute"]`
+        and stale_demos(cy, "?story=dispute") == `1["dispute"]`
+    }
+
+    expect ann.delete("{demo}/records/case-1/pin").status() == 204
+    expect stale_demos(cy) == `1["dispute"]`
+    expect reset(ann, demo).status() == 200
+    expect title_in(ann, demo, "customer-acme") == "Acme Ltd" and stale_demos(cy) == ""
+  })
+}
+
+test "a kept copy isn't old if its original hasn't changed, even once it's edited" {
+  with_server(() => {
+    (cy, ann) = (set_up_dispute(), add_account("ann", :presenter))
+    demo = demo_of(ann, ["dispute"])
+    expect pin(ann, demo, "order-1").status() == 204
+    changes = [Record { ..in_master(cy, "case-1"), title: "Retitled" }, in_master(cy, "order-1")]
+    expect save(cy, changes).body == `{"added":0,"changed":1,"unchanged":1}`
+    expect stale_demos(cy) == `1["dispute"]`
+
+    expect reset(ann, demo).status() == 200
+    expect title_in(ann, demo, "case-1") == "Retitled" and stale_demos(cy) == ""
+    expect ann.patch("{demo}/records/order-1", `{"title":"Edited"}`).status() == 204
+    expect reset(ann, demo).status() == 200 and stale_demos(cy) == ""
+  })
+}
+
+test "a demo is stale if a fresh record doesn't have the master's gap from an old copy" {
+  with_server(() => {
+    (cy, ann) = (set_up_dispute(), add_account("ann", :presenter))
+    demo = demo_of(ann, ["dispute"])
+    expect pin(ann, demo, "order-1").status() == 204
+    expect save(cy, [
+      Record { ..in_master(cy, "order-1"), opened_on: samples.date("2023-11-01") },
+      Record {
+        ..in_master(cy, "invoice-1"),
+        opened_on: samples.date("2023-11-16"),
+        due_on: samples.date("2023-12-16"),
+      },
+    ]).int_at("changed") == 2
+
+    expect reset(ann, demo).text_at("day") == "2027-03-01"
+    expect dates(ann, demo, "order-1") == "opened 2027-01-05"
+    expect dates(ann, demo, "invoice-1") == "opened 2026-11-06, due 2026-12-06, overdue"
+    expect stale_demos(cy) == `1["dispute"]`
+  })
+}
+
+test "an old copy that no included story needs doesn't make a demo stale" {
+  with_server(() => {
+    (cy, ann) = (set_up_dispute(), add_account("ann", :presenter))
+    demo = demo_of(ann, ["dispute"])
+    expect pin(ann, demo, "order-1").status() == 204
+    expect retitle(cy, "order-1").status() == 200 and cy.delete("/stories/dispute").status() == 204
+    expect stale_demos(cy) == `1["dispute"]`
+
+    expect listed(reset(ann, demo), "stories", "status") == "deleted"
+    expect keys_in(ann, demo) == "customer-acme order-1"
+    expect title_in(ann, demo, "order-1") == "40 anvils" and stale_demos(cy) == ""
+  })
+}
+
 // ## Several callers at once, and failures
 
 test "a pin that races a reset is either kept or refused" {
