@@ -810,6 +810,149 @@ test "an old copy that no included story needs doesn't make a demo stale" {
   })
 }
 
+// ## A model of the stale list
+// The demo and each story hold the start of the chain, so a size says which records they have.
+
+const story_names: List<Text> = ["first", "second"]
+type StoryIndex = Int where 0 <= it < 2
+
+type Origin = fresh_copy | old_copy | added
+data ModelRecord { origin: Origin, is_pinned: Bool = false }
+data ModelStory { size: Int?, is_included: Bool = false, is_listed: Bool = false }
+data StaleModel { limit: Int, stories: List<ModelStory>, records: List<ModelRecord> = [] }
+
+fn ModelStory.needs(self, at: Int) -> Bool { @size is some(size) and at < size }
+
+fn ModelStory.set_size(edit self, size: Int?) {
+  if size != @size and @is_included { @is_listed = true }
+  @size = size
+}
+
+fn StaleModel.change_original(edit self, at: Int) {
+  if at < @records.size and @records[at].origin == :fresh_copy { @records[at].origin = :old_copy }
+  for edit story in @stories {
+    if story.is_included and story.needs(at) { story.is_listed = true }
+  }
+}
+
+fn StaleModel.reset(edit self) {
+  while @records.last() is some(last) and not last.is_pinned { _ = @records.pop() }
+  first_old = @records.find_where(each => each.origin == :old_copy)
+  for edit story in @stories {
+    story.is_included = story.size is some(size) and size <= @limit
+    story.is_listed = story.is_included and first_old is some(at) and story.needs(at)
+    while story.is_included and story.needs(@records.size) {
+      @records.push(ModelRecord { origin: :fresh_copy })
+    }
+  }
+}
+
+fn StaleModel.stale_demos(self) -> Text {
+  names = story_names.filter(name => story_names.find(name) is some(at) and @stories[at].is_listed)
+  if names.is_empty() { "" } else { "1{json.encode(names)}" }
+}
+
+type StaleStep =
+  | save_original(Link, Bool)  // It has one of two titles, so it may be unchanged or changed back.
+  | recreate_originals(Link)   // This one and those after it are deleted, and added again.
+  | save_story(StoryIndex, Link)
+  | delete_story(StoryIndex)
+  | edit_record(Link)
+  | toggle_pin(Link)
+  | delete_last
+  | add_next
+  | replace_last
+
+type ModelLimit = Int where 3 <= it <= 4
+
+fn put_chain_story(curator: TestClient, story: Int, size: Int) {
+  expect put_story(curator, story_names[story], [chain[size - 1]]).status() == 204
+}
+
+fn take_step(cy: TestClient, ann: TestClient, demo: Str, edit model: StaleModel, step: StaleStep) {
+  match step {
+    :save_original(at, is_retitled) => {
+      before = in_master(cy, chain[at])
+      after = Record {
+        ..before,
+        title: if is_retitled { "Retitled" } else { sample(chain[at]).title },
+      }
+
+      expect save(cy, [after]).status() == 200
+      if after != before { model.change_original(at) }
+    }
+    :recreate_originals(from) => {
+      originals = chain[from..].map(key => in_master(cy, key))
+      for at, story in model.stories {
+        if story.needs(from) {
+          expect cy.delete("/stories/{story_names[at]}").status() == 204
+        }
+      }
+
+      for each in reverse originals {
+        expect cy.delete("/master/records/{each.key}").status() == 204
+      }
+
+      expect save(cy, originals).int_at("added") == originals.size
+      for at, story in model.stories {
+        if story.size is some(size) { put_chain_story(cy, at, size) }
+      }
+
+      for at in from..chain.size { model.change_original(at) }
+    }
+    :save_story(story, last) => {
+      put_chain_story(cy, story, last + 1)
+      model.stories[story].set_size(last + 1)
+    }
+    :delete_story(story) => if model.stories[story].size is not none {
+      expect cy.delete("/stories/{story_names[story]}").status() == 204
+      model.stories[story].set_size(none)
+    }
+    :edit_record(at) => if at < model.records.size {
+      expect ann.patch("{demo}/records/{chain[at]}", `{"title":"Retitled"}`).status() == 204
+    }
+    :toggle_pin(at) => if at < model.records.size {
+      (path, was_pinned) = ("{demo}/records/{chain[at]}/pin", model.records[at].is_pinned)
+      expect (if was_pinned { ann.delete(path) } else { ann.put(path, "") }).status() == 204
+      model.records[at].is_pinned = not was_pinned
+    }
+    :delete_last => if model.records.last() is some(last) and not last.is_pinned {
+      expect ann.delete("{demo}/records/{chain[model.records.size - 1]}").status() == 204
+      _ = model.records.pop()
+    }
+    :add_next => if model.records.size < model.limit {
+      added = sample(chain[model.records.size])
+      expect ann.post("{demo}/records", json.encode(added)).status() == 201
+      model.records.push(ModelRecord { origin: :added })
+    }
+    :replace_last => for each in [StaleStep.delete_last, :add_next] {
+      take_step(cy, ann, demo, edit model, each)
+    }
+  }
+}
+
+// Each step says whether a reset follows it.
+test "the stale list agrees with a model" (limit: ModelLimit, steps: [(StaleStep, Bool); 40]) {
+  set_time_limit(2m)
+  with_server(() => {
+    (cy, ann) = (set_up_master(), add_account("ann", :presenter))
+    put_chain_story(cy, 0, 4)
+    put_chain_story(cy, 1, 2)
+    demo = demo_of(ann, ["first", "second"], limit)
+    var model = StaleModel { limit, stories: [ModelStory { size: 4 }, ModelStory { size: 2 }] }
+    model.reset()
+    for (step, is_reset) in steps {
+      take_step(cy, ann, demo, edit model, step)
+      expect stale_demos(cy) == model.stale_demos()
+      if is_reset {
+        model.reset()
+        expect reset(ann, demo).int_at("size") == model.records.size
+        expect stale_demos(cy) == model.stale_demos()
+      }
+    }
+  })
+}
+
 // ## Several callers at once, and failures
 
 test "a pin that races a reset is either kept or refused" {
