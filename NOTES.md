@@ -9,13 +9,14 @@ None.
 1. My demo never refers to a record in the master or in another tenant, or to one that's missing.
 2. The days between any two dates in my demo are exactly those in the master, and what was overdue
    there is overdue today. Days passing never change the days between its dates, or what's overdue.
+   Only my edits, or an old copy that a reset keeps, make them differ from the master's.
 3. A reset keeps every record that I pinned, and all that it requires. Each reads exactly the same
    just after the reset as just before it.
 4. A story is in my demo whole or not at all, and it's only left out if it can't fit.
 5. My demo never holds more records than the limit that I chose.
 6. Nobody else can read or change my demo's records, and nothing that I do changes the master.
-7. As a curator, I see each live demo that uses a story which has changed since it was copied, and
-   no others.
+7. As a curator, I see each live demo that uses a story which has changed since it was copied, or
+   that holds an old copy of a record that one of its included stories needs, and no others.
 
 ## Other rules
 
@@ -25,9 +26,11 @@ None.
 - A demo is live until its presenter deletes it.
 - Stories are tried in the order chosen, after the kept records, at every reset. One that's left out
   doesn't stop a later one, and a demo that no story fits is made empty.
-- A kept record stays even if its story is left out or deleted. It stands in for the master's record
-  with the same key, so a curator's change to that doesn't reach the demo while it's kept.
-- A reset copies stories as they are now, and takes the demo off the stale list.
+- A kept record stays with its edits, even if it's only required by a pinned one, or its story is left
+  out or deleted. It stands in for the master's record with the same key, so a curator's change to
+  that doesn't reach the demo while it's kept.
+- A reset copies stories as they are now. Only a reset takes a demo off the stale list, so deleting
+  an old copy doesn't.
 - A story changes when the records that it needs change, even if they're changed back, or when it's
   deleted. Its title and description don't count. A story that a demo left out doesn't make it stale.
 - A curator sees a stale demo's name, presenter, day and changed stories, and none of its records.

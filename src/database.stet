@@ -109,5 +109,27 @@ pub Migrations is db.Schema {
         alter table demo_story add revision bigint
         """,
     ),
+    // A master record takes a new revision whenever it's added or changed, and a demo's copy has
+    // the one that it was made from. A presenter's own record has none. Existing rows all start
+    // at 0.
+    db.step(
+      "add_master_record_revisions",
+      """
+        alter table master_record add revision bigint not null default 0;
+        create sequence master_record_revision owned by master_record.revision;
+        alter table master_record alter revision set default nextval('master_record_revision')
+        """,
+    ),
+    db.step(
+      "add_demo_record_revisions",
+      """
+        alter table demo_record add revision bigint default 0;
+        alter table demo_record alter revision drop default
+        """,
+    ),
+    db.step(
+      "add_has_old_copy",
+      "alter table demo_story add has_old_copy boolean not null default false",
+    ),
   ]
 }

@@ -8,8 +8,9 @@ import server/http { Created, SignedIn }
 import server/row
 import server/row_ids { Id }
 import server/verbs { Verbs }
-import ./access { Demos }
+import ./access { DemoRecords, Demos }
 import ./dataset { Dataset }
+import ./master { Revision }
 import ./plan { Plan }
 import ./record { Record, RecordKey, Title, is_moved }
 import ./requests { Paging }
@@ -150,7 +151,13 @@ fn reset_demo(presenter: SignedIn<Text>, edit tx: Tx, id: Int) -> DemoView {
   show_demo(presenter, edit tx, id)
 }
 
-data Choice is Row { position: Int, name: Text, status: Status, revision: Int? }
+data Choice is Row {
+  position: Int,
+  name: Text,
+  status: Status,
+  revision: Int?,
+  has_old_copy: Bool = false,  // The last reset kept an old copy of a record that the story needs.
+}
 
 // Replaces the demo's contents with its pinned records, all that they require, and fresh copies of
 // the stories that fit, with every date moved to `day`.
@@ -170,26 +177,46 @@ fn refill(presenter: SignedIn<Text>, edit tx: Tx, demo: Demo, names: [StoryName]
     positions.push(position)
   }
 
-  Plan { tenant, is_included } = plan.reset(current, pinned, slices, demo.size_limit, day) catch e {
+  Plan { tenant, kept, is_included } = plan.reset(
+    current, pinned, slices, demo.size_limit, day,
+  ) catch e {
     match e {
       dataset.NoSuchRecord(_) => panic("a pinned record is in its demo")
       record.OutsideCalendar(_) => fail near_end_of_calendar()
     }
   }
 
+  old_copies = replace_records(edit tx, records, tenant, kept)
   for at, position in positions {
     choices[position].status = if is_included[at] { :included } else { :too_large }
+    choices[position].has_old_copy = old_copies.any(key => slices[at].records.has(key))
   }
-
-  // The pinned rows stay in place, so they keep their pins. Only their dates can differ.
-  tx.execute("delete from {records} where not is_pinned")
-  _ = tx.insert_all(records, tenant.records.values(), """
-    (key) do update set
-      opened_on = excluded.opened_on, due_on = excluded.due_on, closed_on = excluded.closed_on
-    """)
 
   stored_choices = access.own_choices(presenter, demo.id.value)
   tx.execute("delete from {stored_choices}")
   _ = tx.insert_all(stored_choices, choices)
   tx.must_change("update {access.own_demos(presenter)} set day = {day} where id = {demo.id}")
+}
+
+data Copied is Row { record: Record, revision: Int? }
+
+// Saves the tenant's records, and returns the keys of the old copies among those that are kept.
+fn replace_records(
+  edit tx: Tx,
+  records: sql.Writable<DemoRecords>,
+  tenant: Dataset,
+  kept: [RecordKey],
+) -> List<RecordKey> {
+  // The kept rows stay in place, with their pins and revisions. Only their dates can differ.
+  tx.execute("delete from {records} where key not in (select unnest({kept}::text[]))")
+  kept_copies = tx.all<Revision>("select key, revision from {records} where revision is not null")
+
+  latest = master.find_revisions(edit tx, tenant.records.keys())
+  copies = tenant.records.map((key, each) => Copied { record: each, revision: latest.get(key) })
+  _ = tx.insert_all(records, copies, """
+    (key) do update set
+      opened_on = excluded.opened_on, due_on = excluded.due_on, closed_on = excluded.closed_on
+    """)
+
+  kept_copies.filter(each => latest.get(each.key) != each.revision).map(each => copy each.key)
 }

@@ -936,6 +936,12 @@ test "the stale list agrees with a model" (limit: ModelLimit, steps: [(StaleStep
   set_time_limit(2m)
   with_server(() => {
     (cy, ann) = (set_up_master(), add_account("ann", :presenter))
+
+    // Without these, nothing outside the chain refers to a record in it.
+    for key in ["invoice-2", "order-2"] {
+      expect cy.delete("/master/records/{key}").status() == 204
+    }
+
     put_chain_story(cy, 0, 4)
     put_chain_story(cy, 1, 2)
     demo = demo_of(ann, ["first", "second"], limit)

@@ -1,6 +1,7 @@
 // The master dataset, which curators keep. All of its dates are as of one day, the master's day.
 import error
 import json { Json }
+import sql { Row }
 import time { Date }
 import server/db { Page, Tx }
 import server/http { Staff }
@@ -72,6 +73,17 @@ pub fn find_records(edit tx: Tx, keys: [RecordKey]) -> Map<RecordKey, Record> {
   Map.of(found, each => (copy each.key, copy each))
 }
 
+// A key never gets a revision twice, even if its record is changed back, or deleted and re-added.
+pub data Revision { key: RecordKey, revision: Int }
+pub Revision is Row
+
+// Returns the revisions of those of the records that exist.
+pub fn find_revisions(edit tx: Tx, keys: [RecordKey]) -> Map<RecordKey, Int> {
+  found =
+    tx.all<Revision>("select key, revision from {access.master_records()} where key = any({keys})")
+  Map.of(found, each => (copy each.key, each.revision))
+}
+
 // Returns these records and all that they require. They have to exist.
 pub fn slice(edit tx: Tx, listed: [RecordKey]) -> Dataset {
   var loaded = Map<RecordKey, Record>(), wanted = copy listed
@@ -112,7 +124,7 @@ fn save_records(curator: Staff<Text>, edit tx: Tx, batch: Batch) -> Saved {
     (key) do update set
       parent = excluded.parent, title = excluded.title, notes = excluded.notes,
       cents = excluded.cents, opened_on = excluded.opened_on, due_on = excluded.due_on,
-      closed_on = excluded.closed_on
+      closed_on = excluded.closed_on, revision = excluded.revision
     """)
 
   changed = differing.map(each => copy each.key).filter(key => stored.has(key))

@@ -5,6 +5,7 @@ import ./record { Record, RecordKey, is_moved }
 
 pub data Plan {
   tenant: Dataset,
+  kept: List<RecordKey>,    // Those of the tenant's records that come from the demo.
   is_included: List<Bool>,  // For each story, in the order given.
 }
 
@@ -31,6 +32,10 @@ pub fn reset(
         if follow(demo, pin, steps) is some(key) { holds_copy(result.tenant, demo, key) }
       }
     }
+  }
+
+  claim if succeeds {
+    every key: RecordKey { result.kept.has(key) == demo.slice(pinned).records.has(key) }
   }
 
   // A story that's included has all of its records.
@@ -96,7 +101,7 @@ pub fn reset(
     }
   }
 
-  Plan { tenant, is_included }
+  Plan { tenant, kept: kept.records.keys(), is_included }
 }
 
 // The tenant has the source's record, with each date as far from its day as it was from the

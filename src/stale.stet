@@ -1,5 +1,7 @@
 // Curators see which live demos use stories that have since changed. A story gets a new revision
-// whenever its copy would differ, and a demo remembers the revisions that it was filled from.
+// whenever its copy would differ, and a demo remembers the revisions that it was filled from. A
+// reset that keeps an old copy of a record doesn't bring that record's stories up to date, so it
+// marks them.
 import json { Json }
 import sql { Row }
 import time { Date }
@@ -34,7 +36,8 @@ fn list_stale_demos(curator: Staff<Text>, filter: StoryFilter, paging: Paging) -
     join {access.account_names(curator)} presenter on presenter.id = demo.presenter_id
     join {access.choices_for_curator(curator)} choice on choice.demo_id = demo.id
     left join {access.stories()} story on story.name = choice.name
-    where choice.status = 'included' and story.revision is distinct from choice.revision
+    where choice.status = 'included'
+      and (choice.has_old_copy or story.revision is distinct from choice.revision)
     group by demo.id, demo.name, demo.presenter_id, presenter.name, demo.day
     """
   if filter.story is some(name) { rows = rows.where("{name} = any(changed_stories)") }
