@@ -2,7 +2,14 @@
 
 ## Open questions about the spec
 
-None.
+Both are about demos from before the migration `mark_old_copies`.
+
+- **Is a record that the presenter had added a copy?** Nothing recorded which those were, so here it
+  counts as one, like the demo's other records. That only shows if an included story needs a master
+  record with its key, which was added or changed after the demo's last reset before the upgrade.
+- **What day is a date that the presenter had typed as of?** Nothing recorded when it was typed, so
+  here it's as of the demo's `day`. One that was typed a week after that reads a week later than it
+  would if it were typed now, until it's sent again.
 
 ## Rules that must always hold
 

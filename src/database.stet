@@ -131,5 +131,32 @@ pub Migrations is db.Schema {
       "add_has_old_copy",
       "alter table demo_story add has_old_copy boolean not null default false",
     ),
+    // An existing demo's records count as copied at its last reset, so this finds those whose
+    // original has changed since then. Either of two things shows that it hasn't:
+    // - One of the demo's stories needs it, and that story hasn't changed.
+    // - Its row was last written before the reset, going by the transaction ids in xmin. A restore
+    //   from a dump loses that order, and gives a demo and its stories different ids.
+    db.step(
+      "mark_old_copies",
+      """
+        with recursive needed (story, key) as (
+          select story, key from story_record
+          union
+          select story, parent from needed join master_record using (key) where parent is not null)
+        update demo_record held set revision = -1
+        where not exists (
+            select 1 from demo_story choice
+            join story on story.name = choice.name and story.revision = choice.revision
+            join needed on needed.story = story.name
+            where choice.demo_id = held.demo_id and choice.status = 'included'
+              and needed.key = held.key)
+          and not exists (
+            select 1 from master_record original
+            where original.key = held.key and age(original.xmin) > (
+              select age(demo.xmin) from demo
+              join demo_story choice on choice.demo_id = demo.id and choice.position = 0
+              where demo.id = held.demo_id and choice.xmin = demo.xmin))
+        """,
+    ),
   ]
 }

@@ -959,6 +959,84 @@ test "the stale list agrees with a model" (limit: ModelLimit, steps: [(StaleStep
   })
 }
 
+// ## Demos from before records had revisions
+
+// The story needs a customer and its order.
+const old_master: Sql = """
+  insert into master (day) values ('2024-03-10');
+  insert into master_record (key, parent, title, notes, opened_on) values
+    ('customer-acme', null, 'Acme', '', '2021-05-17'),
+    ('order-1', 'customer-acme', 'Anvils', '', '2024-01-15');
+  insert into story (name, title, description) values ('sale', 'A sale', '');
+  insert into story_record values ('sale', 'order-1')
+  """
+
+// The admin made it a week ago, and edited and pinned its customer. Each statement here is a
+// transaction, so one of them writes both the demo and its story, as a reset does.
+const old_demo: Sql = """
+  with made as (
+    insert into demo (presenter_id, name, size_limit, day) values (1, 'Old', 20, '2027-02-22')
+    returning id)
+  insert into demo_story select id, 0, 'sale', 'included', 1 from made;
+  insert into demo_record (demo_id, key, parent, title, notes, opened_on, is_pinned) values
+    (1, 'customer-acme', null, 'Edited', '', '2024-04-30', true),
+    (1, 'order-1', 'customer-acme', 'Anvils', '', '2026-12-29', false)
+  """
+
+const customer_changed: Sql = """
+  update master_record set title = 'Acme Ltd' where key = 'customer-acme';
+  update story set revision = default
+  """
+
+const order_changed: Sql = """
+  update master_record set title = 'Rockets' where key = 'order-1';
+  update story set revision = default
+  """
+
+const demo_restored: Sql = "update demo set name = name"
+const master_restored: Sql = "update master_record set title = title"
+
+// The server runs the later migrations as it starts.
+fn after_upgrade(history: [Sql], scene: fn()) {
+  test_db.run(main, database.Migrations.steps[..10], inserts: history, scene)
+}
+
+test "a demo from before the upgrade follows today, and its copies can become old" {
+  history: List<Sql> =
+    each([old_master, old_demo], [old_master, old_demo, demo_restored, master_restored])
+
+  after_upgrade(history, () => {
+    expect dates(admin(), "/demos/1", "order-1") == "opened 2027-01-05"
+    expect stale_demos(admin()) == ""
+    expect reset(admin(), "/demos/1").status() == 200 and stale_demos(admin()) == ""
+    expect dates(admin(), "/demos/1", "customer-acme") == "opened 2024-05-07"
+
+    expect retitle(admin(), "customer-acme").status() == 200
+    expect reset(admin(), "/demos/1").status() == 200 and stale_demos(admin()) == `1["sale"]`
+  })
+}
+
+test "a copy that was old before the upgrade keeps its demo stale" {
+  history: List<Sql> = each(
+    [old_master, old_demo, customer_changed],
+    [old_master, old_demo, customer_changed, master_restored, demo_restored],
+  )
+
+  after_upgrade(history, () => {
+    expect stale_demos(admin()) == `1["sale"]`
+    expect reset(admin(), "/demos/1").status() == 200 and stale_demos(admin()) == `1["sale"]`
+    expect admin().delete("/demos/1/records/customer-acme/pin").status() == 204
+    expect reset(admin(), "/demos/1").status() == 200 and stale_demos(admin()) == ""
+  })
+}
+
+test "a copy isn't old because another record of its story changed before the upgrade" {
+  after_upgrade([old_master, old_demo, order_changed], () => {
+    expect stale_demos(admin()) == `1["sale"]`
+    expect reset(admin(), "/demos/1").status() == 200 and stale_demos(admin()) == ""
+  })
+}
+
 // ## Several callers at once, and failures
 
 test "a pin that races a reset is either kept or refused" {
