@@ -101,6 +101,13 @@ def fill_master(curator):
     put_story(curator, "one-too-many", [0], 409)
 
 
+def wait_out_midnight():
+    """A demo's dates move at midnight UTC, which mustn't fall between two reads that are compared."""
+    left = 86_400 - time.time() % 86_400
+    if left < 30:
+        time.sleep(left + 1)
+
+
 def largest_demo(curator, presenter):
     body = {"name": "Large", "size_limit": 5000, "stories": [f"large-{n}" for n in range(20)]}
     made = call(presenter, "POST", "/demos", body, 201, "make the largest demo")
@@ -124,6 +131,18 @@ def largest_demo(curator, presenter):
     assert sum("cents" in record for record in records) == 800  # The other 200 were kept.
     due = str(datetime.date.fromisoformat(after["day"]) - datetime.timedelta(10))
     assert sum(record["is_overdue"] and record["due_on"] == due for record in records) == 1250
+    assert call(curator, "GET", "/stale-demos")["items"][0]["changed_stories"] == ["large-0"]
+
+    # Now every record is kept, and the last story has old copies too.
+    for number in range(1250):
+        call(presenter, "PUT", f"{demo}/records/{key('case', number)}/pin", expect=204)
+    changed = {"records": [record | {"cents": 2} for record in batch(4)["records"]]}
+    call(curator, "POST", "/master/records", changed, label="change a batch")
+    before = all_records(presenter, demo)
+    call(presenter, "POST", f"{demo}/reset", label="reset the largest demo, all kept")
+    assert all_records(presenter, demo) == before
+    stale = call(curator, "GET", "/stale-demos")
+    assert stale["items"][0]["changed_stories"] == ["large-0", "large-4"]
     call(presenter, "DELETE", demo, expect=204, label="delete the largest demo")
 
 
@@ -166,6 +185,7 @@ def main():
         wait_until_up()
         curator = add_account("cy", "curator")
         fill_master(curator)
+        wait_out_midnight()
         largest_demo(curator, add_account("ann", "presenter"))
         many_at_once(curator)
     except BaseException:
