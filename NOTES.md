@@ -16,7 +16,7 @@ Both are about demos from before the migration `mark_old_copies`.
 1. My demo never refers to a record in the master or in another tenant, or to one that's missing.
 2. The days between any two dates in my demo are exactly those in the master, and what was overdue
    there is overdue today. Days passing never change the days between its dates, or what's overdue.
-   Only my edits, or an old copy that a reset keeps, make them differ from the master's.
+   Only my edits and old copies make them differ from the master's.
 3. A reset keeps every record that I pinned, and all that it requires. Each reads exactly the same
    just after the reset as just before it.
 4. A story is in my demo whole or not at all, and it's only left out if it can't fit.

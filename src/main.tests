@@ -810,6 +810,41 @@ test "an old copy that no included story needs doesn't make a demo stale" {
   })
 }
 
+test "a copy that's changed back or added again is old, for just the stories that need it" {
+  with_server(() => {
+    (cy, ann) = (set_up_stories(), add_account("ann", :presenter))
+    demo = demo_of(ann, ["complaint", "due-soon", "question"])
+    expect pin(ann, demo, "invoice-1").status() == 204 and pin(ann, demo, "case-2").status() == 204
+    expect retitle(cy, "order-1").status() == 200 and save(cy, [sample("order-1")]).status() == 200
+    expect reset(ann, demo).status() == 200 and stale_demos(cy) == `1["complaint"]`
+
+    for path in ["/stories/question", "/master/records/case-2"] {
+      expect cy.delete(path).status() == 204
+    }
+
+    expect reset(ann, demo).status() == 200 and stale_demos(cy) == `1["complaint"]`
+    expect save(cy, [sample("case-2")]).int_at("added") == 1
+    expect put_story(cy, "question", ["case-2"]).status() == 204
+    expect reset(ann, demo).status() == 200 and stale_demos(cy) == `1["complaint","question"]`
+  })
+}
+
+test "a presenter's own record is no copy, even in the place of an old one" {
+  with_server(() => {
+    (cy, ann) = (set_up_dispute(), add_account("ann", :presenter))
+    demo = demo_of(ann, ["dispute"])
+    expect retitle(cy, "case-1").int_at("changed") == 1
+    expect ann.delete("{demo}/records/case-1").status() == 204
+    expect ann.post("{demo}/records", json.encode(sample("case-1"))).status() == 201
+    expect pin(ann, demo, "case-1").status() == 204
+    titles: List<Title> = ["One", "Two"]
+    for title in titles {
+      expect retitle(cy, "case-1", title).int_at("changed") == 1
+      expect reset(ann, demo).status() == 200 and stale_demos(cy) == ""
+    }
+  })
+}
+
 // ## A model of the stale list
 // The demo and each story hold the start of the chain, so a size says which records they have.
 
