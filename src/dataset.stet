@@ -1,6 +1,6 @@
 // A complete set of records, such as a demo or a slice of the master.
 import time { Date, days_between }
-import ./record { Record, RecordKey, is_moved }
+import ./record { Record, RecordKey, is_mid_calendar, is_moved, is_near }
 
 pub type Dataset {
   pub readonly day: Date,  // The day that counts as today for these records.
@@ -21,6 +21,10 @@ pub fn Dataset.empty(day: Date) -> Dataset {
 
 // Returns none if one of the records refers to a key that none of them has.
 pub fn Dataset.of(day: Date, list: [Record]) -> Dataset? {
+  claim result is not none or any child in list {
+    child.parent is some(parent) and every each in list { each.key != parent }
+  }
+
   claim if result is some(made) {
     made.day == day and every each in list { made.records.has(each.key) }
   }
@@ -47,6 +51,8 @@ pub spec fn is_required(key: RecordKey, records: Map<RecordKey, Record>) -> Bool
 
 // Returns the listed records and all that they require. The result is a Dataset, so it's complete.
 pub fn Dataset.slice(self, listed: [RecordKey]) -> Dataset {
+  claim never panics
+  claim terminates
   claim succeeds == every key in listed { @records.has(key) }
   claim if succeeds { result.day == @day }
   claim if succeeds {
@@ -77,6 +83,7 @@ pub fn Dataset.slice(self, listed: [RecordKey]) -> Dataset {
     // Follow the references until they end, or reach a record that's already been found.
     var next: RecordKey? = first
     while next is some(wanted) and not found.has(wanted) {
+      decreases @records.keys().count(key => not found.has(key))
       invariant every key in listed[..at] { found.has(key) }
       invariant found.has(first) or next == first
       invariant every key, each in found { @records.get(key) == each }
@@ -97,8 +104,15 @@ pub fn Dataset.slice(self, listed: [RecordKey]) -> Dataset {
   Dataset { day: @day, records: found }
 }
 
+pub spec fn has_near_dates(dataset: Dataset) -> Bool {
+  every _, each in dataset.records { is_near(each, dataset.day) }
+}
+
 // Returns the same records, with every date as far from `today` as it was from the dataset's day.
 pub fn Dataset.moved_to(self, today: Date) -> Dataset {
+  claim never panics
+  claim if has_near_dates(self) and is_mid_calendar(today) { succeeds }
+  claim if succeeds and has_near_dates(self) { has_near_dates(result) }
   claim if succeeds { result.day == today and result.records.size == @records.size }
   claim if succeeds {
     every key: RecordKey { result.records.has(key) == @records.has(key) }
@@ -119,7 +133,11 @@ pub fn Dataset.moved_to(self, today: Date) -> Dataset {
     }
 
     invariant every other, moved in records { is_moved(moved, @records[other], days) }
+    invariant if has_near_dates(self) {
+      every _, moved in records { is_near(moved, today) }
+    }
 
+    proof record.near_records_can_move(each, @day, today)
     records[key] = each.moved(days)
   }
 

@@ -1,7 +1,7 @@
 // Decides what a demo holds after a reset. A new demo is the reset of an empty one.
 import time { Date, days_between }
-import ./dataset { Dataset, size_with }
-import ./record { Record, RecordKey, is_moved }
+import ./dataset { Dataset, has_near_dates, size_with }
+import ./record { Record, RecordKey, is_mid_calendar, is_moved }
 
 pub data Plan {
   tenant: Dataset,
@@ -18,6 +18,22 @@ pub fn reset(
   limit: Int,
   today: Date,
 ) -> Plan {
+  // There's always a plan for records that the routes have let in, however little room there is.
+  claim if (every pin in pinned { demo.records.has(pin) })
+      and has_near_dates(demo)
+      and (every story in stories { has_near_dates(story) })
+      and is_mid_calendar(today) {
+    succeeds
+  }
+
+  // Its dates are no further away than those that it was given, so the next reset has one too.
+  claim if succeeds and has_near_dates(demo) and every story in stories { has_near_dates(story) } {
+    has_near_dates(result.tenant)
+  }
+
+  claim never panics
+  claim terminates
+
   claim if succeeds {
     result.tenant.day == today and result.is_included.size == stories.size
   }
@@ -77,6 +93,10 @@ pub fn reset(
   var tenant = kept.moved_to(today), is_included = List<Bool>()
   for done, story in stories {
     invariant tenant.day == today and is_included.size == done
+    invariant if has_near_dates(demo) and every each in stories { has_near_dates(each) } {
+      has_near_dates(tenant)
+    }
+
     invariant every key, _ in kept.records { holds_copy(tenant, demo, key) }
     invariant every at in 0..done {
       if is_included[at] {

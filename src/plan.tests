@@ -26,6 +26,18 @@ test "pinned records come before any story, and move with the rest" {
   expect plan.tenant.records["invoice-2"].opened_on == date("2027-03-06")
 }
 
+test "dates a hundred years away can be copied, until the calendar's last century" {
+  far = Record { ..master_records()[0], opened_on: date("1924-03-10"), due_on: date("2124-03-11") }
+
+  expect far.fault(master().day) is none
+  story = Dataset.of(master().day, [far]) else panic("complete")
+  for today in ["0101-01-01", "9898-12-31"] {
+    expect reset(story, [far.key], [story], 1, date(today)).is_included == [true]
+  }
+
+  expect reset(story, [], [story], 1, date("9900-01-01")) fails record.OutsideCalendar {}
+}
+
 // ## A slow model, written from the spec's words
 
 type Pick = Int where 0 <= it < 8  // One of the sample records.

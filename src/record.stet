@@ -63,10 +63,27 @@ table may_refer_to(kind: Kind, parent: Kind?) -> Bool {
 // inside the calendar.
 const max_days_away = 36_525
 
+// No date of the record is more than a hundred years from `day`.
+pub spec fn is_near(record: Record, day: Date) -> Bool {
+  is_date_near(record.opened_on, day)
+    and is_date_near(record.due_on, day)
+    and is_date_near(record.closed_on, day)
+}
+
+spec fn is_date_near(date: Date?, day: Date) -> Bool {
+  given = date else return true
+  -36_525 <= days_between(day, given) <= 36_525
+}
+
+// The calendar has the years 0 to 9999, so it has a hundred on each side of this day.
+pub spec fn is_mid_calendar(day: Date) -> Bool { 101 <= day.year <= 9_898 }
+
 pub type Fault = wrong_parent | date_too_far
 
 // Says why the record can't join a dataset whose dates are as of `day`.
 pub fn Record.fault(self, day: Date) -> Fault? {
+  claim result == :wrong_parent or (result is none) == is_near(self, day)
+
   if not may_refer_to(@kind(), if @parent is some(parent) { kind_of(parent) } else { none }) {
     return :wrong_parent
   }
@@ -108,14 +125,29 @@ pub spec fn is_moved(after: Record, before: Record, days: Int) -> Bool {
     and is_later_by(after.closed_on, before.closed_on, days)
 }
 
+// Each date would still be in the calendar.
+pub spec fn can_move(record: Record, days: Int) -> Bool {
+  record.opened_on.plus_days(days) is not none
+    and (if record.due_on is some(date) { date.plus_days(days) is not none })
+    and (if record.closed_on is some(date) { date.plus_days(days) is not none })
+}
+
+pub proof fn near_records_can_move(record: Record, day: Date, today: Date) {
+  claim if is_near(record, day) and is_mid_calendar(today) {
+    can_move(record, days_between(day, today))
+  }
+}
+
 fn later(date: Date, days: Int) -> Date {
   claim if succeeds { days_between(date, result) == days }
+  claim succeeds == (date.plus_days(days) is not none)
 
   date.plus_days(days) else fail OutsideCalendar {}
 }
 
 pub fn Record.moved(self, days: Int) -> Record {
   claim if succeeds { is_moved(result, self, days) }
+  claim succeeds == can_move(self, days)
 
   // Each field is named, so that a new one doesn't compile until it's decided whether it moves.
   Record { key, parent, title, notes, cents, opened_on, due_on, closed_on } = self

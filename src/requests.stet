@@ -3,7 +3,7 @@ import error
 import time { Date }
 import server/http
 import server/owned
-import ./record { Kind, Record }
+import ./record { Kind, Record, is_near }
 
 // Reads a list's `after` and `limit` from the query string.
 pub type Paging = owned.Wanted<200>
@@ -18,6 +18,8 @@ pub fn RecordFilter.key_prefix(self) -> Str {
 // Fails unless the record may join a dataset whose dates are as of `day`. `has_parent` says whether
 // that dataset has the record's parent, and `path` is where the record is in the request's body.
 pub fn check_record(new: Record, day: Date, has_parent: Bool, path: Str = "") {
+  claim if succeeds { is_near(new, day) and (new.parent is none or has_parent) }
+
   match new.fault(day) {
     some(:wrong_parent) => {
       reason = error.new(422, "doesn't suit a record of kind {new.kind()}", code: "wrong_parent")
