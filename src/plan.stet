@@ -80,6 +80,15 @@ pub fn reset(
     }
   }
 
+  // Only the kept keys and the earlier stories decide whether a story fits. So it never gives way
+  // to a later one, and what the presenter has written in their records makes no difference.
+  claim if succeeds {
+    every at in 0..stories.size {
+      result.is_included[at]
+        == fits(stories[at], keys_after(result.kept, stories[..at], limit), limit)
+    }
+  }
+
   kept = demo.slice(pinned)
   proof pigeonhole(kept.records.keys(), key => key, demo.records.keys())
   prove every pin in pinned {
@@ -109,7 +118,21 @@ pub fn reset(
         or any at in 0..done { is_included[at] and holds_copy(tenant, stories[at], key) }
     }
 
+    invariant every key: RecordKey {
+      tenant.records.has(key) == keys_after(kept.records.keys(), stories[..done], limit).has(key)
+    }
+
+    invariant every at in 0..done {
+      is_included[at]
+        == fits(stories[at], keys_after(kept.records.keys(), stories[..at], limit), limit)
+    }
+
     moved = story.moved_to(today)
+    proof size_of_union(
+      tenant,
+      moved,
+      keys_after(kept.records.keys(), stories[..done], limit).union(keys_in(story)),
+    )
     spec earlier = tenant
     is_included.push(tenant.add_whole(moved, limit))
 
@@ -122,6 +145,19 @@ pub fn reset(
   }
 
   Plan { tenant, kept: kept.records.keys(), is_included }
+}
+
+spec fn keys_in(story: Dataset) -> SpecSet<RecordKey> { SpecSet.of(story.records.keys()) }
+
+spec fn fits(story: Dataset, held: SpecSet<RecordKey>, limit: Int) -> Bool {
+  held.union(keys_in(story)).size() <= limit
+}
+
+// The keys that a demo holds once these stories have been tried, in order.
+spec fn keys_after(kept: [RecordKey], stories: [Dataset], limit: Int) -> SpecSet<RecordKey> {
+  last = stories.last() else return SpecSet.of(kept)
+  held = keys_after(kept, stories[..stories.size - 1], limit)
+  if fits(last, held, limit) { held.union(keys_in(last)) } else { held }
 }
 
 // The tenant has the source's record, with each date as far from its day as it was from the
@@ -168,6 +204,14 @@ proof fn union_grows(a: Dataset, b: Dataset, more_a: Dataset, more_b: Dataset) {
   claim size_with(a, b) <= size_with(more_a, more_b)
 
   pigeonhole(keys_of_both(a, b), key => key, keys_of_both(more_a, more_b))
+}
+
+proof fn size_of_union(a: Dataset, b: Dataset, both: SpecSet<RecordKey>) {
+  require every key: RecordKey { both.has(key) == (a.records.has(key) or b.records.has(key)) }
+  claim size_with(a, b) == both.size()
+
+  pigeonhole(keys_of_both(a, b), key => key, both.keys())
+  pigeonhole(both.keys(), key => key, keys_of_both(a, b))
 }
 
 spec fn keys_of_both(a: Dataset, b: Dataset) -> [RecordKey] {
