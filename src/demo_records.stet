@@ -3,13 +3,13 @@ import error
 import format { Flat }
 import json { Json }
 import sql { Row }
-import time { Date }
+import time { Date, days_between }
 import server/db { Page, Tx }
 import server/http { SignedIn }
 import server/verbs { Verbs }
 import ./access
 import ./demos { Demo }
-import ./record { Kind, Record, RecordKey }
+import ./record { Kind, Record, RecordKey, is_moved }
 import ./requests { Paging, RecordFilter }
 
 pub fn add_routes(edit router: http.Router<Text>) {
@@ -30,6 +30,15 @@ Stored is Row { keyed_by = ["key"] }
 data RecordView is Json { kind: Kind, record: Flat<Record>, is_pinned: Bool, is_overdue: Bool }
 
 fn Stored.view(self, demo: Demo, today: Date) -> RecordView {
+  claim if succeeds {
+    is_moved(result.record.value, @record, days_between(demo.day, today))
+  }
+
+  claim if succeeds { result.is_pinned == @is_pinned }
+
+  // However many days have passed, just the same records are overdue.
+  claim if succeeds { result.is_overdue == @record.is_overdue(demo.day) }
+
   shown = demo.shown(@record, today)
   RecordView {
     kind: shown.kind(),

@@ -12,7 +12,7 @@ import ./access { DemoRecords, Demos }
 import ./dataset { Dataset }
 import ./master { Revision }
 import ./plan { Plan }
-import ./record { Record, RecordKey, Title, is_moved }
+import ./record { Record, RecordKey, Title, is_mid_calendar, is_moved, is_near }
 import ./requests { Paging }
 import ./stories { StoryName }
 
@@ -45,12 +45,14 @@ pub Demo is Row
 
 pub fn Demo.shown(self, stored: Record, today: Date) -> Record {
   claim if succeeds { is_moved(result, stored, days_between(@day, today)) }
+  claim if is_near(stored, @day) and is_mid_calendar(today) { succeeds }
 
   stored.moved(days_between(@day, today)) catch _ { fail near_end_of_calendar() }
 }
 
 pub fn Demo.to_store(self, sent: Record, today: Date) -> Record {
   claim if succeeds { is_moved(sent, result, days_between(@day, today)) }
+  claim if is_near(sent, today) and is_mid_calendar(@day) { succeeds and is_near(result, @day) }
 
   sent.moved(days_between(today, @day)) catch _ { fail near_end_of_calendar() }
 }

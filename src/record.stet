@@ -101,6 +101,9 @@ pub fn Record.fault(self, day: Date) -> Fault? {
 
 // A record isn't overdue on the day that it's due, or from the day that it's closed.
 pub fn Record.is_overdue(self, today: Date) -> Bool {
+  claim result
+    == (@due_on is some(date) and date < today and not (@closed_on is some(done) and done <= today))
+
   due = @due_on else return false
   if @closed_on is some(closed) and days_between(closed, today) >= 0 { return false }
   days_between(due, today) > 0
