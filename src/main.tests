@@ -1,6 +1,7 @@
 // These tests run the real server beside an empty database, on a simulated network and clock. The
 // clock starts on 2027-03-01.
-import json
+import format { Flat }
+import json { Json }
 import keys { FakeKeys }
 import sql { Sql }
 import tasks
@@ -12,6 +13,7 @@ import server/scenarios {
   Reply, TestClient, anonymous, as_user, day, kill, move_clock, start, wait,
 }
 import server/test_db
+import ./model
 import ./record { Record, RecordKey, Title }
 import ./samples
 
@@ -990,6 +992,298 @@ test "the stale list agrees with a model" (limit: ModelLimit, steps: [(StaleStep
         expect reset(ann, demo).int_at("size") == model.records.size
         expect stale_demos(cy) == model.stale_demos()
       }
+    }
+  })
+}
+
+// ## The whole service, against model.tests
+// Two presenters have three demos between them, of three stories that branch and overlap.
+
+const all_keys: List<RecordKey> = [
+  "case-1", "invoice-1", "order-1", "customer-acme", "invoice-2", "order-2", "case-2",
+  "customer-bolt", "case-3", "invoice-3", "order-3",
+]
+
+const all_stories: List<Text> = ["complaint", "due-soon", "question"]
+
+// It picks one of whatever there is at the time.
+type Pick = Int where 0 <= it < 24
+type DemoIndex = Int where 0 <= it < 3
+type DemoLimit = Int where 3 <= it <= 10
+
+fn picked<T: Copy>(items: [T], pick: Pick) -> T { copy items[pick % items.size] }
+
+type Edit =
+  | move_to(Pick)
+  | move_and_retitle(Pick)
+  | text(Bool, Bool)
+  | cents(Offset?)
+  | dates(Offset, Offset?, Offset?)
+
+type CuratorStep =
+  | save(Pick, Edit)
+  | save_two(Pick, Edit, Pick, Edit)
+  | delete(Pick)
+  | save_story(Pick, Pick, Pick)
+  | delete_story(Pick)
+  | restore  // Saves the sample records again.
+
+type PresenterStep =
+  | edit_record(Pick, Edit)
+  | edit_and_pin(Pick, Edit)
+  | add(Pick, Pick, Edit)
+  | delete(Pick)
+  | pin(Pick)
+  | unpin(Pick)
+
+type Ending = carry_on | reset | reset_all | remake(Pick, DemoLimit)
+
+data Round {
+  demo: DemoIndex,
+  by_presenter: [PresenterStep; 2],
+  by_curator: CuratorStep,
+  hours: u8,
+  ending: Ending,
+}
+
+fn plus_days(date: Date, days: Int) -> Date { date.plus_days(days) else panic("in the calendar") }
+fn near_master_day(days: Int) -> Date { plus_days(samples.date(samples.master_day), days) }
+
+// Moves one of the model's records from the master's day to `to`.
+fn as_of(to: Date, each: Record) -> Record {
+  days = days_between(near_master_day(0), to)
+  Record {
+    ..each,
+    opened_on: plus_days(each.opened_on, days),
+    due_on: each.due_on.map(date => plus_days(date, days)),
+    closed_on: each.closed_on.map(date => plus_days(date, days)),
+  }
+}
+
+// Picks a parent of the right kind. That's one of those present, or else the first that isn't.
+fn parent_for(key: RecordKey, present: [RecordKey], pick: Pick) -> RecordKey? {
+  if key.starts_with("customer") { return none }
+  kind = if key.starts_with("order") {
+    "customer"
+  } else if key.starts_with("invoice") {
+    "order"
+  } else {
+    ""
+  }
+
+  suitable = all_keys.filter(each => each.starts_with(kind) and not each.starts_with("case"))
+  missing = suitable.filter(each => not present.has(each))
+  picked(suitable.filter(each => present.has(each)) + missing.first_items(1), pick)
+}
+
+fn edited(before: Record, change: Edit, present: [RecordKey]) -> Record {
+  // A new field doesn't compile until it's named here. Give it an Edit then.
+  Record { key, parent: _, title: _, notes: _, cents: _, opened_on: _, due_on: _, closed_on: _ } =
+    before
+  match change {
+    :move_to(pick) => Record { ..before, parent: parent_for(key, present, pick) }
+    :move_and_retitle(pick) => Record {
+      ..before,
+      parent: parent_for(key, present, pick),
+      title: "Moved",
+    }
+    :text(is_retitled, has_notes) => Record {
+      ..before,
+      title: if is_retitled { "Retitled" } else { "About {key}" },
+      notes: if has_notes { "It's \"{key}\", née \\" } else { "" },
+    }
+    :cents(cents) => Record { ..before, cents }
+    :dates(opened, due, closed) => Record {
+      ..before,
+      opened_on: near_master_day(opened),
+      due_on: due.map(days => near_master_day(days)),
+      closed_on: closed.map(days => near_master_day(days)),
+    }
+  }
+}
+
+fn new_record(key: RecordKey, present: [RecordKey], parent: Pick) -> Record {
+  Record {
+    key,
+    parent: parent_for(key, present, parent),
+    title: "New",
+    opened_on: near_master_day(0),
+  }
+}
+
+fn edited_original(master: model.Master, pick: Pick, change: Edit) -> Record {
+  (key, present) = (picked(all_keys, pick), master.records.keys())
+  edited(copy master.records.get(key) else new_record(key, present, pick), change, present)
+}
+
+fn save_originals(cy: TestClient, edit master: model.Master, batch: [Record]) {
+  expect save(cy, batch).status() == master.save(batch)
+}
+
+fn save_story(cy: TestClient, edit master: model.Master, name: Str, keys: [RecordKey]) {
+  expect put_story(cy, name, keys.map(key => key[..])).status() == master.save_story(name, keys)
+}
+
+fn curate(cy: TestClient, edit master: model.Master, step: CuratorStep) {
+  match step {
+    :save(pick, change) => save_originals(cy, edit master, [edited_original(master, pick, change)])
+    :save_two(a, a_change, b, b_change) => {
+      batch = [edited_original(master, a, a_change), edited_original(master, b, b_change)]
+      save_originals(cy, edit master, batch)
+    }
+    :delete(pick) => {
+      key = picked(all_keys, pick)
+      expect cy.delete("/master/records/{key}").status() == master.delete(key)
+    }
+    :save_story(story, a, b) => {
+      keys = Set.of([picked(all_keys, a), picked(all_keys, b)]).keys()
+      save_story(cy, edit master, picked(all_stories, story), keys)
+    }
+    :delete_story(story) => {
+      name = picked(all_stories, story)
+      expect cy.delete("/stories/{name}").status() == master.delete_story(name)
+    }
+    :restore => save_originals(cy, edit master, samples.master_records())
+  }
+}
+
+// A PATCH's body, with just the fields that differ.
+fn patch_between(before: Record, after: Record) -> Text {
+  (was, now) = (json.parse(json.encode(before)), json.parse(json.encode(after)))
+  var fields = List<Text>()
+  for name in ["parent", "title", "notes", "cents", "opened_on", "due_on", "closed_on"] {
+    if was.at(name).json() != now.at(name).json() {
+      fields.push("\"{name}\":{now.at(name).json()}")
+    }
+  }
+
+  "\{{fields.join(",")}}"
+}
+
+fn present(presenter: TestClient, edit demo: model.Demo, step: PresenterStep) {
+  (path, keys, today) = ("/demos/{demo.id}/records", demo.records.keys(), from_today(0))
+  if keys.is_empty() and step is not :add(_, _, _) { return }
+  match step {
+    :edit_record(pick, change) => {
+      before = copy demo.records[picked(keys, pick)].record
+      after = edited(before, change, keys)
+      patch = patch_between(as_of(today, before), as_of(today, after))
+      expect presenter.patch("{path}/{after.key}", patch).status() == demo.replace(after)
+    }
+    :edit_and_pin(pick, change) => {
+      present(presenter, edit demo, :edit_record(pick, change))
+      present(presenter, edit demo, :pin(pick))
+    }
+    :add(pick, parent, change) => {
+      key = picked(all_keys.filter(each => not keys.has(each)) + keys.first_items(1), pick)
+      new = edited(new_record(key, keys, parent), change, keys)
+      expect presenter.post(path, json.encode(as_of(today, new))).status() == demo.add(new)
+    }
+    :delete(pick) => {
+      key = picked(keys, pick)
+      expect presenter.delete("{path}/{key}").status() == demo.delete(key)
+    }
+    :pin(pick) => {
+      key = picked(keys, pick)
+      expect presenter.put("{path}/{key}/pin", "").status() == 204
+      demo.records[key].is_pinned = true
+    }
+    :unpin(pick) => {
+      key = picked(keys.filter(each => demo.records[each].is_pinned) + keys[..1], pick)
+      expect presenter.delete("{path}/{key}/pin").status() == 204
+      demo.records[key].is_pinned = false
+    }
+  }
+}
+
+// The demo has all the stories that there are, beginning with the picked one.
+fn make_demo(presenter: TestClient, master: model.Master, first: Pick, limit: Int) -> model.Demo {
+  all = master.stories.keys()
+  names = all[first % all.size..] + all[..first % all.size]
+  id = create_demo(presenter, names.map(name => name[..]), limit).int_at("id")
+  stories = names.map(name => model.Chosen { name })
+  var demo = model.Demo { id, limit, day: from_today(0), stories }
+  demo.reset(master, from_today(0))
+  demo
+}
+
+data SavedRecord is Json { demo_id: Int, record: Flat<Record>, is_pinned: Bool }
+data ShownRecord is Json { record: Flat<Record>, is_pinned: Bool, is_overdue: Bool }
+data ShownRecords is Json { items: List<ShownRecord> }
+
+// The query returns each row as JSON.
+fn saved<T: Json + Owned>(query: Sql) -> List<T> {
+  test_db.rows(query).map(row => json.decode<T>(row[0] else panic("a row isn't null")))
+}
+
+// Compares every field of every record in the database.
+fn expect_saved(expected: model.Model) {
+  expect saved<Record>("select to_json(each) from master_record each order by key")
+    == expected.master.records.values().sorted_by(each => copy each.key)
+
+  rows = expected.demos.sorted_by(demo => demo.id).flat_map(demo => {
+    demo.in_order().map(held => SavedRecord {
+      demo_id: demo.id,
+      record: Flat(as_of(demo.day, held.record)),
+      is_pinned: held.is_pinned,
+    })
+  })
+
+  expect saved<SavedRecord>("select to_json(each) from demo_record each order by demo_id, key")
+    == rows
+}
+
+// Compares all that the demo's presenter is shown.
+fn expect_shown(presenter: TestClient, demo: model.Demo) {
+  reply = presenter.get("/demos/{demo.id}")
+  expect reply.int_at("size") == demo.records.size and reply.text_at("day") == "{demo.day}"
+  expect listed(reply, "stories", "name") == demo.stories.map(story => copy story.name).join(" ")
+  expect listed(reply, "stories", "status")
+    == demo.stories.map(story => copy story.status).join(" ")
+
+  expect json.decode<ShownRecords>(presenter.get("/demos/{demo.id}/records").body).items
+    == demo.in_order().map(held => ShownRecord {
+      record: Flat(as_of(from_today(0), held.record)),
+      is_pinned: held.is_pinned,
+      is_overdue: held.is_overdue(near_master_day(0)),
+    })
+}
+
+test "the whole service agrees with a model" (limits: [DemoLimit; 3], rounds: [Round; 12]) {
+  set_time_limit(2m)
+  with_server(() => {
+    (cy, ann, bo) = (set_up_master(), add_account("ann", :presenter), add_account("bo", :presenter))
+    presenters = [ann, ann, bo]
+    var expected = model.Model {}
+    _ = expected.master.save(samples.master_records())
+    save_story(cy, edit expected.master, "complaint", ["case-1", "order-2"])
+    save_story(cy, edit expected.master, "due-soon", ["invoice-2"])
+    save_story(cy, edit expected.master, "question", ["case-2", "invoice-1"])
+    for at, limit in limits {
+      expected.demos.push(make_demo(presenters[at], expected.master, at, limit))
+    }
+
+    for round in rounds {
+      presenter = presenters[round.demo]
+      for step in round.by_presenter { present(presenter, edit expected.demos[round.demo], step) }
+      curate(cy, edit expected.master, round.by_curator)
+      move_clock(1h * Int(round.hours))
+      expect_saved(expected)
+
+      for at in 0..3 {
+        if round.ending == :reset_all or (round.ending == :reset and at == round.demo) {
+          expect reset(presenters[at], "/demos/{expected.demos[at].id}").status() == 200
+          expected.demos[at].reset(expected.master, from_today(0))
+        }
+      }
+
+      if round.ending is :remake(first, limit) and not expected.master.stories.is_empty() {
+        expect presenter.delete("/demos/{expected.demos[round.demo].id}").status() == 204
+        expected.demos[round.demo] = make_demo(presenter, expected.master, first, limit)
+      }
+
+      expect_saved(expected)
+      for at, demo in expected.demos { expect_shown(presenters[at], demo) }
     }
   })
 }

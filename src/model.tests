@@ -1,0 +1,117 @@
+// A slow model of the whole service, written from NOTES.md. It calls none of the service's code.
+// Each method that changes it returns the status that its route should send.
+//
+// Every date here is as of the master's day, even in a demo. So days passing do nothing to it.
+import time { Date }
+import ./record { Record, RecordKey }
+
+pub data Held { record: Record, is_pinned: Bool = false }
+pub data Chosen { name: Text, status: Text = "deleted" }
+
+pub data Demo {
+  id: Int,
+  limit: Int,
+  day: Date,
+  stories: List<Chosen>,
+  records: Map<RecordKey, Held> = Map(),
+}
+
+pub data Master {
+  records: Map<RecordKey, Record> = Map(),
+  stories: Map<Text, List<RecordKey>> = Map(),
+}
+
+pub data Model { master: Master = Master {}, demos: List<Demo> = [] }
+
+pub fn Demo.in_order(self) -> List<Held> {
+  @records.values().sorted_by(held => copy held.record.key)
+}
+
+pub fn Held.is_overdue(self, master_day: Date) -> Bool {
+  is_closed = @record.closed_on is some(closed) and closed <= master_day
+  @record.due_on is some(due) and due < master_day and not is_closed
+}
+
+fn with_all_required(keys: [RecordKey], records: [Record]) -> Set<RecordKey> {
+  var found = Set.of(keys)
+  for _ in records {
+    for each in records {
+      if found.has(each.key) and each.parent is some(parent) { found.add(parent) }
+    }
+  }
+
+  found
+}
+
+// The records that a story needs, or none if there's no such story.
+pub fn Master.contents(self, name: Str) -> Map<RecordKey, Record>? {
+  needed = with_all_required(try @stories.get(name), @records.values())
+  Map.of(needed.keys(), key => (copy key, copy @records[key]))
+}
+
+// ## What a curator does
+
+pub fn Master.save(edit self, batch: [Record]) -> Int {
+  var records = copy @records
+  for each in batch { records[each.key] = each }
+  if Set.of(batch.map(each => copy each.key)).size < batch.size { return 422 }
+  if batch.any(each => each.parent is some(parent) and not records.has(parent)) { return 422 }
+  @records = records
+  200
+}
+
+pub fn Master.delete(edit self, key: RecordKey) -> Int {
+  if @records.any((_, each) => each.parent == key) { return 409 }
+  if @stories.any((_, listed) => listed.has(key)) { return 409 }
+  if @records.swap_remove(key) is none { 404 } else { 204 }
+}
+
+pub fn Master.save_story(edit self, name: Str, keys: [RecordKey]) -> Int {
+  if keys.any(key => not @records.has(key)) { return 422 }
+  @stories[name] = keys
+  204
+}
+
+pub fn Master.delete_story(edit self, name: Str) -> Int {
+  if @stories.swap_remove(name) is none { 404 } else { 204 }
+}
+
+// ## What a presenter does
+
+pub fn Demo.add(edit self, new: Record) -> Int {
+  if new.parent is some(parent) and not @records.has(parent) { return 422 }
+  if @records.has(new.key) or @records.size == @limit { return 409 }
+  @records[new.key] = Held { record: new }
+  201
+}
+
+pub fn Demo.replace(edit self, new: Record) -> Int {
+  if new.parent is some(parent) and not @records.has(parent) { return 422 }
+  @records[new.key].record = new
+  204
+}
+
+pub fn Demo.delete(edit self, key: RecordKey) -> Int {
+  if @records[key].is_pinned or @records.any((_, held) => held.record.parent == key) { return 409 }
+  _ = @records.swap_remove(key)
+  204
+}
+
+pub fn Demo.reset(edit self, master: Master, today: Date) {
+  pins = @records.keys().filter(key => @records[key].is_pinned)
+  kept = with_all_required(pins, @records.map((_, held) => copy held.record))
+  @records.retain((key, _) => kept.has(key))
+  @day = today
+
+  for edit story in @stories {
+    story = Chosen { name: story.name }
+    needed = master.contents(story.name) else continue
+    var with_story = copy @records
+    for key, original in needed {
+      if not with_story.has(key) { with_story[key] = Held { record: original } }
+    }
+
+    story.status = if with_story.size <= @limit { "included" } else { "too_large" }
+    if with_story.size <= @limit { @records = with_story }
+  }
+}
