@@ -1207,7 +1207,7 @@ fn make_demo(presenter: TestClient, master: model.Master, first: Pick, limit: In
   demo
 }
 
-data SavedRecord is Json { demo_id: Int, record: Flat<Record>, is_pinned: Bool }
+data SavedRecord is Json { demo_id: Int, record: Flat<Record>, is_pinned: Bool, origin: Text }
 data ShownRecord is Json { record: Flat<Record>, is_pinned: Bool, is_overdue: Bool }
 data ShownRecords is Json { items: List<ShownRecord> }
 
@@ -1226,10 +1226,18 @@ fn expect_saved(expected: model.Model) {
       demo_id: demo.id,
       record: Flat(as_of(demo.day, held.record)),
       is_pinned: held.is_pinned,
+      origin: held.origin.name,
     })
   })
 
-  expect saved<SavedRecord>("select to_json(each) from demo_record each order by demo_id, key")
+  expect saved<SavedRecord>("""
+    select to_jsonb(held) || jsonb_build_object('origin', case
+      when held.revision is null then 'added'
+      when held.revision = original.revision then 'fresh_copy'
+      else 'old_copy' end)
+    from demo_record held left join master_record original using (key)
+    order by demo_id, key
+    """)
     == rows
 }
 
@@ -1249,6 +1257,27 @@ fn expect_shown(presenter: TestClient, demo: model.Demo) {
     })
 }
 
+// Compares the whole stale list, so that it can't show anything more of a demo.
+fn expect_stale(curator: TestClient, expected: model.Model) {
+  var items = List<Text>()
+  for demo in expected.demos.sorted_by(demo => demo.id) {
+    if demo.changed_stories().is_empty() { continue }
+    is_bos = demo.id == expected.demos[2].id
+    items.push(
+      json.object()
+        .int("id", demo.id)
+        .text("name", "Monday's call")
+        .int("presenter_id", if is_bos { 4 } else { 3 })
+        .text("presenter", if is_bos { "bo" } else { "ann" })
+        .put("day", demo.day)
+        .put("changed_stories", demo.changed_stories())
+        .finish()
+    )
+  }
+
+  expect curator.get("/stale-demos").body == "\{\"items\":[{items.join(",")}]}"
+}
+
 test "the whole service agrees with a model" (limits: [DemoLimit; 3], rounds: [Round; 12]) {
   set_time_limit(2m)
   with_server(() => {
@@ -1266,9 +1295,12 @@ test "the whole service agrees with a model" (limits: [DemoLimit; 3], rounds: [R
     for round in rounds {
       presenter = presenters[round.demo]
       for step in round.by_presenter { present(presenter, edit expected.demos[round.demo], step) }
+      before = expected.master
       curate(cy, edit expected.master, round.by_curator)
+      expected.notice_changes(before)
       move_clock(1h * Int(round.hours))
       expect_saved(expected)
+      expect_stale(cy, expected)
 
       for at in 0..3 {
         if round.ending == :reset_all or (round.ending == :reset and at == round.demo) {
@@ -1283,6 +1315,7 @@ test "the whole service agrees with a model" (limits: [DemoLimit; 3], rounds: [R
       }
 
       expect_saved(expected)
+      expect_stale(cy, expected)
       for at, demo in expected.demos { expect_shown(presenters[at], demo) }
     }
   })

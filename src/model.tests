@@ -5,8 +5,9 @@
 import time { Date }
 import ./record { Record, RecordKey }
 
-pub data Held { record: Record, is_pinned: Bool = false }
-pub data Chosen { name: Text, status: Text = "deleted" }
+pub type Origin = fresh_copy | old_copy | added
+pub data Held { record: Record, origin: Origin, is_pinned: Bool = false }
+pub data Chosen { name: Text, status: Text = "deleted", is_listed: Bool = false }
 
 pub data Demo {
   id: Int,
@@ -81,7 +82,7 @@ pub fn Master.delete_story(edit self, name: Str) -> Int {
 pub fn Demo.add(edit self, new: Record) -> Int {
   if new.parent is some(parent) and not @records.has(parent) { return 422 }
   if @records.has(new.key) or @records.size == @limit { return 409 }
-  @records[new.key] = Held { record: new }
+  @records[new.key] = Held { record: new, origin: :added }
   201
 }
 
@@ -108,10 +109,40 @@ pub fn Demo.reset(edit self, master: Master, today: Date) {
     needed = master.contents(story.name) else continue
     var with_story = copy @records
     for key, original in needed {
-      if not with_story.has(key) { with_story[key] = Held { record: original } }
+      if not with_story.has(key) {
+        with_story[key] = Held { record: original, origin: :fresh_copy }
+      }
     }
 
-    story.status = if with_story.size <= @limit { "included" } else { "too_large" }
-    if with_story.size <= @limit { @records = with_story }
+    story.status = "too_large"
+    if with_story.size > @limit { continue }
+    @records = with_story
+    story.status = "included"
+    story.is_listed = needed.any((key, _) => @records[key].origin == :old_copy)
   }
+}
+
+// ## Stale demos
+// There are no revisions here. The model compares the master before and after each request.
+
+pub fn Model.notice_changes(edit self, before: Master) {
+  for edit demo in @demos {
+    for key in demo.records.keys() {
+      edit held = demo.records[key]
+      if held.origin == :fresh_copy and @master.records.get(key) != before.records.get(key) {
+        held.origin = :old_copy
+      }
+    }
+
+    for edit story in demo.stories {
+      if story.status == "included"
+          and @master.contents(story.name) != before.contents(story.name) {
+        story.is_listed = true
+      }
+    }
+  }
+}
+
+pub fn Demo.changed_stories(self) -> List<Text> {
+  @stories.filter(story => story.is_listed).map(story => copy story.name)
 }
