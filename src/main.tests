@@ -13,6 +13,7 @@ import server/scenarios {
   Reply, TestClient, anonymous, as_user, day, kill, move_clock, start, wait,
 }
 import server/test_db
+import server/two_worlds
 import ./model
 import ./record { Record, RecordKey, Title }
 import ./samples
@@ -1571,4 +1572,52 @@ test "each route keeps presenters apart" {
 test "no run of requests breaks a rule or gets a 500" (seed: request_search.Seed) {
   set_time_limit(10m)
   request_search.run(with_stories, seed, set_up_presenter, requests: 300)
+}
+
+// ## What a demo's records give away
+
+fn own_case(key: RecordKey) -> Record { Record { ..sample("case-2"), key, notes: "Ann's own" } }
+
+fn change_everything(ann: TestClient, demo: Str) -> Reply {
+  records = "{demo}/records"
+  edits = `{"title":"Secret","cents":7,"due_on":"2027-01-01"}`
+  expect ann.patch("{records}/invoice-1", edits).status() == 204
+  expect ann.patch("{records}/case-2", `{"parent":"order-1"}`).status() == 204
+  expect ann.delete("{records}/case-1").status() == 204
+  expect ann.post(records, json.encode(own_case("case-3"))).status() == 201
+  expect ann.post(records, json.encode(own_case("case-4"))).status() == 201
+  pin(ann, demo, "case-2")
+}
+
+// The scene is played in two worlds, in which everyone else then calls every route.
+test "nobody else can tell what a presenter has edited, moved, added, deleted or pinned" {
+  set_time_limit(10m)
+  two_worlds.run(with_server, worlds => {
+    (cy, ann, bo) =
+      (set_up_stories(), add_account("ann", :presenter), add_account("bo", :presenter))
+    others = [bo, cy, admin(), anonymous()]
+    demo = demo_of(ann, ["complaint", "question"], 8)
+    other_demo = demo_of(bo, ["complaint", "question"], 8)
+
+    // The stale list has to show whether a reset kept an old copy, so both worlds keep this one.
+    // In the first, it's edited to be just like the master's record.
+    expect retitle(cy, "order-1").status() == 200 and pin(ann, demo, "order-1").status() == 204
+    _ = worlds.secretly_either(
+      owner: ann,
+      outsiders: others,
+      () => ann.patch("{demo}/records/order-1", `{"title":"Retitled"}`),
+      () => ann.patch("{demo}/records/order-1", `{"notes":"Secret","due_on":"2027-01-01"}`),
+    )
+
+    expect reset(ann, demo).status() == 200
+    _ = worlds.secretly(owner: ann, outsiders: others, () => change_everything(ann, demo))
+
+    // These writes name the very keys that Ann has added and pinned.
+    _ = bo.post("{other_demo}/records", json.encode(own_case("case-3")))
+    _ = put_story(cy, "probe", ["case-3"])
+    _ = save(cy, [own_case("case-3")])
+    for path in ["/master/records/case-3", "/stories/question", "/master/records/case-2"] {
+      _ = cy.delete(path)
+    }
+  })
 }
