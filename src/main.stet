@@ -9,6 +9,7 @@ import system
 import server/config
 import server/db { Db, Tx }
 import server/http
+import server/tables
 import ./access { Role }
 import ./accounts
 import ./database
@@ -17,6 +18,22 @@ import ./demos
 import ./master
 import ./stale
 import ./stories
+
+// Only a demo's own routes reach its records, and only as its presenter. `under` and `whole` are
+// the library's two ways to a demo's rows, so a new function in access.stet can't hand them out
+// either.
+claim never uses access.own_records except [demos.add_routes, demo_records.add_routes]
+claim never uses tables.OfParent.under except [access.own_records, access.own_choices]
+claim never uses tables.OfParent.whole except [access.choices_for_curator]
+
+// The stale list relies on these handlers to revise each story that they change, so no other may
+// write the master's records or a story's list. `delete_record` refuses one that a story needs.
+claim never uses access.master_records_for_curator except [
+  master.save_records,
+  master.delete_record,
+]
+
+claim never uses access.story_records_for_curator except [stories.save_story]
 
 fn add_routes(edit router: http.Router<Text>) {
   accounts.add_routes(edit router)
