@@ -161,6 +161,42 @@ data Choice is Row {
   has_old_copy: Bool = false,  // The last reset kept an old copy of a record that the story needs.
 }
 
+// What a reset saves about each story, which with the demo's day is all that it tells a curator. A
+// deleted story has no revision.
+fn choices_after(
+  names: [StoryName],
+  revisions: [Int?],
+  slices: [Dataset],
+  is_included: [Bool],
+  old_copies: [RecordKey],
+) -> List<Choice> {
+  proved require names.size == revisions.size == slices.size == is_included.size
+
+  claim result.size == names.size
+  claim every at, choice in result {
+    choice.position == at
+      and choice.name == names[at]
+      and choice.revision == revisions[at]
+      and (choice.status == :deleted) == (revisions[at] is none)
+      and (choice.status == :included) == (revisions[at] is not none and is_included[at])
+      and choice.has_old_copy == any key, _ in slices[at].records { old_copies.has(key) }
+  }
+
+  List.filled_by(names.size, at => Choice {
+    position: at,
+    name: names[at],
+    status: if revisions[at] is none {
+      :deleted
+    } else if is_included[at] {
+      :included
+    } else {
+      :too_large
+    },
+    revision: revisions[at],
+    has_old_copy: old_copies.any(key => slices[at].records.has(key)),
+  })
+}
+
 // Replaces the demo's contents with its pinned records, all that they require, and fresh copies of
 // the stories that fit, with every date moved to `day`.
 fn refill(presenter: SignedIn<Text>, edit tx: Tx, demo: Demo, names: [StoryName], day: Date) {
@@ -169,14 +205,15 @@ fn refill(presenter: SignedIn<Text>, edit tx: Tx, demo: Demo, names: [StoryName]
     else panic("a foreign key keeps each parent")
   pinned = tx.all<RecordKey>("select key from {records} where is_pinned")
 
-  // A story counts as deleted until its records are found.
-  var choices = List<Choice>(), slices = List<Dataset>(), positions = List<Int>()
-  for position, name in names {
-    found = stories.find_contents(edit tx, name)
-    choices.push(Choice { position, name, status: :deleted, revision: found?.revision })
-    contents = take found else continue
-    slices.push(take contents.slice)
-    positions.push(position)
+  sources = names.map(name => stories.find_contents(edit tx, name))
+  revisions = sources.map(source => source?.revision)
+
+  // A deleted story needs no records, so it makes no difference to the plan.
+  var slices = List<Dataset>()
+  for source in take sources {
+    slices.push(
+      if take source is some(contents) { take contents.slice } else { Dataset.empty(day) }
+    )
   }
 
   Plan { tenant, kept, is_included } = plan.reset(
@@ -189,11 +226,7 @@ fn refill(presenter: SignedIn<Text>, edit tx: Tx, demo: Demo, names: [StoryName]
   }
 
   old_copies = replace_records(edit tx, records, tenant, kept)
-  for at, position in positions {
-    choices[position].status = if is_included[at] { :included } else { :too_large }
-    choices[position].has_old_copy = old_copies.any(key => slices[at].records.has(key))
-  }
-
+  choices = choices_after(names, revisions, slices, is_included, old_copies)
   stored_choices = access.own_choices(presenter, demo.id.value)
   tx.execute("delete from {stored_choices}")
   _ = tx.insert_all(stored_choices, choices)
@@ -220,5 +253,16 @@ fn replace_records(
       opened_on = excluded.opened_on, due_on = excluded.due_on, closed_on = excluded.closed_on
     """)
 
-  kept_copies.filter(each => latest.get(each.key) != each.revision).map(each => copy each.key)
+  old_among(kept_copies, latest)
+}
+
+// A copy is old if its original has another revision now, or is gone.
+fn old_among(copies: [Revision], latest: Map<RecordKey, Int>) -> List<RecordKey> {
+  claim every key: RecordKey {
+    result.has(key) == any each in copies {
+      each.key == key and not (latest.has(key) and latest[key] == each.revision)
+    }
+  }
+
+  copies.filter(each => latest.get(each.key) != each.revision).map(each => copy each.key)
 }

@@ -101,8 +101,25 @@ type RecordList = List<Record> where it.size <= 1_000
 data Batch is Json { records: RecordList }
 data Saved is Json { added: Int, changed: Int, unchanged: Int }
 
+// The keys of the stored records that the batch replaces with different ones.
+fn changed_keys(stored: Map<RecordKey, Record>, batch: [Record]) -> List<RecordKey> {
+  claim every key: RecordKey {
+    result.has(key)
+      == any new in batch { new.key == key and stored.has(key) and stored[key] != new }
+  }
+
+  batch
+    .filter(new => stored.get(new.key) is some(before) and before != new)
+    .map(new => copy new.key)
+}
+
 // Adds or replaces all of the records, or none. They may refer to each other, in any order.
 fn save_records(curator: Staff<Text>, edit tx: Tx, batch: Batch) -> Saved {
+  claim if succeeds { stories.revise_those_needing returned _ }
+  claim before stories.revise_those_needing(_, _, revised) {
+    last find_records(_, _) returned before and revised == changed_keys(before, batch.records)
+  }
+
   master_day = day(edit tx)
   keys = batch.records.map(each => copy each.key)
   stored = find_records(edit tx, keys + batch.records.filter_map(each => copy each.parent))
@@ -127,7 +144,7 @@ fn save_records(curator: Staff<Text>, edit tx: Tx, batch: Batch) -> Saved {
       closed_on = excluded.closed_on, revision = excluded.revision
     """)
 
-  changed = differing.map(each => copy each.key).filter(key => stored.has(key))
+  changed = changed_keys(stored, batch.records)
   stories.revise_those_needing(curator, edit tx, changed)
   Saved { added, changed: changed.size, unchanged: keys.size - differing.size }
 }
