@@ -200,6 +200,18 @@ fn choices_after(
 // Replaces the demo's contents with its pinned records, all that they require, and fresh copies of
 // the stories that fit, with every date moved to `day`.
 fn refill(presenter: SignedIn<Text>, edit tx: Tx, demo: Demo, names: [StoryName], day: Date) {
+  // What's saved is the plan for this demo's limit and day, just as it was made.
+  claim if succeeds { replace_records returned _ }
+  claim before replace_records(_, _, saved, saved_kept) {
+    any plan.reset(before, _, _, limit, planned_day) returned made {
+      before.day == demo.day
+        and limit == demo.size_limit
+        and planned_day == day
+        and identical(saved, made.tenant)
+        and saved_kept == made.kept
+    }
+  }
+
   records = access.own_records(presenter, demo.id.value)
   current = Dataset.of(demo.day, tx.all<Record>("select * from {records}"))
     else panic("a foreign key keeps each parent")
@@ -242,6 +254,14 @@ fn replace_records(
   tenant: Dataset,
   kept: [RecordKey],
 ) -> List<RecordKey> {
+  // One row is sent for each of the tenant's records, with its original's revision.
+  claim if succeeds { Tx.insert_all returned _ }
+  claim before Tx.insert_all<DemoRecords, sql.OneOwner, Copied>(_, _, sent, _) {
+    sent.map(each => each.record) == tenant.records.values()
+      and last master.find_revisions(_, _) returned found
+      and every each in sent { each.revision == found.get(each.record.key) }
+  }
+
   // The kept rows stay in place, with their pins and revisions. Only their dates can differ.
   tx.execute("delete from {records} where key not in (select unnest({kept}::text[]))")
   kept_copies = tx.all<Revision>("select key, revision from {records} where revision is not null")
