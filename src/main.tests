@@ -1402,18 +1402,26 @@ test "a copy isn't old because another record of its story changed before the up
 
 // ## Several callers at once, and failures
 
+// Returns both statuses. A reset takes about 150 ms of the scene's time, so the test is run with
+// each request beginning at many points of the other.
+fn race(first: concurrent fn() -> Reply, second: concurrent fn() -> Reply) -> List<Int> {
+  delay = 1ms * each(List.filled_by(321, at => at - 160).filter(ms => ms % 4 == 0 or 0 <= ms < 12))
+
+  // Otherwise the later request has to open a connection, and the earlier one is done by then.
+  _ = tasks.map_index(8, _ => admin().get("/master"))
+  tasks.map_index(2, i => {
+    wait(if i == 0 { 160ms } else { 160ms + delay })
+    (if i == 0 { first() } else { second() }).status()
+  })
+}
+
 test "a pin that races a reset is either kept or refused" {
   with_server(() => {
     (_, ann) = (set_up_stories(), add_account("ann", :presenter))
     demo = demo_of(ann, ["complaint"])
     expect ann.post("{demo}/records", json.encode(sample("order-2"))).status() == 201
 
-    delay = each(0..12)
-    statuses = tasks.map_index(2, i => {
-      if i == 0 { return reset(ann, demo).status() }
-      wait(1ms * delay)
-      pin(ann, demo, "order-2").status()
-    })
+    statuses = race(() => reset(ann, demo), () => pin(ann, demo, "order-2"))
 
     expect statuses[0] == 200 and statuses[1] is 204 | 404
     expect ann.get("{demo}/records/order-2").status() == if statuses[1] == 204 { 200 } else { 404 }
@@ -1423,9 +1431,12 @@ test "a pin that races a reset is either kept or refused" {
 test "of two records that are added at once, only one gets the last place" {
   with_server(() => {
     (_, ann) = (set_up_stories(), add_account("ann", :presenter))
-    (demo, keys) = (demo_of(ann, ["complaint"], 5), ["order-2", "customer-bolt"])
-    statuses =
-      tasks.map_index(2, i => ann.post("{demo}/records", json.encode(sample(keys[i]))).status())
+    demo = demo_of(ann, ["complaint"], 5)
+    statuses = race(
+      () => ann.post("{demo}/records", json.encode(sample("order-2"))),
+      () => ann.post("{demo}/records", json.encode(sample("customer-bolt"))),
+    )
+
     expect statuses.sorted() == [201, 409] and ann.get(demo).int_at("size") == 5
   })
 }
@@ -1434,18 +1445,50 @@ test "a demo that's made while the master changes is stale exactly if it missed 
   with_server(() => {
     (cy, ann) = (set_up_stories(), add_account("ann", :presenter))
     changes = ["case-1", "customer-acme"].map(key => Record { ..sample(key), title: "New" })
-    delay = each(0..12)
-    statuses = tasks.map_index(2, i => {
-      if i == 0 { return save(cy, changes).status() }
-      wait(1ms * delay)
-      create_demo(ann, ["complaint"]).status()
-    })
+    statuses = race(() => save(cy, changes), () => create_demo(ann, ["complaint"]))
 
     expect statuses == [200, 201]
 
     demo = "/demos/{ann.get("/demos").int_at("items.0.id")}"
     is_new = changes.map(change => ann.get("{demo}/records/{change.key}").text_at("title") == "New")
     expect is_new[0] == is_new[1] and is_new[0] == (stale_demos(cy) == "")
+  })
+}
+
+test "a record that's moved as its new parent is deleted is never left without one" {
+  with_server(() => {
+    (_, ann) = (set_up_stories(), add_account("ann", :presenter))
+    records = "{demo_of(ann, ["complaint", "due-soon"])}/records"
+    statuses = race(
+      () => ann.delete("{records}/invoice-2"),
+      () => ann.patch("{records}/case-1", `{"parent":"invoice-2"}`),
+    )
+
+    is_moved = statuses[1] == 204
+    expect statuses == if is_moved { [409, 204] } else { [204, 422] }
+    expect ann.get("{records}/case-1").text_at("parent")
+      == if is_moved { "invoice-2" } else { "invoice-1" }
+    expect ann.get("{records}/invoice-2").status() == if is_moved { 200 } else { 404 }
+  })
+}
+
+test "a reset that races a move in the master gets all of it, or none and is stale" {
+  with_server(() => {
+    (cy, ann) = (set_up_stories(), add_account("ann", :presenter))
+    demo = demo_of(ann, ["complaint"])
+    changes = [
+      Record { ..sample("case-1"), title: "Moved" },
+      Record { ..sample("invoice-1"), parent: "order-2" },
+      Record { ..sample("customer-acme"), title: "Moved" },
+    ]
+
+    statuses = race(() => save(cy, changes), () => reset(ann, demo))
+    expect statuses == [200, 200]
+
+    is_new = title_in(ann, demo, "case-1") == "Moved"
+    expect is_new == (title_in(ann, demo, "customer-acme") == "Moved")
+    expect keys_in(ann, demo) == "case-1 customer-acme invoice-1 order-{if is_new { 2 } else { 1 }}"
+    expect stale_demos(cy) == if is_new { "" } else { `1["complaint"]` }
   })
 }
 
