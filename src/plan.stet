@@ -106,6 +106,7 @@ pub fn reset(
       has_near_dates(tenant)
     }
 
+    // No story's record replaces a kept one.
     invariant every key, _ in kept.records { holds_copy(tenant, demo, key) }
     invariant every at in 0..done {
       if is_included[at] {
@@ -122,6 +123,7 @@ pub fn reset(
       tenant.records.has(key) == keys_after(kept.records.keys(), stories[..done], limit).has(key)
     }
 
+    // Each story was decided in its turn, and is never looked at again.
     invariant every at in 0..done {
       is_included[at]
         == fits(stories[at], keys_after(kept.records.keys(), stories[..at], limit), limit)
