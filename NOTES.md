@@ -2,7 +2,15 @@
 
 ## Open questions about the spec
 
-Both are about demos from before the migration `mark_old_copies`.
+- **May the stale list show anything of a demo's records?** Rule 7 makes it. After a reset, whether a
+  demo is listed depends on whether it kept an old copy, and on whether its kept records crowded a
+  story out. So a curator who changes a record can learn that a demo keeps it. Here that's allowed,
+  and nothing else about a demo's records shows.
+- **Does rule 6 hold against an admin?** No route shows them another's demo, but they can replace a
+  presenter's token and use the new one. Here that's allowed, and the presenter's own token stops
+  working.
+
+The next two are about demos from before the migration `mark_old_copies`.
 
 - **Is a record that the presenter had added a copy?** Nothing recorded which those were, so here it
   counts as one, like the demo's other records. That only shows if an included story needs a master
