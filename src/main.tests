@@ -56,6 +56,30 @@ test "only an admin manages accounts, and a new token ends the last one" {
   })
 }
 
+test "the first admin has no token but the one in the setting" {
+  with_server(() => {
+    for client in [admin(), add_account("eve", :admin)] {
+      reply = client.post("/accounts/1/token", "")
+      expect reply.status() == 409 and reply.text_at("code") == "token_is_a_setting"
+    }
+
+    expect admin().get("/master").status() == 200
+  })
+}
+
+test "an upgrade ends a second token that the first admin was given, and no other" {
+  tokens: Sql = """
+    update account set token_hash = sha256('11111111111111111111111111111111');
+    insert into account (name, role, token_hash)
+    values ('eve', 'admin', sha256('22222222222222222222222222222222'))
+    """
+
+  test_db.run(main, database.Migrations.steps[..14], inserts: [tokens], () => {
+    expect with_token("eve", "2".repeat(32)).get("/master").status() == 200
+    expect with_token("admin", "1".repeat(32)).get("/master").status() == 401
+  })
+}
+
 // ## The master
 
 fn save(curator: TestClient, records: [Record]) -> Reply {
