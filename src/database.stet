@@ -158,5 +158,14 @@ pub Migrations is db.Schema {
               where demo.id = held.demo_id and choice.xmin = demo.xmin))
         """,
     ),
+    // The first admin's token is ADMIN_TOKEN. A stored one would outlast a change of that setting.
+    db.step(
+      "first_admin_has_no_stored_token",
+      """
+        update account set token_hash = null where id = 1;
+        alter table account
+          add constraint first_admin_has_no_stored_token check (id <> 1 or token_hash is null)
+        """,
+    ),
   ]
 }

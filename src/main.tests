@@ -64,6 +64,7 @@ test "the first admin has no token but the one in the setting" {
     }
 
     expect admin().get("/master").status() == 200
+    expect not is_accepted("update account set token_hash = 'x' where id = 1")
   })
 }
 
