@@ -19,7 +19,7 @@ slowest = collections.defaultdict(float)
 def call(token, method, path, body=None, expect=200, label=None):
     request = urllib.request.Request(
         os.environ["URL"] + path,
-        data=None if body is None else json.dumps(body, ensure_ascii=False).encode(),
+        data=None if body is None else json.dumps(body).encode(),
         method=method,
         headers={"Authorization": f"Bearer {token}", "Content-Type": "application/json"},
     )
@@ -99,6 +99,12 @@ def fill_master(curator):
     for number in range(980):
         put_story(curator, f"small-{number}", range(5000 + number * 5, 5005 + number * 5))
     put_story(curator, "one-too-many", [0], 409)
+
+
+def escaped_text(curator):
+    """Like many encoders, Python's writes each character outside ASCII as an escape."""
+    accented = {"records": [record | {"notes": "é" * 1000} for record in batch(19)["records"]]}
+    assert call(curator, "POST", "/master/records", accented)["changed"] == 1000
 
 
 def wait_out_midnight():
@@ -185,6 +191,7 @@ def main():
         wait_until_up()
         curator = add_account("cy", "curator")
         fill_master(curator)
+        escaped_text(curator)
         wait_out_midnight()
         largest_demo(curator, add_account("ann", "presenter"))
         many_at_once(curator)
