@@ -101,10 +101,27 @@ def fill_master(curator):
     put_story(curator, "one-too-many", [0], 409)
 
 
-def escaped_text(curator):
-    """Like many encoders, Python's writes each character outside ASCII as an escape."""
-    accented = {"records": [record | {"notes": "é" * 1000} for record in batch(19)["records"]]}
-    assert call(curator, "POST", "/master/records", accented)["changed"] == 1000
+def longest_bodies(curator):
+    """Sends each kind of body at its quotas, in the characters whose escapes in JSON are longest."""
+    title = "\U0001f9fe" * 200
+    presenter = add_account(title[:100], "presenter")
+    for notes in ["é" * 1000, "\x01" * 2000]:
+        fields = {"title": title, "notes": notes, "cents": 1 - 10**15}
+        fields |= {"due_on": str(MASTER_DAY), "closed_on": str(MASTER_DAY)}
+        records = [record | fields for record in batch(19)["records"]]
+        saved = call(curator, "POST", "/master/records", {"records": records}, label="save a batch")
+        assert saved["changed"] == 1000
+
+        cases = [record["key"] for record in records[3::4]]
+        story = {"title": title, "description": notes, "records": cases}
+        call(curator, "PUT", "/stories/large-19", story, 204)
+
+        body = {"name": title, "size_limit": 1001, "stories": ["large-19"]}
+        demo = f"/demos/{call(presenter, 'POST', '/demos', body, 201)['id']}"
+        call(presenter, "POST", f"{demo}/records", records[3] | {"key": key("case", "own")}, 201)
+        call(presenter, "PATCH", f"{demo}/records/{cases[0]}", records[3], 204)
+        assert [record["notes"] for record in all_records(presenter, demo)] == [notes] * 1001
+        call(presenter, "DELETE", demo, expect=204)
 
 
 def wait_out_midnight():
@@ -191,7 +208,7 @@ def main():
         wait_until_up()
         curator = add_account("cy", "curator")
         fill_master(curator)
-        escaped_text(curator)
+        longest_bodies(curator)
         wait_out_midnight()
         largest_demo(curator, add_account("ann", "presenter"))
         many_at_once(curator)
