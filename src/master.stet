@@ -21,7 +21,9 @@ pub fn add_routes(edit router: http.Router<Text>) {
   router.read("GET /master/records", list_records)
   router.read("GET /master/records/:key", show_record)
   router.change("DELETE /master/records/:key", delete_record)
-  router.with(http.Options { max_body: 8 << 20, cpu: 2s }, group => {
+
+  // With every character of its titles and notes escaped, a full batch is about 15 MB of JSON.
+  router.with(http.Options { max_body: 16 << 20, cpu: 2s }, group => {
     group.change("POST /master/records", save_records)
   })
 }
