@@ -1517,6 +1517,66 @@ test "a reset that races a move in the master gets all of it, or none and is sta
   })
 }
 
+test "a record that's deleted as a curator starts to use it is either there or not used" {
+  is_listed = each(true, false)
+  with_server(() => {
+    cy = set_up_master()
+    child = Record { ..sample("case-1"), key: "case-3", parent: "invoice-2" }
+    statuses = race(
+      () => admin().delete("/master/records/invoice-2"),
+      () => {
+        if is_listed { put_story(cy, "due-soon", ["invoice-2"]) } else { save(cy, [child]) }
+      },
+    )
+
+    is_there = cy.get("/master/records/invoice-2").status() == 200
+    expect statuses
+      == if is_there {
+        [409, if is_listed { 204 } else { 200 }]
+      } else {
+        [204, 422]
+      }
+  })
+}
+
+test "the master's day never changes under a batch that was checked against it" {
+  with_server(() => {
+    cy = add_account("cy", :curator)
+    expect cy.put("/master", `{"day":"2024-03-10"}`).status() == 204
+    statuses = race(
+      () => admin().put("/master", `{"day":"2500-01-01"}`),
+      () => save(cy, [sample("customer-acme")]),
+    )
+
+    expect statuses == [204, 422] or statuses == [409, 200]
+  })
+}
+
+test "a demo that's made as its story is deleted either has the story or is refused" {
+  with_server(() => {
+    (cy, ann) = (set_up_stories(), add_account("ann", :presenter))
+    statuses = race(() => cy.delete("/stories/complaint"), () => create_demo(ann, ["complaint"]))
+
+    expect statuses[0] == 204 and statuses[1] is 201 | 422
+    expect stale_demos(cy, "?story=complaint").is_empty() == (statuses[1] == 422)
+  })
+}
+
+test "of two demos that are made at once, only one gets the last place" {
+  all_but_one: Sql = """
+    insert into demo (presenter_id, name, size_limit, day)
+    select 1, 'Old', 1, '2027-02-22' from generate_series(1, 99)
+    """
+
+  test_db.run(main, database.Migrations.steps, inserts: [all_but_one], () => {
+    _ = set_up_stories()
+    statuses =
+      race(() => create_demo(admin(), ["question"]), () => create_demo(admin(), ["due-soon"]))
+
+    expect statuses.sorted() == [201, 409]
+  })
+}
+
 test "a reset that meets a failure is done whole or not at all" {
   set_time_limit(5m)
   with_server(() => {
