@@ -169,6 +169,37 @@ def largest_demo(curator, presenter):
     call(presenter, "DELETE", demo, expect=204, label="delete the largest demo")
 
 
+def keep_editing(presenter, others):
+    """Edits a small demo until the others' requests are done."""
+    body = {"name": "Small", "size_limit": 100, "stories": ["small-0"]}
+    demo = f"/demos/{call(presenter, 'POST', '/demos', body, 201)['id']}"
+    invoice = f"{demo}/records/{key('invoice', 5000)}"
+    cents = 0
+    while concurrent.futures.wait(others, timeout=0.05).not_done:
+        cents += 1
+        call(presenter, "PATCH", invoice, {"cents": cents}, 204, "edit beside the largest demos")
+    call(presenter, "DELETE", demo, expect=204)
+
+
+def use_largest_demo(presenter):
+    body = {"name": "Large", "size_limit": 5000, "stories": [f"large-{n}" for n in range(20)]}
+    made = call(presenter, "POST", "/demos", body, 201, "make the largest demo among many")
+    demo = f"/demos/{made['id']}"
+    after = call(presenter, "POST", f"{demo}/reset", label="reset the largest demo among many")
+    assert made["size"] == after["size"] == 5000
+    call(presenter, "DELETE", demo, expect=204)
+
+
+def largest_demos_at_once():
+    presenters = [add_account(f"large {n}", "presenter") for n in range(10)]
+    editors = [add_account(f"small {n}", "presenter") for n in range(3)]
+    with concurrent.futures.ThreadPoolExecutor(len(presenters) + len(editors)) as pool:
+        large = [pool.submit(use_largest_demo, presenter) for presenter in presenters]
+        small = [pool.submit(keep_editing, editor, large) for editor in editors]
+        for each in large + small:
+            each.result()
+
+
 def hold_meetings(presenter):
     """Makes as many demos as a presenter may have, and checks that resets keep their pins."""
     body = {"name": "Small", "size_limit": 100, "stories": [f"small-{n}" for n in range(5)]}
@@ -211,6 +242,7 @@ def main():
         longest_bodies(curator)
         wait_out_midnight()
         largest_demo(curator, add_account("ann", "presenter"))
+        largest_demos_at_once()
         many_at_once(curator)
     except BaseException:
         with open("server.log") as log:
