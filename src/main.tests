@@ -1577,6 +1577,45 @@ test "of two demos that are made at once, only one gets the last place" {
   })
 }
 
+type DemoWrite = create | add | patch | delete | pin | unpin | reset | delete_demo
+
+fn send_write(presenter: TestClient, demo: Str, write: DemoWrite) -> Reply {
+  match write {
+    :create => create_demo(presenter, ["complaint"])
+    :add => presenter.post("{demo}/records", json.encode(sample("order-2")))
+    :patch => presenter.patch("{demo}/records/order-1", `{"notes":"edited"}`)
+    :delete => presenter.delete("{demo}/records/case-1")
+    :pin => pin(presenter, demo, "order-1")
+    :unpin => presenter.delete("{demo}/records/order-1/pin")
+    :reset => reset(presenter, demo)
+    :delete_demo => presenter.delete(demo)
+  }
+}
+
+// How long a write that has to succeed takes, in the scene's time.
+fn time_write(presenter: TestClient, demo: Str, write: DemoWrite) -> Duration {
+  began = Clock.monotonic()
+  expect send_write(presenter, demo, write).status() < 300
+  Clock.monotonic() - began
+}
+
+// A write that waited for another, or was undone by it and run again, would take much longer.
+test "a presenter's write takes no longer while others write to their own demos" {
+  (mine, theirs) = (each(DemoWrite.all), each(DemoWrite.create, :patch, :reset))
+  with_server(() => {
+    _ = set_up_stories()
+    presenters = List.filled_by(6, at => add_account("presenter-{at}", :presenter))
+    demos = presenters.map(presenter => demo_of(presenter, ["complaint"]))
+    writes = [mine, theirs, mine, theirs, mine, theirs]
+
+    // This opens the connections, as in `race`.
+    _ = tasks.map_index(8, _ => admin().get("/master"))
+    alone = List.filled_by(2, at => time_write(presenters[at], demos[at], writes[at]))
+    together = tasks.map_index(4, at => time_write(presenters[at + 2], demos[at + 2], writes[at]))
+    for at, taken in together { expect taken < alone[at % 2] * 3 / 2 }
+  })
+}
+
 test "a reset that meets a failure is done whole or not at all" {
   set_time_limit(5m)
   with_server(() => {
