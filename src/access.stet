@@ -4,15 +4,17 @@
 import error
 import json { Json }
 import keys
-import sql { Row }
+import sql { Row, Sql }
 import server/auth
+import server/db { Tx }
 import server/http { SignedIn, Staff }
 import server/row_ids
 import server/tables
+import server/verbs
 
 // ## Callers
-// A handler takes a SignedIn if anyone with an account may call it, and a Staff if it's for
-// curators and admins.
+// A handler that only reads takes a SignedIn if anyone with an account may call it, and a Staff if
+// it's for curators and admins. One that reaches a demo or writes takes a caller from "Turns".
 
 // In order of rank, since the library knows a role by its number.
 pub type Role = presenter | curator | admin
@@ -40,6 +42,42 @@ pub fn sign_in(request: http.SignInRequest, admin_token: keys.Key) -> auth.SignI
   })
 }
 
+// ## Turns
+// Transactions are at read committed, so only these locks keep what a handler has checked true
+// until it commits. Rows can only be written through a caller that holds their lock. A presenter's
+// lock comes before the master's.
+
+// Anyone with an account. Their writes to their demos take turns, and their reads don't wait.
+pub check Presenter { owner: auth.Owner }
+
+pub Presenter is verbs.Caller<Text> {
+  checks = []
+  fn admit(take by: SignedIn<Text>, _: (), edit tx: Tx) -> Presenter {
+    tx.lock(by.owner())
+    Presenter { owner: by.owner() }
+  }
+}
+
+// Advisory locks belong to the whole database, which another installation may share.
+const master_lock: Sql = "hashtextextended(current_schema() || '.master', 0)"
+
+// A curator or an admin, who has the master and its stories to themselves.
+pub check Curator {}
+
+pub Curator is verbs.Caller<Text> {
+  checks = []
+  fn admit(take _: Staff<Text>, _: (), edit tx: Tx) -> Curator {
+    _ = tx.one<Int>("select 1 from pg_advisory_xact_lock({master_lock})")
+    Curator {}
+  }
+}
+
+// Keeps curators from changing the master and its stories until the commit. Any number of
+// presenters can hold it at once.
+pub fn hold_master(_: Presenter, edit tx: Tx) {
+  _ = tx.one<Int>("select 1 from pg_advisory_xact_lock_shared({master_lock})")
+}
+
 // ## Tables
 
 pub type Accounts {}
@@ -61,14 +99,14 @@ pub type Master {}
 Master is tables.Shared { name = "master" }
 
 pub fn master() -> sql.Rows<Master> { Master.rows().read_only() }
-pub fn master_for_curator(_: Staff<Text>) -> sql.Writable<Master, sql.Everyone> { Master.rows() }
+pub fn master_for_curator(_: Curator) -> sql.Writable<Master, sql.Everyone> { Master.rows() }
 
 pub type MasterRecords {}
 MasterRecords is tables.Shared { name = "master_record" }
 
 pub fn master_records() -> sql.Rows<MasterRecords> { MasterRecords.rows().read_only() }
 
-pub fn master_records_for_curator(_: Staff<Text>) -> sql.Writable<MasterRecords, sql.Everyone> {
+pub fn master_records_for_curator(_: Curator) -> sql.Writable<MasterRecords, sql.Everyone> {
   MasterRecords.rows()
 }
 
@@ -76,14 +114,14 @@ pub type Stories {}
 Stories is tables.Shared { name = "story" }
 
 pub fn stories() -> sql.Rows<Stories> { Stories.rows().read_only() }
-pub fn stories_for_curator(_: Staff<Text>) -> sql.Writable<Stories, sql.Everyone> { Stories.rows() }
+pub fn stories_for_curator(_: Curator) -> sql.Writable<Stories, sql.Everyone> { Stories.rows() }
 
 pub type StoryRecords {}
 StoryRecords is tables.Shared { name = "story_record" }
 
 pub fn story_records() -> sql.Rows<StoryRecords> { StoryRecords.rows().read_only() }
 
-pub fn story_records_for_curator(_: Staff<Text>) -> sql.Writable<StoryRecords, sql.Everyone> {
+pub fn story_records_for_curator(_: Curator) -> sql.Writable<StoryRecords, sql.Everyone> {
   StoryRecords.rows()
 }
 
@@ -101,9 +139,7 @@ pub Demos is row_ids.Table {
   fn column() -> row_ids.Column { Demos.whole().ids_in("id") }
 }
 
-pub fn own_demos(presenter: SignedIn<Text>) -> sql.Writable<Demos> {
-  Demos.writable(presenter.owner())
-}
+pub fn own_demos(presenter: Presenter) -> sql.Writable<Demos> { Demos.writable(presenter.owner) }
 
 pub type Choices {}
 
@@ -113,8 +149,8 @@ Choices is tables.OfParent {
   parent_column = "demo_id"
 }
 
-pub fn own_choices(presenter: SignedIn<Text>, demo_id: Int) -> sql.Writable<Choices> {
-  Choices.under(Demos.as_parents(presenter.owner())).writable().under_parent(demo_id)
+pub fn own_choices(presenter: Presenter, demo_id: Int) -> sql.Writable<Choices> {
+  Choices.under(Demos.as_parents(presenter.owner)).writable().under_parent(demo_id)
 }
 
 pub type DemoRecords {}
@@ -125,8 +161,8 @@ DemoRecords is tables.OfParent {
   parent_column = "demo_id"
 }
 
-pub fn own_records(presenter: SignedIn<Text>, demo_id: Int) -> sql.Writable<DemoRecords> {
-  DemoRecords.under(Demos.as_parents(presenter.owner())).writable().under_parent(demo_id)
+pub fn own_records(presenter: Presenter, demo_id: Int) -> sql.Writable<DemoRecords> {
+  DemoRecords.under(Demos.as_parents(presenter.owner)).writable().under_parent(demo_id)
 }
 
 // A curator can see whose each demo is and which stories it uses, but not its records.

@@ -5,9 +5,9 @@ import json { Json }
 import sql { Row }
 import time { Date, days_between }
 import server/db { Page, Tx }
-import server/http { SignedIn }
+import server/http
 import server/verbs { Verbs }
-import ./access
+import ./access { Presenter }
 import ./demos { Demo }
 import ./record { Kind, Record, RecordKey, is_moved }
 import ./requests { Paging, RecordFilter }
@@ -51,7 +51,7 @@ fn Stored.view(self, demo: Demo, today: Date) -> RecordView {
 data PinFilter is http.Query { is_pinned: Bool? = none }
 
 fn list_records(
-  presenter: SignedIn<Text>,
+  presenter: Presenter,
   edit tx: Tx,
   id: Int,
   filter: RecordFilter,
@@ -67,7 +67,7 @@ fn list_records(
   Page { items: page.items.map(stored => stored.view(demo, today)), next: page.next }
 }
 
-fn show_record(presenter: SignedIn<Text>, edit tx: Tx, id: Int, key: RecordKey) -> RecordView {
+fn show_record(presenter: Presenter, edit tx: Tx, id: Int, key: RecordKey) -> RecordView {
   demo = demos.find(presenter, edit tx, id)
   error.found(tx.find<Stored>(access.own_records(presenter, id), key)).view(demo, demos.today())
 }
@@ -75,13 +75,13 @@ fn show_record(presenter: SignedIn<Text>, edit tx: Tx, id: Int, key: RecordKey) 
 // ## Editing
 
 // The parent is only looked for in this demo.
-fn check_in_demo(presenter: SignedIn<Text>, edit tx: Tx, demo: Demo, new: Record, today: Date) {
+fn check_in_demo(presenter: Presenter, edit tx: Tx, demo: Demo, new: Record, today: Date) {
   records = access.own_records(presenter, demo.id.value)
   has_parent = new.parent is some(parent) and tx.find<Record>(records, parent) is not none
   requests.check_record(new, today, has_parent)
 }
 
-fn add_record(presenter: SignedIn<Text>, edit tx: Tx, id: Int, new: Record) -> http.Response {
+fn add_record(presenter: Presenter, edit tx: Tx, id: Int, new: Record) -> http.Response {
   demo = demos.find(presenter, edit tx, id)
   today = demos.today()
   check_in_demo(presenter, edit tx, demo, new, today)
@@ -100,7 +100,7 @@ fn add_record(presenter: SignedIn<Text>, edit tx: Tx, id: Int, new: Record) -> h
 }
 
 fn edit_record(
-  presenter: SignedIn<Text>,
+  presenter: Presenter,
   edit tx: Tx,
   id: Int,
   key: RecordKey,
@@ -119,7 +119,7 @@ fn edit_record(
   tx.save(records, before, demo.to_store(after, today))
 }
 
-fn delete_record(presenter: SignedIn<Text>, edit tx: Tx, id: Int, key: RecordKey) {
+fn delete_record(presenter: Presenter, edit tx: Tx, id: Int, key: RecordKey) {
   records = access.own_records(presenter, id)
   stored = error.found(tx.find<Stored>(records, key))
   if stored.is_pinned {
@@ -135,13 +135,13 @@ fn delete_record(presenter: SignedIn<Text>, edit tx: Tx, id: Int, key: RecordKey
 
 // ## Pinning
 
-fn pin(presenter: SignedIn<Text>, edit tx: Tx, id: Int, key: RecordKey) {
+fn pin(presenter: Presenter, edit tx: Tx, id: Int, key: RecordKey) {
   tx.must_change(
     "update {access.own_records(presenter, id)} set is_pinned = true where key = {key}"
   )
 }
 
-fn unpin(presenter: SignedIn<Text>, edit tx: Tx, id: Int, key: RecordKey) {
+fn unpin(presenter: Presenter, edit tx: Tx, id: Int, key: RecordKey) {
   tx.must_change(
     "update {access.own_records(presenter, id)} set is_pinned = false where key = {key}"
   )

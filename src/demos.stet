@@ -4,11 +4,11 @@ import json { Json }
 import sql { Row }
 import time { Date, days_between }
 import server/db { Page, Tx }
-import server/http { Created, SignedIn }
+import server/http { Created }
 import server/row
 import server/row_ids { Id }
 import server/verbs { Verbs }
-import ./access { DemoRecords, Demos }
+import ./access { DemoRecords, Demos, Presenter }
 import ./dataset { Dataset }
 import ./master { Revision }
 import ./plan { Plan }
@@ -19,7 +19,7 @@ import ./stories { StoryName }
 const max_demos_each = 100
 
 pub fn add_routes(edit router: http.Router<Text>) {
-  router.read("GET /demos", list_demos)
+  router.query("GET /demos", list_demos)
   router.query("GET /demos/:id", show_demo)
   router.change("DELETE /demos/:id", delete_demo)
   router.with(http.Options { cpu: 2s }, group => {
@@ -62,11 +62,11 @@ fn near_end_of_calendar() -> error.Error {
 }
 
 // Someone else's demo gets 404, as if it didn't exist.
-pub fn find(presenter: SignedIn<Text>, edit tx: Tx, id: Int) -> Demo {
+pub fn find(presenter: Presenter, edit tx: Tx, id: Int) -> Demo {
   error.found(tx.find<Demo>(access.own_demos(presenter), id))
 }
 
-pub fn count_records(presenter: SignedIn<Text>, edit tx: Tx, id: Int) -> Int {
+pub fn count_records(presenter: Presenter, edit tx: Tx, id: Int) -> Int {
   row.required(tx.one<Int>("select count(*) from {access.own_records(presenter, id)}"))
 }
 
@@ -89,11 +89,11 @@ data DemoView is Json {
 
 DemoView is row_ids.Searchable { skip stories }  // They last as long as their demo.
 
-fn chosen_stories(presenter: SignedIn<Text>, edit tx: Tx, id: Int) -> List<ChosenStory> {
+fn chosen_stories(presenter: Presenter, edit tx: Tx, id: Int) -> List<ChosenStory> {
   tx.all<ChosenStory>("select * from {access.own_choices(presenter, id)} order by position")
 }
 
-fn show_demo(presenter: SignedIn<Text>, edit tx: Tx, id: Int) -> DemoView {
+fn show_demo(presenter: Presenter, edit tx: Tx, id: Int) -> DemoView {
   demo = find(presenter, edit tx, id)
   DemoView {
     id: demo.id,
@@ -105,8 +105,8 @@ fn show_demo(presenter: SignedIn<Text>, edit tx: Tx, id: Int) -> DemoView {
   }
 }
 
-fn list_demos(presenter: SignedIn<Text>, paging: Paging) -> Page<Demo> {
-  db.page<Demo>(access.own_demos(presenter), "id", paging.page())
+fn list_demos(presenter: Presenter, edit tx: Tx, paging: Paging) -> Page<Demo> {
+  tx.page<Demo>(access.own_demos(presenter), "id", paging.page())
 }
 
 // ## Making and deleting
@@ -115,7 +115,7 @@ type SizeLimit = Int where 1 <= it <= 5_000
 type StoryNames = List<StoryName> where 1 <= it.size <= 20
 data NewDemo is Json { name: Title, size_limit: SizeLimit, stories: StoryNames }
 
-fn create_demo(presenter: SignedIn<Text>, edit tx: Tx, new: NewDemo) -> Created<DemoView> {
+fn create_demo(presenter: Presenter, edit tx: Tx, new: NewDemo) -> Created<DemoView> {
   if Set.of(new.stories).size < new.stories.size { fail requests.repeated("stories") }
 
   demos = access.own_demos(presenter)
@@ -123,6 +123,7 @@ fn create_demo(presenter: SignedIn<Text>, edit tx: Tx, new: NewDemo) -> Created<
     fail error.conflict("you can have {max_demos_each} demos", code: "over_quota")
   }
 
+  access.hold_master(presenter, edit tx)  // So a story that's found here is still there to copy.
   if new.stories.find_where(name => not stories.exists(edit tx, name)) is some(at) {
     fail no_such_story(at)
   }
@@ -140,13 +141,13 @@ fn no_such_story(at: Int) -> error.Error {
 }
 
 // Its records go with it, pinned or not.
-fn delete_demo(presenter: SignedIn<Text>, edit tx: Tx, id: Int) {
+fn delete_demo(presenter: Presenter, edit tx: Tx, id: Int) {
   tx.must_change("delete from {access.own_demos(presenter)} where id = {id}")
 }
 
 // ## Resetting
 
-fn reset_demo(presenter: SignedIn<Text>, edit tx: Tx, id: Int) -> DemoView {
+fn reset_demo(presenter: Presenter, edit tx: Tx, id: Int) -> DemoView {
   demo = find(presenter, edit tx, id)
   names = chosen_stories(presenter, edit tx, id).map(chosen => copy chosen.name)
   refill(presenter, edit tx, demo, names, today())
@@ -199,7 +200,7 @@ fn choices_after(
 
 // Replaces the demo's contents with its pinned records, all that they require, and fresh copies of
 // the stories that fit, with every date moved to `day`.
-fn refill(presenter: SignedIn<Text>, edit tx: Tx, demo: Demo, names: [StoryName], day: Date) {
+fn refill(presenter: Presenter, edit tx: Tx, demo: Demo, names: [StoryName], day: Date) {
   // What's saved is the plan for this demo's limit and day, just as it was made.
   claim if succeeds { replace_records returned _ }
   claim before replace_records(_, _, saved, saved_kept) {
@@ -212,11 +213,16 @@ fn refill(presenter: SignedIn<Text>, edit tx: Tx, demo: Demo, names: [StoryName]
     }
   }
 
+  // The master can't change between one read of it and the next.
+  claim before stories.find_contents(_, _) { access.hold_master returned _ }
+  claim before master.find_revisions(_, _) { access.hold_master returned _ }
+
   records = access.own_records(presenter, demo.id.value)
   current = Dataset.of(demo.day, tx.all<Record>("select * from {records}"))
     else panic("a foreign key keeps each parent")
   pinned = tx.all<RecordKey>("select key from {records} where is_pinned")
 
+  access.hold_master(presenter, edit tx)
   sources = names.map(name => stories.find_contents(edit tx, name))
   revisions = sources.map(source => source?.revision)
 

@@ -7,7 +7,7 @@ import server/db { Page, Tx }
 import server/http { Staff }
 import server/row
 import server/verbs { Verbs }
-import ./access
+import ./access { Curator }
 import ./dataset { Dataset }
 import ./record { Record, RecordKey }
 import ./requests { Paging, RecordFilter }
@@ -49,7 +49,7 @@ type MasterDay = Date where 1900 <= it.year <= 2999, "must be in the years 1900 
 data NewDay is Json { day: MasterDay }
 
 // Another day would move a reset's fresh records away from the ones that it keeps.
-fn set_day(curator: Staff<Text>, edit tx: Tx, new: NewDay) {
+fn set_day(curator: Curator, edit tx: Tx, new: NewDay) {
   if find_day(edit tx) != new.day and count_records(edit tx) > 0 {
     fail error.conflict("the day can't change while the master has records", code: "day_is_fixed")
   }
@@ -116,7 +116,7 @@ fn changed_keys(stored: Map<RecordKey, Record>, batch: [Record]) -> List<RecordK
 }
 
 // Adds or replaces all of the records, or none. They may refer to each other, in any order.
-fn save_records(curator: Staff<Text>, edit tx: Tx, batch: Batch) -> Saved {
+fn save_records(curator: Curator, edit tx: Tx, batch: Batch) -> Saved {
   claim if succeeds { stories.revise_those_needing returned _ }
   claim before stories.revise_those_needing(_, _, revised) {
     last find_records(_, _) returned before and revised == changed_keys(before, batch.records)
@@ -151,7 +151,7 @@ fn save_records(curator: Staff<Text>, edit tx: Tx, batch: Batch) -> Saved {
   Saved { added, changed: changed.size, unchanged: keys.size - differing.size }
 }
 
-fn delete_record(curator: Staff<Text>, edit tx: Tx, key: RecordKey) {
+fn delete_record(curator: Curator, edit tx: Tx, key: RecordKey) {
   records = access.master_records_for_curator(curator)
   if tx.one<Int>("select 1 from {records} where parent = {key} limit 1") is not none {
     fail requests.still_required()

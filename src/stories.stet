@@ -4,10 +4,10 @@ import error
 import json { Json }
 import sql { Row }
 import server/db { Page, Tx }
-import server/http { SignedIn, Staff }
+import server/http { SignedIn }
 import server/row
 import server/verbs { Verbs }
-import ./access
+import ./access { Curator }
 import ./dataset { Dataset }
 import ./master
 import ./record { Notes, RecordKey, Title }
@@ -48,7 +48,7 @@ pub fn find_contents(edit tx: Tx, name: StoryName) -> Contents? {
 // Gives a new revision to each story that needs one of these master records, which have just been
 // changed. That includes a story that lost records when one of these got another parent, since it
 // still needs the one that did.
-pub fn revise_those_needing(curator: Staff<Text>, edit tx: Tx, changed: [RecordKey]) {
+pub fn revise_those_needing(curator: Curator, edit tx: Tx, changed: [RecordKey]) {
   var affected = List<RecordKey>(), generation = copy changed
   while not generation.is_empty() {
     affected.extend(generation)
@@ -85,7 +85,7 @@ type ListedKeys = List<RecordKey> where 1 <= it.size <= 250
 data NewStory is Json { title: Title, description: Notes = "", records: ListedKeys }
 data Listing is Row { story: Text, key: Text }
 
-fn save_story(curator: Staff<Text>, edit tx: Tx, name: StoryName, new: NewStory) {
+fn save_story(curator: Curator, edit tx: Tx, name: StoryName, new: NewStory) {
   if Set.of(new.records).size < new.records.size { fail requests.repeated("records") }
   stored = master.find_records(edit tx, new.records)
   if new.records.find_where(key => not stored.has(key)) is some(at) {
@@ -113,6 +113,6 @@ fn save_story(curator: Staff<Text>, edit tx: Tx, name: StoryName, new: NewStory)
   }
 }
 
-fn delete_story(curator: Staff<Text>, edit tx: Tx, name: StoryName) {
+fn delete_story(curator: Curator, edit tx: Tx, name: StoryName) {
   tx.must_change("delete from {access.stories_for_curator(curator)} where name = {name}")
 }
