@@ -3,12 +3,14 @@
 // who may do what. NOTES.md lists the rules that must always hold, and README.md what checks each.
 
 import cores
+import error
 import keys
 import settings
 import system
 import server/config
 import server/db { Db, Tx }
 import server/http
+import server/slots { SlotTable, Slots }
 import server/tables
 import ./access { Role }
 import ./accounts
@@ -45,6 +47,23 @@ fn add_routes(edit router: http.Router<Text>) {
   router.health("/healthz", () => true)
 }
 
+// A write holds a database connection while it waits for its lock. So an account's writes past this
+// many wait here instead, and leave the other connections to everyone else.
+const max_writes_each = 3
+
+data QueueWrites {}
+
+QueueWrites is http.Order<Text> {
+  fn answer(self, edit arrived: http.Arrived<Text>, steps: http.OrderSteps<Text>) -> http.Response {
+    arrived.require_path()
+    route = arrived.require_route()
+    if route.method == "GET" { return arrived.run(steps, route) }
+    account = arrived.caller() else return arrived.run(steps, route)
+    slots.run_when_free(account, () => max_writes_each, 20s, () => arrived.run(steps, route))
+      else fail error.new(429, "too many of your writes are waiting", code: "busy")
+  }
+}
+
 // HOSTS lists the names that the server answers to, and DATABASE_URL names the database.
 fn main() {
   system.private_file_modes()  // so that this machine's other users can't read what it saves
@@ -67,16 +86,19 @@ fn main() {
 
   // Up to four cores serve requests. They share what's created above, and the database's
   // connections.
-  cores.each(config.core_count(port), _ => {
-    with Db = opened {
-      http.serve(
-        host,
-        port,
-        http_config,
-        request => access.sign_in(request, admin_token),
-        http.json_errors,
-        add_routes,
-      )
-    }
-  })
+  with Slots = SlotTable.new() {
+    cores.each(config.core_count(port), _ => {
+      with Db = opened {
+        http.serve(
+          host,
+          port,
+          http_config,
+          request => access.sign_in(request, admin_token),
+          http.json_errors,
+          add_routes,
+          order: QueueWrites {},
+        )
+      }
+    })
+  }
 }

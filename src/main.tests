@@ -1616,6 +1616,23 @@ test "a presenter's write takes no longer while others write to their own demos"
   })
 }
 
+test "one presenter's pile of writes all get their turn, and don't hold up another's" {
+  with_server(() => {
+    (_, ann, bo) = (set_up_stories(), add_account("ann", :presenter), add_account("bo", :presenter))
+    (demo, other) = (demo_of(ann, ["complaint"]), demo_of(bo, ["complaint"]))
+
+    // This opens the connections, as in `race`.
+    _ = tasks.map_index(40, _ => admin().get("/master"))
+    alone = time_write(bo, other, :reset)
+    times = tasks.map_index(41, at => {
+      if at == 0 { wait(500ms) }
+      if at == 0 { time_write(bo, other, :reset) } else { time_write(ann, demo, :reset) }
+    })
+
+    expect times[0] < alone * 3 / 2
+  })
+}
+
 test "a reset that meets a failure is done whole or not at all" {
   set_time_limit(5m)
   with_server(() => {
