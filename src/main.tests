@@ -1427,16 +1427,21 @@ test "a copy isn't old because another record of its story changed before the up
 
 // ## Several callers at once, and failures
 
-// Returns both statuses. A reset takes about 150 ms of the scene's time, so the test is run with
-// each request beginning at many points of the other.
+// Returns both statuses.
 fn race(first: concurrent fn() -> Reply, second: concurrent fn() -> Reply) -> List<Int> {
+  race_replies(first, second).map(reply => reply.status())
+}
+
+// A reset takes about 150 ms of the scene's time, so the test is run with each request beginning at
+// many points of the other.
+fn race_replies(first: concurrent fn() -> Reply, second: concurrent fn() -> Reply) -> List<Reply> {
   delay = 1ms * each(List.filled_by(321, at => at - 160).filter(ms => ms % 4 == 0 or 0 <= ms < 12))
 
   // Otherwise the later request has to open a connection, and the earlier one is done by then.
   _ = tasks.map_index(8, _ => admin().get("/master"))
   tasks.map_index(2, i => {
     wait(if i == 0 { 160ms } else { 160ms + delay })
-    (if i == 0 { first() } else { second() }).status()
+    if i == 0 { first() } else { second() }
   })
 }
 
@@ -1574,6 +1579,19 @@ test "of two demos that are made at once, only one gets the last place" {
       race(() => create_demo(admin(), ["question"]), () => create_demo(admin(), ["due-soon"]))
 
     expect statuses.sorted() == [201, 409]
+  })
+}
+
+test "an admin whose token is being replaced can't use it to get another" {
+  with_server(() => {
+    eve = add_account("eve", :admin)
+    replies = race_replies(
+      () => admin().post("/accounts/2/token", ""),
+      () => eve.post("/accounts/2/token", ""),
+    )
+
+    expect with_token("eve", replies[0].text_at("token")).get("/master").status() == 200
+    expect replies[1].status() is 201 | 401
   })
 }
 
