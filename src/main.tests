@@ -1595,6 +1595,42 @@ test "an admin whose token is being replaced can't use it to get another" {
   })
 }
 
+fn everything_saved() -> List<List<Text?>> {
+  test_db.rows("""
+    select (select count(*) from account)::text
+    union all select to_json(each)::text from master_record each
+    union all select to_json(each)::text from demo_record each
+    order by 1
+    """)
+}
+
+test "nothing is saved with a token once it has been replaced" {
+  (role, head_start) = (each(Role.all), 1ms * each(List.filled_by(20, at => at * 5)))
+  with_server(() => {
+    (_, eve) = (set_up_stories(), add_account("eve", role))
+    demo = demo_of(eve, ["complaint"])
+    before = everything_saved()
+
+    // This opens the connections, as in `race`.
+    _ = tasks.map_index(8, _ => admin().get("/master"))
+    (status, when_replaced) = tasks.all(
+      () => (match role {
+        :presenter => send_write(eve, demo, :add)
+        :curator => retitle(eve, "order-1")
+        :admin => eve.post("/accounts", `{"name":"mal","role":"admin"}`)
+      }).status(),
+      () => {
+        wait(head_start)
+        expect admin().post("/accounts/3/token", "").status() == 201
+        everything_saved()
+      },
+    )
+
+    expect everything_saved() == when_replaced
+    expect if when_replaced == before { status == 401 } else { status < 300 }
+  })
+}
+
 type DemoWrite = create | add | patch | delete | pin | unpin | reset | delete_demo
 
 fn send_write(presenter: TestClient, demo: Str, write: DemoWrite) -> Reply {
