@@ -1653,37 +1653,49 @@ fn time_write(presenter: TestClient, demo: Str, write: DemoWrite) -> Duration {
   Clock.monotonic() - began
 }
 
+// A request is slower on a connection that hasn't yet prepared its statements. So the next two
+// tests have this many tries to find ones that have.
+const tries = 6
+
+// How long each of these presenters takes, if they all write to new demos at once.
+fn time_together(presenters: [TestClient], writes: [DemoWrite]) -> List<Duration> {
+  demos = presenters.map(presenter => demo_of(presenter, ["complaint"]))
+  tasks.map_index(presenters.size, at => time_write(presenters[at], demos[at], writes[at]))
+}
+
+fn time_alone(presenter: TestClient, write: DemoWrite) -> Duration {
+  List.filled_by(tries, _ => time_together([presenter], [write])[0]).sorted()[0]
+}
+
 // A write that waited for another, or was undone by it and run again, would take much longer.
 test "a presenter's write takes no longer while others write to their own demos" {
+  set_time_limit(2m)
   (mine, theirs) = (each(DemoWrite.all), each(DemoWrite.create, :patch, :reset))
   with_server(() => {
     _ = set_up_stories()
-    presenters = List.filled_by(6, at => add_account("presenter-{at}", :presenter))
-    demos = presenters.map(presenter => demo_of(presenter, ["complaint"]))
-    writes = [mine, theirs, mine, theirs, mine, theirs]
-
-    // This opens the connections, as in `race`.
-    _ = tasks.map_index(8, _ => admin().get("/master"))
-    alone = List.filled_by(2, at => time_write(presenters[at], demos[at], writes[at]))
-    together = tasks.map_index(4, at => time_write(presenters[at + 2], demos[at + 2], writes[at]))
-    for at, taken in together { expect taken < alone[at % 2] * 3 / 2 }
+    presenters = List.filled_by(4, at => add_account("presenter-{at}", :presenter))
+    alone = [mine, theirs].map(write => time_alone(presenters[0], write))
+    expect [0; tries].any(_ => {
+      together = time_together(presenters, [mine, theirs, mine, theirs])
+      [0, 1, 2, 3].all(at => together[at] < alone[at % 2] * 3 / 2)
+    })
   })
 }
 
 test "one presenter's pile of writes all get their turn, and don't hold up another's" {
+  set_time_limit(2m)
   with_server(() => {
     (_, ann, bo) = (set_up_stories(), add_account("ann", :presenter), add_account("bo", :presenter))
     (demo, other) = (demo_of(ann, ["complaint"]), demo_of(bo, ["complaint"]))
+    alone = time_alone(bo, :reset)
+    expect [0; tries].any(_ => {
+      (_, beside_pile) = tasks.all(
+        () => tasks.map_index(40, _ => time_write(ann, demo, :reset)),
+        () => List.filled_by(4, _ => time_write(bo, other, :reset)),
+      )
 
-    // This opens the connections, as in `race`.
-    _ = tasks.map_index(40, _ => admin().get("/master"))
-    alone = time_write(bo, other, :reset)
-    times = tasks.map_index(41, at => {
-      if at == 0 { wait(500ms) }
-      if at == 0 { time_write(bo, other, :reset) } else { time_write(ann, demo, :reset) }
+      beside_pile.all(taken => taken < alone * 3 / 2)
     })
-
-    expect times[0] < alone * 3 / 2
   })
 }
 
