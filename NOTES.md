@@ -55,6 +55,7 @@ The next two are about demos from before the migration `mark_old_copies`.
   in the years 1900 to 2999.
 - An account's writes take turns, and so do all curators' writes to the master, which also wait for
   the demos that are being copied. A write that has waited 20 s behind its own account's gets 429.
+- Once a token has been replaced, nothing more is saved with it, even by a write that was under way.
 - Quotas: 100,000 master records, 1,000 in a batch; 1,000 stories, each listing up to 250 records; 100
   demos for each presenter, each of up to 20 stories and 5,000 records. A key or a story's name has up
   to 64 characters, a title 200, and notes or a description 2,000 bytes.

@@ -24,36 +24,58 @@ pub Role is Row
 // The first migration adds this account, which is an admin.
 pub const first_admin_id = 1
 
+// An account, and the stored token that it signed in with. The first admin has none.
+pub type Login { pub readonly account: Text, token_hash: [u8; 32]? }
+
 data TokenOwner is Row { id: Int, role: Role }
 
 // The admin's token is a setting. Every other is stored, as its hash.
-pub fn sign_in(request: http.SignInRequest, admin_token: keys.Key) -> auth.SignIn<Text> {
+pub fn sign_in(request: http.SignInRequest, admin_token: keys.Key) -> auth.SignIn<Login> {
   proof = auth.verify_key("ADMIN_TOKEN", request.bearer(), admin_token) catch e {
     return auth.key_unavailable(e)
   }
 
   if proof is not none {
-    return auth.by_proof_lookup(proof, _ => :found("{first_admin_id}", Int(Role.admin)))
+    return auth.by_proof_lookup_with_id(
+      proof,
+      _ => :found(Login { account: "{first_admin_id}", token_hash: none }, Int(Role.admin)),
+      login => copy login.account,
+    )
   }
 
-  auth.by_hash(request.bearer(), hash => {
-    owner = Accounts.whole().find_by_token<TokenOwner>("token_hash", hash) else return :unknown
-    :found("{owner.id}", Int(owner.role))
-  })
+  auth.by_hash_with_id(
+    request.bearer(),
+    hash => {
+      owner = Accounts.whole().find_by_token<TokenOwner>("token_hash", hash) else return :unknown
+      :found(Login { account: "{owner.id}", token_hash: hash }, Int(owner.role))
+    },
+    login => copy login.account,
+  )
 }
 
 // ## Turns
 // Transactions are at read committed, so only these locks keep what a handler has checked true
-// until it commits. Rows can only be written through a caller that holds their lock. A presenter's
+// until it commits. Rows can only be written through a caller that holds their lock. An account's
 // lock comes before the master's.
+
+// Waits for the account's other writes, or in a read does nothing. Its token may have been replaced
+// since sign-in, but can't be from here until the commit.
+fn take_turn(by: SignedIn<Login>, edit tx: Tx) {
+  tx.lock(by.owner())
+  hash = by.id.token_hash else return
+  if tx.one<Int>("select 1 from {Accounts.readable(by.owner())} where token_hash = {hash}")
+      is none {
+    fail error.new(401, "this token has been replaced", code: "token_replaced")
+  }
+}
 
 // Anyone with an account. Their writes to their demos take turns, and their reads don't wait.
 pub check Presenter { owner: auth.Owner }
 
-pub Presenter is verbs.Caller<Text> {
+pub Presenter is verbs.Caller<Login> {
   checks = []
-  fn admit(take by: SignedIn<Text>, _: (), edit tx: Tx) -> Presenter {
-    tx.lock(by.owner())
+  fn admit(take by: SignedIn<Login>, _: (), edit tx: Tx) -> Presenter {
+    take_turn(by, edit tx)
     Presenter { owner: by.owner() }
   }
 }
@@ -64,9 +86,10 @@ const master_lock: Sql = "hashtextextended(current_schema() || '.master', 0)"
 // A curator or an admin, who has the master and its stories to themselves.
 pub check Curator {}
 
-pub Curator is verbs.Caller<Text> {
+pub Curator is verbs.Caller<Login> {
   checks = []
-  fn admit(take _: Staff<Text>, _: (), edit tx: Tx) -> Curator {
+  fn admit(take by: Staff<Login>, _: (), edit tx: Tx) -> Curator {
+    take_turn(http.caller_of_staff(by), edit tx)
     _ = tx.one<Int>("select 1 from pg_advisory_xact_lock({master_lock})")
     Curator {}
   }
@@ -78,6 +101,22 @@ pub fn hold_master(_: Presenter, edit tx: Tx) {
   _ = tx.one<Int>("select 1 from pg_advisory_xact_lock_shared({master_lock})")
 }
 
+pub check Admin { staff: Staff<Login> }
+
+pub Admin is verbs.Caller<Login> {
+  checks = ["admin"]
+  fn admit(take by: Staff<Login>, _: (), edit tx: Tx) -> Admin {
+    if by.role < Int(Role.admin) { fail error.forbidden("only an admin manages accounts") }
+    take_turn(http.caller_of_staff(by), edit tx)
+    Admin { staff: by }
+  }
+}
+
+// Waits for the writes that another account has under way, and holds up its next until the commit.
+pub fn hold_account(admin: Admin, edit tx: Tx, id: Int) {
+  tx.lock(http.owner_for(admin.staff, "{id}"))
+}
+
 // ## Tables
 
 pub type Accounts {}
@@ -87,10 +126,8 @@ Accounts is tables.OfMember {
   member_column = "id"
 }
 
-// Fails with 403 for a curator.
-pub fn accounts_for_admin(staff: Staff<Text>) -> sql.Writable<Accounts, sql.Everyone> {
-  if staff.role < Int(Role.admin) { fail error.forbidden("only an admin manages accounts") }
-  Accounts.whole().for_staff(staff)
+pub fn accounts_for_admin(admin: Admin) -> sql.Writable<Accounts, sql.Everyone> {
+  Accounts.whole().for_staff(admin.staff)
 }
 
 // Any route may read the master, since demos are copied from it. Only a curator's can write to it.
@@ -169,14 +206,14 @@ pub fn own_records(presenter: Presenter, demo_id: Int) -> sql.Writable<DemoRecor
 
 pub data AccountName is Row { id: Int, name: Text }
 
-pub fn account_names(curator: Staff<Text>) -> sql.Rows<AccountName> {
+pub fn account_names(curator: Staff<Login>) -> sql.Rows<AccountName> {
   "select id, name from {Accounts.whole().for_staff(curator)}"
 }
 
-pub fn demos_for_curator(curator: Staff<Text>) -> sql.Rows<Demos> {
+pub fn demos_for_curator(curator: Staff<Login>) -> sql.Rows<Demos> {
   Demos.whole().for_staff(curator).read_only()
 }
 
-pub fn choices_for_curator(curator: Staff<Text>) -> sql.Rows<Choices> {
+pub fn choices_for_curator(curator: Staff<Login>) -> sql.Rows<Choices> {
   Choices.whole(Demos.whole()).for_staff(curator).read_only()
 }

@@ -7,12 +7,12 @@ import time { Date, days_between }
 import server/db { Page, Tx }
 import server/http
 import server/verbs { Verbs }
-import ./access { Presenter }
+import ./access { Login, Presenter }
 import ./demos { Demo }
 import ./record { Kind, Record, RecordKey, is_moved }
 import ./requests { Paging, RecordFilter }
 
-pub fn add_routes(edit router: http.Router<Text>) {
+pub fn add_routes(edit router: http.Router<Login>) {
   router.query("GET /demos/:id/records", list_records)
   router.query("GET /demos/:id/records/:key", show_record)
   router.change("POST /demos/:id/records", add_record)

@@ -8,7 +8,7 @@ import server/http { Created }
 import server/row
 import server/row_ids { Id }
 import server/verbs { Verbs }
-import ./access { DemoRecords, Demos, Presenter }
+import ./access { DemoRecords, Demos, Login, Presenter }
 import ./dataset { Dataset }
 import ./master { Revision }
 import ./plan { Plan }
@@ -18,7 +18,7 @@ import ./stories { StoryName }
 
 const max_demos_each = 100
 
-pub fn add_routes(edit router: http.Router<Text>) {
+pub fn add_routes(edit router: http.Router<Login>) {
   router.query("GET /demos", list_demos)
   router.query("GET /demos/:id", show_demo)
   router.change("DELETE /demos/:id", delete_demo)

@@ -12,7 +12,7 @@ import server/db { Db, Tx }
 import server/http
 import server/slots { SlotTable, Slots }
 import server/tables
-import ./access { Role }
+import ./access { Login, Role }
 import ./accounts
 import ./database
 import ./demo_records
@@ -37,7 +37,7 @@ claim never uses access.master_records_for_curator except [
 
 claim never uses access.story_records_for_curator except [stories.save_story]
 
-fn add_routes(edit router: http.Router<Text>) {
+fn add_routes(edit router: http.Router<Login>) {
   accounts.add_routes(edit router)
   master.add_routes(edit router)
   stories.add_routes(edit router)
@@ -53,13 +53,17 @@ const max_writes_each = 3
 
 data QueueWrites {}
 
-QueueWrites is http.Order<Text> {
-  fn answer(self, edit arrived: http.Arrived<Text>, steps: http.OrderSteps<Text>) -> http.Response {
+QueueWrites is http.Order<Login> {
+  fn answer(
+    self,
+    edit arrived: http.Arrived<Login>,
+    steps: http.OrderSteps<Login>,
+  ) -> http.Response {
     arrived.require_path()
     route = arrived.require_route()
     if route.method == "GET" { return arrived.run(steps, route) }
-    account = arrived.caller() else return arrived.run(steps, route)
-    slots.run_when_free(account, () => max_writes_each, 20s, () => arrived.run(steps, route))
+    login = arrived.caller() else return arrived.run(steps, route)
+    slots.run_when_free(login.account, () => max_writes_each, 20s, () => arrived.run(steps, route))
       else fail error.new(429, "too many of your writes are waiting", code: "busy")
   }
 }

@@ -7,7 +7,7 @@ import server/db { Page, Tx }
 import server/http { Staff }
 import server/row
 import server/verbs { Verbs }
-import ./access { Curator }
+import ./access { Curator, Login }
 import ./dataset { Dataset }
 import ./record { Record, RecordKey }
 import ./requests { Paging, RecordFilter }
@@ -15,7 +15,7 @@ import ./stories
 
 const max_records = 100_000
 
-pub fn add_routes(edit router: http.Router<Text>) {
+pub fn add_routes(edit router: http.Router<Login>) {
   router.query("GET /master", show)
   router.change("PUT /master", set_day)
   router.read("GET /master/records", list_records)
@@ -41,7 +41,7 @@ fn count_records(edit tx: Tx) -> Int {
 data Summary { day: Date?, record_count: Int }
 Summary is Json { writes_null = true }
 
-fn show(_: Staff<Text>, edit tx: Tx) -> Summary {
+fn show(_: Staff<Login>, edit tx: Tx) -> Summary {
   Summary { day: find_day(edit tx), record_count: count_records(edit tx) }
 }
 
@@ -60,12 +60,12 @@ fn set_day(curator: Curator, edit tx: Tx, new: NewDay) {
     """)
 }
 
-fn list_records(_: Staff<Text>, filter: RecordFilter, paging: Paging) -> Page<Record> {
+fn list_records(_: Staff<Login>, filter: RecordFilter, paging: Paging) -> Page<Record> {
   rows = access.master_records().where("starts_with(key, {filter.key_prefix()})")
   db.page<Record>(rows, "key", paging.page())
 }
 
-fn show_record(_: Staff<Text>, key: RecordKey) -> Record {
+fn show_record(_: Staff<Login>, key: RecordKey) -> Record {
   error.found(db.find<Record>(access.master_records(), key))
 }
 

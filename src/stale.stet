@@ -8,11 +8,11 @@ import time { Date }
 import server/db { Page }
 import server/http { Staff }
 import server/verbs { Verbs }
-import ./access
+import ./access { Login }
 import ./requests { Paging }
 import ./stories { StoryName }
 
-pub fn add_routes(edit router: http.Router<Text>) {
+pub fn add_routes(edit router: http.Router<Login>) {
   router.read("GET /stale-demos", list_stale_demos)
 }
 
@@ -28,7 +28,7 @@ data StaleDemo is Json, Row {
 data StoryFilter is http.Query { story: StoryName? = none }
 
 // A story that has been deleted has no revision, so it counts as changed.
-fn list_stale_demos(curator: Staff<Text>, filter: StoryFilter, paging: Paging) -> Page<StaleDemo> {
+fn list_stale_demos(curator: Staff<Login>, filter: StoryFilter, paging: Paging) -> Page<StaleDemo> {
   var rows: sql.Rows<StaleDemo> = """
     select demo.id, demo.name, demo.presenter_id, presenter.name as presenter, demo.day,
       array_agg(choice.name order by choice.position) as changed_stories

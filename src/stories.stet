@@ -7,7 +7,7 @@ import server/db { Page, Tx }
 import server/http { SignedIn }
 import server/row
 import server/verbs { Verbs }
-import ./access { Curator }
+import ./access { Curator, Login }
 import ./dataset { Dataset }
 import ./master
 import ./record { Notes, RecordKey, Title }
@@ -15,7 +15,7 @@ import ./requests { Paging }
 
 const max_stories = 1_000
 
-pub fn add_routes(edit router: http.Router<Text>) {
+pub fn add_routes(edit router: http.Router<Login>) {
   router.read("GET /stories", list_stories)
   router.query("GET /stories/:name", show_story)
   router.change("PUT /stories/:name", save_story)
@@ -63,7 +63,7 @@ pub fn revise_those_needing(curator: Curator, edit tx: Tx, changed: [RecordKey])
     """)
 }
 
-fn list_stories(_: SignedIn<Text>, paging: Paging) -> Page<Story> {
+fn list_stories(_: SignedIn<Login>, paging: Paging) -> Page<Story> {
   db.page<Story>(access.stories(), "name", paging.page())
 }
 
@@ -75,7 +75,7 @@ data StoryView is Json {
   size: Int,  // With all that those records require.
 }
 
-fn show_story(_: SignedIn<Text>, edit tx: Tx, name: StoryName) -> StoryView {
+fn show_story(_: SignedIn<Login>, edit tx: Tx, name: StoryName) -> StoryView {
   Story { title, description, .. } = error.found(tx.find<Story>(access.stories(), name))
   records = listed_keys(edit tx, name)
   StoryView { name, title, description, records, size: master.slice(edit tx, records).records.size }
