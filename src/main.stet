@@ -37,6 +37,21 @@ claim never uses access.master_records_for_curator except [
 
 claim never uses access.story_records_for_curator except [stories.save_story]
 
+// `whole` and `rows` are the library's two ways to the master's tables. So a new function in
+// access.stet can't get round those claims, or a Curator's lock.
+claim never uses tables.Shared.whole
+
+claim never uses tables.Shared.rows except [
+  access.master,
+  access.master_for_curator,
+  access.master_records,
+  access.master_records_for_curator,
+  access.stories,
+  access.stories_for_curator,
+  access.story_records,
+  access.story_records_for_curator,
+]
+
 fn add_routes(edit router: http.Router<Login>) {
   accounts.add_routes(edit router)
   master.add_routes(edit router)

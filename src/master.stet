@@ -119,8 +119,13 @@ fn changed_keys(stored: Map<RecordKey, Record>, batch: [Record]) -> List<RecordK
 fn save_records(curator: Curator, edit tx: Tx, batch: Batch) -> Saved {
   claim if succeeds { stories.revise_those_needing returned _ }
   claim before stories.revise_those_needing(_, _, revised) {
-    last find_records(_, _) returned before and revised == changed_keys(before, batch.records)
+    last find_records(_, asked) returned before
+      and revised == changed_keys(before, batch.records)
+      and every new in batch.records { asked.has(new.key) }
   }
+
+  // The batch is compared with what was there before it was saved.
+  claim before find_records(_, _) { Tx.insert_all never called }
 
   master_day = day(edit tx)
   keys = batch.records.map(each => copy each.key)
