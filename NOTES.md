@@ -9,8 +9,12 @@
 - **Does rule 6 hold against an admin?** No route shows them another's demo, but they can replace a
   presenter's token and use the new one. Here that's allowed, and the presenter's own token stops
   working.
+- **How does someone lose their account?** The spec doesn't say. Here an admin replaces its token, and
+  keeps the new one to themselves. Its demos stay live, and so can stay on the stale list, until
+  someone deletes them with that token. No route lists accounts, so any that a leaked admin's token
+  added can only be found in the database. The alternative is routes that list and close accounts.
 
-The next two are about demos from before the migration `mark_old_copies`.
+The next three are about demos from before the migration `mark_old_copies`.
 
 - **Is a record that the presenter had added a copy?** Nothing recorded which those were, so here it
   counts as one, like the demo's other records. That only shows if an included story needs a master
@@ -18,6 +22,10 @@ The next two are about demos from before the migration `mark_old_copies`.
 - **What day is a date that the presenter had typed as of?** Nothing recorded when it was typed, so
   here it's as of the demo's `day`. One that was typed a week after that reads a week later than it
   would if it were typed now, until it's sent again.
+- **Is a copy old if its original was being changed during the demo's last reset?** By rule 7 it is,
+  but the migration can take it for fresh, and nothing is left to tell by. The demo is listed until
+  its next reset, and then drops off even if it keeps that copy. The alternative is to count every
+  copy from before the upgrade as old, which would list demos that are up to date.
 
 ## Rules that must always hold
 
