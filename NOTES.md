@@ -2,30 +2,7 @@
 
 ## Open questions about the spec
 
-- **May the stale list show anything of a demo's records?** Rule 7 makes it. After a reset, whether a
-  demo is listed depends on whether it kept an old copy, and on whether its kept records crowded a
-  story out. So a curator who changes a record can learn that a demo keeps it. Here that's allowed,
-  and nothing else about a demo's records shows.
-- **Does rule 6 hold against an admin?** No route shows them another's demo, but they can replace a
-  presenter's token and use the new one. Here that's allowed, and the presenter's own token stops
-  working.
-- **How does someone lose their account?** The spec doesn't say. Here an admin replaces its token, and
-  keeps the new one to themselves. Its demos stay live, and so can stay on the stale list, until
-  someone deletes them with that token. No route lists accounts, so any that a leaked admin's token
-  added can only be found in the database. The alternative is routes that list and close accounts.
-
-The next three are about demos from before the migration `mark_old_copies`.
-
-- **Is a record that the presenter had added a copy?** Nothing recorded which those were, so here it
-  counts as one, like the demo's other records. That only shows if an included story needs a master
-  record with its key, which was added or changed after the demo's last reset before the upgrade.
-- **What day is a date that the presenter had typed as of?** Nothing recorded when it was typed, so
-  here it's as of the demo's `day`. One that was typed a week after that reads a week later than it
-  would if it were typed now, until it's sent again.
-- **Is a copy old if its original was being changed during the demo's last reset?** By rule 7 it is,
-  but the migration can take it for fresh, and nothing is left to tell by. The demo is listed until
-  its next reset, and then drops off even if it keeps that copy. The alternative is to count every
-  copy from before the upgrade as old, which would list demos that are up to date.
+None.
 
 ## Rules that must always hold
 
@@ -35,11 +12,19 @@ The next three are about demos from before the migration `mark_old_copies`.
    Only my edits and old copies make them differ from the master's.
 3. A reset keeps every record that I pinned, and all that it requires. Each reads exactly the same
    just after the reset as just before it.
-4. A story is in my demo whole or not at all, and it's only left out if it can't fit.
+4. A story comes into my demo whole or not at all. It's only left out if it can't fit, or if it needs
+   the key of a record that I added under another parent than the master's.
 5. My demo never holds more records than the limit that I chose.
-6. Nobody else can read or change my demo's records, and nothing that I do changes the master.
+6. Nobody else can read or change my demo's records, and nothing that I do changes the master. There
+   are two exceptions:
+   - By rule 7, whether my demo is on the stale list depends on whether it kept an old copy, and on
+     whether its records left a story out. A curator can learn that much of them.
+   - An admin can replace my token and use the new one. Mine then stops working.
 7. As a curator, I see each live demo that uses a story which has changed since it was copied, or
    that holds an old copy of a record that one of its included stories needs, and no others.
+8. A record that's in my demo both before and after a change reads exactly the same, and a change
+   never removes one that I pinned or added.
+9. A preview changes nothing, and tells me exactly what the change would do.
 
 ## Other rules
 
@@ -52,8 +37,23 @@ The next three are about demos from before the migration `mark_old_copies`.
 - A kept record stays with its edits, even if it's only required by a pinned one, or its story is left
   out or deleted. It stands in for the master's record with the same key, so a curator's change to
   that doesn't reach the demo while it's kept.
-- A reset copies stories as they are now. Only a reset takes a demo off the stale list, so deleting
-  an old copy doesn't.
+- A story is `key_taken` by rule 4 even if it's also too large. In a reset, only the records that are
+  kept can take a key. A presenter's record with the master's parent stands in for the master's.
+- A reset copies stories as they are now. A story is stale until a reset, or a change that drops it,
+  so deleting an old copy makes no difference. `is_stale` is true exactly when the stale list names it.
+- A change that sends `stories` or `size_limit`, even as they were, drops stories, checks the limit,
+  and then tries each listed story that isn't included. It never pushes out or refreshes one that is.
+- A dropped story takes away what it needed in the master when it was last copied in, apart from what's
+  pinned, added, needed in the same way by a story that stays, or required by a record that stays.
+  Nothing else goes, so a record that outlasts its story is there until it's deleted, a reset, or the
+  drop of another story that needed it.
+- A story that a change brings in uses the records that the demo held before the request, with all
+  that they require, and those count toward the fit. It's stale at once if it needs an old copy.
+- A change's refusals come in this order: 400, 404, `repeated`, `no_such_story`, `reset_first` and
+  `over_limit`. A field that's null gets 400, and an empty object changes nothing.
+- A demo that hasn't been made or reset since the migration `add_story_needs` can't drop an included
+  story, even one that a change brought in.
+- A preview waits its turn as a write does, and ignores `idempotency-key`.
 - A story changes when the records that it needs change, even if they're changed back, or when it's
   deleted. Its title and description don't count. A story that a demo left out doesn't make it stale.
 - A curator sees a stale demo's name, presenter, day and changed stories, and none of its records.
@@ -64,6 +64,11 @@ The next three are about demos from before the migration `mark_old_copies`.
 - An account's writes take turns, and so do all curators' writes to the master, which also wait for
   the demos that are being copied. A write that has waited 20 s behind its own account's gets 429.
 - Once a token has been replaced, nothing more is saved with it, even by a write that was under way.
+- No route lists or closes accounts. To end one, an admin replaces its token and keeps the new one. Its
+  demos stay live until someone deletes them with that token.
+- In a demo from before the migration `mark_old_copies`, a record that the presenter had added by then
+  counts as a copy, for rules 4, 7 and 8, and a date that they had typed is as of the demo's `day`. A
+  copy whose original was being changed during its last reset may count as fresh.
 - Quotas: 100,000 master records, 1,000 in a batch; 1,000 stories, each listing up to 250 records; 100
   demos for each presenter, each of up to 20 stories and 5,000 records. A key or a story's name has up
   to 64 characters, a title 200, and notes or a description 2,000 bytes.
