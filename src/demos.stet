@@ -14,6 +14,7 @@ import ./master { Revision }
 import ./plan { Plan }
 import ./record { Record, RecordKey, Title, is_mid_calendar, is_moved, is_near }
 import ./requests { Paging }
+import ./stale
 import ./stories { StoryName }
 
 const max_demos_each = 100
@@ -76,7 +77,7 @@ type Status = included | too_large | deleted
 Status is Json
 Status is Row
 
-data ChosenStory is Json, Row { name: StoryName, status: Status }
+data ChosenStory is Json, Row { name: StoryName, status: Status, is_stale: Bool }
 
 data DemoView is Json {
   id: Id<Demos>,
@@ -90,7 +91,12 @@ data DemoView is Json {
 DemoView is row_ids.Searchable { skip stories }  // They last as long as their demo.
 
 fn chosen_stories(presenter: Presenter, edit tx: Tx, id: Int) -> List<ChosenStory> {
-  tx.all<ChosenStory>("select * from {access.own_choices(presenter, id)} order by position")
+  tx.all<ChosenStory>("""
+    select choice.name, choice.status, {stale.is_stale} as is_stale
+    from {access.own_choices(presenter, id)} choice
+    left join {access.stories()} story on story.name = choice.name
+    order by choice.position
+    """)
 }
 
 fn show_demo(presenter: Presenter, edit tx: Tx, id: Int) -> DemoView {

@@ -757,6 +757,25 @@ test "a story changes when it gains or loses records, or is deleted" {
   })
 }
 
+test "a presenter is shown which of a demo's stories are stale" {
+  with_server(() => {
+    (cy, ann) = (set_up_stories(), add_account("ann", :presenter))
+    made = create_demo(ann, ["complaint", "due-soon", "question"], 6)
+    expect listed(made, "stories", "is_stale") == "false false false"
+
+    // The question changes too, but it was left out.
+    demo = "/demos/{made.int_at("id")}"
+    expect retitle(cy, "order-2").status() == 200 and retitle(cy, "case-2").status() == 200
+    expect listed(ann.get(demo), "stories", "is_stale") == "false true false"
+    expect cy.delete("/stories/complaint").status() == 204
+    expect listed(ann.get(demo), "stories", "is_stale") == "true true false"
+
+    expect pin(ann, demo, "order-2").status() == 204
+    expect listed(reset(ann, demo), "stories", "is_stale") == "false true false"
+    expect stale_demos(cy) == `1["due-soon"]`
+  })
+}
+
 // ## Old copies
 
 fn title_in(presenter: TestClient, demo: Str, key: Str) -> Text {
@@ -1274,6 +1293,8 @@ fn expect_shown(presenter: TestClient, demo: model.Demo) {
   expect listed(reply, "stories", "name") == demo.stories.map(story => copy story.name).join(" ")
   expect listed(reply, "stories", "status")
     == demo.stories.map(story => copy story.status).join(" ")
+  expect listed(reply, "stories", "is_stale")
+    == demo.stories.map(story => "{story.is_listed}").join(" ")
 
   expect json.decode<ShownRecords>(presenter.get("/demos/{demo.id}/records").body).items
     == demo.in_order().map(held => ShownRecord {

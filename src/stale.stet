@@ -3,7 +3,7 @@
 // reset that keeps an old copy of a record doesn't bring that record's stories up to date, so it
 // marks them.
 import json { Json }
-import sql { Row }
+import sql { Row, Sql }
 import time { Date }
 import server/db { Page }
 import server/http { Staff }
@@ -27,7 +27,13 @@ data StaleDemo is Json, Row {
 
 data StoryFilter is http.Query { story: StoryName? = none }
 
-// A story that has been deleted has no revision, so it counts as changed.
+// Whether a demo's `choice` is stale, in a statement that left joins it to its `story`. A story
+// that has been deleted has no revision, so it counts as changed.
+pub const is_stale: Sql = """
+  choice.status = 'included'
+    and (choice.has_old_copy or story.revision is distinct from choice.revision)
+  """
+
 fn list_stale_demos(curator: Staff<Login>, filter: StoryFilter, paging: Paging) -> Page<StaleDemo> {
   var rows: sql.Rows<StaleDemo> = """
     select demo.id, demo.name, demo.presenter_id, presenter.name as presenter, demo.day,
@@ -36,8 +42,7 @@ fn list_stale_demos(curator: Staff<Login>, filter: StoryFilter, paging: Paging) 
     join {access.account_names(curator)} presenter on presenter.id = demo.presenter_id
     join {access.choices_for_curator(curator)} choice on choice.demo_id = demo.id
     left join {access.stories()} story on story.name = choice.name
-    where choice.status = 'included'
-      and (choice.has_old_copy or story.revision is distinct from choice.revision)
+    where {is_stale}
     group by demo.id, demo.name, demo.presenter_id, presenter.name, demo.day
     """
   if filter.story is some(name) { rows = rows.where("{name} = any(changed_stories)") }
