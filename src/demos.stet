@@ -11,7 +11,7 @@ import server/verbs { Verbs }
 import ./access { DemoRecords, Demos, Login, Presenter }
 import ./dataset { Dataset }
 import ./master { Revision }
-import ./plan { Plan }
+import ./plan { Outcome, Plan }
 import ./record { Record, RecordKey, Title, is_mid_calendar, is_moved, is_near }
 import ./requests { Paging }
 import ./stale
@@ -73,7 +73,7 @@ pub fn count_records(presenter: Presenter, edit tx: Tx, id: Int) -> Int {
 
 // ## Showing
 
-type Status = included | too_large | deleted
+type Status = included | too_large | deleted | key_taken
 Status is Json
 Status is Row
 
@@ -168,16 +168,23 @@ data Choice is Row {
   has_old_copy: Bool = false,  // The last reset kept an old copy of a record that the story needs.
 }
 
+table status_of(revision: Int?, outcome: Outcome) -> Status {
+  none | _          => :deleted
+  _    | :included  => :included
+  _    | :key_taken => :key_taken
+  _    | :too_large => :too_large
+}
+
 // What a reset saves about each story, which with the demo's day is all that it tells a curator. A
 // deleted story has no revision.
 fn choices_after(
   names: [StoryName],
   revisions: [Int?],
   slices: [Dataset],
-  is_included: [Bool],
+  outcomes: [Outcome],
   old_copies: [RecordKey],
 ) -> List<Choice> {
-  proved require names.size == revisions.size == slices.size == is_included.size
+  proved require names.size == revisions.size == slices.size == outcomes.size
 
   claim result.size == names.size
   claim every at, choice in result {
@@ -185,20 +192,16 @@ fn choices_after(
       and choice.name == names[at]
       and choice.revision == revisions[at]
       and (choice.status == :deleted) == (revisions[at] is none)
-      and (choice.status == :included) == (revisions[at] is not none and is_included[at])
+      and (choice.status == :included) == (revisions[at] is not none and outcomes[at] == :included)
+      and (choice.status == :key_taken)
+        == (revisions[at] is not none and outcomes[at] == :key_taken)
       and choice.has_old_copy == any key, _ in slices[at].records { old_copies.has(key) }
   }
 
   List.filled_by(names.size, at => Choice {
     position: at,
     name: names[at],
-    status: if revisions[at] is none {
-      :deleted
-    } else if is_included[at] {
-      :included
-    } else {
-      :too_large
-    },
+    status: status_of(revisions[at], outcomes[at]),
     revision: revisions[at],
     has_old_copy: old_copies.any(key => slices[at].records.has(key)),
   })
@@ -210,7 +213,7 @@ fn refill(presenter: Presenter, edit tx: Tx, demo: Demo, names: [StoryName], day
   // What's saved is the plan for this demo's limit and day, just as it was made.
   claim if succeeds { replace_records returned _ }
   claim before replace_records(_, _, saved, saved_kept) {
-    any plan.reset(before, _, _, limit, planned_day) returned made {
+    any plan.reset(before, _, _, _, limit, planned_day) returned made {
       before.day == demo.day
         and limit == demo.size_limit
         and planned_day == day
@@ -227,6 +230,7 @@ fn refill(presenter: Presenter, edit tx: Tx, demo: Demo, names: [StoryName], day
   current = Dataset.of(demo.day, tx.all<Record>("select * from {records}"))
     else panic("a foreign key keeps each parent")
   pinned = tx.all<RecordKey>("select key from {records} where is_pinned")
+  own = tx.all<RecordKey>("select key from {records} where revision is null")
 
   access.hold_master(presenter, edit tx)
   sources = names.map(name => stories.find_contents(edit tx, name))
@@ -240,8 +244,8 @@ fn refill(presenter: Presenter, edit tx: Tx, demo: Demo, names: [StoryName], day
     )
   }
 
-  Plan { tenant, kept, is_included } = plan.reset(
-    current, pinned, slices, demo.size_limit, day,
+  Plan { tenant, kept, outcomes } = plan.reset(
+    current, pinned, own, slices, demo.size_limit, day,
   ) catch e {
     match e {
       dataset.NoSuchRecord(_) => panic("a pinned record is in its demo")
@@ -250,7 +254,7 @@ fn refill(presenter: Presenter, edit tx: Tx, demo: Demo, names: [StoryName], day
   }
 
   old_copies = replace_records(edit tx, records, tenant, kept)
-  choices = choices_after(names, revisions, slices, is_included, old_copies)
+  choices = choices_after(names, revisions, slices, outcomes, old_copies)
   stored_choices = access.own_choices(presenter, demo.id.value)
   tx.execute("delete from {stored_choices}")
   _ = tx.insert_all(stored_choices, choices)

@@ -442,6 +442,25 @@ test "pins can crowd a story out whole, and it returns once there's room" {
   })
 }
 
+test "a reset leaves a story out while it keeps the presenter's own record in the wrong place" {
+  with_server(() => {
+    (cy, ann) = (set_up_stories(), add_account("ann", :presenter))
+    demo = demo_of(ann, ["complaint", "question"])
+    own = Record { ..sample("case-2"), parent: "order-1", title: "Ann's own" }
+    expect ann.delete("{demo}/records/case-2").status() == 204
+    expect ann.post("{demo}/records", json.encode(own)).status() == 201
+    expect pin(ann, demo, "case-2").status() == 204
+
+    expect listed(reset(ann, demo), "stories", "status") == "included key_taken"
+    expect keys_in(ann, demo) == "case-1 case-2 customer-acme invoice-1 order-1"
+    expect retitle(cy, "customer-bolt").status() == 200 and stale_demos(cy) == ""
+
+    expect save(cy, [Record { ..sample("case-2"), parent: "order-1" }]).status() == 200
+    expect listed(reset(ann, demo), "stories", "status") == "included included"
+    expect title_in(ann, demo, "case-2") == "Ann's own"
+  })
+}
+
 test "a pinned record outlasts its story and its original" {
   with_server(() => {
     (cy, ann) = (set_up_stories(), add_account("ann", :presenter))

@@ -107,6 +107,9 @@ pub fn Demo.reset(edit self, master: Master, today: Date) {
   for edit story in @stories {
     story = Chosen { name: story.name }
     needed = master.contents(story.name) else continue
+    story.status = "key_taken"
+    if takes_a_key(@records, needed) { continue }
+
     var with_story = copy @records
     for key, original in needed {
       if not with_story.has(key) {
@@ -120,6 +123,12 @@ pub fn Demo.reset(edit self, master: Master, today: Date) {
     story.status = "included"
     story.is_listed = needed.any((key, _) => @records[key].origin == :old_copy)
   }
+}
+
+fn takes_a_key(records: Map<RecordKey, Held>, needed: Map<RecordKey, Record>) -> Bool {
+  records.any((key, held) => {
+    held.origin == :added and needed.has(key) and needed[key].parent != held.record.parent
+  })
 }
 
 // ## Stale demos

@@ -3,17 +3,22 @@ import time { Date, days_between }
 import ./dataset { Dataset, has_near_dates, size_with }
 import ./record { Record, RecordKey, is_mid_calendar, is_moved }
 
+// What became of a story that was tried.
+pub type Outcome = included | key_taken | too_large
+
 pub data Plan {
   tenant: Dataset,
   kept: List<RecordKey>,    // Those of the tenant's records that come from the demo.
-  is_included: List<Bool>,  // For each story, in the order given.
+  outcomes: List<Outcome>,  // For each story, in the order given.
 }
 
 // Keeps the pinned records and all that they require, and then adds each story that fits. One
-// that's left out doesn't stop a later, smaller one. Everything is moved to `today`.
+// that's left out doesn't stop a later, smaller one. Everything is moved to `today`. `own` has the
+// keys of the records that the presenter added.
 pub fn reset(
   demo: Dataset,
   pinned: [RecordKey],
+  own: [RecordKey],
   stories: [Dataset],
   limit: Int,
   today: Date,
@@ -35,7 +40,7 @@ pub fn reset(
   claim terminates
 
   claim if succeeds {
-    result.tenant.day == today and result.is_included.size == stories.size
+    result.tenant.day == today and result.outcomes.size == stories.size
   }
 
   claim if succeeds and demo.records.size <= limit { result.tenant.records.size <= limit }
@@ -57,7 +62,7 @@ pub fn reset(
   // A story that's included has all of its records.
   claim if succeeds {
     every at, story in stories {
-      if result.is_included[at] {
+      if result.outcomes[at] == :included {
         every key, _ in story.records { result.tenant.records.has(key) }
       }
     }
@@ -68,24 +73,43 @@ pub fn reset(
   claim if succeeds {
     every key, _ in result.tenant.records {
       demo.slice(pinned).records.has(key) or any at in 0..stories.size {
-        result.is_included[at] and holds_copy(result.tenant, stories[at], key)
+        result.outcomes[at] == :included and holds_copy(result.tenant, stories[at], key)
       }
     }
   }
 
-  // A story is only left out if the tenant would be over its limit with it.
+  // Where the presenter's own record stands in for an included story's, it hangs where that did.
   claim if succeeds {
     every at, story in stories {
-      result.is_included[at] or size_with(result.tenant, story) > limit
+      if result.outcomes[at] == :included {
+        every key in own {
+          if result.kept.has(key) and story.records.has(key) {
+            result.tenant.records[key].parent == story.records[key].parent
+          }
+        }
+      }
     }
   }
 
-  // Only the kept keys and the earlier stories decide whether a story fits. So it never gives way
-  // to a later one, and what the presenter has written in their records makes no difference.
+  // A story is only too large if the tenant would be over its limit with it.
+  claim if succeeds {
+    every at, story in stories {
+      result.outcomes[at] != :too_large or size_with(result.tenant, story) > limit
+    }
+  }
+
+  // Only the kept keys, the parents of the presenter's own and the earlier stories decide what
+  // becomes of a story. So it never gives way to a later one, and whatever else the presenter has
+  // written in their records makes no difference.
   claim if succeeds {
     every at in 0..stories.size {
-      result.is_included[at]
-        == fits(stories[at], keys_after(result.kept, stories[..at], limit), limit)
+      result.outcomes[at] == outcome_of(
+        stories[at],
+        demo.slice(pinned),
+        own,
+        keys_after(demo.slice(pinned), own, stories[..at], limit),
+        limit,
+      )
     }
   }
 
@@ -99,9 +123,9 @@ pub fn reset(
     slice_is_closed(demo, kept, pin, steps)
   }
 
-  var tenant = kept.moved_to(today), is_included = List<Bool>()
+  var tenant = kept.moved_to(today), outcomes = List<Outcome>()
   for done, story in stories {
-    invariant tenant.day == today and is_included.size == done
+    invariant tenant.day == today and outcomes.size == done
     invariant if has_near_dates(demo) and every each in stories { has_near_dates(each) } {
       has_near_dates(tenant)
     }
@@ -109,34 +133,40 @@ pub fn reset(
     // No story's record replaces a kept one.
     invariant every key, _ in kept.records { holds_copy(tenant, demo, key) }
     invariant every at in 0..done {
-      if is_included[at] {
+      if outcomes[at] == :included {
         every key, _ in stories[at].records { tenant.records.has(key) }
       }
     }
 
     invariant every key, _ in tenant.records {
-      kept.records.has(key)
-        or any at in 0..done { is_included[at] and holds_copy(tenant, stories[at], key) }
+      kept.records.has(key) or any at in 0..done {
+        outcomes[at] == :included and holds_copy(tenant, stories[at], key)
+      }
     }
 
     invariant every key: RecordKey {
-      tenant.records.has(key) == keys_after(kept.records.keys(), stories[..done], limit).has(key)
+      tenant.records.has(key) == keys_after(kept, own, stories[..done], limit).has(key)
     }
 
     // Each story was decided in its turn, and is never looked at again.
     invariant every at in 0..done {
-      is_included[at]
-        == fits(stories[at], keys_after(kept.records.keys(), stories[..at], limit), limit)
+      outcomes[at]
+        == outcome_of(stories[at], kept, own, keys_after(kept, own, stories[..at], limit), limit)
+    }
+
+    if is_key_taken(story, kept, own) {
+      outcomes.push(:key_taken)
+      continue
     }
 
     moved = story.moved_to(today)
     proof size_of_union(
       tenant,
       moved,
-      keys_after(kept.records.keys(), stories[..done], limit).union(keys_in(story)),
+      keys_after(kept, own, stories[..done], limit).union(keys_in(story)),
     )
     spec earlier = tenant
-    is_included.push(tenant.add_whole(moved, limit))
+    outcomes.push(if tenant.add_whole(moved, limit) { :included } else { :too_large })
 
     proof union_grows(earlier, moved, tenant, story)
     prove every at in 0..done {
@@ -146,20 +176,55 @@ pub fn reset(
     }
   }
 
-  Plan { tenant, kept: kept.records.keys(), is_included }
+  Plan { tenant, kept: kept.records.keys(), outcomes }
+}
+
+// Presenters number their records as curators do, so one of their own may have a key that the story
+// needs. It can only stand in for the story's record if it has the same parent.
+pub fn is_key_taken(story: Dataset, held: Dataset, own: [RecordKey]) -> Bool {
+  claim result == clashes(story, held, own)
+
+  own.any(key => {
+    story.records.get(key) is some(original)
+      and held.records.get(key) is some(added)
+      and added.parent != original.parent
+  })
+}
+
+pub spec fn clashes(story: Dataset, held: Dataset, own: [RecordKey]) -> Bool {
+  any key, original in story.records {
+    own.has(key) and held.records.has(key) and held.records[key].parent != original.parent
+  }
 }
 
 spec fn keys_in(story: Dataset) -> SpecSet<RecordKey> { SpecSet.of(story.records.keys()) }
 
-spec fn fits(story: Dataset, held: SpecSet<RecordKey>, limit: Int) -> Bool {
-  held.union(keys_in(story)).size() <= limit
+// What becomes of a story that's tried when the demo holds these keys.
+spec fn outcome_of(
+  story: Dataset,
+  kept: Dataset,
+  own: [RecordKey],
+  held: SpecSet<RecordKey>,
+  limit: Int,
+) -> Outcome {
+  if clashes(story, kept, own) { return :key_taken }
+  if held.union(keys_in(story)).size() <= limit { :included } else { :too_large }
 }
 
 // The keys that a demo holds once these stories have been tried, in order.
-spec fn keys_after(kept: [RecordKey], stories: [Dataset], limit: Int) -> SpecSet<RecordKey> {
-  last = stories.last() else return SpecSet.of(kept)
-  held = keys_after(kept, stories[..stories.size - 1], limit)
-  if fits(last, held, limit) { held.union(keys_in(last)) } else { held }
+spec fn keys_after(
+  kept: Dataset,
+  own: [RecordKey],
+  stories: [Dataset],
+  limit: Int,
+) -> SpecSet<RecordKey> {
+  last = stories.last() else return keys_in(kept)
+  held = keys_after(kept, own, stories[..stories.size - 1], limit)
+  if outcome_of(last, kept, own, held, limit) == :included {
+    held.union(keys_in(last))
+  } else {
+    held
+  }
 }
 
 // The tenant has the source's record, with each date as far from its day as it was from the
