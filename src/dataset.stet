@@ -166,9 +166,25 @@ pub fn Dataset.add_whole(edit self, other: Dataset, limit: Int) -> Bool {
       }
   }
 
-  missing = other.records.keys().filter(key => not @records.has(key))
-  if @records.size + missing.size > limit { return false }
+  if @records.size + other.records.keys().count(key => not @records.has(key)) > limit {
+    return false
+  }
 
+  @add_all(other)
+  true
+}
+
+// Adds each of the other's records whose key this dataset doesn't have.
+pub fn Dataset.add_all(edit self, other: Dataset) {
+  proved require other.day == @day
+
+  claim @day == old @day and @records.size == size_with(old self, other)
+  claim every key: RecordKey {
+    @records.get(key)
+      == if (old @records).has(key) { (old @records).get(key) } else { other.records.get(key) }
+  }
+
+  missing = other.records.keys().filter(key => not @records.has(key))
   for at, key in missing {
     invariant @records.size == (old @records).size + at
     invariant @day == old @day
@@ -179,6 +195,4 @@ pub fn Dataset.add_whole(edit self, other: Dataset, limit: Int) -> Bool {
 
     @records[key] = other.records[key]
   }
-
-  true
 }
