@@ -184,6 +184,7 @@ Choices is tables.OfParent {
   Parent = Demos
   name = "demo_story"
   parent_column = "demo_id"
+  outlives = ["needed"]  // A story still needs a record that the presenter has deleted.
 }
 
 pub fn own_choices(presenter: Presenter, demo_id: Int) -> sql.Writable<Choices> {

@@ -167,5 +167,12 @@ pub Migrations is db.Schema {
           add constraint first_admin_has_no_stored_token check (id <> 1 or token_hash is null)
         """,
     ),
+    // The keys that an included story needed when it was last copied in. Nothing recorded those
+    // before, so an existing demo doesn't have them all until its next reset.
+    db.step("add_story_needs", "alter table demo_story add needed text[] not null default '\{}'"),
+    db.step(
+      "add_has_all_needs",
+      "alter table demo add has_all_needs boolean not null default false",
+    ),
   ]
 }

@@ -165,7 +165,9 @@ data Choice is Row {
   name: Text,
   status: Status,
   revision: Int?,
-  has_old_copy: Bool = false,  // The last reset kept an old copy of a record that the story needs.
+  // When it came in, the demo had an old copy of a record that it needs.
+  has_old_copy: Bool = false,
+  needed: List<RecordKey> = [],  // If it's included, the records that it needed then.
 }
 
 table status_of(revision: Int?, outcome: Outcome) -> Status {
@@ -175,8 +177,8 @@ table status_of(revision: Int?, outcome: Outcome) -> Status {
   _    | :too_large => :too_large
 }
 
-// What a reset saves about each story, which with the demo's day is all that it tells a curator. A
-// deleted story has no revision.
+// What's saved about each story that was tried, which with the demo's day is all that it tells a
+// curator. A deleted story has no revision.
 fn choices_after(
   names: [StoryName],
   revisions: [Int?],
@@ -198,12 +200,17 @@ fn choices_after(
       and choice.has_old_copy == any key, _ in slices[at].records { old_copies.has(key) }
   }
 
+  claim every at, choice in result {
+    if choice.status == :included { choice.needed == slices[at].records.keys() }
+  }
+
   List.filled_by(names.size, at => Choice {
     position: at,
     name: names[at],
     status: status_of(revisions[at], outcomes[at]),
     revision: revisions[at],
     has_old_copy: old_copies.any(key => slices[at].records.has(key)),
+    needed: if outcomes[at] == :included { slices[at].records.keys() } else { [] },
   })
 }
 
@@ -258,7 +265,9 @@ fn refill(presenter: Presenter, edit tx: Tx, demo: Demo, names: [StoryName], day
   stored_choices = access.own_choices(presenter, demo.id.value)
   tx.execute("delete from {stored_choices}")
   _ = tx.insert_all(stored_choices, choices)
-  tx.must_change("update {access.own_demos(presenter)} set day = {day} where id = {demo.id}")
+  tx.must_change(
+    "update {access.own_demos(presenter)} set day = {day}, has_all_needs = true where id = {demo.id}"
+  )
 }
 
 data Copied is Row { record: Record, revision: Int? }

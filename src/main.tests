@@ -461,6 +461,19 @@ test "a reset leaves a story out while it keeps the presenter's own record in th
   })
 }
 
+test "a demo remembers what each included story needed at its last reset" {
+  with_server(() => {
+    (cy, ann) = (set_up_stories(), add_account("ann", :presenter))
+    demo = demo_of(ann, ["question", "complaint"], 3)
+    needs: Sql =
+      "select array(select unnest(needed) order by 1)::text from demo_story order by position"
+    expect put_story(cy, "question", ["order-2"]).status() == 204
+    expect test_db.rows(needs) == [[`{case-2,customer-bolt}`], [`{}`]]
+    expect reset(ann, demo).status() == 200
+    expect test_db.rows(needs) == [[`{customer-acme,order-2}`], [`{}`]]
+  })
+}
+
 test "a pinned record outlasts its story and its original" {
   with_server(() => {
     (cy, ann) = (set_up_stories(), add_account("ann", :presenter))
