@@ -1,5 +1,6 @@
 // A demo is a presenter's private tenant, filled with copies of the stories that they chose.
 import error
+import format { Flat }
 import json { Json }
 import sql { Row }
 import time { Date, days_between }
@@ -9,6 +10,7 @@ import server/row
 import server/row_ids { Id }
 import server/verbs { Verbs }
 import ./access { DemoRecords, Demos, Login, Presenter }
+import ./change { Change, Needs }
 import ./dataset { Dataset }
 import ./master { Revision }
 import ./plan { Outcome, Plan }
@@ -26,6 +28,7 @@ pub fn add_routes(edit router: http.Router<Login>) {
   router.with(http.Options { cpu: 2s }, group => {
     group.change("POST /demos", create_demo)
     group.change("POST /demos/:id/reset", reset_demo)
+    group.change("PATCH /demos/:id", change_demo)
   })
 }
 
@@ -129,17 +132,22 @@ fn create_demo(presenter: Presenter, edit tx: Tx, new: NewDemo) -> Created<DemoV
     fail error.conflict("you can have {max_demos_each} demos", code: "over_quota")
   }
 
-  access.hold_master(presenter, edit tx)  // So a story that's found here is still there to copy.
-  if new.stories.find_where(name => not stories.exists(edit tx, name)) is some(at) {
-    fail no_such_story(at)
-  }
-
+  check_stories_exist(presenter, edit tx, new.stories, listed: [])
   demo = row.required(tx.execute_one<Demo>("""
     insert into {demos} (name, size_limit, day) values ({new.name}, {new.size_limit}, {today()})
     returning *
     """))
   refill(presenter, edit tx, demo, new.stories, demo.day)
   Created(show_demo(presenter, edit tx, demo.id.value))
+}
+
+// A story that the demo already lists may have been deleted.
+fn check_stories_exist(presenter: Presenter, edit tx: Tx, names: [StoryName], listed: [StoryName]) {
+  access.hold_master(presenter, edit tx)  // So a story that's found here is still there to copy.
+  if names.find_where(name => not listed.has(name) and not stories.exists(edit tx, name))
+      is some(at) {
+    fail no_such_story(at)
+  }
 }
 
 fn no_such_story(at: Int) -> error.Error {
@@ -155,9 +163,12 @@ fn delete_demo(presenter: Presenter, edit tx: Tx, id: Int) {
 
 fn reset_demo(presenter: Presenter, edit tx: Tx, id: Int) -> DemoView {
   demo = find(presenter, edit tx, id)
-  names = chosen_stories(presenter, edit tx, id).map(chosen => copy chosen.name)
-  refill(presenter, edit tx, demo, names, today())
+  refill(presenter, edit tx, demo, listed_stories(presenter, edit tx, id), today())
   show_demo(presenter, edit tx, id)
+}
+
+fn listed_stories(presenter: Presenter, edit tx: Tx, id: Int) -> List<StoryName> {
+  chosen_stories(presenter, edit tx, id).map(chosen => copy chosen.name)
 }
 
 data Choice is Row {
@@ -234,22 +245,8 @@ fn refill(presenter: Presenter, edit tx: Tx, demo: Demo, names: [StoryName], day
   claim before master.find_revisions(_, _) { access.hold_master returned _ }
 
   records = access.own_records(presenter, demo.id.value)
-  current = Dataset.of(demo.day, tx.all<Record>("select * from {records}"))
-    else panic("a foreign key keeps each parent")
-  pinned = tx.all<RecordKey>("select key from {records} where is_pinned")
-  own = tx.all<RecordKey>("select key from {records} where revision is null")
-
-  access.hold_master(presenter, edit tx)
-  sources = names.map(name => stories.find_contents(edit tx, name))
-  revisions = sources.map(source => source?.revision)
-
-  // A deleted story needs no records, so it makes no difference to the plan.
-  var slices = List<Dataset>()
-  for source in take sources {
-    slices.push(
-      if take source is some(contents) { take contents.slice } else { Dataset.empty(day) }
-    )
-  }
+  Held { current, pinned, own } = load_held(edit tx, records, demo.day)
+  (revisions, slices) = load_stories(presenter, edit tx, names, day)
 
   Plan { tenant, kept, outcomes } = plan.reset(
     current, pinned, own, slices, demo.size_limit, day,
@@ -268,6 +265,43 @@ fn refill(presenter: Presenter, edit tx: Tx, demo: Demo, names: [StoryName], day
   tx.must_change(
     "update {access.own_demos(presenter)} set day = {day}, has_all_needs = true where id = {demo.id}"
   )
+}
+
+data Held {
+  current: Dataset,
+  pinned: List<RecordKey>,
+  own: List<RecordKey>,  // The records that the presenter added.
+}
+
+fn load_held(edit tx: Tx, records: sql.Writable<DemoRecords>, day: Date) -> Held {
+  Held {
+    current: Dataset.of(day, tx.all<Record>("select * from {records}"))
+      else panic("a foreign key keeps each parent"),
+    pinned: tx.all<RecordKey>("select key from {records} where is_pinned"),
+    own: tx.all<RecordKey>("select key from {records} where revision is null"),
+  }
+}
+
+// Returns each story's revision and its records. No curator can change those until the commit.
+fn load_stories(
+  presenter: Presenter,
+  edit tx: Tx,
+  names: [StoryName],
+  day: Date,
+) -> (List<Int?>, List<Dataset>) {
+  access.hold_master(presenter, edit tx)
+  sources = names.map(name => stories.find_contents(edit tx, name))
+  revisions = sources.map(source => source?.revision)
+
+  // A deleted story needs no records, so it makes no difference to the plan.
+  var slices = List<Dataset>()
+  for source in take sources {
+    slices.push(
+      if take source is some(contents) { take contents.slice } else { Dataset.empty(day) }
+    )
+  }
+
+  (revisions, slices)
 }
 
 data Copied is Row { record: Record, revision: Int? }
@@ -310,4 +344,121 @@ fn old_among(copies: [Revision], latest: Map<RecordKey, Int>) -> List<RecordKey>
   }
 
   copies.filter(each => latest.get(each.key) != each.revision).map(each => copy each.key)
+}
+
+// ## Changing
+
+data DemoPatch { name: Title? = none, size_limit: SizeLimit? = none, stories: StoryNames? = none }
+DemoPatch is Json { null_is_none = false }
+
+// The keys of the records that came and went, sorted.
+data Difference is Json { added: List<RecordKey>, removed: List<RecordKey> }
+
+data ChangeView is Json { demo: Flat<DemoView>, difference: Flat<Difference> }
+ChangeView is row_ids.Searchable { skip difference }
+
+fn change_demo(presenter: Presenter, edit tx: Tx, id: Int, patch: DemoPatch) -> ChangeView {
+  before = find(presenter, edit tx, id)
+  listed = listed_stories(presenter, edit tx, id)
+  if patch.stories is some(names) {
+    if Set.of(names).size < names.size { fail requests.repeated("stories") }
+    check_stories_exist(presenter, edit tx, names, listed)
+  }
+
+  demo = Demo {
+    ..before,
+    name: patch.name else before.name,
+    size_limit: patch.size_limit else before.size_limit,
+  }
+
+  difference = if patch.stories is none and patch.size_limit is none {
+    Difference { added: [], removed: [] }
+  } else {
+    change_stories(presenter, edit tx, demo, patch.stories else listed)
+  }
+
+  tx.save(access.own_demos(presenter), before, demo)
+  ChangeView { demo: Flat(show_demo(presenter, edit tx, id)), difference: Flat(difference) }
+}
+
+// Drops the included stories that aren't in `names`, and tries those of `names` that aren't
+// included. The others are saved as they were, and so are just as stale.
+fn change_stories(presenter: Presenter, edit tx: Tx, demo: Demo, names: [StoryName]) -> Difference {
+  stored_choices = access.own_choices(presenter, demo.id.value)
+  included = tx.all<Choice>("select * from {stored_choices} where status = 'included'")
+  staying = included.filter(choice => names.any(name => name == choice.name))
+  dropped = included.filter(choice => names.all(name => name != choice.name))
+  if not dropped.is_empty() and not has_all_needs(presenter, edit tx, demo) {
+    fail error.conflict("reset this demo before you drop a story from it", code: "reset_first")
+  }
+
+  records = access.own_records(presenter, demo.id.value)
+  Held { current, pinned, own } = load_held(edit tx, records, demo.day)
+  tried = names.filter(name => included.all(choice => choice.name != name))
+  (revisions, slices) = load_stories(presenter, edit tx, tried, demo.day)
+
+  needs = Needs {
+    dropped: dropped.flat_map(choice => copy choice.needed),
+    staying: staying.flat_map(choice => copy choice.needed),
+  }
+
+  Change { tenant, outcomes } = change.decide(
+    current, pinned, own, needs, slices, demo.size_limit,
+  ) catch e {
+    match e {
+      change.OverLimit(over) => fail over_limit(over.size)
+      record.OutsideCalendar(_) => fail near_end_of_calendar()
+    }
+  }
+
+  difference = Difference {
+    added: keys_only_in(tenant, current),
+    removed: keys_only_in(current, tenant),
+  }
+
+  old_copies = save_difference(edit tx, records, tenant, difference)
+  choices = staying + choices_after(tried, revisions, slices, outcomes, old_copies)
+  tx.execute("delete from {stored_choices}")
+  _ = tx.insert_all(stored_choices, in_order_of(names, choices))
+  difference
+}
+
+fn has_all_needs(presenter: Presenter, edit tx: Tx, demo: Demo) -> Bool {
+  row.required(
+    tx.one<Bool>("select has_all_needs from {access.own_demos(presenter)} where id = {demo.id}")
+  )
+}
+
+fn over_limit(size: Int) -> error.Error {
+  error.conflict("{size} records would stay, which is over the limit", code: "over_limit")
+}
+
+fn keys_only_in(these: Dataset, others: Dataset) -> List<RecordKey> {
+  these.records.keys().filter(key => not others.records.has(key)).sorted()
+}
+
+fn in_order_of(names: [StoryName], choices: [Choice]) -> List<Choice> {
+  choices.map(choice => Choice {
+    ..choice,
+    position: names.find_where(name => name == choice.name) else panic("each choice is listed"),
+  })
+}
+
+// Saves the records that came and went, and writes to none that stays. Returns the keys of the old
+// copies among those that stay.
+fn save_difference(
+  edit tx: Tx,
+  records: sql.Writable<DemoRecords>,
+  tenant: Dataset,
+  difference: Difference,
+) -> List<RecordKey> {
+  tx.execute("delete from {records} where key in (select unnest({difference.removed}::text[]))")
+  kept_copies = tx.all<Revision>("select key, revision from {records} where revision is not null")
+
+  latest = master.find_revisions(edit tx, tenant.records.keys())
+  copies =
+    difference.added.map(key => Copied { record: tenant.records[key], revision: latest.get(key) })
+  _ = tx.insert_all(records, copies)
+
+  old_among(kept_copies, latest)
 }
