@@ -29,6 +29,7 @@ pub fn add_routes(edit router: http.Router<Login>) {
     group.change("POST /demos", create_demo)
     group.change("POST /demos/:id/reset", reset_demo)
     group.change("PATCH /demos/:id", change_demo)
+    group.change("POST /demos/:id/preview", preview_change, key: :ignored)
   })
 }
 
@@ -379,6 +380,13 @@ fn change_demo(presenter: Presenter, edit tx: Tx, id: Int, patch: DemoPatch) -> 
 
   tx.save(access.own_demos(presenter), before, demo)
   ChangeView { demo: Flat(show_demo(presenter, edit tx, id)), difference: Flat(difference) }
+}
+
+// Makes the change and undoes it, so the two can't differ.
+fn preview_change(presenter: Presenter, edit tx: Tx, id: Int, patch: DemoPatch) -> ChangeView {
+  view = change_demo(presenter, edit tx, id, patch)
+  tx.rollback()
+  view
 }
 
 // Drops the included stories that aren't in `names`, and tries those of `names` that aren't

@@ -956,6 +956,10 @@ fn difference(reply: Reply) -> Text {
 
 fn statuses_in(reply: Reply) -> Text { listed(reply, "stories", "status") }
 
+fn preview(presenter: TestClient, demo: Str, body: Str) -> Reply {
+  presenter.post("{demo}/preview", body)
+}
+
 fn call_it_prospect(ann: TestClient, demo: Str) {
   expect ann.patch("{demo}/records/customer-acme", `{"title":"Prospect"}`).status() == 204
 }
@@ -967,8 +971,14 @@ test "a story that's added a week later is as of today, and the demo keeps its e
     call_it_prospect(ann, demo)
     expect ann.delete("{demo}/records/case-1").status() == 204
 
+    previewed = preview(ann, demo, listing(["dispute", "soon"]))
+    expect previewed.status() == 200
+    expect ann.get(demo).int_at("size") == 3 and ann.get(demo).int_at("stories.size") == 1
+
     changed = ann.patch(demo, listing(["dispute", "soon"]))
-    expect changed.status() == 200 and changed.int_at("size") == 5
+    expect changed.status() == 200
+      and changed.body == previewed.body
+      and changed.int_at("size") == 5
     expect difference(changed) == "+[invoice-2,order-2] -[]"
     expect changed.body.starts_with(ann.get(demo).body.trim_suffix("}"))
     expect dates(ann, demo, "invoice-2") == "opened 2027-03-03, due 2027-03-10"
@@ -1026,6 +1036,9 @@ test "a story that comes in keeps a held record where it was moved to" {
     (_, ann, demo) = set_up_change()
     expect ann.patch(demo, listing(["dispute", "bolt"], 7)).int_at("size") == 7
     expect ann.patch("{demo}/records/order-1", `{"parent":"customer-bolt"}`).status() == 204
+
+    previewed = preview(ann, demo, listing(["late"], 3))
+    expect statuses_in(previewed) == "too_large" and previewed.int_at("removed.size") == 7
 
     changed = ann.patch(demo, listing(["late"], 4))
     expect statuses_in(changed) == "included"
@@ -1106,6 +1119,21 @@ test "a name alone changes nothing else, and a change is checked as a new demo i
     expect refusal(ann.patch(demo, listing(["dispute", "dispute"]))) == "422 repeated"
     expect cy.delete("/stories/bolt").status() == 204
     expect statuses_in(ann.patch(demo, `{"size_limit":6}`)) == "included deleted"
+  })
+}
+
+test "a preview neither uses up an idempotency key nor repeats an old reply, but a change does" {
+  with_server(() => {
+    (_, ann, demo) = set_up_change()
+    (keyed, body) = (ann.with_header("idempotency-key", "k"), listing(["soon"]))
+    expect preview(keyed, demo, body).int_at("removed.size") == 3
+    expect pin(ann, demo, "invoice-1").status() == 204
+    previewed = preview(keyed, demo, body)
+    expect previewed.int_at("removed.size") == 1
+
+    for _ in 0..2 { expect keyed.patch(demo, body).body == previewed.body }
+    expect difference(preview(keyed, demo, body)) == "+[] -[]"
+    expect ann.delete(demo).status() == 204 and keyed.patch(demo, body).status() == 409
   })
 }
 
@@ -1681,6 +1709,7 @@ test "a demo from before the upgrade can't drop an included story until it's res
     expect stale_demos(admin()) == ""
 
     for name in ["soon", "sale"] {
+      expect refusal(preview(ann, demo, listing([name]))) == "409 reset_first"
       expect refusal(ann.patch(demo, listing([name]))) == "409 reset_first"
     }
 
@@ -2027,6 +2056,7 @@ fn set_up_presenter(name: Str) -> Customer {
     json.object().text("notes", "For {name}").finish(),
   )
   _ = pin(presenter, demo, "invoice-1")
+  _ = preview(presenter, demo, listing(["complaint", "question", "due-soon"], 8))
   _ = presenter.patch(demo, listing(["complaint", "question", "due-soon"], 8))
   _ = presenter.get("/demos?after={presenter.get("/demos?limit=1").text_at("next")}")
   _ = presenter.get(
@@ -2066,6 +2096,7 @@ test "nobody else reaches a demo's records, whatever their role" {
         other.delete("{case}/pin"),
         reset(other, demo),
         other.patch(demo, listing(["question"])),
+        preview(other, demo, listing(["question"])),
       ]
       expect replies.all(reply => reply.status() == 404)
     }
