@@ -1534,6 +1534,7 @@ fn expect_saved(expected: model.Model) {
 // Compares all that the demo's presenter is shown.
 fn expect_shown(presenter: TestClient, demo: model.Demo) {
   reply = presenter.get("/demos/{demo.id}")
+  expect reply.text_at("name") == demo.name and reply.int_at("size_limit") == demo.limit
   expect reply.int_at("size") == demo.records.size and reply.text_at("day") == "{demo.day}"
   expect listed(reply, "stories", "name") == demo.stories.map(story => copy story.name).join(" ")
   expect listed(reply, "stories", "status")
@@ -1558,7 +1559,7 @@ fn expect_stale(curator: TestClient, expected: model.Model) {
     items.push(
       json.object()
         .int("id", demo.id)
-        .text("name", "Monday's call")
+        .text("name", demo.name)
         .int("presenter_id", if is_bos { 4 } else { 3 })
         .text("presenter", if is_bos { "bo" } else { "ann" })
         .put("day", demo.day)
@@ -1570,20 +1571,26 @@ fn expect_stale(curator: TestClient, expected: model.Model) {
   expect curator.get("/stale-demos").body == "\{\"items\":[{items.join(",")}]}"
 }
 
+// Saves the three stories, and makes a demo for each of the presenters.
+fn start_model(cy: TestClient, presenters: [TestClient], limits: [DemoLimit]) -> model.Model {
+  var expected = model.Model {}
+  _ = expected.master.save(samples.master_records())
+  save_story(cy, edit expected.master, "complaint", ["case-1", "order-2"])
+  save_story(cy, edit expected.master, "due-soon", ["invoice-2"])
+  save_story(cy, edit expected.master, "question", ["case-2", "invoice-1"])
+  for at, limit in limits {
+    expected.demos.push(make_demo(presenters[at], expected.master, at, limit))
+  }
+
+  expected
+}
+
 test "the whole service agrees with a model" (limits: [DemoLimit; 3], rounds: [Round; 12]) {
   set_time_limit(2m)
   with_server(() => {
     (cy, ann, bo) = (set_up_master(), add_account("ann", :presenter), add_account("bo", :presenter))
     presenters = [ann, ann, bo]
-    var expected = model.Model {}
-    _ = expected.master.save(samples.master_records())
-    save_story(cy, edit expected.master, "complaint", ["case-1", "order-2"])
-    save_story(cy, edit expected.master, "due-soon", ["invoice-2"])
-    save_story(cy, edit expected.master, "question", ["case-2", "invoice-1"])
-    for at, limit in limits {
-      expected.demos.push(make_demo(presenters[at], expected.master, at, limit))
-    }
-
+    var expected = start_model(cy, presenters, limits)
     for round in rounds {
       presenter = presenters[round.demo]
       for step in round.by_presenter { present(presenter, edit expected.demos[round.demo], step) }
@@ -1609,6 +1616,98 @@ test "the whole service agrees with a model" (limits: [DemoLimit; 3], rounds: [R
       expect_saved(expected)
       expect_stale(cy, expected)
       for at, demo in expected.demos { expect_shown(presenters[at], demo) }
+    }
+  })
+}
+
+type NewList = unsent | one(Pick) | two(Pick, Pick) | all(Pick)
+
+data ChangeRound {
+  by_presenter: [PresenterStep; 2],
+  by_curator: CuratorStep,
+  hours: u8,
+  stories: NewList,
+  size_limit: DemoLimit?,
+  is_renamed: Bool,
+  reset: Pick,  // One round in six ends with a reset.
+}
+
+fn ChangeRound.patch(self) -> model.Patch {
+  stories: List<Text>? = match @stories {
+    :unsent => none
+    :one(only) => [picked(all_stories, only)]
+    :two(first, second) => Set.of([picked(all_stories, first), picked(all_stories, second)]).keys()
+    :all(first) => all_stories[first % 3..] + all_stories[..first % 3]
+  }
+
+  model.Patch {
+    name: if @is_renamed { "In {@hours} hours" } else { none },
+    size_limit: @size_limit,
+    stories,
+  }
+}
+
+fn everything_in_demos() -> List<List<Text?>> {
+  test_db.rows("""
+    select to_json(each)::text from demo each
+    union all select to_json(each)::text from demo_story each
+    union all select to_json(each)::text from demo_record each
+    order by 1
+    """)
+}
+
+// Previews the change, and then makes it.
+fn change_demo(
+  presenter: TestClient,
+  edit demo: model.Demo,
+  master: model.Master,
+  patch: model.Patch,
+) {
+  (path, body, untouched) = ("/demos/{demo.id}", json.encode(patch), everything_in_demos())
+  previewed = preview(presenter, path, body)
+  expect everything_in_demos() == untouched
+
+  before = Set.of(demo.records.keys())
+  changed = presenter.patch(path, body)
+  expect changed.status() == demo.change(master, patch)
+  expect previewed.status() == changed.status() and previewed.body == changed.body
+  if changed.status() != 200 {
+    expect everything_in_demos() == untouched
+    return
+  }
+
+  after = Set.of(demo.records.keys())
+  expect changed.json_at("added") == json.encode(after.difference(before).keys().sorted())
+  expect changed.json_at("removed") == json.encode(before.difference(after).keys().sorted())
+  expect changed.body.starts_with(presenter.get(path).body.trim_suffix("}"))
+}
+
+// Only the first demo is changed, so that one change builds on another.
+test "changes and their previews agree with the model" (
+  limits: [DemoLimit; 3],
+  rounds: [ChangeRound; 16],
+) {
+  set_time_limit(2m)
+  with_server(() => {
+    (cy, ann, bo) = (set_up_master(), add_account("ann", :presenter), add_account("bo", :presenter))
+    var expected = start_model(cy, [ann, ann, bo], limits)
+    for round in rounds {
+      for step in round.by_presenter { present(ann, edit expected.demos[0], step) }
+      before = expected.master
+      curate(cy, edit expected.master, round.by_curator)
+      expected.notice_changes(before)
+      move_clock(1h * Int(round.hours))
+
+      change_demo(ann, edit expected.demos[0], expected.master, round.patch())
+      expect_saved(expected)
+      expect_stale(cy, expected)
+      expect_shown(ann, expected.demos[0])
+
+      if round.reset % 6 == 4 {
+        expect reset(ann, "/demos/{expected.demos[0].id}").status() == 200
+        expected.demos[0].reset(expected.master, from_today(0))
+        expect_shown(ann, expected.demos[0])
+      }
     }
   })
 }

@@ -2,15 +2,23 @@
 // Each method that changes it returns the status that its route should send.
 //
 // Every date here is as of the master's day, even in a demo. So days passing do nothing to it.
+import json { Json }
 import time { Date }
 import ./record { Record, RecordKey }
 
 pub type Origin = fresh_copy | old_copy | added
 pub data Held { record: Record, origin: Origin, is_pinned: Bool = false }
-pub data Chosen { name: Text, status: Text = "deleted", is_listed: Bool = false }
+
+pub data Chosen {
+  name: Text,
+  status: Text = "deleted",
+  is_listed: Bool = false,
+  copied: List<RecordKey> = [],  // What it needed when it was last copied in.
+}
 
 pub data Demo {
   id: Int,
+  name: Text = "Monday's call",
   limit: Int,
   day: Date,
   stories: List<Chosen>,
@@ -121,8 +129,69 @@ pub fn Demo.reset(edit self, master: Master, today: Date) {
     if with_story.size > @limit { continue }
     @records = with_story
     story.status = "included"
+    story.copied = needed.keys()
     story.is_listed = needed.any((key, _) => @records[key].origin == :old_copy)
   }
+}
+
+pub data Patch { name: Text?, size_limit: Int?, stories: List<Text>? }
+pub Patch is Json
+
+pub fn Demo.change(edit self, master: Master, patch: Patch) -> Int {
+  listed = @stories.map(story => copy story.name)
+  names = copy patch.stories else copy listed
+  if Set.of(names).size < names.size { return 422 }
+  if names.any(name => not listed.has(name) and not master.stories.has(name)) { return 422 }
+
+  var after = Demo { ..self, name: patch.name else @name, limit: patch.size_limit else @limit }
+  if patch.stories is not none or patch.size_limit is not none {
+    after.records.retain((key, _) => @staying(names).has(key))
+    if after.records.size > after.limit { return 409 }
+
+    after.stories = []
+    for name in names {
+      chosen = if @stories.first_where(story => story.name == name and story.status == "included")
+          is some(story) {
+        copy story
+      } else {
+        after.try_story(master, name, @records)
+      }
+
+      after.stories.push(chosen)
+    }
+  }
+
+  self = after
+  200
+}
+
+// The records that stay if only these stories are listed.
+fn Demo.staying(self, names: [Text]) -> Set<RecordKey> {
+  stays = @records.keys().filter(key => {
+    needing = @stories.filter(story => story.copied.has(key))
+    @records[key].is_pinned
+      or @records[key].origin == :added
+      or needing.is_empty()
+      or needing.any(story => names.has(story.name))
+  })
+
+  with_all_required(stays, @records.map((_, held) => copy held.record))
+}
+
+// `before` is what the demo held before the request.
+fn Demo.try_story(edit self, master: Master, name: Str, before: Map<RecordKey, Held>) -> Chosen {
+  needed = master.contents(name) else return Chosen { name }
+  if takes_a_key(before, needed) { return Chosen { name, status: "key_taken" } }
+
+  var with_story = copy @records
+  for key in with_all_required(needed.keys(), before.map((_, held) => copy held.record)) {
+    with_story[key] = copy before.get(key) else Held { record: needed[key], origin: :fresh_copy }
+  }
+
+  if with_story.size > @limit { return Chosen { name, status: "too_large" } }
+  @records = with_story
+  is_listed = needed.any((key, _) => @records[key].origin == :old_copy)
+  Chosen { name, status: "included", is_listed, copied: needed.keys() }
 }
 
 fn takes_a_key(records: Map<RecordKey, Held>, needed: Map<RecordKey, Record>) -> Bool {
