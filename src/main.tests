@@ -1914,6 +1914,49 @@ test "a reset that races a move in the master gets all of it, or none and is sta
   })
 }
 
+test "a pin that races a change is either kept or refused" {
+  with_server(() => {
+    (_, ann, demo) = set_up_change()
+    replies =
+      race_replies(() => pin(ann, demo, "order-1"), () => ann.patch(demo, listing(["soon"])))
+
+    is_pinned = replies[0].status() == 204
+    expect is_pinned or replies[0].status() == 404
+    expect replies[1].int_at("removed.size") == if is_pinned { 2 } else { 3 }
+    expect keys_in(ann, demo, "?is_pinned=true") == if is_pinned { "order-1" } else { "" }
+  })
+}
+
+test "of a new record and a lower limit that leaves no room for it, only one is saved" {
+  with_server(() => {
+    (_, ann, demo) = set_up_change()
+    statuses = race(
+      () => ann.post("{demo}/records", json.encode(sample("order-2"))),
+      () => ann.patch(demo, `{"size_limit":4}`),
+    )
+
+    expect statuses == if ann.get(demo).int_at("size") == 5 { [201, 409] } else { [409, 200] }
+  })
+}
+
+test "a change that races a move in the master gets all of it, or none and is stale" {
+  with_server(() => {
+    (cy, ann, demo) = set_up_change()
+    changes = [
+      Record { ..sample("invoice-2"), parent: "order-1", title: "Moved" },
+      Record { ..sample("order-2"), title: "Moved" },
+    ]
+
+    statuses = race(() => save(cy, changes), () => ann.patch(demo, listing(["soon"])))
+    expect statuses == [200, 200]
+
+    is_new = title_in(ann, demo, "invoice-2") == "Moved"
+    expect keys_in(ann, demo) == "customer-acme invoice-2 order-{if is_new { 1 } else { 2 }}"
+    expect is_new or title_in(ann, demo, "order-2") == "About order-2"
+    expect stale_demos(cy) == if is_new { "" } else { `1["soon"]` }
+  })
+}
+
 test "a record that's deleted as a curator starts to use it is either there or not used" {
   is_listed = each(true, false)
   with_server(() => {
@@ -2023,7 +2066,17 @@ test "nothing is saved with a token once it has been replaced" {
   })
 }
 
-type DemoWrite = create | add | patch | delete | pin | unpin | reset | delete_demo
+type DemoWrite =
+  | create
+  | add
+  | patch
+  | delete
+  | pin
+  | unpin
+  | reset
+  | change
+  | preview
+  | delete_demo
 
 fn send_write(presenter: TestClient, demo: Str, write: DemoWrite) -> Reply {
   match write {
@@ -2034,6 +2087,8 @@ fn send_write(presenter: TestClient, demo: Str, write: DemoWrite) -> Reply {
     :pin => pin(presenter, demo, "order-1")
     :unpin => presenter.delete("{demo}/records/order-1/pin")
     :reset => reset(presenter, demo)
+    :change => presenter.patch(demo, listing(["due-soon"]))
+    :preview => preview(presenter, demo, listing(["due-soon"]))
     :delete_demo => presenter.delete(demo)
   }
 }
@@ -2106,6 +2161,27 @@ test "a reset that meets a failure is done whole or not at all" {
     reply = simulate(() => reset(ann, demo))
     after = ann.get("{demo}/records").body
     expect after == fresh or (after == edited and reply.end is not :status(200))
+  })
+}
+
+test "a change that meets a failure is done whole or not at all, and a preview never is" {
+  set_time_limit(5m)
+  with_server(() => {
+    (_, ann, demo) = set_up_change()
+    (body, before) = (listing(["soon"], 3), everything_in_demos())
+    (was_saved, reply) = simulate(() => {
+      _ = preview(ann, demo, listing(["bolt"]))
+      (everything_in_demos() != before, ann.patch(demo, body))
+    })
+
+    expect not was_saved
+    if everything_in_demos() == before {
+      expect reply.end is not :status(200)
+    } else {
+      after = ann.get(demo)
+      expect after.int_at("size_limit") == 3 and listed(after, "stories", "name") == "soon"
+      expect keys_in(ann, demo) == "customer-acme invoice-2 order-2"
+    }
   })
 }
 
@@ -2232,6 +2308,7 @@ fn change_everything(ann: TestClient, demo: Str) -> Reply {
   expect ann.delete("{records}/case-1").status() == 204
   expect ann.post(records, json.encode(own_case("case-3"))).status() == 201
   expect ann.post(records, json.encode(own_case("case-4"))).status() == 201
+  expect preview(ann, demo, listing(["due-soon"], 20)).status() == 200
   pin(ann, demo, "case-2")
 }
 

@@ -169,6 +169,30 @@ def largest_demo(curator, presenter):
     call(presenter, "DELETE", demo, expect=204, label="delete the largest demo")
 
 
+def largest_change(presenter):
+    """Swaps all 5,000 records for others, and then tries 15 stories against those."""
+    names = [f"large-{n}" for n in range(20)]
+    body = {"name": "Large", "size_limit": 5000, "stories": names[:5]}
+    demo = f"/demos/{call(presenter, 'POST', '/demos', body, 201)['id']}"
+    before = all_records(presenter, demo)
+
+    body = {"stories": names[5:]}
+    previewed = call(presenter, "POST", f"{demo}/preview", body, label="preview the largest change")
+    assert all_records(presenter, demo) == before
+    changed = call(presenter, "PATCH", demo, body, label="make the largest change")
+    after = all_records(presenter, demo)
+    assert changed == previewed and changed["size"] == 5000
+    assert changed["removed"] == [record["key"] for record in before]
+    assert changed["added"] == [record["key"] for record in after]
+
+    changed = call(presenter, "PATCH", demo, {"stories": names}, label="change the largest demo's list")
+    statuses = [story["status"] for story in changed["stories"]]
+    assert statuses == ["too_large"] * 5 + ["included"] * 5 + ["too_large"] * 10
+    assert all_records(presenter, demo) == after
+    call(presenter, "PATCH", demo, {"size_limit": 4999}, 409)
+    call(presenter, "DELETE", demo, expect=204)
+
+
 def keep_editing(presenter, others):
     """Edits a small demo until the others' requests are done."""
     body = {"name": "Small", "size_limit": 100, "stories": ["small-0"]}
@@ -186,7 +210,9 @@ def use_largest_demo(presenter):
     made = call(presenter, "POST", "/demos", body, 201, "make the largest demo among many")
     demo = f"/demos/{made['id']}"
     after = call(presenter, "POST", f"{demo}/reset", label="reset the largest demo among many")
-    assert made["size"] == after["size"] == 5000
+    body = {"stories": body["stories"][5:]}
+    changed = call(presenter, "PATCH", demo, body, label="make the largest change among many")
+    assert made["size"] == after["size"] == len(changed["added"]) == 5000
     call(presenter, "DELETE", demo, expect=204)
 
 
@@ -242,6 +268,8 @@ def main():
         longest_bodies(curator)
         wait_out_midnight()
         largest_demo(curator, add_account("ann", "presenter"))
+        wait_out_midnight()
+        largest_change(add_account("bo", "presenter"))
         largest_demos_at_once()
         many_at_once(curator)
     except BaseException:
