@@ -384,6 +384,15 @@ fn change_demo(presenter: Presenter, edit tx: Tx, id: Int, patch: DemoPatch) -> 
 
 // Makes the change and undoes it, so the two can't differ.
 fn preview_change(presenter: Presenter, edit tx: Tx, id: Int, patch: DemoPatch) -> ChangeView {
+  claim if succeeds {
+    last change_demo(_, _, changed_id, sent) returned made
+      and changed_id == id
+      and sent == patch
+      and identical(result, made)
+  }
+
+  claim after change_demo(_, _, _, _) returned _ { Tx.rollback called }
+
   view = change_demo(presenter, edit tx, id, patch)
   tx.rollback()
   view
@@ -392,6 +401,21 @@ fn preview_change(presenter: Presenter, edit tx: Tx, id: Int, patch: DemoPatch) 
 // Drops the included stories that aren't in `names`, and tries those of `names` that aren't
 // included. The others are saved as they were, and so are just as stale.
 fn change_stories(presenter: Presenter, edit tx: Tx, demo: Demo, names: [StoryName]) -> Difference {
+  // What's saved is just how the plan for this demo's limit differs from what the demo held.
+  claim if succeeds { save_difference returned _ }
+  claim before save_difference(_, _, saved, difference) {
+    any change.decide(before, _, _, _, _, limit) returned made {
+      before.day == demo.day
+        and limit == demo.size_limit
+        and identical(saved, made.tenant)
+        and difference.added == keys_only_in(made.tenant, before)
+        and difference.removed == keys_only_in(before, made.tenant)
+    }
+  }
+
+  claim before stories.find_contents(_, _) { access.hold_master returned _ }
+  claim before master.find_revisions(_, _) { access.hold_master returned _ }
+
   stored_choices = access.own_choices(presenter, demo.id.value)
   included = tx.all<Choice>("select * from {stored_choices} where status = 'included'")
   staying = included.filter(choice => names.any(name => name == choice.name))
@@ -442,6 +466,10 @@ fn over_limit(size: Int) -> error.Error {
 }
 
 fn keys_only_in(these: Dataset, others: Dataset) -> List<RecordKey> {
+  claim every key: RecordKey {
+    result.has(key) == (these.records.has(key) and not others.records.has(key))
+  }
+
   these.records.keys().filter(key => not others.records.has(key)).sorted()
 }
 
@@ -460,6 +488,17 @@ fn save_difference(
   tenant: Dataset,
   difference: Difference,
 ) -> List<RecordKey> {
+  // One row is sent for each record that came, with its original's revision.
+  claim if succeeds { Tx.insert_all returned _ }
+  claim before Tx.insert_all<DemoRecords, sql.OneOwner, Copied>(_, _, sent, _) {
+    sent.size == difference.added.size
+      and last master.find_revisions(_, _) returned found
+      and every at, each in sent {
+        tenant.records.get(difference.added[at]) == each.record
+          and each.revision == found.get(each.record.key)
+      }
+  }
+
   tx.execute("delete from {records} where key in (select unnest({difference.removed}::text[]))")
   kept_copies = tx.all<Revision>("select key, revision from {records} where revision is not null")
 

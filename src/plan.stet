@@ -154,6 +154,10 @@ pub fn reset(
         == outcome_of(stories[at], kept, own, keys_after(kept, own, stories[..at], limit), limit)
     }
 
+    invariant every at in 0..done {
+      (outcomes[at] == :key_taken) == clashes(stories[at], kept, own)
+    }
+
     if is_key_taken(story, kept, own) {
       outcomes.push(:key_taken)
       continue
@@ -173,6 +177,20 @@ pub fn reset(
       size_with(earlier, stories[at]) <= size_with(tenant, stories[at])
     } by {
       union_grows(earlier, stories[at], tenant, stories[at])
+    }
+  }
+
+  prove every key, each in kept.records {
+    tenant.records.has(key) and tenant.records[key].parent == each.parent
+  }
+
+  prove every at, story in stories {
+    if outcomes[at] == :included {
+      every key in own {
+        if kept.records.has(key) and story.records.has(key) {
+          kept.records[key].parent == story.records[key].parent
+        }
+      }
     }
   }
 
@@ -229,7 +247,7 @@ spec fn keys_after(
 
 // The tenant has the source's record, with each date as far from its day as it was from the
 // source's.
-spec fn holds_copy(tenant: Dataset, source: Dataset, key: RecordKey) -> Bool {
+pub spec fn holds_copy(tenant: Dataset, source: Dataset, key: RecordKey) -> Bool {
   tenant.records.get(key) is some(copied)
     and source.records.get(key) is some(original)
     and is_moved(copied, original, days_between(source.day, tenant.day))
@@ -265,7 +283,7 @@ proof fn slice_is_closed(whole: Dataset, part: Dataset, start: RecordKey, steps:
   if steps > 0 { slice_is_closed(whole, part, start, steps - 1) }
 }
 
-proof fn union_grows(a: Dataset, b: Dataset, more_a: Dataset, more_b: Dataset) {
+pub proof fn union_grows(a: Dataset, b: Dataset, more_a: Dataset, more_b: Dataset) {
   require every key, _ in a.records { more_a.records.has(key) }
   require every key, _ in b.records { more_b.records.has(key) }
   claim size_with(a, b) <= size_with(more_a, more_b)
