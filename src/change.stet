@@ -134,6 +134,7 @@ pub fn decide(
       (outcomes[at] == :key_taken) == clashes(stories[at], demo, own)
     }
 
+    // The tenant only grows, so a story that was too large still is.
     invariant every at in 0..done {
       outcomes[at] != :too_large or size_with(tenant, as_it_comes_in(stories[at], demo)) > limit
     }

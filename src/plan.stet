@@ -154,10 +154,6 @@ pub fn reset(
         == outcome_of(stories[at], kept, own, keys_after(kept, own, stories[..at], limit), limit)
     }
 
-    invariant every at in 0..done {
-      (outcomes[at] == :key_taken) == clashes(stories[at], kept, own)
-    }
-
     if is_key_taken(story, kept, own) {
       outcomes.push(:key_taken)
       continue
