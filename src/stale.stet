@@ -1,7 +1,7 @@
 // Curators see which live demos use stories that have since changed. A story gets a new revision
 // whenever its copy would differ, and a demo remembers the revisions that it was filled from. A
-// reset that keeps an old copy of a record doesn't bring that record's stories up to date, so it
-// marks them.
+// reset or a change that keeps an old copy of a record marks each story that it copies in and that
+// needs that record.
 import json { Json }
 import sql { Row, Sql }
 import time { Date }
