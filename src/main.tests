@@ -2166,18 +2166,16 @@ test "a reset that meets a failure is done whole or not at all" {
 
 test "a change that meets a failure is done whole or not at all, and a preview never is" {
   set_time_limit(5m)
+  is_preview = each(false, true)
   with_server(() => {
     (_, ann, demo) = set_up_change()
     (body, before) = (listing(["soon"], 3), everything_in_demos())
-    (was_saved, reply) = simulate(() => {
-      _ = preview(ann, demo, listing(["bolt"]))
-      (everything_in_demos() != before, ann.patch(demo, body))
-    })
-
-    expect not was_saved
+    reply =
+      simulate(() => if is_preview { preview(ann, demo, body) } else { ann.patch(demo, body) })
     if everything_in_demos() == before {
-      expect reply.end is not :status(200)
+      expect is_preview or reply.end is not :status(200)
     } else {
+      expect not is_preview
       after = ann.get(demo)
       expect after.int_at("size_limit") == 3 and listed(after, "stories", "name") == "soon"
       expect keys_in(ann, demo) == "customer-acme invoice-2 order-2"
