@@ -2,7 +2,13 @@
 
 ## Open questions about the spec
 
-None.
+- **What should a restore do if the demo doesn't hold the record's parent in the master?** The presenter
+  may have deleted it, or a curator may have moved the record under one that the demo never had. Rule 1
+  forbids a missing parent, rule 10 another parent, and rule 11 bringing back one that was deleted. So
+  it gets 409 `parent_missing`. A deleted parent can be restored first, but one that the demo never had
+  takes a reset, or a change that brings it in. Should a restore copy that one in too?
+- **What should a restore do if a deleted record's place has been filled?** By rule 5 it gets 409
+  `demo_full`, as adding a record does.
 
 ## Rules that must always hold
 
@@ -21,10 +27,12 @@ None.
      whether its records left a story out. A curator can learn that much of them.
    - An admin can replace my token and use the new one. Mine then stops working.
 7. As a curator, I see each live demo that uses a story which has changed since it was copied, or
-   that holds an old copy of a record that one of its included stories needs, and no others.
+   which was copied in beside an old copy of a record that it needs, and no others.
 8. A record that's in my demo both before and after a change reads exactly the same, and a change
    never removes one that I pinned or added.
 9. A preview changes nothing, and tells me exactly what the change would do.
+10. A restored record reads just as it would in a new demo made today, apart from its pin.
+11. Restoring one record never undoes what I did to another.
 
 ## Other rules
 
@@ -40,7 +48,8 @@ None.
 - A story is `key_taken` by rule 4 even if it's also too large. In a reset, only the records that are
   kept can take a key. A presenter's record with the master's parent stands in for the master's.
 - A reset copies stories as they are now. A story is stale until a reset, or a change that drops it,
-  so deleting an old copy makes no difference. `is_stale` is true exactly when the stale list names it.
+  so deleting or restoring an old copy makes no difference. `is_stale` is true exactly when the stale
+  list names it.
 - A change that sends `stories` or `size_limit`, even as they were, drops stories, checks the limit,
   and then tries each listed story that isn't included. It never pushes out or refreshes one that is.
 - A dropped story takes away what it needed in the master when it was last copied in, apart from what's
@@ -52,7 +61,15 @@ None.
 - A change's refusals come in this order: 400, 404, `repeated`, `no_such_story`, `reset_first` and
   `over_limit`. A field that's null gets 400, and an empty object changes nothing.
 - A demo that hasn't been made or reset since the migration `add_story_needs` can't drop an included
-  story, even one that a change brought in.
+  story, even one that a change brought in. Restoring any key that it doesn't hold gets `reset_first`.
+- A restore makes a fresh copy of one record, and keeps its pin, the demo's `day` and each story's
+  status. Any copy that the demo holds can be restored, even one that no story needs. A deleted record
+  comes back, unpinned, only if an included story needed it when that story was last copied in.
+- A record that the presenter added, or that the master no longer has, can't be restored.
+- A restore's refusals come in this order: 404 for the demo or a malformed key, `reset_first`, 404 for
+  the key, `no_original`, `parent_missing` and `demo_full`.
+- A restored record goes under whichever of the demo's records has its parent's key, even one that the
+  presenter added, or moved to another customer.
 - A preview waits its turn as a write does, and ignores `idempotency-key`.
 - A story changes when the records that it needs change, even if they're changed back, or when it's
   deleted. Its title and description don't count. A story that a demo left out doesn't make it stale.
@@ -62,13 +79,14 @@ None.
 - A date has to be within 100 years of the master's day, or in a demo of today, and the master's day
   in the years 1900 to 2999.
 - An account's writes take turns, and so do all curators' writes to the master, which also wait for
-  the demos that are being copied. A write that has waited 20 s behind its own account's gets 429.
+  the demos and records that are being copied. A write that has waited 20 s behind its own account's
+  gets 429.
 - Once a token has been replaced, nothing more is saved with it, even by a write that was under way.
 - No route lists or closes accounts. To end one, an admin replaces its token and keeps the new one. Its
   demos stay live until someone deletes them with that token.
 - In a demo from before the migration `mark_old_copies`, a record that the presenter had added by then
-  counts as a copy, for rules 4, 7 and 8, and a date that they had typed is as of the demo's `day`. A
-  copy whose original was being changed during its last reset may count as fresh.
+  counts as a copy, for rules 4, 7 and 8 and for a restore, and a date that they had typed is as of the
+  demo's `day`. A copy whose original was being changed during its last reset may count as fresh.
 - Quotas: 100,000 master records, 1,000 in a batch; 1,000 stories, each listing up to 250 records; 100
   demos for each presenter, each of up to 20 stories and 5,000 records. A key or a story's name has up
   to 64 characters, a title 200, and notes or a description 2,000 bytes.
