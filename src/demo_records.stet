@@ -1,4 +1,4 @@
-// A presenter reads, edits and pins the records of their demo.
+// A presenter reads, edits, pins and restores the records of their demo.
 import error
 import format { Flat }
 import json { Json }
@@ -6,9 +6,11 @@ import sql { Row }
 import time { Date, days_between }
 import server/db { Page, Tx }
 import server/http
+import server/row_ids { Id }
 import server/verbs { Verbs }
-import ./access { Login, Presenter }
+import ./access { Demos, Login, Presenter }
 import ./demos { Demo }
+import ./master
 import ./record { Kind, Record, RecordKey, is_moved }
 import ./requests { Paging, RecordFilter }
 
@@ -20,6 +22,7 @@ pub fn add_routes(edit router: http.Router<Login>) {
   router.change("DELETE /demos/:id/records/:key", delete_record)
   router.change("PUT /demos/:id/records/:key/pin", pin)
   router.change("DELETE /demos/:id/records/:key/pin", unpin)
+  router.change("POST /demos/:id/records/:key/restore", restore_record)
 }
 
 // ## Reading
@@ -75,10 +78,13 @@ fn show_record(presenter: Presenter, edit tx: Tx, id: Int, key: RecordKey) -> Re
 // ## Editing
 
 // The parent is only looked for in this demo.
-fn check_in_demo(presenter: Presenter, edit tx: Tx, demo: Demo, new: Record, today: Date) {
+fn has_parent(presenter: Presenter, edit tx: Tx, demo: Demo, new: Record) -> Bool {
   records = access.own_records(presenter, demo.id.value)
-  has_parent = new.parent is some(parent) and tx.find<Record>(records, parent) is not none
-  requests.check_record(new, today, has_parent)
+  new.parent is some(parent) and tx.find<Record>(records, parent) is not none
+}
+
+fn check_in_demo(presenter: Presenter, edit tx: Tx, demo: Demo, new: Record, today: Date) {
+  requests.check_record(new, today, has_parent(presenter, edit tx, demo, new))
 }
 
 fn add_record(presenter: Presenter, edit tx: Tx, id: Int, new: Record) -> http.Response {
@@ -145,4 +151,54 @@ fn unpin(presenter: Presenter, edit tx: Tx, id: Int, key: RecordKey) {
   tx.must_change(
     "update {access.own_records(presenter, id)} set is_pinned = false where key = {key}"
   )
+}
+
+// ## Restoring
+
+data Tracked {
+  record: Record,
+  revision: Int?,  // That of the original when it was copied. The presenter's own record has none.
+  is_pinned: Bool,
+}
+
+Tracked is Row { keyed_by = ["key"] }
+
+// Only the record is sent. The demo's id keeps a repeat from showing it once the demo is deleted.
+data Restored { demo: Id<Demos>, view: RecordView }
+Restored is row_ids.Searchable { skip view }
+
+Restored is http.Reply {
+  fn respond(take self) -> http.Response { http.Reply.respond(@view) }
+}
+
+// Makes one record a fresh copy of the master's, and writes to no other.
+fn restore_record(presenter: Presenter, edit tx: Tx, id: Int, key: RecordKey) -> Restored {
+  demo = demos.find(presenter, edit tx, id)
+  records = access.own_records(presenter, id)
+  before = error.found(tx.find<Tracked>(records, key))
+  if before.revision is none { fail no_original() }
+
+  access.hold_master(presenter, edit tx)
+  original = master.find_original(edit tx, key) else fail no_original()
+  if original.record.parent is not none
+      and not has_parent(presenter, edit tx, demo, original.record) {
+    fail error.conflict(
+      "the demo doesn't have this record's original parent",
+      code: "parent_missing",
+    )
+  }
+
+  after = Tracked {
+    record: demo.to_store(original.record, original.day),
+    revision: original.revision,
+    is_pinned: before.is_pinned,
+  }
+
+  tx.save(records, before, after)
+  stored = Stored { record: after.record, is_pinned: after.is_pinned }
+  Restored { demo: demo.id, view: stored.view(demo, demos.today()) }
+}
+
+fn no_original() -> error.Error {
+  error.conflict("the master has no original of this record", code: "no_original")
 }

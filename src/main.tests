@@ -1137,6 +1137,138 @@ test "a preview neither uses up an idempotency key nor repeats an old reply, but
   })
 }
 
+// ## Restoring a record
+
+// Saves two chains of records that share their customer, another customer, and three stories.
+// Returns their curator, Ann, and her demo of both chains, which has 6 records and a limit of 10.
+fn set_up_restore() -> (TestClient, TestClient, Text) {
+  (cy, ann) = (set_up_master(), add_account("ann", :presenter))
+  expect cy.delete("/master/records/case-2").status() == 204
+  expect save(cy, [Record { ..sample("invoice-1"), cents: 480_000 }]).status() == 200
+  expect put_story(cy, "dispute", ["case-1"]).status() == 204
+  expect put_story(cy, "soon", ["invoice-2"]).status() == 204
+  expect put_story(cy, "bolt", ["customer-bolt"]).status() == 204
+  (cy, ann, demo_of(ann, ["dispute", "soon"], 10))
+}
+
+fn restore(presenter: TestClient, demo: Str, key: Str) -> Reply {
+  presenter.post("{demo}/records/{key}/restore", "")
+}
+
+// Returns the refusal, once it has checked that nothing was saved.
+fn refused_restore(presenter: TestClient, demo: Str, key: Str) -> Text {
+  before = everything_in_demos()
+  reply = restore(presenter, demo, key)
+  expect everything_in_demos() == before
+  if reply.status() == 404 { "404" } else { refusal(reply) }
+}
+
+test "a record that's restored a week later is as in a new demo, and other edits stay" {
+  with_server(() => {
+    (_, ann, demo) = set_up_restore()
+    let_days_pass(7)
+    call_it_prospect(ann, demo)
+    invoice = "{demo}/records/invoice-1"
+    expect ann.patch(invoice, `{"cents":1,"closed_on":"2027-03-08"}`).status() == 204
+
+    restored = restore(ann, demo, "invoice-1")
+    expect restored.status() == 200 and restored.int_at("cents") == 480_000
+    expect dates_in(restored) == "opened 2027-01-27, due 2027-02-26, overdue"
+    expect restored.body == ann.get(invoice).body
+    expect restored.body == ann.get("{demo_of(ann, ["dispute"])}/records/invoice-1").body
+    expect title_in(ann, demo, "customer-acme") == "Prospect"
+    expect ann.get(demo).text_at("day") == "2027-03-01"
+    expect restore(ann, demo, "invoice-1").body == restored.body
+  })
+}
+
+test "a restored record goes back under its parent, and keeps its pin and its children" {
+  with_server(() => {
+    (_, ann, demo) = set_up_restore()
+    expect ann.patch("{demo}/records/invoice-1", `{"parent":"order-2"}`).status() == 204
+    expect pin(ann, demo, "invoice-1").status() == 204
+
+    restored = restore(ann, demo, "invoice-1")
+    expect restored.text_at("parent") == "order-1" and restored.json_at("is_pinned") == "true"
+    expect restored.body == ann.get("{demo}/records/invoice-1").body
+    expect ann.get("{demo}/records/case-1").text_at("parent") == "invoice-1"
+  })
+}
+
+test "a restored copy is no longer old, but its stories stay stale until a reset" {
+  with_server(() => {
+    (cy, ann, demo) = set_up_restore()
+    expect pin(ann, demo, "customer-acme").status() == 204
+    expect retitle(cy, "customer-acme", "Acme Ltd").status() == 200
+    expect listed(reset(ann, demo), "stories", "is_stale") == "true true"
+    expect title_in(ann, demo, "customer-acme") == "About customer-acme"
+
+    expect restore(ann, demo, "customer-acme").text_at("title") == "Acme Ltd"
+    expect listed(ann.get(demo), "stories", "is_stale") == "true true"
+    expect stale_demos(cy) == `1["dispute","soon"]`
+    expect listed(reset(ann, demo), "stories", "is_stale") == "false false"
+    expect keys_in(ann, demo, "?is_pinned=true") == "customer-acme"
+
+    expect retitle(cy, "customer-acme", "Acme Inc").status() == 200
+    expect listed(reset(ann, demo), "stories", "is_stale") == "true true"
+  })
+}
+
+test "a presenter's own record has no original, even once the master has its key" {
+  with_server(() => {
+    (cy, ann, demo) = set_up_restore()
+    order = Record { ..sample("order-2"), key: "order-9" }
+    expect ann.post("{demo}/records", json.encode(Record { ..order, title: "Mine" })).status()
+      == 201
+    expect refused_restore(ann, demo, "order-9") == "409 no_original"
+    expect save(cy, [order]).int_at("added") == 1
+    expect refused_restore(ann, demo, "order-9") == "409 no_original"
+    expect title_in(ann, demo, "order-9") == "Mine"
+  })
+}
+
+test "a record isn't restored under a parent that the demo doesn't hold" {
+  with_server(() => {
+    (cy, ann, demo) = set_up_restore()
+    expect ann.patch("{demo}/records/invoice-1", `{"parent":"order-2"}`).status() == 204
+    expect ann.delete("{demo}/records/order-1").status() == 204
+    expect refused_restore(ann, demo, "invoice-1") == "409 parent_missing"
+
+    // Only the master and another demo have Bolt, until a change brings it in.
+    _ = demo_of(ann, ["bolt"])
+    expect save(cy, [Record { ..sample("order-2"), parent: "customer-bolt" }]).status() == 200
+    expect refused_restore(ann, demo, "order-2") == "409 parent_missing"
+    expect ann.patch(demo, listing(["dispute", "soon", "bolt"])).status() == 200
+    expect restore(ann, demo, "order-2").text_at("parent") == "customer-bolt"
+  })
+}
+
+test "only its presenter restores a demo's record" {
+  with_server(() => {
+    (cy, ann, demo) = set_up_restore()
+    expect ann.patch("{demo}/records/invoice-1", `{"cents":1}`).status() == 204
+    for other in [add_account("bo", :presenter), cy, admin()] {
+      _ = demo_of(other, ["dispute"])
+      expect refused_restore(other, demo, "invoice-1") == "404"
+    }
+
+    expect ann.get("{demo}/records/invoice-1").int_at("cents") == 1
+  })
+}
+
+test "a repeated restore undoes no later edit, and shows nothing once its demo is deleted" {
+  with_server(() => {
+    (_, ann, demo) = set_up_restore()
+    keyed = ann.with_header("idempotency-key", "k")
+    first = restore(keyed, demo, "customer-acme")
+    call_it_prospect(ann, demo)
+    expect first.status() == 200 and restore(keyed, demo, "customer-acme").body == first.body
+    expect title_in(ann, demo, "customer-acme") == "Prospect"
+    expect ann.delete(demo).status() == 204
+      and restore(keyed, demo, "customer-acme").status() == 409
+  })
+}
+
 // ## A model of the stale list
 // The demo and each story hold the start of the chain, so a size says which records they have.
 

@@ -86,6 +86,18 @@ pub fn find_revisions(edit tx: Tx, keys: [RecordKey]) -> Map<RecordKey, Int> {
   Map.of(found, each => (copy each.key, each.revision))
 }
 
+pub data Original {
+  record: Record,
+  revision: Int,
+  day: Date,  // The master's, which the record's dates are as of.
+}
+
+pub Original is Row
+
+pub fn find_original(edit tx: Tx, key: RecordKey) -> Original? {
+  tx.one<Original>("select * from {access.master_records()}, {access.master()} where key = {key}")
+}
+
 // Returns these records and all that they require. They have to exist.
 pub fn slice(edit tx: Tx, listed: [RecordKey]) -> Dataset {
   var loaded = Map<RecordKey, Record>(), wanted = copy listed
