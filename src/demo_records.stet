@@ -87,6 +87,12 @@ fn check_in_demo(presenter: Presenter, edit tx: Tx, demo: Demo, new: Record, tod
   requests.check_record(new, today, has_parent(presenter, edit tx, demo, new))
 }
 
+fn check_room(presenter: Presenter, edit tx: Tx, demo: Demo) {
+  if demos.count_records(presenter, edit tx, demo.id.value) >= demo.size_limit {
+    fail error.conflict("the demo is at its limit of {demo.size_limit} records", code: "demo_full")
+  }
+}
+
 fn add_record(presenter: Presenter, edit tx: Tx, id: Int, new: Record) -> http.Response {
   demo = demos.find(presenter, edit tx, id)
   today = demos.today()
@@ -97,10 +103,7 @@ fn add_record(presenter: Presenter, edit tx: Tx, id: Int, new: Record) -> http.R
     fail error.conflict("the demo has a record with that key", code: "key_taken")
   }
 
-  if demos.count_records(presenter, edit tx, id) >= demo.size_limit {
-    fail error.conflict("the demo is at its limit of {demo.size_limit} records", code: "demo_full")
-  }
-
+  check_room(presenter, edit tx, demo)
   tx.insert(records, demo.to_store(new, today))
   http.empty(201)
 }
@@ -175,8 +178,11 @@ Restored is http.Reply {
 fn restore_record(presenter: Presenter, edit tx: Tx, id: Int, key: RecordKey) -> Restored {
   demo = demos.find(presenter, edit tx, id)
   records = access.own_records(presenter, id)
-  before = error.found(tx.find<Tracked>(records, key))
-  if before.revision is none { fail no_original() }
+  held = tx.find<Tracked>(records, key)
+  match held {
+    some(before) => if before.revision is none { fail no_original() }
+    none => check_can_come_back(presenter, edit tx, demo, key)
+  }
 
   access.hold_master(presenter, edit tx)
   original = master.find_original(edit tx, key) else fail no_original()
@@ -191,12 +197,27 @@ fn restore_record(presenter: Presenter, edit tx: Tx, id: Int, key: RecordKey) ->
   after = Tracked {
     record: demo.to_store(original.record, original.day),
     revision: original.revision,
-    is_pinned: before.is_pinned,
+    is_pinned: held?.is_pinned else false,
   }
 
-  tx.save(records, before, after)
+  if held is some(before) {
+    tx.save(records, before, after)
+  } else {
+    check_room(presenter, edit tx, demo)
+    tx.insert(records, after)
+  }
+
   stored = Stored { record: after.record, is_pinned: after.is_pinned }
   Restored { demo: demo.id, view: stored.view(demo, demos.today()) }
+}
+
+// A presenter can't read the master, so this is decided without a look at what it has.
+fn check_can_come_back(presenter: Presenter, edit tx: Tx, demo: Demo, key: RecordKey) {
+  if not demos.has_all_needs(presenter, edit tx, demo) {
+    fail error.conflict("reset this demo before you bring a record back", code: "reset_first")
+  }
+
+  if not demos.was_needed(presenter, edit tx, demo, key) { fail error.not_found() }
 }
 
 fn no_original() -> error.Error {

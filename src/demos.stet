@@ -455,10 +455,19 @@ fn change_stories(presenter: Presenter, edit tx: Tx, demo: Demo, names: [StoryNa
   difference
 }
 
-fn has_all_needs(presenter: Presenter, edit tx: Tx, demo: Demo) -> Bool {
+pub fn has_all_needs(presenter: Presenter, edit tx: Tx, demo: Demo) -> Bool {
   row.required(
     tx.one<Bool>("select has_all_needs from {access.own_demos(presenter)} where id = {demo.id}")
   )
+}
+
+// Whether one of the demo's included stories needed the record when it was last copied in.
+pub fn was_needed(presenter: Presenter, edit tx: Tx, demo: Demo, key: RecordKey) -> Bool {
+  tx.one<Int>("""
+    select 1 from {access.own_choices(presenter, demo.id.value)}
+    where status = 'included' and {key} = any(needed) limit 1
+    """)
+    is not none
 }
 
 fn over_limit(size: Int) -> error.Error {

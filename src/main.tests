@@ -1195,6 +1195,29 @@ test "a restored record goes back under its parent, and keeps its pin and its ch
   })
 }
 
+test "a deleted record comes back only while an included story needed it" {
+  with_server(() => {
+    (cy, ann, demo) = set_up_restore()
+    expect ann.delete("{demo}/records/case-1").status() == 204
+    restored = restore(ann, demo, "case-1")
+    expect restored.text_at("parent") == "invoice-1" and restored.json_at("is_pinned") == "false"
+    expect restored.body == ann.get("{demo}/records/case-1").body
+    expect ann.get(demo).int_at("size") == 6
+
+    expect difference(ann.patch(demo, listing(["soon"]))) == "+[] -[case-1,invoice-1,order-1]"
+    for key in ["order-1", "customer-bolt", "order-99", "nonsense"] {
+      expect refused_restore(ann, demo, key) == "404"
+    }
+
+    // Neither a story that's left out counts, nor what an included one has come to need.
+    expect statuses_in(ann.patch(demo, listing(["soon", "dispute"], 4))) == "included too_large"
+    expect put_story(cy, "soon", ["order-1"]).status() == 204
+    expect refused_restore(ann, demo, "order-1") == "404"
+    expect ann.delete("{demo}/records/invoice-2").status() == 204
+    expect restore(ann, demo, "invoice-2").status() == 200
+  })
+}
+
 test "a restored copy is no longer old, but its stories stay stale until a reset" {
   with_server(() => {
     (cy, ann, demo) = set_up_restore()
@@ -1227,6 +1250,20 @@ test "a presenter's own record has no original, even once the master has its key
   })
 }
 
+test "a record that the master no longer has can't be restored, but the rest of its story can" {
+  with_server(() => {
+    (cy, ann, demo) = set_up_restore()
+    for path in ["/stories/dispute", "/master/records/case-1"] {
+      expect cy.delete(path).status() == 204
+    }
+
+    expect refused_restore(ann, demo, "case-1") == "409 no_original"
+    expect ann.delete("{demo}/records/case-1").status() == 204
+    expect refused_restore(ann, demo, "case-1") == "409 no_original"
+    expect restore(ann, demo, "invoice-1").status() == 200
+  })
+}
+
 test "a record isn't restored under a parent that the demo doesn't hold" {
   with_server(() => {
     (cy, ann, demo) = set_up_restore()
@@ -1240,6 +1277,30 @@ test "a record isn't restored under a parent that the demo doesn't hold" {
     expect refused_restore(ann, demo, "order-2") == "409 parent_missing"
     expect ann.patch(demo, listing(["dispute", "soon", "bolt"])).status() == 200
     expect restore(ann, demo, "order-2").text_at("parent") == "customer-bolt"
+  })
+}
+
+test "deleted records come back one at a time, parent first" {
+  with_server(() => {
+    (_, ann, demo) = set_up_restore()
+    for key in ["case-1", "invoice-1"] { expect ann.delete("{demo}/records/{key}").status() == 204 }
+    expect refused_restore(ann, demo, "case-1") == "409 parent_missing"
+    expect restore(ann, demo, "invoice-1").status() == 200
+    expect ann.get("{demo}/records/case-1").status() == 404
+    expect restore(ann, demo, "case-1").status() == 200
+  })
+}
+
+test "a full demo can restore a record that it holds, but not one that was deleted" {
+  with_server(() => {
+    (_, ann, demo) = set_up_restore()
+    expect ann.delete("{demo}/records/case-1").status() == 204
+    expect ann.patch(demo, `{"size_limit":5}`).status() == 200
+    expect refused_restore(ann, demo, "case-1") == "409 demo_full"
+    expect restore(ann, demo, "invoice-1").status() == 200
+
+    expect ann.delete("{demo}/records/invoice-2").status() == 204
+    expect restore(ann, demo, "case-1").status() == 200
   })
 }
 
@@ -1946,6 +2007,43 @@ test "a demo from before the upgrade can't drop an included story until it's res
 
     expect reset(ann, demo).status() == 200
     expect difference(ann.patch(demo, listing(["soon"]))) == "+[] -[order-1]"
+  })
+}
+
+test "a demo from before changes were added can't bring a record back until it's reset" {
+  dispute: Sql = """
+    insert into master (day) values ('2024-03-10');
+    insert into master_record (key, parent, title, notes, cents, opened_on) values
+      ('customer-acme', null, 'Acme', '', null, '2021-05-17'),
+      ('order-1', 'customer-acme', 'Anvils', '', null, '2024-01-15'),
+      ('invoice-1', 'order-1', 'Invoice 1', '', 480000, '2024-01-30'),
+      ('case-1', 'invoice-1', 'Wrong tax rate', '', null, '2024-03-08'),
+      ('customer-bolt', null, 'Bolt', '', null, '2023-11-02');
+    insert into story (name, title, description) values ('dispute', 'A dispute', '');
+    insert into story_record values ('dispute', 'case-1');
+    insert into demo (presenter_id, name, size_limit, day) values (1, 'Old', 10, '2024-03-10');
+    insert into demo_story select 1, 0, name, 'included', revision from story;
+    insert into demo_record (demo_id, key, parent, title, notes, cents, opened_on, revision)
+    select 1, key, parent, title, notes, cents, opened_on, revision
+    from master_record where key <> 'customer-bolt'
+    """
+
+  test_db.run(main, database.Migrations.steps[..15], inserts: [dispute], () => {
+    (ann, demo) = (admin(), "/demos/1")
+    expect ann.patch("{demo}/records/invoice-1", `{"cents":1}`).status() == 204
+    expect restore(ann, demo, "invoice-1").int_at("cents") == 480_000
+    expect ann.delete("{demo}/records/case-1").status() == 204
+
+    // It's the same for a record that a change has brought in, and for a key that nobody has.
+    expect put_story(admin(), "bolt", ["customer-bolt"]).status() == 204
+    expect difference(ann.patch(demo, listing(["dispute", "bolt"]))) == "+[customer-bolt] -[]"
+    expect ann.delete("{demo}/records/customer-bolt").status() == 204
+    for key in ["case-1", "customer-bolt", "order-99"] {
+      expect refused_restore(ann, demo, key) == "409 reset_first"
+    }
+
+    expect reset(ann, demo).status() == 200 and ann.delete("{demo}/records/case-1").status() == 204
+    expect restore(ann, demo, "case-1").status() == 200
   })
 }
 
