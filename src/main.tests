@@ -1905,6 +1905,84 @@ test "changes and their previews agree with the model" (
   })
 }
 
+data RestoreRound {
+  before: ChangeRound,  // Its change is only made if `is_changed`.
+  is_changed: Bool,
+  moved: (Pick, Pick),  // A record that the presenter moves, and where to.
+  deleted: [Pick; 2],
+  // The limit is lowered to the demo's size, unless that leaves room for no story.
+  is_filled: Bool,
+  restored: [Pick; 4],
+}
+
+fn delete_unrequired(presenter: TestClient, edit demo: model.Demo, pick: Pick) {
+  keys = demo.records.keys().filter(key => demo.records.all((_, held) => held.record.parent != key))
+  if keys.is_empty() { return }
+  key = picked(keys, pick)
+  expect presenter.delete("/demos/{demo.id}/records/{key}").status() == demo.delete(key)
+}
+
+// It's usually one that has been edited, added or deleted, or whose original has changed.
+fn key_to_restore(demo: model.Demo, master: model.Master, pick: Pick) -> RecordKey {
+  differing = all_keys.filter(key => match demo.records.get(key) {
+    some(held) => held.origin != :fresh_copy or master.records.get(key) != held.record
+    none => demo.stories.any(story => story.copied.has(key))
+  })
+
+  picked(differing + [picked(all_keys, pick)], pick)
+}
+
+fn restore_record(presenter: TestClient, edit demo: model.Demo, master: model.Master, pick: Pick) {
+  (path, key) = ("/demos/{demo.id}", key_to_restore(demo, master, pick))
+  if demo.restore(master, key) is some(refused) {
+    expect refused_restore(presenter, path, key) == refused
+  } else {
+    reply = restore(presenter, path, key)
+    expect reply.status() == 200 and reply.body == presenter.get("{path}/records/{key}").body
+  }
+}
+
+test "restores agree with the model, and so do the changes and resets that follow them" (
+  limits: [DemoLimit; 3],
+  rounds: [RestoreRound; 12],
+) {
+  set_time_limit(2m)
+  with_server(() => {
+    (cy, ann, bo) = (set_up_master(), add_account("ann", :presenter), add_account("bo", :presenter))
+    var expected = start_model(cy, [ann, ann, bo], limits)
+    for round in rounds {
+      master_before = expected.master
+      curate(cy, edit expected.master, round.before.by_curator)
+      expected.notice_changes(master_before)
+      move_clock(1h * Int(round.before.hours))
+
+      edit demo = expected.demos[0]
+      if round.is_changed {
+        change_demo(ann, edit demo, expected.master, round.before.patch())
+      }
+
+      for step in round.before.by_presenter { present(ann, edit demo, step) }
+      present(ann, edit demo, :edit_record(round.moved.0, :move_to(round.moved.1)))
+      for pick in round.deleted { delete_unrequired(ann, edit demo, pick) }
+      if round.is_filled and demo.records.size >= 3 {
+        lowered = model.Patch { name: none, size_limit: demo.records.size, stories: none }
+        change_demo(ann, edit demo, expected.master, lowered)
+      }
+
+      for pick in round.restored { restore_record(ann, edit demo, expected.master, pick) }
+      expect_saved(expected)
+      expect_stale(cy, expected)
+      expect_shown(ann, expected.demos[0])
+
+      if round.before.reset % 3 == 2 {
+        expect reset(ann, "/demos/{expected.demos[0].id}").status() == 200
+        expected.demos[0].reset(expected.master, from_today(0))
+        expect_shown(ann, expected.demos[0])
+      }
+    }
+  })
+}
+
 // ## Demos from before records had revisions
 
 // The story needs a customer and its order.

@@ -1,5 +1,5 @@
 // A slow model of the whole service, written from NOTES.md. It calls none of the service's code.
-// Each method that changes it returns the status that its route should send.
+// Each method that changes it returns the status or the refusal that its route should send.
 //
 // Every date here is as of the master's day, even in a demo. So days passing do nothing to it.
 import json { Json }
@@ -104,6 +104,24 @@ pub fn Demo.delete(edit self, key: RecordKey) -> Int {
   if @records[key].is_pinned or @records.any((_, held) => held.record.parent == key) { return 409 }
   _ = @records.swap_remove(key)
   204
+}
+
+// Returns the refusal, if there is one. Every demo here was made since changes were added.
+pub fn Demo.restore(edit self, master: Master, key: RecordKey) -> Text? {
+  was_needed = @stories.any(story => story.status == "included" and story.copied.has(key))
+  if not @records.has(key) and not was_needed { return "404" }
+  if @records.get(key)?.origin == :added or not master.records.has(key) { return "409 no_original" }
+
+  var after = copy @records
+  is_pinned = @records.has(key) and @records[key].is_pinned
+  after[key] = Held { record: master.records[key], origin: :fresh_copy, is_pinned }
+  if after.any((_, held) => held.record.parent is some(parent) and not after.has(parent)) {
+    return "409 parent_missing"
+  }
+
+  if after.size > @limit { return "409 demo_full" }
+  @records = after
+  none
 }
 
 pub fn Demo.reset(edit self, master: Master, today: Date) {
