@@ -2265,6 +2265,48 @@ test "a change that races a move in the master gets all of it, or none and is st
   })
 }
 
+test "of a restored record and a new one, only one gets the last place" {
+  with_server(() => {
+    (_, ann, demo) = set_up_change()
+    expect ann.patch(demo, `{"size_limit":4}`).status() == 200
+    expect ann.delete("{demo}/records/case-1").status() == 204
+    statuses = race(
+      () => restore(ann, demo, "case-1"),
+      () => ann.post("{demo}/records", json.encode(sample("order-2"))),
+    )
+
+    is_back = ann.get("{demo}/records/case-1").status() == 200
+    expect statuses == if is_back { [200, 409] } else { [409, 201] }
+    expect ann.get(demo).int_at("size") == 4
+  })
+}
+
+test "a record that's restored as its parent is deleted is never left without one" {
+  with_server(() => {
+    (_, ann, demo) = set_up_restore()
+    expect ann.delete("{demo}/records/case-1").status() == 204
+    statuses =
+      race(() => restore(ann, demo, "case-1"), () => ann.delete("{demo}/records/invoice-1"))
+
+    is_back = ann.get("{demo}/records/case-1").status() == 200
+    expect statuses == if is_back { [200, 409] } else { [409, 204] }
+    expect ann.get("{demo}/records/invoice-1").status() == if is_back { 200 } else { 404 }
+  })
+}
+
+test "a record that's restored as its original changes is old exactly if it missed the change" {
+  with_server(() => {
+    (cy, ann, demo) = set_up_restore()
+    expect pin(ann, demo, "order-1").status() == 204
+    expect retitle(cy, "order-1", "First").status() == 200
+    statuses = race(() => retitle(cy, "order-1", "Second"), () => restore(ann, demo, "order-1"))
+    expect statuses == [200, 200] and reset(ann, demo).status() == 200
+
+    is_old = stale_demos(cy) != ""
+    expect title_in(ann, demo, "order-1") == if is_old { "First" } else { "Second" }
+  })
+}
+
 test "a record that's deleted as a curator starts to use it is either there or not used" {
   is_listed = each(true, false)
   with_server(() => {
@@ -2381,6 +2423,7 @@ type DemoWrite =
   | delete
   | pin
   | unpin
+  | restore
   | reset
   | change
   | preview
@@ -2394,6 +2437,7 @@ fn send_write(presenter: TestClient, demo: Str, write: DemoWrite) -> Reply {
     :delete => presenter.delete("{demo}/records/case-1")
     :pin => pin(presenter, demo, "order-1")
     :unpin => presenter.delete("{demo}/records/order-1/pin")
+    :restore => restore(presenter, demo, "order-1")
     :reset => reset(presenter, demo)
     :change => presenter.patch(demo, listing(["due-soon"]))
     :preview => preview(presenter, demo, listing(["due-soon"]))
@@ -2491,6 +2535,21 @@ test "a change that meets a failure is done whole or not at all, and a preview n
   })
 }
 
+test "a restore that meets a failure is done whole or not at all" {
+  set_time_limit(5m)
+  with_server(() => {
+    (_, ann, demo) = set_up_restore()
+    call_it_prospect(ann, demo)
+    whole = everything_in_demos()
+    expect ann.delete("{demo}/records/case-1").status() == 204
+    before = everything_in_demos()
+
+    reply = simulate(() => restore(ann, demo, "case-1"))
+    after = everything_in_demos()
+    expect after == whole or (after == before and reply.end is not :status(200))
+  })
+}
+
 test "a retry doesn't make a second demo, even if a reply is lost" {
   set_time_limit(2m)
   with_server(() => {
@@ -2537,6 +2596,7 @@ fn set_up_presenter(name: Str) -> Customer {
     json.object().text("notes", "For {name}").finish(),
   )
   _ = pin(presenter, demo, "invoice-1")
+  _ = restore(presenter, demo, "order-1")
   _ = preview(presenter, demo, listing(["complaint", "question", "due-soon"], 8))
   _ = presenter.patch(demo, listing(["complaint", "question", "due-soon"], 8))
   _ = presenter.get("/demos?after={presenter.get("/demos?limit=1").text_at("next")}")
@@ -2575,6 +2635,7 @@ test "nobody else reaches a demo's records, whatever their role" {
         other.delete(case),
         other.put("{case}/pin", ""),
         other.delete("{case}/pin"),
+        restore(other, demo, "case-1"),
         reset(other, demo),
         other.patch(demo, listing(["question"])),
         preview(other, demo, listing(["question"])),
@@ -2612,6 +2673,9 @@ fn change_everything(ann: TestClient, demo: Str) -> Reply {
   expect ann.patch("{records}/invoice-1", edits).status() == 204
   expect ann.patch("{records}/case-2", `{"parent":"order-1"}`).status() == 204
   expect ann.delete("{records}/case-1").status() == 204
+  expect restore(ann, demo, "case-1").status() == 200
+  expect ann.delete("{records}/case-1").status() == 204
+  expect restore(ann, demo, "order-1").status() == 200
   expect ann.post(records, json.encode(own_case("case-3"))).status() == 201
   expect ann.post(records, json.encode(own_case("case-4"))).status() == 201
   expect preview(ann, demo, listing(["due-soon"], 20)).status() == 200
@@ -2619,7 +2683,7 @@ fn change_everything(ann: TestClient, demo: Str) -> Reply {
 }
 
 // The scene is played in two worlds, in which everyone else then calls every route.
-test "nobody else can tell what a presenter has edited, moved, added, deleted or pinned" {
+test "nobody else can tell what a presenter has edited, moved, added, deleted, restored or pinned" {
   set_time_limit(10m)
   two_worlds.run(with_server, worlds => {
     (cy, ann, bo) =

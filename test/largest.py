@@ -193,6 +193,29 @@ def largest_change(presenter):
     call(presenter, "DELETE", demo, expect=204)
 
 
+def largest_restore(curator, presenter):
+    """Restores the longest record in a full demo, whose 20 stories each needed 1,000 records."""
+    names = [f"small-{n}" for n in range(960, 980)]  # There's no room for new stories.
+    for at, name in enumerate(names):
+        put_story(curator, name, range(at // 4 * 250, (at // 4 + 1) * 250))
+    body = {"name": "Large", "size_limit": 5000, "stories": names}
+    made = call(presenter, "POST", "/demos", body, 201)
+    assert made["size"] == 5000 and all(story["status"] == "included" for story in made["stories"])
+    demo = f"/demos/{made['id']}"
+    before = all_records(presenter, demo)
+    case = f"{demo}/records/{key('case', 1249)}"
+    fresh = call(presenter, "GET", case)
+
+    call(presenter, "PATCH", case, {"notes": "", "cents": 7}, 204)
+    assert call(presenter, "POST", f"{case}/restore", label="restore an edited record") == fresh
+    call(presenter, "DELETE", case, expect=204)
+    assert call(presenter, "POST", f"{case}/restore", label="restore a deleted record") == fresh
+    unneeded = f"{demo}/records/{key('case', 1250)}/restore"
+    call(presenter, "POST", unneeded, expect=404, label="refuse a restore")
+    assert all_records(presenter, demo) == before
+    call(presenter, "DELETE", demo, expect=204)
+
+
 def keep_editing(presenter, others):
     """Edits a small demo until the others' requests are done."""
     body = {"name": "Small", "size_limit": 100, "stories": ["small-0"]}
@@ -270,6 +293,8 @@ def main():
         largest_demo(curator, add_account("ann", "presenter"))
         wait_out_midnight()
         largest_change(add_account("bo", "presenter"))
+        wait_out_midnight()
+        largest_restore(curator, add_account("di", "presenter"))
         largest_demos_at_once()
         many_at_once(curator)
     except BaseException:
