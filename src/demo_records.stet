@@ -4,13 +4,13 @@ import format { Flat }
 import json { Json }
 import sql { Row }
 import time { Date, days_between }
-import server/db { Page, Tx }
+import server/db { Db, Page, Tx }
 import server/http
 import server/row_ids { Id }
 import server/verbs { Verbs }
-import ./access { Demos, Login, Presenter }
+import ./access { DemoRecords, Demos, Login, Presenter }
 import ./demos { Demo }
-import ./master
+import ./master { Original }
 import ./record { Kind, Record, RecordKey, is_moved }
 import ./requests { Paging, RecordFilter }
 
@@ -176,9 +176,55 @@ Restored is http.Reply {
 
 // Makes one record a fresh copy of the master's, and writes to no other.
 fn restore_record(presenter: Presenter, edit tx: Tx, id: Int, key: RecordKey) -> Restored {
+  // The reply is the master's record as a new demo would show it today, whatever this demo's day.
+  claim if succeeds {
+    last master.find_original(_, asked) returned some(original)
+      and asked == key
+      and last demos.today() returned today
+      and is_moved(result.view.record.value, original.record, days_between(original.day, today))
+      and result.view.is_overdue == original.record.is_overdue(original.day)
+  }
+
+  // Just one row is sent, and it's a fresh copy. It never replaces the presenter's own record, or
+  // changes a pin.
+  claim if succeeds { Tx.save.calls.size + Tx.insert.calls.size == 1 }
+  claim never uses Db.write except [Tx.save, Tx.insert]
+  claim before Tx.save<DemoRecords, sql.OneOwner, Tracked>(_, _, replaced, sent) {
+    last demos.find(_, _, _) returned demo
+      and last master.find_original(_, _) returned some(original)
+      and is_fresh_copy(sent, original, demo.day)
+      and last find_tracked(_, _, asked) returned some(held)
+      and asked == key
+      and replaced == held
+      and held.revision is not none
+      and sent.is_pinned == held.is_pinned
+  }
+
+  // A record only comes back if a story needed it, and never takes the demo over its limit.
+  claim before Tx.insert<DemoRecords, sql.OneOwner, Tracked>(_, _, sent) {
+    last demos.find(_, _, _) returned demo
+      and last master.find_original(_, _) returned some(original)
+      and is_fresh_copy(sent, original, demo.day)
+      and not sent.is_pinned
+      and last demos.has_all_needs(_, _, _) returned true
+      and last demos.was_needed(_, _, _, asked) returned true
+      and asked == key
+      and last demos.count_records(_, _, _) returned size
+      and size + 1 <= demo.size_limit
+  }
+
+  // It's never left without its parent.
+  claim if succeeds {
+    result.view.record.value.parent is none
+      or (last has_parent(_, _, _, child) returned true
+        and child.parent == result.view.record.value.parent)
+  }
+
+  claim before master.find_original(_, _) { access.hold_master returned _ }
+
   demo = demos.find(presenter, edit tx, id)
   records = access.own_records(presenter, id)
-  held = tx.find<Tracked>(records, key)
+  held = find_tracked(edit tx, records, key)
   match held {
     some(before) => if before.revision is none { fail no_original() }
     none => check_can_come_back(presenter, edit tx, demo, key)
@@ -209,6 +255,15 @@ fn restore_record(presenter: Presenter, edit tx: Tx, id: Int, key: RecordKey) ->
 
   stored = Stored { record: after.record, is_pinned: after.is_pinned }
   Restored { demo: demo.id, view: stored.view(demo, demos.today()) }
+}
+
+spec fn is_fresh_copy(row: Tracked, original: Original, day: Date) -> Bool {
+  is_moved(row.record, original.record, days_between(original.day, day))
+    and row.revision == original.revision
+}
+
+fn find_tracked(edit tx: Tx, records: sql.Writable<DemoRecords>, key: RecordKey) -> Tracked? {
+  tx.find<Tracked>(records, key)
 }
 
 // A presenter can't read the master, so this is decided without a look at what it has.
