@@ -45,3 +45,46 @@ like the one in the ticket "Put one record back". Worst first:
    the curator also learns that Ann kept that record.
 7. **A pin also keeps the edits to its parents.** Ann marks `invoice-1` paid and pins only `case-1`.
    After a reset the invoice is still paid, though it shows as unpinned.
+
+## 2027-01-09, of 1611611
+
+**No bug found.** I looked where the review above didn't. On the built server, I tried:
+
+- Upgrades from 871fd5f and bc6bbc4: in place, after `vacuum full`, and from three kinds of restored
+  dump. No record read differently, and no old copy was missed. I also went back a version.
+- 2,771 database connections cut at random, with each write retried under its `idempotency-key`. None
+  was lost or done twice. A server that was frozen in a reset held up a curator on another for 3 s.
+- 35,000 reads during 374 resets of an aged demo, none of which mixed old dates with the new day. The
+  database's default isolation, date style and time zone were unusual, and races still had one winner.
+- 20 stories of the longest records beside 5,000 kept ones, and the repeat of a 5,000-record swap. Each
+  took about a second at most. I also tried large demos with Postgres's statistics out of date.
+- Two admins replacing each other's tokens at once, a story named `null`, dates 100 years from the
+  first and last master days, and README.md's example.
+
+In a test that isn't committed, midnight passed during 139 requests: new demos, resets, changes,
+previews, edits, restores and lists. Every date that I checked was right. I didn't try a connection
+pooler, a failover, `stet release`, or any Postgres but 15.
+
+### For the owner to decide
+
+These are besides the seven above, and use the same master. README.md warns of the first three, though
+it doesn't say what going back a version does. Worst first:
+
+1. **Going back a version damages the demos that are reset meanwhile.** An older server starts on the
+   newer database without complaint. Ann has a demo of [dispute, soon], resets it on the older server,
+   and the current one is then started again.
+   - After bc6bbc4, restoring a deleted `case-1` gets 404, and dropping `dispute` answers 200 but
+     removes nothing. Neither gets `reset_first`. A reset mends it.
+   - After 871fd5f, her copies also count as her own records, so restoring one gets `no_original`. If
+     she pins `case-1`, a curator retitles `customer-acme` and she resets, she keeps the old title and
+     isn't on the stale list. So a reset doesn't mend the records that it keeps.
+2. **`mark_old_copies` can miss an old copy.** On 871fd5f, Ann resets while a curator's new title for
+   `customer-acme` is being saved (I held that save up with a lock), and then pins the customer. After
+   the upgrade and a reset, she has the old title and isn't on the stale list.
+3. **After an upgrade of a restored dump, a demo can stay stale with no old copy.** On 871fd5f, Ann pins
+   `order-1`, and a curator changes only `invoice-1`. After the dump, the upgrade and a reset, her demo
+   is still listed for `dispute`. Upgraded in place, it isn't.
+4. **The first large demo can be slow for a minute.** With 60 demos of just `bolt`, once Postgres had
+   analyzed them, resets of a new 5,000-record demo took 7 to 19 s, where README.md says about one. They
+   took 0.3 s after its next automatic analysis. It didn't happen if the small demos had two records
+   or more.
