@@ -2125,6 +2125,48 @@ test "a demo from before changes were added can't bring a record back until it's
   })
 }
 
+// ## Going back a version
+
+// A version that has just the first `count` migrations. 871fd5f has 10, bc6bbc4 15 and 13488ef 17.
+type Version<count> {}
+Version<count> is Schema { steps = copy database.Migrations.steps[..count] }
+
+// Whether the version gets past its migrations, on the scene's database.
+fn starts<S: Schema>() -> Bool {
+  var opened = test_db.of_scene()
+  opened.migrate<S>() catch e {
+    expect "{e}".contains("(block_rollback)")
+    return false
+  }
+
+  true
+}
+
+fn migrations_run() -> List<List<Text?>> {
+  test_db.rows("select to_json(each)::text from st_step each order by 1")
+}
+
+test "a version from before changes were added refuses to start, and changes nothing" {
+  // This version made the database, or else 13488ef did, and marked none of its migrations.
+  history: List<Sql> = each([], ["update st_step set blocks_rollback = false"])
+
+  test_db.run(main, database.Migrations.steps[..17], inserts: history, () => {
+    (_, ann, demo) = set_up_restore()
+    expect ann.patch(demo, listing(["dispute", "soon", "bolt"])).int_at("size") == 7
+
+    kill()
+    before = everything_in_demos() + migrations_run()
+    expect not starts<Version<10>>() and not starts<Version<15>>()
+    expect everything_in_demos() + migrations_run() == before
+
+    start([])
+    expect ann.delete("{demo}/records/case-1").status() == 204
+    expect restore(ann, demo, "case-1").status() == 200
+    expect difference(ann.patch(demo, listing(["soon", "bolt"])))
+      == "+[] -[case-1,invoice-1,order-1]"
+  })
+}
+
 // ## Several callers at once, and failures
 
 // Returns both statuses.
