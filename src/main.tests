@@ -2167,6 +2167,31 @@ test "a version from before changes were added refuses to start, and changes not
   })
 }
 
+// An older version may only start if it does no harm without the migrations that it lacks. So a new
+// migration has to be counted in one of these, and in the first it has to block a rollback.
+const oldest_safe = 17
+const harmless_since = 0
+expect database.Migrations.steps.size == oldest_safe + harmless_since
+
+test "whichever version made the database, only one that can't damage its demos starts on it" {
+  made_by = each(0..=database.Migrations.steps.size)
+  test_db.run(main, database.Migrations.steps[..made_by], () => {
+    kill()
+
+    // A safe version doesn't open the way for an older one.
+    expect starts<Version<oldest_safe>>()
+    expect not starts<Version<oldest_safe - 1>>()
+  })
+}
+
+test "nor does an older version start after an upgrade that stopped partway" {
+  done = each(11..database.Migrations.steps.size)
+  test_db.run(main, database.Migrations.steps[..done], autostart: false, () => {
+    expect not starts<Version<10>>()
+    expect starts<Version<15>>() == (done <= 15)
+  })
+}
+
 // ## Several callers at once, and failures
 
 // Returns both statuses.
