@@ -33,6 +33,7 @@
 9. A preview changes nothing, and tells me exactly what the change would do.
 10. A restored record reads just as it would in a new demo made today, apart from its pin.
 11. Restoring one record never undoes what I did to another.
+12. An older version never starts on a database whose demos it would damage.
 
 ## Other rules
 

@@ -6,7 +6,8 @@ import server/idempotency_sql
 pub type Migrations {}
 
 // At startup the server runs any of these that it hasn't run before. To change a table, add a step
-// at the end, and never edit one that has run.
+// at the end, and never edit one that has run. If a version that lacks the step would damage demos,
+// give it `block_rollback`, and that version won't start.
 pub Migrations is db.Schema {
   steps = [
     // Another app has another id, so neither starts on the other's database. Only change it if you
@@ -119,7 +120,7 @@ pub Migrations is db.Schema {
         create sequence master_record_revision owned by master_record.revision;
         alter table master_record alter revision set default nextval('master_record_revision')
         """,
-    ),
+    ).block_rollback(),
     db.step(
       "add_demo_record_revisions",
       """
@@ -169,10 +170,11 @@ pub Migrations is db.Schema {
     ),
     // The keys that an included story needed when it was last copied in. Nothing recorded those
     // before, so an existing demo doesn't have them all until its next reset.
-    db.step("add_story_needs", "alter table demo_story add needed text[] not null default '\{}'"),
+    db.step("add_story_needs", "alter table demo_story add needed text[] not null default '\{}'")
+      .block_rollback(),
     db.step(
       "add_has_all_needs",
       "alter table demo add has_all_needs boolean not null default false",
-    ),
+    ).block_rollback(),
   ]
 }
