@@ -1151,6 +1151,13 @@ fn set_up_restore() -> (TestClient, TestClient, Text) {
   (cy, ann, demo_of(ann, ["dispute", "soon"], 10))
 }
 
+// The same, but her demo has the other customer too, and so 7 records.
+fn set_up_all_three() -> (TestClient, TestClient, Text) {
+  (cy, ann, demo) = set_up_restore()
+  expect ann.patch(demo, listing(["dispute", "soon", "bolt"])).int_at("size") == 7
+  (cy, ann, demo)
+}
+
 fn restore(presenter: TestClient, demo: Str, key: Str) -> Reply {
   presenter.post("{demo}/records/{key}/restore", "")
 }
@@ -1288,6 +1295,81 @@ test "deleted records come back one at a time, parent first" {
     expect restore(ann, demo, "invoice-1").status() == 200
     expect ann.get("{demo}/records/case-1").status() == 404
     expect restore(ann, demo, "case-1").status() == 200
+  })
+}
+
+fn delete_all(presenter: TestClient, demo: Str, keys: [Str]) {
+  for key in keys {
+    expect presenter.delete("{demo}/records/{key}").status() == 204
+  }
+}
+
+fn add_own(presenter: TestClient, demo: Str, key: RecordKey, parent: RecordKey) {
+  own = Record { key, parent, title: "Mine", opened_on: from_today(0) }
+  expect presenter.post("{demo}/records", json.encode(own)).status() == 201
+}
+
+fn move_under(presenter: TestClient, demo: Str, key: Str, parent: Str) {
+  body = json.object().text("parent", parent).finish()
+  expect presenter.patch("{demo}/records/{key}", body).status() == 204
+}
+
+test "a record isn't restored under the presenter's own order for another customer" {
+  with_server(() => {
+    (_, ann, demo) = set_up_all_three()
+    delete_all(ann, demo, ["case-1", "invoice-1", "order-1"])
+    add_own(ann, demo, "order-1", "customer-bolt")
+    expect refused_restore(ann, demo, "invoice-1") == "409 key_taken"
+    expect refused_restore(ann, demo, "case-1") == "409 key_taken"  // Its parent is missing too.
+    expect refused_restore(ann, demo, "order-1") == "409 no_original"
+    expect ann.get(demo).int_at("size") == 5
+
+    expect ann.patch(demo, `{"size_limit":5}`).status() == 200
+    expect refused_restore(ann, demo, "invoice-1") == "409 key_taken"
+  })
+}
+
+test "the presenter's own records stand in for the master's once each has the master's parent" {
+  with_server(() => {
+    (_, ann, demo) = set_up_all_three()
+    delete_all(ann, demo, ["case-1", "invoice-1", "order-1"])
+    add_own(ann, demo, "order-1", "customer-bolt")
+    add_own(ann, demo, "invoice-1", "order-1")
+    expect refused_restore(ann, demo, "case-1") == "409 key_taken"
+
+    move_under(ann, demo, "order-1", "customer-acme")
+    expect restore(ann, demo, "case-1").text_at("parent") == "invoice-1"
+    expect title_in(ann, demo, "invoice-1") == "Mine" and ann.get(demo).int_at("size") == 7
+  })
+}
+
+test "a held record isn't restored once a curator moves it under a key that's taken" {
+  with_server(() => {
+    (cy, ann, demo) = set_up_all_three()
+    add_own(ann, demo, "order-9", "customer-bolt")
+    expect ann.patch("{demo}/records/invoice-2", `{"cents":1}`).status() == 204
+    expect save(cy, [
+      Record { ..sample("order-2"), key: "order-9" },
+      Record { ..sample("invoice-2"), parent: "order-9" },
+    ]).status() == 200
+
+    expect refused_restore(ann, demo, "invoice-2") == "409 key_taken"
+    invoice = ann.get("{demo}/records/invoice-2")
+    expect invoice.int_at("cents") == 1 and invoice.text_at("parent") == "order-2"
+    expect restore(ann, demo, "invoice-1").status() == 200
+  })
+}
+
+test "a copy that was moved to another customer still takes a restored record under it" {
+  with_server(() => {
+    (_, ann, demo) = set_up_all_three()
+    move_under(ann, demo, "order-1", "customer-bolt")
+    expect ann.patch("{demo}/records/invoice-1", `{"title":"Edited"}`).status() == 204
+
+    restored = restore(ann, demo, "invoice-1")
+    expect restored.text_at("title") == "About invoice-1"
+    expect restored.text_at("parent") == "order-1"
+    expect ann.get("{demo}/records/order-1").text_at("parent") == "customer-bolt"
   })
 }
 
@@ -2151,9 +2233,7 @@ test "a version from before changes were added refuses to start, and changes not
   history: List<Sql> = each([], ["update st_step set blocks_rollback = false"])
 
   test_db.run(main, database.Migrations.steps[..17], inserts: history, () => {
-    (_, ann, demo) = set_up_restore()
-    expect ann.patch(demo, listing(["dispute", "soon", "bolt"])).int_at("size") == 7
-
+    (_, ann, demo) = set_up_all_three()
     kill()
     before = everything_in_demos() + migrations_run()
     expect not starts<Version<10>>() and not starts<Version<15>>()
