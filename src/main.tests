@@ -2014,8 +2014,13 @@ fn key_to_restore(demo: model.Demo, master: model.Master, pick: Pick) -> RecordK
   picked(differing + [picked(all_keys, pick)], pick)
 }
 
-fn restore_record(presenter: TestClient, edit demo: model.Demo, master: model.Master, pick: Pick) {
-  (path, key) = ("/demos/{demo.id}", key_to_restore(demo, master, pick))
+fn restore_record(
+  presenter: TestClient,
+  edit demo: model.Demo,
+  master: model.Master,
+  key: RecordKey,
+) {
+  path = "/demos/{demo.id}"
   if demo.restore(master, key) is some(refused) {
     expect refused_restore(presenter, path, key) == refused
   } else {
@@ -2051,7 +2056,11 @@ test "restores agree with the model, and so do the changes and resets that follo
         change_demo(ann, edit demo, expected.master, lowered)
       }
 
-      for pick in round.restored { restore_record(ann, edit demo, expected.master, pick) }
+      for pick in round.restored {
+        key = key_to_restore(demo, expected.master, pick)
+        restore_record(ann, edit demo, expected.master, key)
+      }
+
       expect_saved(expected)
       expect_stale(cy, expected)
       expect_shown(ann, expected.demos[0])
@@ -2062,6 +2071,49 @@ test "restores agree with the model, and so do the changes and resets that follo
         expect_shown(ann, expected.demos[0])
       }
     }
+  })
+}
+
+// What a presenter has made of one of the master's keys.
+type Fate = copy_in_place | copy_elsewhere | deleted | own_in_place | own_elsewhere
+
+fn move_record(presenter: TestClient, edit demo: model.Demo, key: RecordKey, parent: RecordKey?) {
+  after = Record { ..demo.records[key].record, parent }
+  patch = patch_between(demo.records[key].record, after)
+  expect presenter.patch("/demos/{demo.id}/records/{key}", patch).status() == demo.replace(after)
+}
+
+// The copy starts under another parent than the master's, with nothing under it.
+fn meet_fate(presenter: TestClient, edit demo: model.Demo, key: RecordKey, fate: Fate) {
+  (path, own) = ("/demos/{demo.id}/records", Record { ..demo.records[key].record, title: "Mine" })
+  if fate is :deleted | :own_in_place | :own_elsewhere {
+    expect presenter.delete("{path}/{key}").status() == demo.delete(key)
+  }
+
+  if fate is :own_in_place | :own_elsewhere {
+    expect presenter.post(path, json.encode(as_of(from_today(0), own))).status() == demo.add(own)
+  }
+
+  if fate is :copy_in_place | :own_in_place {
+    move_record(presenter, edit demo, key, sample(key).parent)
+  }
+}
+
+test "restores agree with the model, whatever has become of each record in a chain" {
+  with_server(() => {
+    (cy, ann) = (set_up_master(), add_account("ann", :presenter))
+    var expected = start_model(cy, [ann], [10])
+    edit demo = expected.demos[0]
+    move_record(ann, edit demo, "case-1", "customer-bolt")
+    move_record(ann, edit demo, "invoice-1", "order-2")
+    move_record(ann, edit demo, "order-1", "customer-bolt")
+
+    keys: List<RecordKey> = ["order-1", "invoice-1", "case-1"]
+    for key in keys { meet_fate(ann, edit demo, key, each(Fate.all)) }
+
+    // Children come first, and again once their parents have had their turn.
+    for key in keys.reversed() + keys { restore_record(ann, edit demo, expected.master, key) }
+    expect_saved(expected)
   })
 }
 

@@ -112,6 +112,14 @@ pub fn Demo.restore(edit self, master: Master, key: RecordKey) -> Text? {
   if not @records.has(key) and not was_needed { return "404" }
   if @records.get(key)?.origin == :added or not master.records.has(key) { return "409 no_original" }
 
+  required = with_all_required([key], master.records.values())
+  if takes_a_key(
+    @records,
+    Map.of(required.keys(), each => (copy each, copy master.records[each])),
+  ) {
+    return "409 key_taken"
+  }
+
   var after = copy @records
   is_pinned = @records.has(key) and @records[key].is_pinned
   after[key] = Held { record: master.records[key], origin: :fresh_copy, is_pinned }
