@@ -34,6 +34,7 @@
 10. A restored record reads just as it would in a new demo made today, apart from its pin.
 11. Restoring one record never undoes what I did to another.
 12. An older version never starts on a database whose demos it would damage.
+13. A restore never takes a record that I added for the master's, if the two have different parents.
 
 ## Other rules
 
@@ -68,9 +69,10 @@
   comes back, unpinned, only if an included story needed it when that story was last copied in.
 - A record that the presenter added, or that the master no longer has, can't be restored.
 - A restore's refusals come in this order: 404 for the demo or a malformed key, `reset_first`, 404 for
-  the key, `no_original`, `parent_missing` and `demo_full`.
-- A restored record goes under whichever of the demo's records has its parent's key, even one that the
-  presenter added, or moved to another customer.
+  the key, `no_original`, `key_taken`, `parent_missing` and `demo_full`.
+- A restore is `key_taken` by rule 13 however far up the master's chain the key is, and whether or not
+  the demo holds the record. Otherwise the record goes under whichever of the demo's records has its
+  parent's key, even one that the presenter added, or a copy that they moved to another customer.
 - A preview waits its turn as a write does, and ignores `idempotency-key`.
 - A story changes when the records that it needs change, even if they're changed back, or when it's
   deleted. Its title and description don't count. A story that a demo left out doesn't make it stale.

@@ -87,7 +87,7 @@ pub fn decide(
 
   claim if succeeds {
     every at, story in stories {
-      (result.outcomes[at] == :key_taken) == clashes(story, demo, own)
+      (result.outcomes[at] == :key_taken) == clashes(story, demo.records, own)
     }
   }
 
@@ -131,7 +131,7 @@ pub fn decide(
     }
 
     invariant every at in 0..done {
-      (outcomes[at] == :key_taken) == clashes(stories[at], demo, own)
+      (outcomes[at] == :key_taken) == clashes(stories[at], demo.records, own)
     }
 
     // The tenant only grows, so a story that was too large still is.
@@ -139,7 +139,7 @@ pub fn decide(
       outcomes[at] != :too_large or size_with(tenant, as_it_comes_in(stories[at], demo)) > limit
     }
 
-    if plan.is_key_taken(story, demo, own) {
+    if plan.is_key_taken(story, demo.records, own) {
       outcomes.push(:key_taken)
       continue
     }

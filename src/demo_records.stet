@@ -11,6 +11,7 @@ import server/verbs { Verbs }
 import ./access { DemoRecords, Demos, Login, Presenter }
 import ./demos { Demo }
 import ./master { Original }
+import ./plan
 import ./record { Kind, Record, RecordKey, is_moved }
 import ./requests { Paging, RecordFilter }
 
@@ -220,7 +221,19 @@ fn restore_record(presenter: Presenter, edit tx: Tx, id: Int, key: RecordKey) ->
         and child.parent == result.view.record.value.parent)
   }
 
+  // Of all that it requires in the master, none is stood in for by a record that the presenter
+  // added under another parent.
+  claim if succeeds {
+    last master.slice(_, listed) returned needed
+      and listed == [key]
+      and last find_own(_, _, asked) returned own
+      and every required, original in needed.records {
+        asked.has(required) and (not own.has(required) or own[required].parent == original.parent)
+      }
+  }
+
   claim before master.find_original(_, _) { access.hold_master returned _ }
+  claim before master.slice(_, _) { access.hold_master returned _ }
 
   demo = demos.find(presenter, edit tx, id)
   records = access.own_records(presenter, id)
@@ -232,6 +245,7 @@ fn restore_record(presenter: Presenter, edit tx: Tx, id: Int, key: RecordKey) ->
 
   access.hold_master(presenter, edit tx)
   original = master.find_original(edit tx, key) else fail no_original()
+  check_keys_are_free(edit tx, records, key)
   if original.record.parent is not none
       and not has_parent(presenter, edit tx, demo, original.record) {
     fail error.conflict(
@@ -273,6 +287,28 @@ fn check_can_come_back(presenter: Presenter, edit tx: Tx, demo: Demo, key: Recor
   }
 
   if not demos.was_needed(presenter, edit tx, demo, key) { fail error.not_found() }
+}
+
+// Returns those of the records that the presenter added.
+fn find_own(
+  edit tx: Tx,
+  records: sql.Writable<DemoRecords>,
+  keys: [RecordKey],
+) -> Map<RecordKey, Record> {
+  found = tx.all<Record>("select * from {records} where revision is null and key = any({keys})")
+  Map.of(found, each => (copy each.key, copy each))
+}
+
+// A restore is refused for the same clash as a story that lists just this record would be.
+fn check_keys_are_free(edit tx: Tx, records: sql.Writable<DemoRecords>, key: RecordKey) {
+  needed = master.slice(edit tx, [key])
+  own = find_own(edit tx, records, needed.records.keys())
+  if plan.is_key_taken(needed, own, own.keys()) {
+    fail error.conflict(
+      "you added a record with a key that this one requires, under another parent than the master's",
+      code: "key_taken",
+    )
+  }
 }
 
 fn no_original() -> error.Error {

@@ -154,7 +154,7 @@ pub fn reset(
         == outcome_of(stories[at], kept, own, keys_after(kept, own, stories[..at], limit), limit)
     }
 
-    if is_key_taken(story, kept, own) {
+    if is_key_taken(story, kept.records, own) {
       outcomes.push(:key_taken)
       continue
     }
@@ -195,19 +195,19 @@ pub fn reset(
 
 // Presenters number their records as curators do, so one of their own may have a key that the story
 // needs. It can only stand in for the story's record if it has the same parent.
-pub fn is_key_taken(story: Dataset, held: Dataset, own: [RecordKey]) -> Bool {
+pub fn is_key_taken(story: Dataset, held: Map<RecordKey, Record>, own: [RecordKey]) -> Bool {
   claim result == clashes(story, held, own)
 
   own.any(key => {
     story.records.get(key) is some(original)
-      and held.records.get(key) is some(added)
+      and held.get(key) is some(added)
       and added.parent != original.parent
   })
 }
 
-pub spec fn clashes(story: Dataset, held: Dataset, own: [RecordKey]) -> Bool {
+pub spec fn clashes(story: Dataset, held: Map<RecordKey, Record>, own: [RecordKey]) -> Bool {
   any key, original in story.records {
-    own.has(key) and held.records.has(key) and held.records[key].parent != original.parent
+    own.has(key) and held.has(key) and held[key].parent != original.parent
   }
 }
 
@@ -221,7 +221,7 @@ spec fn outcome_of(
   held: SpecSet<RecordKey>,
   limit: Int,
 ) -> Outcome {
-  if clashes(story, kept, own) { return :key_taken }
+  if clashes(story, kept.records, own) { return :key_taken }
   if held.union(keys_in(story)).size() <= limit { :included } else { :too_large }
 }
 
