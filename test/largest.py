@@ -1,52 +1,12 @@
 #!/usr/bin/env python3
 """Runs the built server at each of its limits, and then with many callers at once."""
-import collections
 import concurrent.futures
 import datetime
-import json
-import os
-import subprocess
 import time
-import urllib.error
-import urllib.request
 
-ADMIN = "the admin's token for this script"
-MASTER_DAY = datetime.date(2024, 3, 10)
+from service import MASTER_DAY, add_account, call, running
+
 KINDS = ["customer", "order", "invoice", "case"]
-slowest = collections.defaultdict(float)
-
-
-def call(token, method, path, body=None, expect=200, label=None):
-    request = urllib.request.Request(
-        os.environ["URL"] + path,
-        data=None if body is None else json.dumps(body).encode(),
-        method=method,
-        headers={"Authorization": f"Bearer {token}", "Content-Type": "application/json"},
-    )
-    began = time.monotonic()
-    try:
-        reply = urllib.request.urlopen(request, timeout=60)
-    except urllib.error.HTTPError as refusal:
-        reply = refusal
-    text = reply.read()
-    if label:
-        slowest[label] = max(slowest[label], time.monotonic() - began)
-    assert reply.status == expect, (method, path, reply.status, text[:300])
-    return json.loads(text) if text else None
-
-
-def wait_until_up():
-    for _ in range(600):
-        try:
-            return urllib.request.urlopen(os.environ["URL"] + "/healthz", timeout=5)
-        except OSError:
-            time.sleep(0.1)
-    raise TimeoutError("the server didn't start")
-
-
-def add_account(name, role):
-    account = call(ADMIN, "POST", "/accounts", {"name": name, "role": role}, 201)
-    return call(ADMIN, "POST", f"/accounts/{account['id']}/token", expect=201)["token"]
 
 
 def key(kind, number):
@@ -281,11 +241,7 @@ def many_at_once(curator):
 
 
 def main():
-    with open("server.log", "w") as log:
-        environment = os.environ | {"ADMIN_TOKEN": ADMIN}
-        server = subprocess.Popen([os.environ["PROGRAM"]], env=environment, stderr=log)
-    try:
-        wait_until_up()
+    with running():
         curator = add_account("cy", "curator")
         fill_master(curator)
         longest_bodies(curator)
@@ -297,15 +253,6 @@ def main():
         largest_restore(curator, add_account("di", "presenter"))
         largest_demos_at_once()
         many_at_once(curator)
-    except BaseException:
-        with open("server.log") as log:
-            print("".join(log.readlines()[-20:]))
-        raise
-    finally:
-        server.terminate()
-        server.wait()
-        for label, seconds in slowest.items():
-            print(f"{seconds:6.2f} s  {label}")
 
 
 main()
