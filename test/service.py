@@ -2,6 +2,7 @@
 import collections
 import contextlib
 import datetime
+import fcntl
 import json
 import os
 import subprocess
@@ -12,6 +13,10 @@ import urllib.request
 ADMIN = "the admin's token for this script"
 MASTER_DAY = datetime.date(2024, 3, 10)
 slowest = collections.defaultdict(float)
+
+# Scripts are started side by side. They take turns here, so that none times another's load.
+turn = open(__file__)
+fcntl.flock(turn, fcntl.LOCK_EX)
 
 
 def call(token, method, path, body=None, expect=200, label=None):
