@@ -53,9 +53,9 @@ def add_account(name, role):
 
 
 @contextlib.contextmanager
-def running(**settings):
+def running():
     with open("server.log", "w") as log:
-        environment = os.environ | {"ADMIN_TOKEN": ADMIN} | settings
+        environment = os.environ | {"ADMIN_TOKEN": ADMIN}
         server = subprocess.Popen([os.environ["PROGRAM"]], env=environment, stderr=log)
     try:
         wait_until_up()
