@@ -57,8 +57,8 @@ pub Migrations is db.Schema {
         create index story_record_by_key on story_record (key)
         """,
     ),
-    // A record's foreign key has its demo's id, so it can only refer to a record of the same demo.
-    // demo_story has none to story, since a demo outlasts a story that's deleted.
+    // A record can only refer to one of the same demo, by the rule parent_in_same_demo at the end.
+    // demo_story has no foreign key to story, since a demo outlasts a story that's deleted.
     db.step(
       "create_demo",
       """
@@ -176,5 +176,24 @@ pub Migrations is db.Schema {
       "add_has_all_needs",
       "alter table demo add has_all_needs boolean not null default false",
     ).block_rollback(),
+    // This takes over from the foreign key, and reads the demo's records twice at a commit. The key
+    // looked up each one through whichever index the statistics favored, and if those were of tiny
+    // demos, each lookup read the whole demo. An `except` is never planned as a loop like that.
+    db_rules.always(
+      "parent_in_same_demo",
+      "demo",
+      """
+        not exists (
+          select parent from demo_record where demo_id = demo.id and parent is not null
+          except select key from demo_record where demo_id = demo.id)
+        """,
+    ).ignorable(),
+    db.step(
+      "drop_parent_foreign_key",
+      """
+        alter table demo_record drop constraint parent_in_same_demo;
+        drop index demo_record_by_parent
+        """,
+    ).ignorable(),
   ]
 }

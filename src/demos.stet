@@ -277,7 +277,7 @@ data Held {
 fn load_held(edit tx: Tx, records: sql.Writable<DemoRecords>, day: Date) -> Held {
   Held {
     current: Dataset.of(day, tx.all<Record>("select * from {records}"))
-      else panic("a foreign key keeps each parent"),
+      else panic("the database keeps each parent"),
     pinned: tx.all<RecordKey>("select key from {records} where is_pinned"),
     own: tx.all<RecordKey>("select key from {records} where revision is null"),
   }

@@ -276,6 +276,13 @@ test "the database refuses a reference out of a demo, and a demo over its limit"
     // The master and the second demo have Bolt, and the first doesn't.
     expect not is_accepted("update demo_record set parent = 'customer-bolt' where key = 'case-1'")
     expect is_accepted("update demo_record set parent = 'customer-acme' where key = 'case-1'")
+    expect not is_accepted("delete from demo_record where key = 'order-1'")
+    expect not is_accepted("update demo_record set key = 'order-9' where key = 'order-1'")
+    expect not is_accepted("update demo_record set demo_id = 2 where key = 'case-1'")
+    expect not is_accepted("""
+      insert into demo_record (demo_id, key, parent, title, notes, opened_on)
+      values (1, 'case-9', 'customer-bolt', 'Lost', '', '2027-03-01')
+      """)
     expect not is_accepted("update demo set size_limit = 3 where id = 1")
     expect is_accepted("update demo set size_limit = 4 where id = 1")
   })
@@ -2302,7 +2309,7 @@ test "a version from before changes were added refuses to start, and changes not
 // An older version may only start if it does no harm without the migrations that it lacks. So a new
 // migration has to be counted in one of these, and in the first it has to block a rollback.
 const oldest_safe = 17
-const harmless_since = 0
+const harmless_since = 2
 expect database.Migrations.steps.size == oldest_safe + harmless_since
 
 test "whichever version made the database, only one that can't damage its demos starts on it" {
