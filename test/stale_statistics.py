@@ -26,7 +26,11 @@ def sql(*statements):
 
 
 def record(key, parent=None):
-    return {"key": key, "parent": parent, "title": key, "opened_on": str(MASTER_DAY)}
+    return {"key": key, "parent": parent, "title": "A record", "opened_on": str(MASTER_DAY)}
+
+
+def key(kind, number):
+    return f"{kind}-{number}-".ljust(64, "x")
 
 
 def put_story(name, keys):
@@ -42,11 +46,11 @@ def fill_master():
     put_story("pair", ["order-x"])
     for at, name in enumerate(LARGE):
         numbers = range(at * 238, (at + 1) * 238)
-        records = [record(f"order-{n}", "customer-acme") for n in numbers]
-        records += [record(f"invoice-{n}", f"order-{n}") for n in numbers]
-        records += [record(f"case-{n}", f"invoice-{n}") for n in numbers]
+        records = [record(key("order", n), "customer-acme") for n in numbers]
+        records += [record(key("invoice", n), key("order", n)) for n in numbers]
+        records += [record(key("case", n), key("invoice", n)) for n in numbers]
         call(ADMIN, "POST", "/master/records", {"records": records})
-        put_story(name, [f"case-{n}" for n in numbers])
+        put_story(name, [key("case", n) for n in numbers])
 
 
 def make_demo(presenter, stories, label=None):
@@ -61,6 +65,16 @@ def use_largest_demo(presenter):
     assert call(presenter, "PATCH", demo, {"stories": LARGE[:1]}, label="drop stories")["size"] == 715
     assert call(presenter, "PATCH", demo, {"stories": LARGE}, label="add stories")["size"] == 4999
     call(presenter, "DELETE", demo, expect=204, label="delete")
+
+
+def use_small_demo(presenter):
+    """Postgres settles on one plan for a statement once it has run it a few times."""
+    demo = make_demo(presenter, ["pair"])
+    for _ in range(10):
+        call(presenter, "PATCH", demo, {"stories": ["bolt"]})
+        call(presenter, "PATCH", demo, {"stories": ["pair"]})
+        call(presenter, "POST", f"{demo}/reset")
+    call(presenter, "DELETE", demo, expect=204)
 
 
 def rows_read():
@@ -103,7 +117,7 @@ HISTORIES = {
 }
 
 
-def is_quick_after(make_demos):
+def is_quick_after(make_demos, is_warm):
     sql("drop schema if exists history cascade")
     with running():
         sql(*[f"alter table {table} set (autovacuum_enabled = false)" for table in TABLES])
@@ -114,6 +128,8 @@ def is_quick_after(make_demos):
 
     before = rows_read()
     with running():
+        if is_warm:
+            use_small_demo(ann)
         use_largest_demo(ann)
         seconds = max(slowest.values())
     per_record = (rows_read() - before) // (6 * 4999)
@@ -124,9 +140,11 @@ def is_quick_after(make_demos):
 def main():
     slow = []
     for name, make_demos in HISTORIES.items():
-        print(f"Analyzed with {name}:")
-        if not is_quick_after(make_demos):
-            slow.append(name)
+        for is_warm in [False, True]:
+            case = f"Analyzed with {name}, on a {'used' if is_warm else 'new'} connection"
+            print(case)
+            if not is_quick_after(make_demos, is_warm):
+                slow.append(case)
     assert not slow, slow
 
 
