@@ -35,6 +35,7 @@
 11. Restoring one record never undoes what I did to another.
 12. An older version never starts on a database whose demos it would damage.
 13. A restore never takes a record that I added for the master's, if the two have different parents.
+14. How long my reset takes doesn't depend on how small other demos are.
 
 ## Other rules
 

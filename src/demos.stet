@@ -274,7 +274,16 @@ data Held {
   own: List<RecordKey>,  // The records that the presenter added.
 }
 
+// Postgres plans by statistics that may be those of tiny demos. It would then scan every demo for
+// each of this one's records, to see whose it is. This has it use indexes until the commit. A scan
+// that it can't avoid then looks costly enough to compile, which takes longer than running it.
+fn prefer_indexes(edit tx: Tx) {
+  tx.execute("set local enable_seqscan = off")
+  tx.execute("set local jit = off")
+}
+
 fn load_held(edit tx: Tx, records: sql.Writable<DemoRecords>, day: Date) -> Held {
+  prefer_indexes(edit tx)
   Held {
     current: Dataset.of(day, tx.all<Record>("select * from {records}"))
       else panic("the database keeps each parent"),
@@ -508,7 +517,11 @@ fn save_difference(
       }
   }
 
-  tx.execute("delete from {records} where key in (select unnest({difference.removed}::text[]))")
+  // `is true` has Postgres hash the keys, as `not in` does. As a join, it might compare each of
+  // them with each record.
+  tx.execute(
+    "delete from {records} where (key in (select unnest({difference.removed}::text[]))) is true"
+  )
   kept_copies = tx.all<Revision>("select key, revision from {records} where revision is not null")
 
   latest = master.find_revisions(edit tx, tenant.records.keys())

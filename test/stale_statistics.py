@@ -118,7 +118,7 @@ HISTORIES = {
 
 
 def is_quick_after(make_demos, is_warm):
-    sql("drop schema if exists history cascade")
+    sql("drop schema if exists history cascade", "create schema history")
     with running():
         sql(*[f"alter table {table} set (autovacuum_enabled = false)" for table in TABLES])
         fill_master()
