@@ -176,6 +176,8 @@ pub Migrations is db.Schema {
       "add_has_all_needs",
       "alter table demo add has_all_needs boolean not null default false",
     ).block_rollback(),
+    // The next step checks each stored demo, and by old statistics might scan the table for each.
+    db.step("analyze_demo_records", "analyze demo_record").ignorable(),
     // This takes over from the foreign key, and reads the demo's records twice at a commit. The key
     // looked up each one through whichever index the statistics favored, and if those were of tiny
     // demos, each lookup read the whole demo. An `except` is never planned as a loop like that.

@@ -2309,7 +2309,7 @@ test "a version from before changes were added refuses to start, and changes not
 // An older version may only start if it does no harm without the migrations that it lacks. So a new
 // migration has to be counted in one of these, and in the first it has to block a rollback.
 const oldest_safe = 17
-const harmless_since = 2
+const harmless_since = 3
 expect database.Migrations.steps.size == oldest_safe + harmless_since
 
 test "whichever version made the database, only one that can't damage its demos starts on it" {
