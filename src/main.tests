@@ -1299,6 +1299,7 @@ test "deleted records come back one at a time, parent first" {
     (_, ann, demo) = set_up_restore()
     for key in ["case-1", "invoice-1"] { expect ann.delete("{demo}/records/{key}").status() == 204 }
     expect refused_restore(ann, demo, "case-1") == "409 parent_missing"
+    expect restore(ann, demo, "case-1").text_at("error").contains("invoice-1")
     expect restore(ann, demo, "invoice-1").status() == 200
     expect ann.get("{demo}/records/case-1").status() == 404
     expect restore(ann, demo, "case-1").status() == 200
@@ -1319,6 +1320,24 @@ fn add_own(presenter: TestClient, demo: Str, key: RecordKey, parent: RecordKey) 
 fn move_under(presenter: TestClient, demo: Str, key: Str, parent: Str) {
   body = json.object().text("parent", parent).finish()
   expect presenter.patch("{demo}/records/{key}", body).status() == 204
+}
+
+test "a parent that a dropped story took away is named, and comes back with that story" {
+  with_server(() => {
+    (_, ann, demo) = set_up_all_three()
+    move_under(ann, demo, "invoice-1", "order-2")
+    expect pin(ann, demo, "invoice-1").status() == 204
+    expect difference(ann.patch(demo, listing(["soon", "bolt"]))) == "+[] -[case-1,order-1]"
+    for _ in 0..2 {
+      reply = restore(ann, demo, "invoice-1")
+      expect refusal(reply) == "409 parent_missing" and reply.text_at("error").contains("order-1")
+      expect reset(ann, demo).status() == 200
+    }
+
+    expect ann.patch(demo, listing(["soon", "bolt", "dispute"])).status() == 200
+    restored = restore(ann, demo, "invoice-1")
+    expect restored.text_at("parent") == "order-1" and restored.json_at("is_pinned") == "true"
+  })
 }
 
 test "a record isn't restored under the presenter's own order for another customer" {
