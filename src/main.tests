@@ -1169,12 +1169,15 @@ fn restore(presenter: TestClient, demo: Str, key: Str) -> Reply {
   presenter.post("{demo}/records/{key}/restore", "")
 }
 
-// Returns the refusal, once it has checked that nothing was saved.
+// Returns the refusal and any keys that its `error` names, once it has checked that nothing was
+// saved.
 fn refused_restore(presenter: TestClient, demo: Str, key: Str) -> Text {
   before = everything_in_demos()
   reply = restore(presenter, demo, key)
   expect everything_in_demos() == before
-  if reply.status() == 404 { "404" } else { refusal(reply) }
+  if reply.status() == 404 { return "404" }
+  named = reply.text_at("error").words().filter(word => RecordKey.of(word) is not none)
+  refusal(reply) + named.map(word => " {word}").join("")
 }
 
 test "a record that's restored a week later is as in a new demo, and other edits stay" {
@@ -1283,12 +1286,12 @@ test "a record isn't restored under a parent that the demo doesn't hold" {
     (cy, ann, demo) = set_up_restore()
     expect ann.patch("{demo}/records/invoice-1", `{"parent":"order-2"}`).status() == 204
     expect ann.delete("{demo}/records/order-1").status() == 204
-    expect refused_restore(ann, demo, "invoice-1") == "409 parent_missing"
+    expect refused_restore(ann, demo, "invoice-1") == "409 parent_missing order-1"
 
     // Only the master and another demo have Bolt, until a change brings it in.
     _ = demo_of(ann, ["bolt"])
     expect save(cy, [Record { ..sample("order-2"), parent: "customer-bolt" }]).status() == 200
-    expect refused_restore(ann, demo, "order-2") == "409 parent_missing"
+    expect refused_restore(ann, demo, "order-2") == "409 parent_missing customer-bolt"
     expect ann.patch(demo, listing(["dispute", "soon", "bolt"])).status() == 200
     expect restore(ann, demo, "order-2").text_at("parent") == "customer-bolt"
   })
@@ -1298,8 +1301,7 @@ test "deleted records come back one at a time, parent first" {
   with_server(() => {
     (_, ann, demo) = set_up_restore()
     for key in ["case-1", "invoice-1"] { expect ann.delete("{demo}/records/{key}").status() == 204 }
-    expect refused_restore(ann, demo, "case-1") == "409 parent_missing"
-    expect restore(ann, demo, "case-1").text_at("error").contains("invoice-1")
+    expect refused_restore(ann, demo, "case-1") == "409 parent_missing invoice-1"
     expect restore(ann, demo, "invoice-1").status() == 200
     expect ann.get("{demo}/records/case-1").status() == 404
     expect restore(ann, demo, "case-1").status() == 200
@@ -1328,15 +1330,38 @@ test "a parent that a dropped story took away is named, and comes back with that
     move_under(ann, demo, "invoice-1", "order-2")
     expect pin(ann, demo, "invoice-1").status() == 204
     expect difference(ann.patch(demo, listing(["soon", "bolt"]))) == "+[] -[case-1,order-1]"
-    for _ in 0..2 {
-      reply = restore(ann, demo, "invoice-1")
-      expect refusal(reply) == "409 parent_missing" and reply.text_at("error").contains("order-1")
-      expect reset(ann, demo).status() == 200
-    }
+    expect refused_restore(ann, demo, "invoice-1") == "409 parent_missing order-1"
+    expect reset(ann, demo).status() == 200
+    expect refused_restore(ann, demo, "invoice-1") == "409 parent_missing order-1"
 
     expect ann.patch(demo, listing(["soon", "bolt", "dispute"])).status() == 200
     restored = restore(ann, demo, "invoice-1")
     expect restored.text_at("parent") == "order-1" and restored.json_at("is_pinned") == "true"
+  })
+}
+
+test "a parent that the demo never had only comes in with a story that needs it" {
+  with_server(() => {
+    (cy, ann, demo) = set_up_restore()
+    expect pin(ann, demo, "invoice-1").status() == 204
+    expect save(cy, [
+      Record { ..sample("order-2"), key: "order-9" },
+      Record { ..sample("invoice-1"), parent: "order-9" },
+    ]).status() == 200
+    is_needed = each(true, false)
+    if not is_needed { expect put_story(cy, "dispute", ["order-1"]).status() == 204 }
+
+    // A change doesn't refresh a story that's included.
+    expect difference(ann.patch(demo, listing(["dispute", "soon"]))) == "+[] -[]"
+    expect refused_restore(ann, demo, "invoice-1") == "409 parent_missing order-9"
+    expect refused_restore(ann, demo, "order-9") == "404"
+
+    expect reset(ann, demo).status() == 200
+    if is_needed {
+      expect restore(ann, demo, "invoice-1").text_at("parent") == "order-9"
+    } else {
+      expect refused_restore(ann, demo, "invoice-1") == "409 parent_missing order-9"
+    }
   })
 }
 

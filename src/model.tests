@@ -106,7 +106,8 @@ pub fn Demo.delete(edit self, key: RecordKey) -> Int {
   204
 }
 
-// Returns the refusal, if there is one. Every demo here was made since changes were added.
+// Returns the refusal, if there is one, and any key that it names. Every demo here was made since
+// changes were added.
 pub fn Demo.restore(edit self, master: Master, key: RecordKey) -> Text? {
   was_needed = @stories.any(story => story.status == "included" and story.copied.has(key))
   if not @records.has(key) and not was_needed { return "404" }
@@ -123,8 +124,10 @@ pub fn Demo.restore(edit self, master: Master, key: RecordKey) -> Text? {
   var after = copy @records
   is_pinned = @records.has(key) and @records[key].is_pinned
   after[key] = Held { record: master.records[key], origin: :fresh_copy, is_pinned }
-  if after.any((_, held) => held.record.parent is some(parent) and not after.has(parent)) {
-    return "409 parent_missing"
+  for _, held in after {
+    if held.record.parent is some(parent) and not after.has(parent) {
+      return "409 parent_missing {parent}"
+    }
   }
 
   if after.size > @limit { return "409 demo_full" }
