@@ -23,7 +23,12 @@ pub fn add_routes(edit router: http.Router<Login>) {
   router.change("DELETE /demos/:id/records/:key", delete_record)
   router.change("PUT /demos/:id/records/:key/pin", pin)
   router.change("DELETE /demos/:id/records/:key/pin", unpin)
-  router.change("POST /demos/:id/records/:key/restore", restore_record)
+  router.with_errors(
+    (_, e) => name_missing_parent(e),
+    group => {
+      group.change("POST /demos/:id/records/:key/restore", restore_record)
+    },
+  )
 }
 
 // ## Reading
@@ -246,12 +251,9 @@ fn restore_record(presenter: Presenter, edit tx: Tx, id: Int, key: RecordKey) ->
   access.hold_master(presenter, edit tx)
   original = master.find_original(edit tx, key) else fail no_original()
   check_keys_are_free(edit tx, records, key)
-  if original.record.parent is not none
+  if original.record.parent is some(parent)
       and not has_parent(presenter, edit tx, demo, original.record) {
-    fail error.conflict(
-      "the demo doesn't have this record's original parent",
-      code: "parent_missing",
-    )
+    fail parent_missing(parent)
   }
 
   after = Tracked {
@@ -313,4 +315,20 @@ fn check_keys_are_free(edit tx: Tx, records: sql.Writable<DemoRecords>, key: Rec
 
 fn no_original() -> error.Error {
   error.conflict("the master has no original of this record", code: "no_original")
+}
+
+// An error's own message is logged, and so can't hold a key. This one carries it to the reply.
+fn parent_missing(parent: RecordKey) -> error.Error {
+  error.with_sentence(
+    error.conflict(code: "parent_missing"),
+    `the demo doesn't have this record's original parent, {parent}`,
+    [("parent", copy parent)],
+  )
+}
+
+// Any other failure goes on to the server's usual reply.
+fn name_missing_parent(take e: error.Error) -> http.Response {
+  (sentence, [(name, value)]) = e.sentence() else fail e
+  message = sentence.replace("\{{name}}", value)
+  http.json(e.status, json.object().text("error", message).text("code", e.client_code()).finish())
 }
