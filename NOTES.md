@@ -2,13 +2,7 @@
 
 ## Open questions about the spec
 
-- **What should a restore do if the demo doesn't hold the record's parent in the master?** The presenter
-  may have deleted it, or a curator may have moved the record under one that the demo never had. Rule 1
-  forbids a missing parent, rule 10 another parent, and rule 11 bringing back one that was deleted. So
-  it gets 409 `parent_missing`. A deleted parent can be restored first, but one that the demo never had
-  takes a reset, or a change that brings it in. Should a restore copy that one in too?
-- **What should a restore do if a deleted record's place has been filled?** By rule 5 it gets 409
-  `demo_full`, as adding a record does.
+None.
 
 ## Rules that must always hold
 
@@ -74,6 +68,7 @@
 - A restore is `key_taken` by rule 13 however far up the master's chain the key is, and whether or not
   the demo holds the record. Otherwise the record goes under whichever of the demo's records has its
   parent's key, even one that the presenter added, or a copy that they moved to another customer.
+- A restore copies in no parent, and a full demo refuses a deleted record.
 - A preview waits its turn as a write does, and ignores `idempotency-key`.
 - A story changes when the records that it needs change, even if they're changed back, or when it's
   deleted. Its title and description don't count. A story that a demo left out doesn't make it stale.
@@ -91,6 +86,8 @@
 - In a demo from before the migration `mark_old_copies`, a record that the presenter had added by then
   counts as a copy, for rules 4, 7 and 8 and for a restore, and a date that they had typed is as of the
   demo's `day`. A copy whose original was being changed during its last reset may count as fresh.
+- A version from the upgrade that added changes onward tracks demos as this one does, and so still
+  starts on this one's database.
 - Quotas: 100,000 master records, 1,000 in a batch; 1,000 stories, each listing up to 250 records; 100
   demos for each presenter, each of up to 20 stories and 5,000 records. A key or a story's name has up
   to 64 characters, a title 200, and notes or a description 2,000 bytes.

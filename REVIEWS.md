@@ -88,3 +88,9 @@ it doesn't say what going back a version does. Worst first:
    analyzed them, resets of a new 5,000-record demo took 7 to 19 s, where README.md says about one. They
    took 0.3 s after its next automatic analysis. It didn't happen if the small demos had two records
    or more.
+
+## What the owner decided
+
+The ticket "Four faults" settled both lists. The first list's 5 and the second's 1 and 4 are mended.
+For the first list's 4, the refusal now names the missing parent, and README.md says what brings it in.
+The others stay as limits.
