@@ -197,6 +197,10 @@ DemoRecords is tables.OfParent {
   Parent = Demos
   name = "demo_record"
   parent_column = "demo_id"
+
+  // The library asks for this of a column with no foreign key. No record really outlasts its
+  // parent, because the rule parent_in_same_demo refuses that commit.
+  outlives = ["parent"]
 }
 
 pub fn own_records(presenter: Presenter, demo_id: Int) -> sql.Writable<DemoRecords> {
