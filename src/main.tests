@@ -1,46 +1,32 @@
-// These tests run the real server beside an empty database, on a simulated network and clock. The
-// clock starts on 2027-03-01.
 import format { Flat }
 import json { Json }
-import keys { FakeKeys }
 import sql { Sql }
 import tasks
 import time { Date, days_between }
 import server/access_test { Customer }
 import server/db { Schema }
 import server/request_search
-import server/scenarios {
-  Reply, TestClient, anonymous, as_user, day, kill, move_clock, start, wait,
-}
+import server/scenarios { Reply, TestClient, anonymous, day, kill, move_clock, start, wait }
 import server/test_db
 import server/two_worlds
 import ./model
 import ./record { Record, RecordKey, Title }
-import ./samples
+import ./samples { Link, chain, sample }
+import ./scenes/calls {
+  add_account, add_own, admin, call_it_prospect, create_demo, dates, delete_all, demo_of, in_master,
+  keys_in, listing, move_under, pin, preview, put_story, refused_restore, reset, restore, retitle,
+  save, stale_demos, title_in, with_token,
+}
+import ./scenes/clock { from_today, let_days_pass }
+import ./scenes/replies { dates_in, difference, listed, refusal, statuses_in }
+import ./scenes/setup {
+  set_up_all_three, set_up_change, set_up_dispute, set_up_master, set_up_restore, set_up_stories,
+}
+import ./scenes/stored { everything_in_demos, is_accepted }
 
-with scenarios
-
-const admin_token: Str = "the admin's token for tests"
-
-// The test database accepts any client, so its password is empty.
-with Keys, KeyChecks =
-  FakeKeys.with_keys([("DATABASE_URL", "".bytes), ("ADMIN_TOKEN", admin_token.bytes)])
-
-fn with_server(scene: fn()) { test_db.run(main, database.Migrations.steps, scene) }
+with main
 
 // ## Accounts
-
-fn with_token(name: Str, token: Str) -> TestClient {
-  as_user(name).with_header("authorization", "Bearer {token}")
-}
-
-fn admin() -> TestClient { with_token("admin", admin_token) }
-
-fn add_account(name: Str, role: Role) -> TestClient {
-  body = json.object().text("name", name).text("role", role.name).finish()
-  id = admin().post("/accounts", body).int_at("id")
-  with_token(name, admin().post("/accounts/{id}/token", "").text_at("token"))
-}
 
 test "only an admin manages accounts, and a new token ends the last one" {
   with_server(() => {
@@ -75,39 +61,13 @@ test "an upgrade ends a second token that the first admin was given, and no othe
     values ('eve', 'admin', sha256('22222222222222222222222222222222'))
     """
 
-  test_db.run(main, database.Migrations.steps[..14], inserts: [tokens], () => {
+  with_database(14, history: [tokens], () => {
     expect with_token("eve", "2".repeat(32)).get("/master").status() == 200
     expect with_token("admin", "1".repeat(32)).get("/master").status() == 401
   })
 }
 
 // ## The master
-
-fn save(curator: TestClient, records: [Record]) -> Reply {
-  curator.post("/master/records", json.object().put("records", records).finish())
-}
-
-fn sample(key: Str) -> Record {
-  samples.master_records().first_where(each => each.key == key) else panic("no such sample")
-}
-
-// Saves the sample records, children first, and returns their curator.
-fn set_up_master() -> TestClient {
-  curator = add_account("cy", :curator)
-  expect curator.put("/master", json.object().text("day", samples.master_day).finish()).status()
-    == 204
-  expect save(curator, samples.master_records().reversed()).int_at("added") == 8
-  curator
-}
-
-// The given field of each item in one of a reply's lists.
-fn listed(reply: Reply, list: Str, field: Str) -> Text {
-  List
-    .filled_by(Size(reply.int_at("{list}.size")), at => reply.text_at("{list}.{at}.{field}"))
-    .join(" ")
-}
-
-fn refusal(reply: Reply) -> Text { "{reply.status()} {reply.text_at("code")}" }
 
 test "a curator saves, replaces, lists and deletes the master's records" {
   with_server(() => {
@@ -166,19 +126,6 @@ test "the master's day comes before its records, and is then fixed" {
 
 // ## Stories
 
-fn put_story(curator: TestClient, name: Str, keys: [Str], title: Str = "A story") -> Reply {
-  curator.put("/stories/{name}", json.object().text("title", title).put("records", keys).finish())
-}
-
-// Adds stories of 4, 3 and 2 records to the samples. The first two share their customer.
-fn set_up_stories() -> TestClient {
-  curator = set_up_master()
-  expect put_story(curator, "complaint", ["case-1"]).status() == 204
-  expect put_story(curator, "due-soon", ["invoice-2"]).status() == 204
-  expect put_story(curator, "question", ["case-2"]).status() == 204
-  curator
-}
-
 test "a presenter sees the stories, and how many records each needs" {
   with_server(() => {
     (cy, ann) = (set_up_stories(), add_account("ann", :presenter))
@@ -207,16 +154,6 @@ test "a story never lists a record that isn't there" {
 }
 
 // ## Demos
-
-fn create_demo(presenter: TestClient, names: [Str], size_limit: Int = 20) -> Reply {
-  body = json.object().text("name", "Monday's call").int("size_limit", size_limit)
-  presenter.post("/demos", body.put("stories", names).finish())
-}
-
-// Returns the new demo's path.
-fn demo_of(presenter: TestClient, names: [Str], size_limit: Int = 20) -> Text {
-  "/demos/{create_demo(presenter, names, size_limit).int_at("id")}"
-}
 
 test "a demo gets each story that fits, and counts a shared record once" {
   with_server(() => {
@@ -259,15 +196,6 @@ test "only its presenter sees or deletes a demo" {
   })
 }
 
-// Whether the database commits a statement that no route has checked.
-fn is_accepted(statement: Sql) -> Bool {
-  with db.Pool = db.new_pool(), db.Db = test_db.of_scene() {
-    db.transaction(tx => tx.execute(db.unchecked(statement))) catch _ { return false }
-  }
-
-  true
-}
-
 test "the database refuses a reference out of a demo, and a demo over its limit" {
   with_server(() => {
     (_, ann) = (set_up_stories(), add_account("ann", :presenter))
@@ -289,21 +217,6 @@ test "the database refuses a reference out of a demo, and a demo over its limit"
 }
 
 // ## A demo's records
-
-fn keys_in(presenter: TestClient, demo: Str, query: Str = "") -> Text {
-  listed(presenter.get("{demo}/records{query}"), "items", "key")
-}
-
-fn pin(presenter: TestClient, demo: Str, key: Str) -> Reply {
-  presenter.put("{demo}/records/{key}/pin", "")
-}
-
-// Time passes quickest while the server is off.
-fn let_days_pass(days: Int) {
-  kill()
-  wait(day * days)
-  start([])
-}
 
 test "a demo's dates are as far from today as the master's are from its day" {
   with_server(() => {
@@ -379,8 +292,6 @@ test "a pinned record is only deleted with its demo" {
 }
 
 // ## Resets
-
-fn reset(presenter: TestClient, demo: Str) -> Reply { presenter.post("{demo}/reset", "") }
 
 test "a reset with no pins undoes every edit" {
   with_server(() => {
@@ -497,34 +408,6 @@ test "a pinned record outlasts its story and its original" {
 
 // ## Days passing
 
-// Saves the master and the story of README.md's example, and returns their curator.
-fn set_up_dispute() -> TestClient {
-  curator = add_account("cy", :curator)
-  expect curator.put("/master", `{"day":"2024-03-10"}`).status() == 204
-  expect save(curator, [
-    Record { ..sample("customer-acme"), title: "Acme Tools" },
-    Record { ..sample("order-1"), title: "40 anvils" },
-    Record { ..sample("invoice-1"), title: "Invoice 1", cents: 480_000 },
-    Record { ..sample("case-1"), title: "Wrong tax rate", due_on: none },
-  ]).int_at("added") == 4
-  expect put_story(curator, "dispute", ["case-1"]).status() == 204
-  curator
-}
-
-// A record's dates as its presenter reads them, and whether it's overdue.
-fn dates(presenter: TestClient, demo: Str, key: Str) -> Text {
-  dates_in(presenter.get("{demo}/records/{key}"))
-}
-
-fn dates_in(reply: Reply) -> Text {
-  shown = json.decode<Record>(reply.body)
-  var text = "opened {shown.opened_on}"
-  if shown.due_on is some(date) { text.add(", due {date}") }
-  if shown.closed_on is some(date) { text.add(", closed {date}") }
-  if reply.json_at("is_overdue") == "true" { text.add(", overdue") }
-  text
-}
-
 test "an invoice that's paid and pinned in a week-old demo stays paid through resets" {
   with_server(() => {
     (_, ann) = (set_up_dispute(), add_account("ann", :presenter))
@@ -623,10 +506,6 @@ test "the limit of 100 years counts from today, and a date at the limit stays wi
 // ## A model of a demo's dates
 // It holds each date as a number of days from today, so days passing do nothing to it.
 
-// Each of these records requires those before it.
-const chain: List<RecordKey> = ["customer-acme", "order-1", "invoice-1", "case-1"]
-type Link = Int where 0 <= it < 4
-
 type Offset = Int where -3 <= it <= 3
 data Offsets { opened: Int, due: Int? = none, closed: Int? = none }
 
@@ -637,10 +516,6 @@ const master_offsets: List<Offsets> = [
   Offsets { opened: -40, due: -10 },
   Offsets { opened: -2 },
 ]
-
-fn from_today(days: Int) -> Date {
-  time.date(Clock.now()).plus_days(days) else panic("in the calendar")
-}
 
 fn Offsets.text(self) -> Text {
   var text = "opened {from_today(@opened)}"
@@ -731,20 +606,6 @@ test "only an edit or a reset changes how far a date is from today" (steps: [Dat
 
 // ## Stale demos
 
-// Each stale demo's id and changed stories.
-fn stale_demos(curator: TestClient, query: Str = "") -> Text {
-  reply = curator.get("/stale-demos{query}")
-  List
-    .filled_by(Size(reply.int_at("items.size")), at => {
-      "{reply.int_at("items.{at}.id")}{reply.json_at("items.{at}.changed_stories")}"
-    })
-    .join(" ")
-}
-
-fn retitle(curator: TestClient, key: Str, title: Title = "Retitled") -> Reply {
-  save(curator, [Record { ..sample(key), title }])
-}
-
 test "a demo is stale once a record that its story needs has changed, until it's reset" {
   with_server(() => {
     (cy, ann, bo) =
@@ -816,14 +677,6 @@ test "a presenter is shown which of a demo's stories are stale" {
 }
 
 // ## Old copies
-
-fn title_in(presenter: TestClient, demo: Str, key: Str) -> Text {
-  presenter.get("{demo}/records/{key}").text_at("title")
-}
-
-fn in_master(curator: TestClient, key: Str) -> Record {
-  json.decode<Record>(curator.get("/master/records/{key}").body)
-}
 
 test "a demo stays stale until a reset no longer keeps its old copy" {
   with_server(() => {
@@ -932,44 +785,6 @@ test "a presenter's own record is no copy, even in the place of an old one" {
 }
 
 // ## Changing a demo
-
-// Saves three chains of records, of which two share their customer, and four stories. Returns their
-// curator, Ann, and her demo of the dispute, which has 4 records and a limit of 6.
-fn set_up_change() -> (TestClient, TestClient, Text) {
-  (cy, ann) = (set_up_master(), add_account("ann", :presenter))
-  expect save(cy, [
-    Record { ..sample("invoice-2"), due_on: samples.date("2024-03-12") },
-    Record { ..sample("order-2"), key: "order-3", parent: "customer-bolt" },
-    Record { ..sample("invoice-2"), key: "invoice-3", parent: "order-3" },
-  ]).status() == 200
-  expect put_story(cy, "dispute", ["case-1"]).status() == 204
-  expect put_story(cy, "late", ["invoice-1"]).status() == 204
-  expect put_story(cy, "soon", ["invoice-2"]).status() == 204
-  expect put_story(cy, "bolt", ["invoice-3"]).status() == 204
-  (cy, ann, demo_of(ann, ["dispute"], 6))
-}
-
-// The body of a change.
-fn listing(names: [Str], size_limit: Int? = none) -> Text {
-  body = json.object().put("stories", names)
-  if size_limit is some(limit) { body.int("size_limit", limit).finish() } else { body.finish() }
-}
-
-// The keys that a change added and removed.
-fn difference(reply: Reply) -> Text {
-  (added, removed) = (reply.json_at("added"), reply.json_at("removed"))
-  "+{added} -{removed}".replace(`"`, "")
-}
-
-fn statuses_in(reply: Reply) -> Text { listed(reply, "stories", "status") }
-
-fn preview(presenter: TestClient, demo: Str, body: Str) -> Reply {
-  presenter.post("{demo}/preview", body)
-}
-
-fn call_it_prospect(ann: TestClient, demo: Str) {
-  expect ann.patch("{demo}/records/customer-acme", `{"title":"Prospect"}`).status() == 204
-}
 
 test "a story that's added a week later is as of today, and the demo keeps its edits and its day" {
   with_server(() => {
@@ -1146,40 +961,6 @@ test "a preview neither uses up an idempotency key nor repeats an old reply, but
 
 // ## Restoring a record
 
-// Saves two chains of records that share their customer, another customer, and three stories.
-// Returns their curator, Ann, and her demo of both chains, which has 6 records and a limit of 10.
-fn set_up_restore() -> (TestClient, TestClient, Text) {
-  (cy, ann) = (set_up_master(), add_account("ann", :presenter))
-  expect cy.delete("/master/records/case-2").status() == 204
-  expect save(cy, [Record { ..sample("invoice-1"), cents: 480_000 }]).status() == 200
-  expect put_story(cy, "dispute", ["case-1"]).status() == 204
-  expect put_story(cy, "soon", ["invoice-2"]).status() == 204
-  expect put_story(cy, "bolt", ["customer-bolt"]).status() == 204
-  (cy, ann, demo_of(ann, ["dispute", "soon"], 10))
-}
-
-// The same, but her demo has the other customer too, and so 7 records.
-fn set_up_all_three() -> (TestClient, TestClient, Text) {
-  (cy, ann, demo) = set_up_restore()
-  expect ann.patch(demo, listing(["dispute", "soon", "bolt"])).int_at("size") == 7
-  (cy, ann, demo)
-}
-
-fn restore(presenter: TestClient, demo: Str, key: Str) -> Reply {
-  presenter.post("{demo}/records/{key}/restore", "")
-}
-
-// Returns the refusal and any keys that its `error` names, once it has checked that nothing was
-// saved.
-fn refused_restore(presenter: TestClient, demo: Str, key: Str) -> Text {
-  before = everything_in_demos()
-  reply = restore(presenter, demo, key)
-  expect everything_in_demos() == before
-  if reply.status() == 404 { return "404" }
-  named = reply.text_at("error").words().filter(word => RecordKey.of(word) is not none)
-  refusal(reply) + named.map(word => " {word}").join("")
-}
-
 test "a record that's restored a week later is as in a new demo, and other edits stay" {
   with_server(() => {
     (_, ann, demo) = set_up_restore()
@@ -1306,22 +1087,6 @@ test "deleted records come back one at a time, parent first" {
     expect ann.get("{demo}/records/case-1").status() == 404
     expect restore(ann, demo, "case-1").status() == 200
   })
-}
-
-fn delete_all(presenter: TestClient, demo: Str, keys: [Str]) {
-  for key in keys {
-    expect presenter.delete("{demo}/records/{key}").status() == 204
-  }
-}
-
-fn add_own(presenter: TestClient, demo: Str, key: RecordKey, parent: RecordKey) {
-  own = Record { key, parent, title: "Mine", opened_on: from_today(0) }
-  expect presenter.post("{demo}/records", json.encode(own)).status() == 201
-}
-
-fn move_under(presenter: TestClient, demo: Str, key: Str, parent: Str) {
-  body = json.object().text("parent", parent).finish()
-  expect presenter.patch("{demo}/records/{key}", body).status() == 204
 }
 
 test "a parent that a dropped story took away is named, and comes back with that story" {
@@ -1973,15 +1738,6 @@ fn ChangeRound.patch(self) -> model.Patch {
   }
 }
 
-fn everything_in_demos() -> List<List<Text?>> {
-  test_db.rows("""
-    select to_json(each)::text from demo each
-    union all select to_json(each)::text from demo_story each
-    union all select to_json(each)::text from demo_record each
-    order by 1
-    """)
-}
-
 // Previews the change, and then makes it.
 fn change_demo(
   presenter: TestClient,
@@ -2206,9 +1962,7 @@ const demo_restored: Sql = "update demo set name = name"
 const master_restored: Sql = "update master_record set title = title"
 
 // The server runs the later migrations as it starts.
-fn after_upgrade(history: [Sql], scene: fn()) {
-  test_db.run(main, database.Migrations.steps[..10], inserts: history, scene)
-}
+fn after_upgrade(history: [Sql], scene: fn()) { with_database(10, history, scene) }
 
 test "a demo from before the upgrade follows today, and its copies can become old" {
   history: List<Sql> =
@@ -2291,7 +2045,7 @@ test "a demo from before changes were added can't bring a record back until it's
     from master_record where key <> 'customer-bolt'
     """
 
-  test_db.run(main, database.Migrations.steps[..15], inserts: [dispute], () => {
+  with_database(15, history: [dispute], () => {
     (ann, demo) = (admin(), "/demos/1")
     expect ann.patch("{demo}/records/invoice-1", `{"cents":1}`).status() == 204
     expect restore(ann, demo, "invoice-1").int_at("cents") == 480_000
@@ -2335,7 +2089,7 @@ test "a version from before changes were added refuses to start, and changes not
   // This version made the database, or else 13488ef did, and marked none of its migrations.
   history: List<Sql> = each([], ["update st_step set blocks_rollback = false"])
 
-  test_db.run(main, database.Migrations.steps[..17], inserts: history, () => {
+  with_database(17, history, () => {
     (_, ann, demo) = set_up_all_three()
     kill()
     before = everything_in_demos() + migrations_run()
@@ -2358,7 +2112,7 @@ expect database.Migrations.steps.size == oldest_safe + harmless_since
 
 test "whichever version made the database, only one that can't damage its demos starts on it" {
   made_by = each(0..=database.Migrations.steps.size)
-  test_db.run(main, database.Migrations.steps[..made_by], () => {
+  with_database(made_by, () => {
     kill()
 
     // A safe version doesn't open the way for an older one.
@@ -2369,7 +2123,7 @@ test "whichever version made the database, only one that can't damage its demos 
 
 test "nor does an older version start after an upgrade that stopped partway" {
   done = each(11..database.Migrations.steps.size)
-  test_db.run(main, database.Migrations.steps[..done], autostart: false, () => {
+  with_database(done, autostart: false, () => {
     expect not starts<Version<10>>()
     expect starts<Version<15>>() == (done <= 15)
   })
@@ -2608,7 +2362,7 @@ test "of two demos that are made at once, only one gets the last place" {
     select 1, 'Old', 1, '2027-02-22' from generate_series(1, 99)
     """
 
-  test_db.run(main, database.Migrations.steps, inserts: [all_but_one], () => {
+  with_database(history: [all_but_one], () => {
     _ = set_up_stories()
     statuses =
       race(() => create_demo(admin(), ["question"]), () => create_demo(admin(), ["due-soon"]))
@@ -2816,15 +2570,10 @@ test "a retry doesn't make a second demo, even if a reply is lost" {
 // Demos are numbered from 1001 here. Otherwise the access test takes one presenter's demo 3 for
 // another's account 3.
 fn with_stories(scene: fn()) {
-  test_db.run(
-    main,
-    database.Migrations.steps,
-    inserts: ["select setval('demo_id_seq', 1000)"],
-    () => {
-      _ = set_up_stories()
-      scene()
-    },
-  )
+  with_database(history: ["select setval('demo_id_seq', 1000)"], () => {
+    _ = set_up_stories()
+    scene()
+  })
 }
 
 fn set_up_presenter(name: Str) -> Customer {

@@ -5,7 +5,7 @@ import ./record { Record, RecordKey }
 
 pub fn date(text: Str) -> Date { Date.parse(text) else panic("not a date") }
 
-fn sample(key: RecordKey, parent: RecordKey?, opened: Str, due: Str? = none) -> Record {
+fn made_up(key: RecordKey, parent: RecordKey?, opened: Str, due: Str? = none) -> Record {
   due_on = if due is some(text) { some(date(text)) } else { none }
   Record { key, parent, title: "About {key}", opened_on: date(opened), due_on }
 }
@@ -16,16 +16,24 @@ pub const master_day: Str = "2024-03-10"
 // question.
 pub fn master_records() -> List<Record> {
   [
-    sample("customer-acme", none, "2021-05-17"),
-    sample("order-1", "customer-acme", "2024-01-15"),
-    sample("invoice-1", "order-1", "2024-01-30", due: "2024-02-29"),
-    sample("case-1", "invoice-1", "2024-03-08", due: "2024-03-10"),
-    sample("order-2", "customer-acme", "2024-03-01"),
-    sample("invoice-2", "order-2", "2024-03-05", due: "2024-03-15"),
-    sample("customer-bolt", none, "2023-11-02"),
-    sample("case-2", "customer-bolt", "2024-03-09"),
+    made_up("customer-acme", none, "2021-05-17"),
+    made_up("order-1", "customer-acme", "2024-01-15"),
+    made_up("invoice-1", "order-1", "2024-01-30", due: "2024-02-29"),
+    made_up("case-1", "invoice-1", "2024-03-08", due: "2024-03-10"),
+    made_up("order-2", "customer-acme", "2024-03-01"),
+    made_up("invoice-2", "order-2", "2024-03-05", due: "2024-03-15"),
+    made_up("customer-bolt", none, "2023-11-02"),
+    made_up("case-2", "customer-bolt", "2024-03-09"),
   ]
 }
+
+pub fn sample(key: Str) -> Record {
+  master_records().first_where(each => each.key == key) else panic("no such sample")
+}
+
+// Each of these records requires those before it.
+pub const chain: List<RecordKey> = ["customer-acme", "order-1", "invoice-1", "case-1"]
+pub type Link = Int where 0 <= it < 4
 
 pub fn master() -> Dataset {
   Dataset.of(date(master_day), master_records()) else panic("complete")
