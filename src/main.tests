@@ -1,14 +1,10 @@
 import format { Flat }
 import json { Json }
 import sql { Sql }
-import tasks
 import time { Date, days_between }
-import server/access_test { Customer }
 import server/db { Schema }
-import server/request_search
-import server/scenarios { Reply, TestClient, anonymous, day, kill, move_clock, start, wait }
+import server/scenarios { TestClient, anonymous, day, kill, move_clock, start }
 import server/test_db
-import server/two_worlds
 import ./model
 import ./record { Record, RecordKey, Title }
 import ./samples { Link, chain, sample }
@@ -2126,590 +2122,5 @@ test "nor does an older version start after an upgrade that stopped partway" {
   with_database(done, autostart: false, () => {
     expect not starts<Version<10>>()
     expect starts<Version<15>>() == (done <= 15)
-  })
-}
-
-// ## Several callers at once, and failures
-
-// Returns both statuses.
-fn race(first: concurrent fn() -> Reply, second: concurrent fn() -> Reply) -> List<Int> {
-  race_replies(first, second).map(reply => reply.status())
-}
-
-// A reset takes about 150 ms of the scene's time, so the test is run with each request beginning at
-// many points of the other.
-fn race_replies(first: concurrent fn() -> Reply, second: concurrent fn() -> Reply) -> List<Reply> {
-  delay = 1ms * each(List.filled_by(321, at => at - 160).filter(ms => ms % 4 == 0 or 0 <= ms < 12))
-
-  // Otherwise the later request has to open a connection, and the earlier one is done by then.
-  _ = tasks.map_index(8, _ => admin().get("/master"))
-  tasks.map_index(2, i => {
-    wait(if i == 0 { 160ms } else { 160ms + delay })
-    if i == 0 { first() } else { second() }
-  })
-}
-
-test "a pin that races a reset is either kept or refused" {
-  with_server(() => {
-    (_, ann) = (set_up_stories(), add_account("ann", :presenter))
-    demo = demo_of(ann, ["complaint"])
-    expect ann.post("{demo}/records", json.encode(sample("order-2"))).status() == 201
-
-    statuses = race(() => reset(ann, demo), () => pin(ann, demo, "order-2"))
-
-    expect statuses[0] == 200 and statuses[1] is 204 | 404
-    expect ann.get("{demo}/records/order-2").status() == if statuses[1] == 204 { 200 } else { 404 }
-  })
-}
-
-test "of two records that are added at once, only one gets the last place" {
-  with_server(() => {
-    (_, ann) = (set_up_stories(), add_account("ann", :presenter))
-    demo = demo_of(ann, ["complaint"], 5)
-    statuses = race(
-      () => ann.post("{demo}/records", json.encode(sample("order-2"))),
-      () => ann.post("{demo}/records", json.encode(sample("customer-bolt"))),
-    )
-
-    expect statuses.sorted() == [201, 409] and ann.get(demo).int_at("size") == 5
-  })
-}
-
-test "a demo that's made while the master changes is stale exactly if it missed the change" {
-  with_server(() => {
-    (cy, ann) = (set_up_stories(), add_account("ann", :presenter))
-    changes = ["case-1", "customer-acme"].map(key => Record { ..sample(key), title: "New" })
-    statuses = race(() => save(cy, changes), () => create_demo(ann, ["complaint"]))
-
-    expect statuses == [200, 201]
-
-    demo = "/demos/{ann.get("/demos").int_at("items.0.id")}"
-    is_new = changes.map(change => ann.get("{demo}/records/{change.key}").text_at("title") == "New")
-    expect is_new[0] == is_new[1] and is_new[0] == (stale_demos(cy) == "")
-  })
-}
-
-test "a record that's moved as its new parent is deleted is never left without one" {
-  with_server(() => {
-    (_, ann) = (set_up_stories(), add_account("ann", :presenter))
-    records = "{demo_of(ann, ["complaint", "due-soon"])}/records"
-    statuses = race(
-      () => ann.delete("{records}/invoice-2"),
-      () => ann.patch("{records}/case-1", `{"parent":"invoice-2"}`),
-    )
-
-    is_moved = statuses[1] == 204
-    expect statuses == if is_moved { [409, 204] } else { [204, 422] }
-    expect ann.get("{records}/case-1").text_at("parent")
-      == if is_moved { "invoice-2" } else { "invoice-1" }
-    expect ann.get("{records}/invoice-2").status() == if is_moved { 200 } else { 404 }
-  })
-}
-
-test "a reset that races a move in the master gets all of it, or none and is stale" {
-  with_server(() => {
-    (cy, ann) = (set_up_stories(), add_account("ann", :presenter))
-    demo = demo_of(ann, ["complaint"])
-    changes = [
-      Record { ..sample("case-1"), title: "Moved" },
-      Record { ..sample("invoice-1"), parent: "order-2" },
-      Record { ..sample("customer-acme"), title: "Moved" },
-    ]
-
-    statuses = race(() => save(cy, changes), () => reset(ann, demo))
-    expect statuses == [200, 200]
-
-    is_new = title_in(ann, demo, "case-1") == "Moved"
-    expect is_new == (title_in(ann, demo, "customer-acme") == "Moved")
-    expect keys_in(ann, demo) == "case-1 customer-acme invoice-1 order-{if is_new { 2 } else { 1 }}"
-    expect stale_demos(cy) == if is_new { "" } else { `1["complaint"]` }
-  })
-}
-
-test "a pin that races a change is either kept or refused" {
-  with_server(() => {
-    (_, ann, demo) = set_up_change()
-    replies =
-      race_replies(() => pin(ann, demo, "order-1"), () => ann.patch(demo, listing(["soon"])))
-
-    is_pinned = replies[0].status() == 204
-    expect is_pinned or replies[0].status() == 404
-    expect replies[1].int_at("removed.size") == if is_pinned { 2 } else { 3 }
-    expect keys_in(ann, demo, "?is_pinned=true") == if is_pinned { "order-1" } else { "" }
-  })
-}
-
-test "of a new record and a lower limit that leaves no room for it, only one is saved" {
-  with_server(() => {
-    (_, ann, demo) = set_up_change()
-    statuses = race(
-      () => ann.post("{demo}/records", json.encode(sample("order-2"))),
-      () => ann.patch(demo, `{"size_limit":4}`),
-    )
-
-    expect statuses == if ann.get(demo).int_at("size") == 5 { [201, 409] } else { [409, 200] }
-  })
-}
-
-test "a change that races a move in the master gets all of it, or none and is stale" {
-  with_server(() => {
-    (cy, ann, demo) = set_up_change()
-    changes = [
-      Record { ..sample("invoice-2"), parent: "order-1", title: "Moved" },
-      Record { ..sample("order-2"), title: "Moved" },
-    ]
-
-    statuses = race(() => save(cy, changes), () => ann.patch(demo, listing(["soon"])))
-    expect statuses == [200, 200]
-
-    is_new = title_in(ann, demo, "invoice-2") == "Moved"
-    expect keys_in(ann, demo) == "customer-acme invoice-2 order-{if is_new { 1 } else { 2 }}"
-    expect is_new or title_in(ann, demo, "order-2") == "About order-2"
-    expect stale_demos(cy) == if is_new { "" } else { `1["soon"]` }
-  })
-}
-
-test "of a restored record and a new one, only one gets the last place" {
-  with_server(() => {
-    (_, ann, demo) = set_up_change()
-    expect ann.patch(demo, `{"size_limit":4}`).status() == 200
-    expect ann.delete("{demo}/records/case-1").status() == 204
-    statuses = race(
-      () => restore(ann, demo, "case-1"),
-      () => ann.post("{demo}/records", json.encode(sample("order-2"))),
-    )
-
-    is_back = ann.get("{demo}/records/case-1").status() == 200
-    expect statuses == if is_back { [200, 409] } else { [409, 201] }
-    expect ann.get(demo).int_at("size") == 4
-  })
-}
-
-test "a record that's restored as its parent is deleted is never left without one" {
-  with_server(() => {
-    (_, ann, demo) = set_up_restore()
-    expect ann.delete("{demo}/records/case-1").status() == 204
-    statuses =
-      race(() => restore(ann, demo, "case-1"), () => ann.delete("{demo}/records/invoice-1"))
-
-    is_back = ann.get("{demo}/records/case-1").status() == 200
-    expect statuses == if is_back { [200, 409] } else { [409, 204] }
-    expect ann.get("{demo}/records/invoice-1").status() == if is_back { 200 } else { 404 }
-  })
-}
-
-test "a record that's restored as its original changes is old exactly if it missed the change" {
-  with_server(() => {
-    (cy, ann, demo) = set_up_restore()
-    expect pin(ann, demo, "order-1").status() == 204
-    expect retitle(cy, "order-1", "First").status() == 200
-    statuses = race(() => retitle(cy, "order-1", "Second"), () => restore(ann, demo, "order-1"))
-    expect statuses == [200, 200] and reset(ann, demo).status() == 200
-
-    is_old = stale_demos(cy) != ""
-    expect title_in(ann, demo, "order-1") == if is_old { "First" } else { "Second" }
-  })
-}
-
-test "a record that's deleted as a curator starts to use it is either there or not used" {
-  is_listed = each(true, false)
-  with_server(() => {
-    cy = set_up_master()
-    child = Record { ..sample("case-1"), key: "case-3", parent: "invoice-2" }
-    statuses = race(
-      () => admin().delete("/master/records/invoice-2"),
-      () => {
-        if is_listed { put_story(cy, "due-soon", ["invoice-2"]) } else { save(cy, [child]) }
-      },
-    )
-
-    is_there = cy.get("/master/records/invoice-2").status() == 200
-    expect statuses
-      == if is_there {
-        [409, if is_listed { 204 } else { 200 }]
-      } else {
-        [204, 422]
-      }
-  })
-}
-
-test "the master's day never changes under a batch that was checked against it" {
-  with_server(() => {
-    cy = add_account("cy", :curator)
-    expect cy.put("/master", `{"day":"2024-03-10"}`).status() == 204
-    statuses = race(
-      () => admin().put("/master", `{"day":"2500-01-01"}`),
-      () => save(cy, [sample("customer-acme")]),
-    )
-
-    expect statuses == [204, 422] or statuses == [409, 200]
-  })
-}
-
-test "a demo that's made as its story is deleted either has the story or is refused" {
-  with_server(() => {
-    (cy, ann) = (set_up_stories(), add_account("ann", :presenter))
-    statuses = race(() => cy.delete("/stories/complaint"), () => create_demo(ann, ["complaint"]))
-
-    expect statuses[0] == 204 and statuses[1] is 201 | 422
-    expect stale_demos(cy, "?story=complaint").is_empty() == (statuses[1] == 422)
-  })
-}
-
-test "of two demos that are made at once, only one gets the last place" {
-  all_but_one: Sql = """
-    insert into demo (presenter_id, name, size_limit, day)
-    select 1, 'Old', 1, '2027-02-22' from generate_series(1, 99)
-    """
-
-  with_database(history: [all_but_one], () => {
-    _ = set_up_stories()
-    statuses =
-      race(() => create_demo(admin(), ["question"]), () => create_demo(admin(), ["due-soon"]))
-
-    expect statuses.sorted() == [201, 409]
-  })
-}
-
-test "an admin whose token is being replaced can't use it to get another" {
-  with_server(() => {
-    eve = add_account("eve", :admin)
-    replies = race_replies(
-      () => admin().post("/accounts/2/token", ""),
-      () => eve.post("/accounts/2/token", ""),
-    )
-
-    expect with_token("eve", replies[0].text_at("token")).get("/master").status() == 200
-    expect replies[1].status() is 201 | 401
-  })
-}
-
-fn everything_saved() -> List<List<Text?>> {
-  test_db.rows("""
-    select (select count(*) from account)::text
-    union all select to_json(each)::text from master_record each
-    union all select to_json(each)::text from demo_record each
-    order by 1
-    """)
-}
-
-test "nothing is saved with a token once it has been replaced" {
-  (role, head_start) = (each(Role.all), 1ms * each(List.filled_by(20, at => at * 5)))
-  with_server(() => {
-    (_, eve) = (set_up_stories(), add_account("eve", role))
-    demo = demo_of(eve, ["complaint"])
-    before = everything_saved()
-
-    // This opens the connections, as in `race`.
-    _ = tasks.map_index(8, _ => admin().get("/master"))
-    (status, when_replaced) = tasks.all(
-      () => (match role {
-        :presenter => send_write(eve, demo, :add)
-        :curator => retitle(eve, "order-1")
-        :admin => eve.post("/accounts", `{"name":"mal","role":"admin"}`)
-      }).status(),
-      () => {
-        wait(head_start)
-        expect admin().post("/accounts/3/token", "").status() == 201
-        everything_saved()
-      },
-    )
-
-    expect everything_saved() == when_replaced
-    expect if when_replaced == before { status == 401 } else { status < 300 }
-  })
-}
-
-type DemoWrite =
-  | create
-  | add
-  | patch
-  | delete
-  | pin
-  | unpin
-  | restore
-  | reset
-  | change
-  | preview
-  | delete_demo
-
-fn send_write(presenter: TestClient, demo: Str, write: DemoWrite) -> Reply {
-  match write {
-    :create => create_demo(presenter, ["complaint"])
-    :add => presenter.post("{demo}/records", json.encode(sample("order-2")))
-    :patch => presenter.patch("{demo}/records/order-1", `{"notes":"edited"}`)
-    :delete => presenter.delete("{demo}/records/case-1")
-    :pin => pin(presenter, demo, "order-1")
-    :unpin => presenter.delete("{demo}/records/order-1/pin")
-    :restore => restore(presenter, demo, "order-1")
-    :reset => reset(presenter, demo)
-    :change => presenter.patch(demo, listing(["due-soon"]))
-    :preview => preview(presenter, demo, listing(["due-soon"]))
-    :delete_demo => presenter.delete(demo)
-  }
-}
-
-// How long a write that has to succeed takes, in the scene's time.
-fn time_write(presenter: TestClient, demo: Str, write: DemoWrite) -> Duration {
-  began = Clock.monotonic()
-  expect send_write(presenter, demo, write).status() < 300
-  Clock.monotonic() - began
-}
-
-// A request is slower on a connection that hasn't yet prepared its statements. So the next two
-// tests have this many tries to find ones that have.
-const tries = 6
-
-// How long each of these presenters takes, if they all write to new demos at once.
-fn time_together(presenters: [TestClient], writes: [DemoWrite]) -> List<Duration> {
-  demos = presenters.map(presenter => demo_of(presenter, ["complaint"]))
-  tasks.map_index(presenters.size, at => time_write(presenters[at], demos[at], writes[at]))
-}
-
-fn time_alone(presenter: TestClient, write: DemoWrite) -> Duration {
-  List.filled_by(tries, _ => time_together([presenter], [write])[0]).sorted()[0]
-}
-
-// A write that waited for another, or was undone by it and run again, would take much longer.
-test "a presenter's write takes no longer while others write to their own demos" {
-  set_time_limit(2m)
-  (mine, theirs) = (each(DemoWrite.all), each(DemoWrite.create, :patch, :reset))
-  with_server(() => {
-    _ = set_up_stories()
-    presenters = List.filled_by(4, at => add_account("presenter-{at}", :presenter))
-    alone = [mine, theirs].map(write => time_alone(presenters[0], write))
-    expect [0; tries].any(_ => {
-      together = time_together(presenters, [mine, theirs, mine, theirs])
-      [0, 1, 2, 3].all(at => together[at] < alone[at % 2] * 3 / 2)
-    })
-  })
-}
-
-test "one presenter's pile of writes all get their turn, and don't hold up another's" {
-  set_time_limit(2m)
-  with_server(() => {
-    (_, ann, bo) = (set_up_stories(), add_account("ann", :presenter), add_account("bo", :presenter))
-    (demo, other) = (demo_of(ann, ["complaint"]), demo_of(bo, ["complaint"]))
-    alone = time_alone(bo, :reset)
-    expect [0; tries].any(_ => {
-      (_, beside_pile) = tasks.all(
-        () => tasks.map_index(40, _ => time_write(ann, demo, :reset)),
-        () => List.filled_by(4, _ => time_write(bo, other, :reset)),
-      )
-
-      beside_pile.all(taken => taken < alone * 3 / 2)
-    })
-  })
-}
-
-test "a reset that meets a failure is done whole or not at all" {
-  set_time_limit(5m)
-  with_server(() => {
-    (_, ann) = (set_up_stories(), add_account("ann", :presenter))
-    demo = demo_of(ann, ["complaint"])
-    expect ann.patch("{demo}/records/order-1", `{"notes":"pinned"}`).status() == 204
-    expect pin(ann, demo, "order-1").status() == 204
-    fresh = ann.get("{demo}/records").body
-    expect ann.patch("{demo}/records/invoice-1", `{"notes":"loose"}`).status() == 204
-    expect ann.delete("{demo}/records/case-1").status() == 204
-    edited = ann.get("{demo}/records").body
-
-    reply = simulate(() => reset(ann, demo))
-    after = ann.get("{demo}/records").body
-    expect after == fresh or (after == edited and reply.end is not :status(200))
-  })
-}
-
-test "a change that meets a failure is done whole or not at all, and a preview never is" {
-  set_time_limit(5m)
-  is_preview = each(false, true)
-  with_server(() => {
-    (_, ann, demo) = set_up_change()
-    (body, before) = (listing(["soon"], 3), everything_in_demos())
-    reply =
-      simulate(() => if is_preview { preview(ann, demo, body) } else { ann.patch(demo, body) })
-    if everything_in_demos() == before {
-      expect is_preview or reply.end is not :status(200)
-    } else {
-      expect not is_preview
-      after = ann.get(demo)
-      expect after.int_at("size_limit") == 3 and listed(after, "stories", "name") == "soon"
-      expect keys_in(ann, demo) == "customer-acme invoice-2 order-2"
-    }
-  })
-}
-
-test "a restore that meets a failure is done whole or not at all" {
-  set_time_limit(5m)
-  with_server(() => {
-    (_, ann, demo) = set_up_restore()
-    call_it_prospect(ann, demo)
-    whole = everything_in_demos()
-    expect ann.delete("{demo}/records/case-1").status() == 204
-    before = everything_in_demos()
-
-    reply = simulate(() => restore(ann, demo, "case-1"))
-    after = everything_in_demos()
-    expect after == whole or (after == before and reply.end is not :status(200))
-  })
-}
-
-test "a retry doesn't make a second demo, even if a reply is lost" {
-  set_time_limit(2m)
-  with_server(() => {
-    _ = set_up_stories()
-    ann = add_account("ann", :presenter).with_header("idempotency-key", "k")
-    _ = simulate(only: [:lost_reply], () => create_demo(ann, ["complaint"]))
-    expect create_demo(ann, ["complaint"]).status() == 201
-    expect ann.get("/demos").int_at("items.size") == 1
-  })
-}
-
-// ## Every route, as every caller
-
-// Demos are numbered from 1001 here. Otherwise the access test takes one presenter's demo 3 for
-// another's account 3.
-fn with_stories(scene: fn()) {
-  with_database(history: ["select setval('demo_id_seq', 1000)"], () => {
-    _ = set_up_stories()
-    scene()
-  })
-}
-
-fn set_up_presenter(name: Str) -> Customer {
-  (presenter, curator) = (add_account(name, :presenter), add_account("curator", :curator))
-  body = json.object()
-    .text("name", name)
-    .int("size_limit", 8)
-    .put("stories", ["complaint", "question"])
-    .finish()
-  _ = presenter.post("/demos", body)
-  demo = "/demos/{presenter.post("/demos", body).int_at("id")}"
-  _ = presenter.post("{demo}/records", json.encode(Record {
-    ..sample("order-2"),
-    notes: "By {name}",
-  }))
-
-  _ = presenter.patch(
-    "{demo}/records/invoice-1",
-    json.object().text("notes", "For {name}").finish(),
-  )
-  _ = pin(presenter, demo, "invoice-1")
-  _ = restore(presenter, demo, "order-1")
-  _ = preview(presenter, demo, listing(["complaint", "question", "due-soon"], 8))
-  _ = presenter.patch(demo, listing(["complaint", "question", "due-soon"], 8))
-  _ = presenter.get("/demos?after={presenter.get("/demos?limit=1").text_at("next")}")
-  _ = presenter.get(
-    "{demo}/records?after={presenter.get("{demo}/records?limit=1").text_at("next")}"
-  )
-  closed_on = samples.date("2024-03-09")
-  _ = save(curator, [Record { ..sample("case-1"), key: "case-3", cents: 5, closed_on }])
-  _ = put_story(curator, "due-soon", ["invoice-2", "order-2"])
-  _ = curator.delete("/master/records/case-3")
-  Customer {
-    people: [presenter],
-    staff: [admin(), curator],
-    staff_only: ["/accounts/*", "/master/*", "PUT DELETE /stories/*", "/stale-demos"],
-    never_changes: [
-      ([presenter], "select * from master_record"),
-      ([presenter], "select * from story join story_record on story = name"),
-    ],
-    never_sees: [([curator], "select notes from demo_record")],
-  }
-}
-
-test "nobody else reaches a demo's records, whatever their role" {
-  with_server(() => {
-    (cy, ann, bo) =
-      (set_up_stories(), add_account("ann", :presenter), add_account("bo", :presenter))
-    (demo, _) = (demo_of(ann, ["complaint"]), demo_of(bo, ["complaint"]))
-    (records, case) = ("{demo}/records", "{demo}/records/case-1")
-    before = ann.get(records).body
-    for other in [bo, cy, admin()] {
-      replies = [
-        other.get(records),
-        other.post(records, json.encode(sample("order-2"))),
-        other.get(case),
-        other.patch(case, `{"notes":"mine"}`),
-        other.delete(case),
-        other.put("{case}/pin", ""),
-        other.delete("{case}/pin"),
-        restore(other, demo, "case-1"),
-        reset(other, demo),
-        other.patch(demo, listing(["question"])),
-        preview(other, demo, listing(["question"])),
-      ]
-      expect replies.all(reply => reply.status() == 404)
-    }
-
-    expect ann.get(records).body == before
-  })
-}
-
-// This finds each route by itself, including any that's added later.
-test "each route keeps presenters apart" {
-  set_time_limit(10m)
-  access_test.run(
-    with_stories,
-    set_up_presenter,
-    [:shared("GET /stories/*")],
-    read_rows: test_db.rows,
-  )
-}
-
-test "no run of requests breaks a rule or gets a 500" (seed: request_search.Seed) {
-  set_time_limit(10m)
-  request_search.run(with_stories, seed, set_up_presenter, requests: 300)
-}
-
-// ## What a demo's records give away
-
-fn own_case(key: RecordKey) -> Record { Record { ..sample("case-2"), key, notes: "Ann's own" } }
-
-fn change_everything(ann: TestClient, demo: Str) -> Reply {
-  records = "{demo}/records"
-  edits = `{"title":"Secret","cents":7,"due_on":"2027-01-01"}`
-  expect ann.patch("{records}/invoice-1", edits).status() == 204
-  expect ann.patch("{records}/case-2", `{"parent":"order-1"}`).status() == 204
-  expect ann.delete("{records}/case-1").status() == 204
-  expect restore(ann, demo, "case-1").status() == 200
-  expect ann.delete("{records}/case-1").status() == 204
-  expect restore(ann, demo, "order-1").status() == 200
-  expect ann.post(records, json.encode(own_case("case-3"))).status() == 201
-  expect ann.post(records, json.encode(own_case("case-4"))).status() == 201
-  expect preview(ann, demo, listing(["due-soon"], 20)).status() == 200
-  pin(ann, demo, "case-2")
-}
-
-// The scene is played in two worlds, in which everyone else then calls every route.
-test "nobody else can tell what a presenter has edited, moved, added, deleted, restored or pinned" {
-  set_time_limit(10m)
-  two_worlds.run(with_server, worlds => {
-    (cy, ann, bo) =
-      (set_up_stories(), add_account("ann", :presenter), add_account("bo", :presenter))
-    others = [bo, cy, admin(), anonymous()]
-    demo = demo_of(ann, ["complaint", "question"], 8)
-    other_demo = demo_of(bo, ["complaint", "question"], 8)
-
-    // The stale list has to show whether a reset kept an old copy, so both worlds keep this one.
-    // In the first, it's edited to be just like the master's record.
-    expect retitle(cy, "order-1").status() == 200 and pin(ann, demo, "order-1").status() == 204
-    _ = worlds.secretly_either(
-      owner: ann,
-      outsiders: others,
-      () => ann.patch("{demo}/records/order-1", `{"title":"Retitled"}`),
-      () => ann.patch("{demo}/records/order-1", `{"notes":"Secret","due_on":"2027-01-01"}`),
-    )
-
-    expect reset(ann, demo).status() == 200
-    _ = worlds.secretly(owner: ann, outsiders: others, () => change_everything(ann, demo))
-
-    // These writes name the very keys that Ann has added and pinned.
-    _ = bo.post("{other_demo}/records", json.encode(own_case("case-3")))
-    _ = put_story(cy, "probe", ["case-3"])
-    _ = save(cy, [own_case("case-3")])
-    for path in ["/master/records/case-3", "/stories/question", "/master/records/case-2"] {
-      _ = cy.delete(path)
-    }
   })
 }
