@@ -1,24 +1,20 @@
-import format { Flat }
-import json { Json }
+import json
 import sql { Sql }
-import time { Date, days_between }
-import server/db { Schema }
-import server/scenarios { TestClient, anonymous, day, kill, move_clock, start }
+import server/scenarios { TestClient, anonymous, day, move_clock }
 import server/test_db
-import ./model
-import ./record { Record, RecordKey, Title }
-import ./samples { Link, chain, sample }
+import ./record { Record, Title }
+import ./samples { Link, Offset, chain, sample }
 import ./scenes/calls {
   add_account, add_own, admin, call_it_prospect, create_demo, dates, delete_all, demo_of, in_master,
   keys_in, listing, move_under, pin, preview, put_story, refused_restore, reset, restore, retitle,
-  save, stale_demos, title_in, with_token,
+  save, stale_demos, title_in,
 }
 import ./scenes/clock { from_today, let_days_pass }
 import ./scenes/replies { dates_in, difference, listed, refusal, statuses_in }
 import ./scenes/setup {
   set_up_all_three, set_up_change, set_up_dispute, set_up_master, set_up_restore, set_up_stories,
 }
-import ./scenes/stored { everything_in_demos, is_accepted }
+import ./scenes/stored { is_accepted }
 
 with main
 
@@ -47,19 +43,6 @@ test "the first admin has no token but the one in the setting" {
 
     expect admin().get("/master").status() == 200
     expect not is_accepted("update account set token_hash = 'x' where id = 1")
-  })
-}
-
-test "an upgrade ends a second token that the first admin was given, and no other" {
-  tokens: Sql = """
-    update account set token_hash = sha256('11111111111111111111111111111111');
-    insert into account (name, role, token_hash)
-    values ('eve', 'admin', sha256('22222222222222222222222222222222'))
-    """
-
-  with_database(14, history: [tokens], () => {
-    expect with_token("eve", "2".repeat(32)).get("/master").status() == 200
-    expect with_token("admin", "1".repeat(32)).get("/master").status() == 401
   })
 }
 
@@ -502,7 +485,6 @@ test "the limit of 100 years counts from today, and a date at the limit stays wi
 // ## A model of a demo's dates
 // It holds each date as a number of days from today, so days passing do nothing to it.
 
-type Offset = Int where -3 <= it <= 3
 data Offsets { opened: Int, due: Int? = none, closed: Int? = none }
 
 // Those of the dispute, in the chain's order.
@@ -1370,757 +1352,5 @@ test "the stale list agrees with a model" (limit: ModelLimit, steps: [(StaleStep
         expect stale_demos(cy) == model.stale_demos()
       }
     }
-  })
-}
-
-// ## The whole service, against model.tests
-// Two presenters have three demos between them, of three stories that branch and overlap.
-
-const all_keys: List<RecordKey> = [
-  "case-1", "invoice-1", "order-1", "customer-acme", "invoice-2", "order-2", "case-2",
-  "customer-bolt", "case-3", "invoice-3", "order-3",
-]
-
-const all_stories: List<Text> = ["complaint", "due-soon", "question"]
-
-// It picks one of whatever there is at the time.
-type Pick = Int where 0 <= it < 24
-type DemoIndex = Int where 0 <= it < 3
-type DemoLimit = Int where 3 <= it <= 10
-
-fn picked<T: Copy>(items: [T], pick: Pick) -> T { copy items[pick % items.size] }
-
-type Edit =
-  | move_to(Pick)
-  | move_and_retitle(Pick)
-  | text(Bool, Bool)
-  | cents(Offset?)
-  | dates(Offset, Offset?, Offset?)
-
-type CuratorStep =
-  | save(Pick, Edit)
-  | save_two(Pick, Edit, Pick, Edit)
-  | delete(Pick)
-  | save_story(Pick, Pick, Pick)
-  | delete_story(Pick)
-  | restore  // Saves the sample records again.
-
-type PresenterStep =
-  | edit_record(Pick, Edit)
-  | edit_and_pin(Pick, Edit)
-  | add(Pick, Pick, Edit)
-  | delete(Pick)
-  | pin(Pick)
-  | unpin(Pick)
-
-type Ending = carry_on | reset | reset_all | remake(Pick, DemoLimit)
-
-data Round {
-  demo: DemoIndex,
-  by_presenter: [PresenterStep; 2],
-  by_curator: CuratorStep,
-  hours: u8,
-  ending: Ending,
-}
-
-fn plus_days(date: Date, days: Int) -> Date { date.plus_days(days) else panic("in the calendar") }
-fn near_master_day(days: Int) -> Date { plus_days(samples.date(samples.master_day), days) }
-
-// Moves one of the model's records from the master's day to `to`.
-fn as_of(to: Date, each: Record) -> Record {
-  days = days_between(near_master_day(0), to)
-  Record {
-    ..each,
-    opened_on: plus_days(each.opened_on, days),
-    due_on: each.due_on.map(date => plus_days(date, days)),
-    closed_on: each.closed_on.map(date => plus_days(date, days)),
-  }
-}
-
-// Picks a parent of the right kind. That's one of those present, or else the first that isn't.
-fn parent_for(key: RecordKey, present: [RecordKey], pick: Pick) -> RecordKey? {
-  if key.starts_with("customer") { return none }
-  kind = if key.starts_with("order") {
-    "customer"
-  } else if key.starts_with("invoice") {
-    "order"
-  } else {
-    ""
-  }
-
-  suitable = all_keys.filter(each => each.starts_with(kind) and not each.starts_with("case"))
-  missing = suitable.filter(each => not present.has(each))
-  picked(suitable.filter(each => present.has(each)) + missing.first_items(1), pick)
-}
-
-fn edited(before: Record, change: Edit, present: [RecordKey]) -> Record {
-  // A new field doesn't compile until it's named here. Give it an Edit then.
-  Record { key, parent: _, title: _, notes: _, cents: _, opened_on: _, due_on: _, closed_on: _ } =
-    before
-  match change {
-    :move_to(pick) => Record { ..before, parent: parent_for(key, present, pick) }
-    :move_and_retitle(pick) => Record {
-      ..before,
-      parent: parent_for(key, present, pick),
-      title: "Moved",
-    }
-    :text(is_retitled, has_notes) => Record {
-      ..before,
-      title: if is_retitled { "Retitled" } else { "About {key}" },
-      notes: if has_notes { "It's \"{key}\", née \\" } else { "" },
-    }
-    :cents(cents) => Record { ..before, cents }
-    :dates(opened, due, closed) => Record {
-      ..before,
-      opened_on: near_master_day(opened),
-      due_on: due.map(days => near_master_day(days)),
-      closed_on: closed.map(days => near_master_day(days)),
-    }
-  }
-}
-
-fn new_record(key: RecordKey, present: [RecordKey], parent: Pick) -> Record {
-  Record {
-    key,
-    parent: parent_for(key, present, parent),
-    title: "New",
-    opened_on: near_master_day(0),
-  }
-}
-
-fn edited_original(master: model.Master, pick: Pick, change: Edit) -> Record {
-  (key, present) = (picked(all_keys, pick), master.records.keys())
-  edited(copy master.records.get(key) else new_record(key, present, pick), change, present)
-}
-
-fn save_originals(cy: TestClient, edit master: model.Master, batch: [Record]) {
-  expect save(cy, batch).status() == master.save(batch)
-}
-
-fn save_story(cy: TestClient, edit master: model.Master, name: Str, keys: [RecordKey]) {
-  expect put_story(cy, name, keys.map(key => key[..])).status() == master.save_story(name, keys)
-}
-
-fn curate(cy: TestClient, edit master: model.Master, step: CuratorStep) {
-  match step {
-    :save(pick, change) => save_originals(cy, edit master, [edited_original(master, pick, change)])
-    :save_two(a, a_change, b, b_change) => {
-      batch = [edited_original(master, a, a_change), edited_original(master, b, b_change)]
-      save_originals(cy, edit master, batch)
-    }
-    :delete(pick) => {
-      key = picked(all_keys, pick)
-      expect cy.delete("/master/records/{key}").status() == master.delete(key)
-    }
-    :save_story(story, a, b) => {
-      keys = Set.of([picked(all_keys, a), picked(all_keys, b)]).keys()
-      save_story(cy, edit master, picked(all_stories, story), keys)
-    }
-    :delete_story(story) => {
-      name = picked(all_stories, story)
-      expect cy.delete("/stories/{name}").status() == master.delete_story(name)
-    }
-    :restore => save_originals(cy, edit master, samples.master_records())
-  }
-}
-
-// A PATCH's body, with just the fields that differ.
-fn patch_between(before: Record, after: Record) -> Text {
-  (was, now) = (json.parse(json.encode(before)), json.parse(json.encode(after)))
-  var fields = List<Text>()
-  for name in ["parent", "title", "notes", "cents", "opened_on", "due_on", "closed_on"] {
-    if was.at(name).json() != now.at(name).json() {
-      fields.push("\"{name}\":{now.at(name).json()}")
-    }
-  }
-
-  "\{{fields.join(",")}}"
-}
-
-fn present(presenter: TestClient, edit demo: model.Demo, step: PresenterStep) {
-  (path, keys, today) = ("/demos/{demo.id}/records", demo.records.keys(), from_today(0))
-  if keys.is_empty() and step is not :add(_, _, _) { return }
-  match step {
-    :edit_record(pick, change) => {
-      before = copy demo.records[picked(keys, pick)].record
-      after = edited(before, change, keys)
-      patch = patch_between(as_of(today, before), as_of(today, after))
-      expect presenter.patch("{path}/{after.key}", patch).status() == demo.replace(after)
-    }
-    :edit_and_pin(pick, change) => {
-      present(presenter, edit demo, :edit_record(pick, change))
-      present(presenter, edit demo, :pin(pick))
-    }
-    :add(pick, parent, change) => {
-      key = picked(all_keys.filter(each => not keys.has(each)) + keys.first_items(1), pick)
-      new = edited(new_record(key, keys, parent), change, keys)
-      expect presenter.post(path, json.encode(as_of(today, new))).status() == demo.add(new)
-    }
-    :delete(pick) => {
-      key = picked(keys, pick)
-      expect presenter.delete("{path}/{key}").status() == demo.delete(key)
-    }
-    :pin(pick) => {
-      key = picked(keys, pick)
-      expect presenter.put("{path}/{key}/pin", "").status() == 204
-      demo.records[key].is_pinned = true
-    }
-    :unpin(pick) => {
-      key = picked(keys.filter(each => demo.records[each].is_pinned) + keys[..1], pick)
-      expect presenter.delete("{path}/{key}/pin").status() == 204
-      demo.records[key].is_pinned = false
-    }
-  }
-}
-
-// The demo has all the stories that there are, beginning with the picked one.
-fn make_demo(presenter: TestClient, master: model.Master, first: Pick, limit: Int) -> model.Demo {
-  all = master.stories.keys()
-  names = all[first % all.size..] + all[..first % all.size]
-  id = create_demo(presenter, names.map(name => name[..]), limit).int_at("id")
-  stories = names.map(name => model.Chosen { name })
-  var demo = model.Demo { id, limit, day: from_today(0), stories }
-  demo.reset(master, from_today(0))
-  demo
-}
-
-data SavedRecord is Json { demo_id: Int, record: Flat<Record>, is_pinned: Bool, origin: Text }
-data ShownRecord is Json { record: Flat<Record>, is_pinned: Bool, is_overdue: Bool }
-data ShownRecords is Json { items: List<ShownRecord> }
-
-// The query returns each row as JSON.
-fn saved<T: Json + Owned>(query: Sql) -> List<T> {
-  test_db.rows(query).map(row => json.decode<T>(row[0] else panic("a row isn't null")))
-}
-
-// Compares every field of every record in the database.
-fn expect_saved(expected: model.Model) {
-  expect saved<Record>("select to_json(each) from master_record each order by key")
-    == expected.master.records.values().sorted_by(each => copy each.key)
-
-  rows = expected.demos.sorted_by(demo => demo.id).flat_map(demo => {
-    demo.in_order().map(held => SavedRecord {
-      demo_id: demo.id,
-      record: Flat(as_of(demo.day, held.record)),
-      is_pinned: held.is_pinned,
-      origin: held.origin.name,
-    })
-  })
-
-  expect saved<SavedRecord>("""
-    select to_jsonb(held) || jsonb_build_object('origin', case
-      when held.revision is null then 'added'
-      when held.revision = original.revision then 'fresh_copy'
-      else 'old_copy' end)
-    from demo_record held left join master_record original using (key)
-    order by demo_id, key
-    """)
-    == rows
-}
-
-// Compares all that the demo's presenter is shown.
-fn expect_shown(presenter: TestClient, demo: model.Demo) {
-  reply = presenter.get("/demos/{demo.id}")
-  expect reply.text_at("name") == demo.name and reply.int_at("size_limit") == demo.limit
-  expect reply.int_at("size") == demo.records.size and reply.text_at("day") == "{demo.day}"
-  expect listed(reply, "stories", "name") == demo.stories.map(story => copy story.name).join(" ")
-  expect listed(reply, "stories", "status")
-    == demo.stories.map(story => copy story.status).join(" ")
-  expect listed(reply, "stories", "is_stale")
-    == demo.stories.map(story => "{story.is_listed}").join(" ")
-
-  expect json.decode<ShownRecords>(presenter.get("/demos/{demo.id}/records").body).items
-    == demo.in_order().map(held => ShownRecord {
-      record: Flat(as_of(from_today(0), held.record)),
-      is_pinned: held.is_pinned,
-      is_overdue: held.is_overdue(near_master_day(0)),
-    })
-}
-
-// Compares the whole stale list, so that it can't show anything more of a demo.
-fn expect_stale(curator: TestClient, expected: model.Model) {
-  var items = List<Text>()
-  for demo in expected.demos.sorted_by(demo => demo.id) {
-    if demo.changed_stories().is_empty() { continue }
-    is_bos = demo.id == expected.demos[2].id
-    items.push(
-      json.object()
-        .int("id", demo.id)
-        .text("name", demo.name)
-        .int("presenter_id", if is_bos { 4 } else { 3 })
-        .text("presenter", if is_bos { "bo" } else { "ann" })
-        .put("day", demo.day)
-        .put("changed_stories", demo.changed_stories())
-        .finish()
-    )
-  }
-
-  expect curator.get("/stale-demos").body == "\{\"items\":[{items.join(",")}]}"
-}
-
-// Saves the three stories, and makes a demo for each of the presenters.
-fn start_model(cy: TestClient, presenters: [TestClient], limits: [DemoLimit]) -> model.Model {
-  var expected = model.Model {}
-  _ = expected.master.save(samples.master_records())
-  save_story(cy, edit expected.master, "complaint", ["case-1", "order-2"])
-  save_story(cy, edit expected.master, "due-soon", ["invoice-2"])
-  save_story(cy, edit expected.master, "question", ["case-2", "invoice-1"])
-  for at, limit in limits {
-    expected.demos.push(make_demo(presenters[at], expected.master, at, limit))
-  }
-
-  expected
-}
-
-test "the whole service agrees with a model" (limits: [DemoLimit; 3], rounds: [Round; 12]) {
-  set_time_limit(2m)
-  with_server(() => {
-    (cy, ann, bo) = (set_up_master(), add_account("ann", :presenter), add_account("bo", :presenter))
-    presenters = [ann, ann, bo]
-    var expected = start_model(cy, presenters, limits)
-    for round in rounds {
-      presenter = presenters[round.demo]
-      for step in round.by_presenter { present(presenter, edit expected.demos[round.demo], step) }
-      before = expected.master
-      curate(cy, edit expected.master, round.by_curator)
-      expected.notice_changes(before)
-      move_clock(1h * Int(round.hours))
-      expect_saved(expected)
-      expect_stale(cy, expected)
-
-      for at in 0..3 {
-        if round.ending == :reset_all or (round.ending == :reset and at == round.demo) {
-          expect reset(presenters[at], "/demos/{expected.demos[at].id}").status() == 200
-          expected.demos[at].reset(expected.master, from_today(0))
-        }
-      }
-
-      if round.ending is :remake(first, limit) and not expected.master.stories.is_empty() {
-        expect presenter.delete("/demos/{expected.demos[round.demo].id}").status() == 204
-        expected.demos[round.demo] = make_demo(presenter, expected.master, first, limit)
-      }
-
-      expect_saved(expected)
-      expect_stale(cy, expected)
-      for at, demo in expected.demos { expect_shown(presenters[at], demo) }
-    }
-  })
-}
-
-type NewList = unsent | one(Pick) | two(Pick, Pick) | all(Pick)
-
-data ChangeRound {
-  by_presenter: [PresenterStep; 2],
-  by_curator: CuratorStep,
-  hours: u8,
-  stories: NewList,
-  size_limit: DemoLimit?,
-  is_renamed: Bool,
-  reset: Pick,  // One round in six ends with a reset.
-}
-
-fn ChangeRound.patch(self) -> model.Patch {
-  stories: List<Text>? = match @stories {
-    :unsent => none
-    :one(only) => [picked(all_stories, only)]
-    :two(first, second) => Set.of([picked(all_stories, first), picked(all_stories, second)]).keys()
-    :all(first) => all_stories[first % 3..] + all_stories[..first % 3]
-  }
-
-  model.Patch {
-    name: if @is_renamed { "In {@hours} hours" } else { none },
-    size_limit: @size_limit,
-    stories,
-  }
-}
-
-// Previews the change, and then makes it.
-fn change_demo(
-  presenter: TestClient,
-  edit demo: model.Demo,
-  master: model.Master,
-  patch: model.Patch,
-) {
-  (path, body, untouched) = ("/demos/{demo.id}", json.encode(patch), everything_in_demos())
-  previewed = preview(presenter, path, body)
-  expect everything_in_demos() == untouched
-
-  before = Set.of(demo.records.keys())
-  changed = presenter.patch(path, body)
-  expect changed.status() == demo.change(master, patch)
-  expect previewed.status() == changed.status() and previewed.body == changed.body
-  if changed.status() != 200 {
-    expect everything_in_demos() == untouched
-    return
-  }
-
-  after = Set.of(demo.records.keys())
-  expect changed.json_at("added") == json.encode(after.difference(before).keys().sorted())
-  expect changed.json_at("removed") == json.encode(before.difference(after).keys().sorted())
-  expect changed.body.starts_with(presenter.get(path).body.trim_suffix("}"))
-}
-
-// Only the first demo is changed, so that one change builds on another.
-test "changes and their previews agree with the model" (
-  limits: [DemoLimit; 3],
-  rounds: [ChangeRound; 16],
-) {
-  set_time_limit(2m)
-  with_server(() => {
-    (cy, ann, bo) = (set_up_master(), add_account("ann", :presenter), add_account("bo", :presenter))
-    var expected = start_model(cy, [ann, ann, bo], limits)
-    for round in rounds {
-      for step in round.by_presenter { present(ann, edit expected.demos[0], step) }
-      before = expected.master
-      curate(cy, edit expected.master, round.by_curator)
-      expected.notice_changes(before)
-      move_clock(1h * Int(round.hours))
-
-      change_demo(ann, edit expected.demos[0], expected.master, round.patch())
-      expect_saved(expected)
-      expect_stale(cy, expected)
-      expect_shown(ann, expected.demos[0])
-
-      if round.reset % 6 == 4 {
-        expect reset(ann, "/demos/{expected.demos[0].id}").status() == 200
-        expected.demos[0].reset(expected.master, from_today(0))
-        expect_shown(ann, expected.demos[0])
-      }
-    }
-  })
-}
-
-data RestoreRound {
-  before: ChangeRound,  // Its change is only made if `is_changed`.
-  is_changed: Bool,
-  moved: (Pick, Pick),  // A record that the presenter moves, and where to.
-  deleted: [Pick; 2],
-  // The limit is lowered to the demo's size, unless that leaves room for no story.
-  is_filled: Bool,
-  restored: [Pick; 4],
-}
-
-fn delete_unrequired(presenter: TestClient, edit demo: model.Demo, pick: Pick) {
-  keys = demo.records.keys().filter(key => demo.records.all((_, held) => held.record.parent != key))
-  if keys.is_empty() { return }
-  key = picked(keys, pick)
-  expect presenter.delete("/demos/{demo.id}/records/{key}").status() == demo.delete(key)
-}
-
-// It's usually one that has been edited, added or deleted, or whose original has changed.
-fn key_to_restore(demo: model.Demo, master: model.Master, pick: Pick) -> RecordKey {
-  differing = all_keys.filter(key => match demo.records.get(key) {
-    some(held) => held.origin != :fresh_copy or master.records.get(key) != held.record
-    none => demo.stories.any(story => story.copied.has(key))
-  })
-
-  picked(differing + [picked(all_keys, pick)], pick)
-}
-
-fn restore_record(
-  presenter: TestClient,
-  edit demo: model.Demo,
-  master: model.Master,
-  key: RecordKey,
-) {
-  path = "/demos/{demo.id}"
-  if demo.restore(master, key) is some(refused) {
-    expect refused_restore(presenter, path, key) == refused
-  } else {
-    reply = restore(presenter, path, key)
-    expect reply.status() == 200 and reply.body == presenter.get("{path}/records/{key}").body
-  }
-}
-
-test "restores agree with the model, and so do the changes and resets that follow them" (
-  limits: [DemoLimit; 3],
-  rounds: [RestoreRound; 12],
-) {
-  set_time_limit(2m)
-  with_server(() => {
-    (cy, ann, bo) = (set_up_master(), add_account("ann", :presenter), add_account("bo", :presenter))
-    var expected = start_model(cy, [ann, ann, bo], limits)
-    for round in rounds {
-      master_before = expected.master
-      curate(cy, edit expected.master, round.before.by_curator)
-      expected.notice_changes(master_before)
-      move_clock(1h * Int(round.before.hours))
-
-      edit demo = expected.demos[0]
-      if round.is_changed {
-        change_demo(ann, edit demo, expected.master, round.before.patch())
-      }
-
-      for step in round.before.by_presenter { present(ann, edit demo, step) }
-      present(ann, edit demo, :edit_record(round.moved.0, :move_to(round.moved.1)))
-      for pick in round.deleted { delete_unrequired(ann, edit demo, pick) }
-      if round.is_filled and demo.records.size >= 3 {
-        lowered = model.Patch { name: none, size_limit: demo.records.size, stories: none }
-        change_demo(ann, edit demo, expected.master, lowered)
-      }
-
-      for pick in round.restored {
-        key = key_to_restore(demo, expected.master, pick)
-        restore_record(ann, edit demo, expected.master, key)
-      }
-
-      expect_saved(expected)
-      expect_stale(cy, expected)
-      expect_shown(ann, expected.demos[0])
-
-      if round.before.reset % 3 == 2 {
-        expect reset(ann, "/demos/{expected.demos[0].id}").status() == 200
-        expected.demos[0].reset(expected.master, from_today(0))
-        expect_shown(ann, expected.demos[0])
-      }
-    }
-  })
-}
-
-// What a presenter has made of one of the master's keys.
-type Fate = copy_in_place | copy_elsewhere | deleted | own_in_place | own_elsewhere
-
-fn move_record(presenter: TestClient, edit demo: model.Demo, key: RecordKey, parent: RecordKey?) {
-  after = Record { ..demo.records[key].record, parent }
-  patch = patch_between(demo.records[key].record, after)
-  expect presenter.patch("/demos/{demo.id}/records/{key}", patch).status() == demo.replace(after)
-}
-
-// The copy starts under another parent than the master's, with nothing under it.
-fn meet_fate(presenter: TestClient, edit demo: model.Demo, key: RecordKey, fate: Fate) {
-  (path, own) = ("/demos/{demo.id}/records", Record { ..demo.records[key].record, title: "Mine" })
-  if fate is :deleted | :own_in_place | :own_elsewhere {
-    expect presenter.delete("{path}/{key}").status() == demo.delete(key)
-  }
-
-  if fate is :own_in_place | :own_elsewhere {
-    expect presenter.post(path, json.encode(as_of(from_today(0), own))).status() == demo.add(own)
-  }
-
-  if fate is :copy_in_place | :own_in_place {
-    move_record(presenter, edit demo, key, sample(key).parent)
-  }
-}
-
-test "restores agree with the model, whatever has become of each record in a chain" {
-  with_server(() => {
-    (cy, ann) = (set_up_master(), add_account("ann", :presenter))
-    var expected = start_model(cy, [ann], [10])
-    edit demo = expected.demos[0]
-    move_record(ann, edit demo, "case-1", "customer-bolt")
-    move_record(ann, edit demo, "invoice-1", "order-2")
-    move_record(ann, edit demo, "order-1", "customer-bolt")
-
-    keys: List<RecordKey> = ["order-1", "invoice-1", "case-1"]
-    for key in keys { meet_fate(ann, edit demo, key, each(Fate.all)) }
-
-    // Children come first, and again once their parents have had their turn.
-    for key in keys.reversed() + keys { restore_record(ann, edit demo, expected.master, key) }
-    expect_saved(expected)
-  })
-}
-
-// ## Demos from before records had revisions
-
-// The story needs a customer and its order.
-const old_master: Sql = """
-  insert into master (day) values ('2024-03-10');
-  insert into master_record (key, parent, title, notes, opened_on) values
-    ('customer-acme', null, 'Acme', '', '2021-05-17'),
-    ('order-1', 'customer-acme', 'Anvils', '', '2024-01-15');
-  insert into story (name, title, description) values ('sale', 'A sale', '');
-  insert into story_record values ('sale', 'order-1')
-  """
-
-// The admin made it a week ago, and edited and pinned its customer. Each statement here is a
-// transaction, so one of them writes both the demo and its story, as a reset does.
-const old_demo: Sql = """
-  with made as (
-    insert into demo (presenter_id, name, size_limit, day) values (1, 'Old', 20, '2027-02-22')
-    returning id)
-  insert into demo_story select id, 0, 'sale', 'included', 1 from made;
-  insert into demo_record (demo_id, key, parent, title, notes, opened_on, is_pinned) values
-    (1, 'customer-acme', null, 'Edited', '', '2024-04-30', true),
-    (1, 'order-1', 'customer-acme', 'Anvils', '', '2026-12-29', false)
-  """
-
-const customer_changed: Sql = """
-  update master_record set title = 'Acme Ltd' where key = 'customer-acme';
-  update story set revision = default
-  """
-
-const order_changed: Sql = """
-  update master_record set title = 'Rockets' where key = 'order-1';
-  update story set revision = default
-  """
-
-const demo_restored: Sql = "update demo set name = name"
-const master_restored: Sql = "update master_record set title = title"
-
-// The server runs the later migrations as it starts.
-fn after_upgrade(history: [Sql], scene: fn()) { with_database(10, history, scene) }
-
-test "a demo from before the upgrade follows today, and its copies can become old" {
-  history: List<Sql> =
-    each([old_master, old_demo], [old_master, old_demo, demo_restored, master_restored])
-
-  after_upgrade(history, () => {
-    expect dates(admin(), "/demos/1", "order-1") == "opened 2027-01-05"
-    expect stale_demos(admin()) == ""
-    expect reset(admin(), "/demos/1").status() == 200 and stale_demos(admin()) == ""
-    expect dates(admin(), "/demos/1", "customer-acme") == "opened 2024-05-07"
-
-    expect retitle(admin(), "customer-acme").status() == 200
-    expect reset(admin(), "/demos/1").status() == 200 and stale_demos(admin()) == `1["sale"]`
-  })
-}
-
-test "a copy that was old before the upgrade keeps its demo stale" {
-  history: List<Sql> = each(
-    [old_master, old_demo, customer_changed],
-    [old_master, old_demo, customer_changed, master_restored, demo_restored],
-  )
-
-  after_upgrade(history, () => {
-    expect stale_demos(admin()) == `1["sale"]`
-    expect reset(admin(), "/demos/1").status() == 200 and stale_demos(admin()) == `1["sale"]`
-    expect admin().delete("/demos/1/records/customer-acme/pin").status() == 204
-    expect reset(admin(), "/demos/1").status() == 200 and stale_demos(admin()) == ""
-  })
-}
-
-test "a copy isn't old because another record of its story changed before the upgrade" {
-  after_upgrade([old_master, old_demo, order_changed], () => {
-    expect stale_demos(admin()) == `1["sale"]`
-    expect reset(admin(), "/demos/1").status() == 200 and stale_demos(admin()) == ""
-  })
-}
-
-test "a demo from before the upgrade can't drop an included story until it's reset" {
-  more_stories: Sql = """
-    insert into master_record (key, parent, title, notes, opened_on) values
-      ('order-2', 'customer-acme', 'Rockets', '', '2024-03-01');
-    insert into story (name, title, description) values ('soon', 'Soon', '');
-    insert into story_record values ('soon', 'order-2')
-    """
-
-  after_upgrade([old_master, old_demo, more_stories], () => {
-    (ann, demo) = (admin(), "/demos/1")
-
-    // A story that was left out can go.
-    expect statuses_in(ann.patch(demo, listing(["sale", "soon"], 2))) == "included too_large"
-    expect ann.patch(demo, listing(["sale"], 3)).status() == 200
-    expect difference(ann.patch(demo, listing(["sale", "soon"]))) == "+[order-2] -[]"
-    expect stale_demos(admin()) == ""
-
-    for name in ["soon", "sale"] {
-      expect refusal(preview(ann, demo, listing([name]))) == "409 reset_first"
-      expect refusal(ann.patch(demo, listing([name]))) == "409 reset_first"
-    }
-
-    expect reset(ann, demo).status() == 200
-    expect difference(ann.patch(demo, listing(["soon"]))) == "+[] -[order-1]"
-  })
-}
-
-test "a demo from before changes were added can't bring a record back until it's reset" {
-  dispute: Sql = """
-    insert into master (day) values ('2024-03-10');
-    insert into master_record (key, parent, title, notes, cents, opened_on) values
-      ('customer-acme', null, 'Acme', '', null, '2021-05-17'),
-      ('order-1', 'customer-acme', 'Anvils', '', null, '2024-01-15'),
-      ('invoice-1', 'order-1', 'Invoice 1', '', 480000, '2024-01-30'),
-      ('case-1', 'invoice-1', 'Wrong tax rate', '', null, '2024-03-08'),
-      ('customer-bolt', null, 'Bolt', '', null, '2023-11-02');
-    insert into story (name, title, description) values ('dispute', 'A dispute', '');
-    insert into story_record values ('dispute', 'case-1');
-    insert into demo (presenter_id, name, size_limit, day) values (1, 'Old', 10, '2024-03-10');
-    insert into demo_story select 1, 0, name, 'included', revision from story;
-    insert into demo_record (demo_id, key, parent, title, notes, cents, opened_on, revision)
-    select 1, key, parent, title, notes, cents, opened_on, revision
-    from master_record where key <> 'customer-bolt'
-    """
-
-  with_database(15, history: [dispute], () => {
-    (ann, demo) = (admin(), "/demos/1")
-    expect ann.patch("{demo}/records/invoice-1", `{"cents":1}`).status() == 204
-    expect restore(ann, demo, "invoice-1").int_at("cents") == 480_000
-    expect ann.delete("{demo}/records/case-1").status() == 204
-
-    // It's the same for a record that a change has brought in, and for a key that nobody has.
-    expect put_story(admin(), "bolt", ["customer-bolt"]).status() == 204
-    expect difference(ann.patch(demo, listing(["dispute", "bolt"]))) == "+[customer-bolt] -[]"
-    expect ann.delete("{demo}/records/customer-bolt").status() == 204
-    for key in ["case-1", "customer-bolt", "order-99"] {
-      expect refused_restore(ann, demo, key) == "409 reset_first"
-    }
-
-    expect reset(ann, demo).status() == 200 and ann.delete("{demo}/records/case-1").status() == 204
-    expect restore(ann, demo, "case-1").status() == 200
-  })
-}
-
-// ## Going back a version
-
-// A version that has just the first `count` migrations. 871fd5f has 10, bc6bbc4 15 and 13488ef 17.
-type Version<count> {}
-Version<count> is Schema { steps = copy database.Migrations.steps[..count] }
-
-// Whether the version gets past its migrations, on the scene's database.
-fn starts<S: Schema>() -> Bool {
-  var opened = test_db.of_scene()
-  opened.migrate<S>() catch e {
-    expect "{e}".contains("(block_rollback)")
-    return false
-  }
-
-  true
-}
-
-fn migrations_run() -> List<List<Text?>> {
-  test_db.rows("select to_json(each)::text from st_step each order by 1")
-}
-
-test "a version from before changes were added refuses to start, and changes nothing" {
-  // This version made the database, or else 13488ef did, and marked none of its migrations.
-  history: List<Sql> = each([], ["update st_step set blocks_rollback = false"])
-
-  with_database(17, history, () => {
-    (_, ann, demo) = set_up_all_three()
-    kill()
-    before = everything_in_demos() + migrations_run()
-    expect not starts<Version<10>>() and not starts<Version<15>>()
-    expect everything_in_demos() + migrations_run() == before
-
-    start([])
-    expect ann.delete("{demo}/records/case-1").status() == 204
-    expect restore(ann, demo, "case-1").status() == 200
-    expect difference(ann.patch(demo, listing(["soon", "bolt"])))
-      == "+[] -[case-1,invoice-1,order-1]"
-  })
-}
-
-// An older version may only start if it does no harm without the migrations that it lacks. So a new
-// migration has to be counted in one of these, and in the first it has to block a rollback.
-const oldest_safe = 17
-const harmless_since = 3
-expect database.Migrations.steps.size == oldest_safe + harmless_since
-
-test "whichever version made the database, only one that can't damage its demos starts on it" {
-  made_by = each(0..=database.Migrations.steps.size)
-  with_database(made_by, () => {
-    kill()
-
-    // A safe version doesn't open the way for an older one.
-    expect starts<Version<oldest_safe>>()
-    expect not starts<Version<oldest_safe - 1>>()
-  })
-}
-
-test "nor does an older version start after an upgrade that stopped partway" {
-  done = each(11..database.Migrations.steps.size)
-  with_database(done, autostart: false, () => {
-    expect not starts<Version<10>>()
-    expect starts<Version<15>>() == (done <= 15)
   })
 }

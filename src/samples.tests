@@ -35,6 +35,9 @@ pub fn sample(key: Str) -> Record {
 pub const chain: List<RecordKey> = ["customer-acme", "order-1", "invoice-1", "case-1"]
 pub type Link = Int where 0 <= it < 4
 
+// A few days before or after another date.
+pub type Offset = Int where -3 <= it <= 3
+
 pub fn master() -> Dataset {
   Dataset.of(date(master_day), master_records()) else panic("complete")
 }
