@@ -5,15 +5,12 @@ import server/test_db
 import ./record { Record, Title }
 import ./samples { Link, Offset, chain, sample }
 import ./scenes/calls {
-  add_account, add_own, admin, call_it_prospect, create_demo, dates, delete_all, demo_of, in_master,
-  keys_in, listing, move_under, pin, preview, put_story, refused_restore, reset, restore, retitle,
-  save, stale_demos, title_in,
+  add_account, admin, create_demo, dates, demo_of, in_master, keys_in, pin, put_story, reset,
+  retitle, save, stale_demos, title_in,
 }
 import ./scenes/clock { from_today, let_days_pass }
-import ./scenes/replies { dates_in, difference, listed, refusal, statuses_in }
-import ./scenes/setup {
-  set_up_all_three, set_up_change, set_up_dispute, set_up_master, set_up_restore, set_up_stories,
-}
+import ./scenes/replies { dates_in, listed, refusal }
+import ./scenes/setup { set_up_dispute, set_up_master, set_up_stories }
 import ./scenes/stored { is_accepted }
 
 with main
@@ -759,450 +756,6 @@ test "a presenter's own record is no copy, even in the place of an old one" {
       expect retitle(cy, "case-1", title).int_at("changed") == 1
       expect reset(ann, demo).status() == 200 and stale_demos(cy) == ""
     }
-  })
-}
-
-// ## Changing a demo
-
-test "a story that's added a week later is as of today, and the demo keeps its edits and its day" {
-  with_server(() => {
-    (_, ann, demo) = set_up_change()
-    let_days_pass(7)
-    call_it_prospect(ann, demo)
-    expect ann.delete("{demo}/records/case-1").status() == 204
-
-    previewed = preview(ann, demo, listing(["dispute", "soon"]))
-    expect previewed.status() == 200
-    expect ann.get(demo).int_at("size") == 3 and ann.get(demo).int_at("stories.size") == 1
-
-    changed = ann.patch(demo, listing(["dispute", "soon"]))
-    expect changed.status() == 200
-      and changed.body == previewed.body
-      and changed.int_at("size") == 5
-    expect difference(changed) == "+[invoice-2,order-2] -[]"
-    expect changed.body.starts_with(ann.get(demo).body.trim_suffix("}"))
-    expect dates(ann, demo, "invoice-2") == "opened 2027-03-03, due 2027-03-10"
-    expect title_in(ann, demo, "customer-acme") == "Prospect"
-    expect ann.get("{demo}/records/case-1").status() == 404
-    expect ann.get(demo).text_at("day") == "2027-03-01"
-
-    // The deleted case only returns if its story is dropped, and then comes in again.
-    expect difference(ann.patch(demo, listing(["late"]))) == "+[] -[invoice-2,order-2]"
-    expect difference(ann.patch(demo, listing(["late", "dispute"]))) == "+[case-1] -[]"
-  })
-}
-
-test "a change never pushes out a listed story, and is refused whole if too much stays" {
-  with_server(() => {
-    (_, ann, demo) = set_up_change()
-    changed = ann.patch(demo, listing(["bolt", "dispute", "soon"]))
-    expect statuses_in(changed) == "too_large included included" and changed.int_at("size") == 6
-    expect difference(ann.patch(demo, `{"size_limit":9}`))
-      == "+[customer-bolt,invoice-3,order-3] -[]"
-
-    before = ann.get(demo).body
-    expect refusal(ann.patch(demo, `{"name":"New","size_limit":8}`)) == "409 over_limit"
-    expect ann.get(demo).body == before
-    expect difference(ann.patch(demo, listing(["dispute", "soon"], 6)))
-      == "+[] -[customer-bolt,invoice-3,order-3]"
-
-    // A reset goes by the new list and limit alone.
-    expect statuses_in(ann.patch(demo, listing(["bolt", "dispute", "soon"], 7)))
-      == "too_large included included"
-    expect statuses_in(reset(ann, demo)) == "included included too_large"
-  })
-}
-
-test "a dropped story takes its records, but not those that are shared, pinned or required" {
-  with_server(() => {
-    (_, ann, demo) = set_up_change()
-    call_it_prospect(ann, demo)
-    expect difference(ann.patch(demo, listing(["soon"])))
-      == "+[invoice-2,order-2] -[case-1,invoice-1,order-1]"
-    expect title_in(ann, demo, "customer-acme") == "Prospect"
-
-    (with_pin, with_own) = (demo_of(ann, ["dispute"], 6), demo_of(ann, ["dispute"], 6))
-    expect pin(ann, with_pin, "invoice-1").status() == 204
-    own = Record { ..sample("case-1"), key: "case-9" }
-    expect ann.post("{with_own}/records", json.encode(own)).status() == 201
-    for other in [with_pin, with_own] {
-      expect difference(ann.patch(other, listing(["soon"]))) == "+[invoice-2,order-2] -[case-1]"
-    }
-  })
-}
-
-test "a story that comes in keeps a held record where it was moved to" {
-  with_server(() => {
-    (_, ann, demo) = set_up_change()
-    expect ann.patch(demo, listing(["dispute", "bolt"], 7)).int_at("size") == 7
-    expect ann.patch("{demo}/records/order-1", `{"parent":"customer-bolt"}`).status() == 204
-
-    previewed = preview(ann, demo, listing(["late"], 3))
-    expect statuses_in(previewed) == "too_large" and previewed.int_at("removed.size") == 7
-
-    changed = ann.patch(demo, listing(["late"], 4))
-    expect statuses_in(changed) == "included"
-    expect difference(changed) == "+[] -[case-1,invoice-3,order-3]"
-    expect ann.get("{demo}/records/order-1").text_at("parent") == "customer-bolt"
-  })
-}
-
-test "a story that comes in beside an old copy is stale at once, and a dropped one isn't" {
-  with_server(() => {
-    (cy, ann, demo) = set_up_change()
-    expect retitle(cy, "customer-acme").status() == 200
-    expect listed(ann.patch(demo, listing(["dispute", "soon"])), "stories", "is_stale")
-      == "true true"
-    expect title_in(ann, demo, "customer-acme") == "About customer-acme"
-    expect stale_demos(cy) == `1["dispute","soon"]`
-
-    changed = ann.patch(demo, listing(["bolt"]))
-    expect changed.int_at("removed.size") == 6 and changed.int_at("added.size") == 3
-    expect stale_demos(cy) == ""
-  })
-}
-
-test "a deleted story may stay on the list, and is dropped as it was copied" {
-  with_server(() => {
-    (cy, ann, demo) = set_up_change()
-    expect cy.delete("/stories/dispute").status() == 204
-    changed = ann.patch(demo, listing(["dispute", "soon"]))
-    expect statuses_in(changed) == "included included"
-    expect listed(changed, "stories", "is_stale") == "true false"
-
-    expect difference(ann.patch(demo, listing(["soon"]))) == "+[] -[case-1,invoice-1,order-1]"
-    refused = ann.patch(demo, listing(["soon", "dispute"]))
-    expect refusal(refused) == "422 no_such_story" and refused.text_at("field") == "stories[1]"
-  })
-}
-
-test "a story is left out while the presenter's own record has taken one of its keys" {
-  with_server(() => {
-    (_, ann, demo) = set_up_change()
-    own = Record { ..sample("order-2"), key: "order-3" }
-    expect ann.post("{demo}/records", json.encode(own)).status() == 201
-    changed = ann.patch(demo, listing(["dispute", "bolt"], 9))
-    expect statuses_in(changed) == "included key_taken" and changed.int_at("size") == 5
-    expect difference(changed) == "+[] -[]"
-
-    expect pin(ann, demo, "order-3").status() == 204
-    expect statuses_in(reset(ann, demo)) == "included key_taken"
-    expect ann.delete("{demo}/records/order-3/pin").status() == 204
-    after = reset(ann, demo)
-    expect statuses_in(after) == "included included" and after.int_at("size") == 7
-    expect ann.get("{demo}/records/order-3").text_at("parent") == "customer-bolt"
-  })
-}
-
-test "a name alone changes nothing else, and a change is checked as a new demo is" {
-  with_server(() => {
-    (cy, ann, demo) = set_up_change()
-    expect statuses_in(ann.patch(demo, listing(["dispute", "bolt"]))) == "included too_large"
-    expect ann.delete("{demo}/records/case-1").status() == 204  // Now Bolt would fit.
-    renamed = ann.patch(demo, `{"name":"Tuesday"}`)
-    expect renamed.text_at("name") == "Tuesday" and statuses_in(renamed) == "included too_large"
-    expect difference(renamed) == "+[] -[]" and ann.patch(demo, `{}`).body == renamed.body
-
-    too_many = List.filled_by(21, at => "story-{at}")
-    for body in [
-      `{"name":""}`,
-      `{"name":null}`,
-      `{"size_limit":0}`,
-      `{"size_limit":5001}`,
-      `{"stories":null}`,
-    ] {
-      expect ann.patch(demo, body).status() == 400
-    }
-
-    expect ann.patch(demo, listing([])).status() == 400
-    expect ann.patch(demo, listing(too_many.map(name => name[..]))).status() == 400
-    expect refusal(ann.patch(demo, listing(["dispute", "dispute"]))) == "422 repeated"
-    expect cy.delete("/stories/bolt").status() == 204
-    expect statuses_in(ann.patch(demo, `{"size_limit":6}`)) == "included deleted"
-  })
-}
-
-test "a preview neither uses up an idempotency key nor repeats an old reply, but a change does" {
-  with_server(() => {
-    (_, ann, demo) = set_up_change()
-    (keyed, body) = (ann.with_header("idempotency-key", "k"), listing(["soon"]))
-    expect preview(keyed, demo, body).int_at("removed.size") == 3
-    expect pin(ann, demo, "invoice-1").status() == 204
-    previewed = preview(keyed, demo, body)
-    expect previewed.int_at("removed.size") == 1
-
-    for _ in 0..2 { expect keyed.patch(demo, body).body == previewed.body }
-    expect difference(preview(keyed, demo, body)) == "+[] -[]"
-    expect ann.delete(demo).status() == 204 and keyed.patch(demo, body).status() == 409
-  })
-}
-
-// ## Restoring a record
-
-test "a record that's restored a week later is as in a new demo, and other edits stay" {
-  with_server(() => {
-    (_, ann, demo) = set_up_restore()
-    let_days_pass(7)
-    call_it_prospect(ann, demo)
-    invoice = "{demo}/records/invoice-1"
-    expect ann.patch(invoice, `{"cents":1,"closed_on":"2027-03-08"}`).status() == 204
-
-    restored = restore(ann, demo, "invoice-1")
-    expect restored.status() == 200 and restored.int_at("cents") == 480_000
-    expect dates_in(restored) == "opened 2027-01-27, due 2027-02-26, overdue"
-    expect restored.body == ann.get(invoice).body
-    expect restored.body == ann.get("{demo_of(ann, ["dispute"])}/records/invoice-1").body
-    expect title_in(ann, demo, "customer-acme") == "Prospect"
-    expect ann.get(demo).text_at("day") == "2027-03-01"
-    expect restore(ann, demo, "invoice-1").body == restored.body
-  })
-}
-
-test "a restored record goes back under its parent, and keeps its pin and its children" {
-  with_server(() => {
-    (_, ann, demo) = set_up_restore()
-    expect ann.patch("{demo}/records/invoice-1", `{"parent":"order-2"}`).status() == 204
-    expect pin(ann, demo, "invoice-1").status() == 204
-
-    restored = restore(ann, demo, "invoice-1")
-    expect restored.text_at("parent") == "order-1" and restored.json_at("is_pinned") == "true"
-    expect restored.body == ann.get("{demo}/records/invoice-1").body
-    expect ann.get("{demo}/records/case-1").text_at("parent") == "invoice-1"
-  })
-}
-
-test "a deleted record comes back only while an included story needed it" {
-  with_server(() => {
-    (cy, ann, demo) = set_up_restore()
-    expect ann.delete("{demo}/records/case-1").status() == 204
-    restored = restore(ann, demo, "case-1")
-    expect restored.text_at("parent") == "invoice-1" and restored.json_at("is_pinned") == "false"
-    expect restored.body == ann.get("{demo}/records/case-1").body
-    expect ann.get(demo).int_at("size") == 6
-
-    expect difference(ann.patch(demo, listing(["soon"]))) == "+[] -[case-1,invoice-1,order-1]"
-    for key in ["order-1", "customer-bolt", "order-99", "nonsense"] {
-      expect refused_restore(ann, demo, key) == "404"
-    }
-
-    // Neither a story that's left out counts, nor what an included one has come to need.
-    expect statuses_in(ann.patch(demo, listing(["soon", "dispute"], 4))) == "included too_large"
-    expect put_story(cy, "soon", ["order-1"]).status() == 204
-    expect refused_restore(ann, demo, "order-1") == "404"
-    expect ann.delete("{demo}/records/invoice-2").status() == 204
-    expect restore(ann, demo, "invoice-2").status() == 200
-  })
-}
-
-test "a restored copy is no longer old, but its stories stay stale until a reset" {
-  with_server(() => {
-    (cy, ann, demo) = set_up_restore()
-    expect pin(ann, demo, "customer-acme").status() == 204
-    expect retitle(cy, "customer-acme", "Acme Ltd").status() == 200
-    expect listed(reset(ann, demo), "stories", "is_stale") == "true true"
-    expect title_in(ann, demo, "customer-acme") == "About customer-acme"
-
-    expect restore(ann, demo, "customer-acme").text_at("title") == "Acme Ltd"
-    expect listed(ann.get(demo), "stories", "is_stale") == "true true"
-    expect stale_demos(cy) == `1["dispute","soon"]`
-    expect listed(reset(ann, demo), "stories", "is_stale") == "false false"
-    expect keys_in(ann, demo, "?is_pinned=true") == "customer-acme"
-
-    expect retitle(cy, "customer-acme", "Acme Inc").status() == 200
-    expect listed(reset(ann, demo), "stories", "is_stale") == "true true"
-  })
-}
-
-test "a presenter's own record has no original, even once the master has its key" {
-  with_server(() => {
-    (cy, ann, demo) = set_up_restore()
-    order = Record { ..sample("order-2"), key: "order-9" }
-    expect ann.post("{demo}/records", json.encode(Record { ..order, title: "Mine" })).status()
-      == 201
-    expect refused_restore(ann, demo, "order-9") == "409 no_original"
-    expect save(cy, [order]).int_at("added") == 1
-    expect refused_restore(ann, demo, "order-9") == "409 no_original"
-    expect title_in(ann, demo, "order-9") == "Mine"
-  })
-}
-
-test "a record that the master no longer has can't be restored, but the rest of its story can" {
-  with_server(() => {
-    (cy, ann, demo) = set_up_restore()
-    for path in ["/stories/dispute", "/master/records/case-1"] {
-      expect cy.delete(path).status() == 204
-    }
-
-    expect refused_restore(ann, demo, "case-1") == "409 no_original"
-    expect ann.delete("{demo}/records/case-1").status() == 204
-    expect refused_restore(ann, demo, "case-1") == "409 no_original"
-    expect restore(ann, demo, "invoice-1").status() == 200
-  })
-}
-
-test "a record isn't restored under a parent that the demo doesn't hold" {
-  with_server(() => {
-    (cy, ann, demo) = set_up_restore()
-    expect ann.patch("{demo}/records/invoice-1", `{"parent":"order-2"}`).status() == 204
-    expect ann.delete("{demo}/records/order-1").status() == 204
-    expect refused_restore(ann, demo, "invoice-1") == "409 parent_missing order-1"
-
-    // Only the master and another demo have Bolt, until a change brings it in.
-    _ = demo_of(ann, ["bolt"])
-    expect save(cy, [Record { ..sample("order-2"), parent: "customer-bolt" }]).status() == 200
-    expect refused_restore(ann, demo, "order-2") == "409 parent_missing customer-bolt"
-    expect ann.patch(demo, listing(["dispute", "soon", "bolt"])).status() == 200
-    expect restore(ann, demo, "order-2").text_at("parent") == "customer-bolt"
-  })
-}
-
-test "deleted records come back one at a time, parent first" {
-  with_server(() => {
-    (_, ann, demo) = set_up_restore()
-    for key in ["case-1", "invoice-1"] { expect ann.delete("{demo}/records/{key}").status() == 204 }
-    expect refused_restore(ann, demo, "case-1") == "409 parent_missing invoice-1"
-    expect restore(ann, demo, "invoice-1").status() == 200
-    expect ann.get("{demo}/records/case-1").status() == 404
-    expect restore(ann, demo, "case-1").status() == 200
-  })
-}
-
-test "a parent that a dropped story took away is named, and comes back with that story" {
-  with_server(() => {
-    (_, ann, demo) = set_up_all_three()
-    move_under(ann, demo, "invoice-1", "order-2")
-    expect pin(ann, demo, "invoice-1").status() == 204
-    expect difference(ann.patch(demo, listing(["soon", "bolt"]))) == "+[] -[case-1,order-1]"
-    expect refused_restore(ann, demo, "invoice-1") == "409 parent_missing order-1"
-    expect reset(ann, demo).status() == 200
-    expect refused_restore(ann, demo, "invoice-1") == "409 parent_missing order-1"
-
-    expect ann.patch(demo, listing(["soon", "bolt", "dispute"])).status() == 200
-    restored = restore(ann, demo, "invoice-1")
-    expect restored.text_at("parent") == "order-1" and restored.json_at("is_pinned") == "true"
-  })
-}
-
-test "a parent that the demo never had only comes in with a story that needs it" {
-  with_server(() => {
-    (cy, ann, demo) = set_up_restore()
-    expect pin(ann, demo, "invoice-1").status() == 204
-    expect save(cy, [
-      Record { ..sample("order-2"), key: "order-9" },
-      Record { ..sample("invoice-1"), parent: "order-9" },
-    ]).status() == 200
-    is_needed = each(true, false)
-    if not is_needed { expect put_story(cy, "dispute", ["order-1"]).status() == 204 }
-
-    // A change doesn't refresh a story that's included.
-    expect difference(ann.patch(demo, listing(["dispute", "soon"]))) == "+[] -[]"
-    expect refused_restore(ann, demo, "invoice-1") == "409 parent_missing order-9"
-    expect refused_restore(ann, demo, "order-9") == "404"
-
-    expect reset(ann, demo).status() == 200
-    if is_needed {
-      expect restore(ann, demo, "invoice-1").text_at("parent") == "order-9"
-    } else {
-      expect refused_restore(ann, demo, "invoice-1") == "409 parent_missing order-9"
-    }
-  })
-}
-
-test "a record isn't restored under the presenter's own order for another customer" {
-  with_server(() => {
-    (_, ann, demo) = set_up_all_three()
-    delete_all(ann, demo, ["case-1", "invoice-1", "order-1"])
-    add_own(ann, demo, "order-1", "customer-bolt")
-    expect refused_restore(ann, demo, "invoice-1") == "409 key_taken"
-    expect refused_restore(ann, demo, "case-1") == "409 key_taken"  // Its parent is missing too.
-    expect refused_restore(ann, demo, "order-1") == "409 no_original"
-    expect ann.get(demo).int_at("size") == 5
-
-    expect ann.patch(demo, `{"size_limit":5}`).status() == 200
-    expect refused_restore(ann, demo, "invoice-1") == "409 key_taken"
-  })
-}
-
-test "the presenter's own records stand in for the master's once each has the master's parent" {
-  with_server(() => {
-    (_, ann, demo) = set_up_all_three()
-    delete_all(ann, demo, ["case-1", "invoice-1", "order-1"])
-    add_own(ann, demo, "order-1", "customer-bolt")
-    add_own(ann, demo, "invoice-1", "order-1")
-    expect refused_restore(ann, demo, "case-1") == "409 key_taken"
-
-    move_under(ann, demo, "order-1", "customer-acme")
-    expect restore(ann, demo, "case-1").text_at("parent") == "invoice-1"
-    expect title_in(ann, demo, "invoice-1") == "Mine" and ann.get(demo).int_at("size") == 7
-  })
-}
-
-test "a held record isn't restored once a curator moves it under a key that's taken" {
-  with_server(() => {
-    (cy, ann, demo) = set_up_all_three()
-    add_own(ann, demo, "order-9", "customer-bolt")
-    expect ann.patch("{demo}/records/invoice-2", `{"cents":1}`).status() == 204
-    expect save(cy, [
-      Record { ..sample("order-2"), key: "order-9" },
-      Record { ..sample("invoice-2"), parent: "order-9" },
-    ]).status() == 200
-
-    expect refused_restore(ann, demo, "invoice-2") == "409 key_taken"
-    invoice = ann.get("{demo}/records/invoice-2")
-    expect invoice.int_at("cents") == 1 and invoice.text_at("parent") == "order-2"
-    expect restore(ann, demo, "invoice-1").status() == 200
-  })
-}
-
-test "a copy that was moved to another customer still takes a restored record under it" {
-  with_server(() => {
-    (_, ann, demo) = set_up_all_three()
-    move_under(ann, demo, "order-1", "customer-bolt")
-    expect ann.patch("{demo}/records/invoice-1", `{"title":"Edited"}`).status() == 204
-
-    restored = restore(ann, demo, "invoice-1")
-    expect restored.text_at("title") == "About invoice-1"
-    expect restored.text_at("parent") == "order-1"
-    expect ann.get("{demo}/records/order-1").text_at("parent") == "customer-bolt"
-  })
-}
-
-test "a full demo can restore a record that it holds, but not one that was deleted" {
-  with_server(() => {
-    (_, ann, demo) = set_up_restore()
-    expect ann.delete("{demo}/records/case-1").status() == 204
-    expect ann.patch(demo, `{"size_limit":5}`).status() == 200
-    expect refused_restore(ann, demo, "case-1") == "409 demo_full"
-    expect restore(ann, demo, "invoice-1").status() == 200
-
-    expect ann.delete("{demo}/records/invoice-2").status() == 204
-    expect restore(ann, demo, "case-1").status() == 200
-  })
-}
-
-test "only its presenter restores a demo's record" {
-  with_server(() => {
-    (cy, ann, demo) = set_up_restore()
-    expect ann.patch("{demo}/records/invoice-1", `{"cents":1}`).status() == 204
-    for other in [add_account("bo", :presenter), cy, admin()] {
-      _ = demo_of(other, ["dispute"])
-      expect refused_restore(other, demo, "invoice-1") == "404"
-    }
-
-    expect ann.get("{demo}/records/invoice-1").int_at("cents") == 1
-  })
-}
-
-test "a repeated restore undoes no later edit, and shows nothing once its demo is deleted" {
-  with_server(() => {
-    (_, ann, demo) = set_up_restore()
-    keyed = ann.with_header("idempotency-key", "k")
-    first = restore(keyed, demo, "customer-acme")
-    call_it_prospect(ann, demo)
-    expect first.status() == 200 and restore(keyed, demo, "customer-acme").body == first.body
-    expect title_in(ann, demo, "customer-acme") == "Prospect"
-    expect ann.delete(demo).status() == 204
-      and restore(keyed, demo, "customer-acme").status() == 409
   })
 }
 

@@ -3,7 +3,7 @@
 import format { Flat }
 import json { Json }
 import sql { Sql }
-import server/scenarios { TestClient, move_clock }
+import server/scenarios { TestClient, day, move_clock }
 import server/test_db
 import ../main { with_server }
 import ../model

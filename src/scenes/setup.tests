@@ -1,6 +1,6 @@
 // What the scenes start from.
 import json
-import server/scenarios { TestClient }
+import server/scenarios { TestClient, day }
 import ../record { Record }
 import ../samples { sample }
 import ./calls { add_account, demo_of, listing, put_story, save }

@@ -7,8 +7,8 @@ import server/test_db
 import ../database
 import ../main { with_database }
 import ./calls {
-  admin, dates, listing, preview, put_story, refused_restore, reset, restore, retitle, stale_demos,
-  with_token,
+  admin, dates, listing, pin, preview, put_story, refused_restore, reset, restore, retitle,
+  stale_demos, with_token,
 }
 import ./replies { difference, refusal, statuses_in }
 import ./setup { set_up_all_three }

@@ -1,0 +1,187 @@
+// A presenter changes a demo's name, limit or stories, or previews that.
+import json
+import server/scenarios { day }
+import ../main { with_server }
+import ../record { Record }
+import ../samples { sample }
+import ./calls {
+  call_it_prospect, dates, demo_of, listing, pin, preview, reset, retitle, stale_demos, title_in,
+}
+import ./clock { let_days_pass }
+import ./replies { difference, listed, refusal, statuses_in }
+import ./setup { set_up_change }
+
+with main
+
+test "a story that's added a week later is as of today, and the demo keeps its edits and its day" {
+  with_server(() => {
+    (_, ann, demo) = set_up_change()
+    let_days_pass(7)
+    call_it_prospect(ann, demo)
+    expect ann.delete("{demo}/records/case-1").status() == 204
+
+    previewed = preview(ann, demo, listing(["dispute", "soon"]))
+    expect previewed.status() == 200
+    expect ann.get(demo).int_at("size") == 3 and ann.get(demo).int_at("stories.size") == 1
+
+    changed = ann.patch(demo, listing(["dispute", "soon"]))
+    expect changed.status() == 200
+      and changed.body == previewed.body
+      and changed.int_at("size") == 5
+    expect difference(changed) == "+[invoice-2,order-2] -[]"
+    expect changed.body.starts_with(ann.get(demo).body.trim_suffix("}"))
+    expect dates(ann, demo, "invoice-2") == "opened 2027-03-03, due 2027-03-10"
+    expect title_in(ann, demo, "customer-acme") == "Prospect"
+    expect ann.get("{demo}/records/case-1").status() == 404
+    expect ann.get(demo).text_at("day") == "2027-03-01"
+
+    // The deleted case only returns if its story is dropped, and then comes in again.
+    expect difference(ann.patch(demo, listing(["late"]))) == "+[] -[invoice-2,order-2]"
+    expect difference(ann.patch(demo, listing(["late", "dispute"]))) == "+[case-1] -[]"
+  })
+}
+
+test "a change never pushes out a listed story, and is refused whole if too much stays" {
+  with_server(() => {
+    (_, ann, demo) = set_up_change()
+    changed = ann.patch(demo, listing(["bolt", "dispute", "soon"]))
+    expect statuses_in(changed) == "too_large included included" and changed.int_at("size") == 6
+    expect difference(ann.patch(demo, `{"size_limit":9}`))
+      == "+[customer-bolt,invoice-3,order-3] -[]"
+
+    before = ann.get(demo).body
+    expect refusal(ann.patch(demo, `{"name":"New","size_limit":8}`)) == "409 over_limit"
+    expect ann.get(demo).body == before
+    expect difference(ann.patch(demo, listing(["dispute", "soon"], 6)))
+      == "+[] -[customer-bolt,invoice-3,order-3]"
+
+    // A reset goes by the new list and limit alone.
+    expect statuses_in(ann.patch(demo, listing(["bolt", "dispute", "soon"], 7)))
+      == "too_large included included"
+    expect statuses_in(reset(ann, demo)) == "included included too_large"
+  })
+}
+
+test "a dropped story takes its records, but not those that are shared, pinned or required" {
+  with_server(() => {
+    (_, ann, demo) = set_up_change()
+    call_it_prospect(ann, demo)
+    expect difference(ann.patch(demo, listing(["soon"])))
+      == "+[invoice-2,order-2] -[case-1,invoice-1,order-1]"
+    expect title_in(ann, demo, "customer-acme") == "Prospect"
+
+    (with_pin, with_own) = (demo_of(ann, ["dispute"], 6), demo_of(ann, ["dispute"], 6))
+    expect pin(ann, with_pin, "invoice-1").status() == 204
+    own = Record { ..sample("case-1"), key: "case-9" }
+    expect ann.post("{with_own}/records", json.encode(own)).status() == 201
+    for other in [with_pin, with_own] {
+      expect difference(ann.patch(other, listing(["soon"]))) == "+[invoice-2,order-2] -[case-1]"
+    }
+  })
+}
+
+test "a story that comes in keeps a held record where it was moved to" {
+  with_server(() => {
+    (_, ann, demo) = set_up_change()
+    expect ann.patch(demo, listing(["dispute", "bolt"], 7)).int_at("size") == 7
+    expect ann.patch("{demo}/records/order-1", `{"parent":"customer-bolt"}`).status() == 204
+
+    previewed = preview(ann, demo, listing(["late"], 3))
+    expect statuses_in(previewed) == "too_large" and previewed.int_at("removed.size") == 7
+
+    changed = ann.patch(demo, listing(["late"], 4))
+    expect statuses_in(changed) == "included"
+    expect difference(changed) == "+[] -[case-1,invoice-3,order-3]"
+    expect ann.get("{demo}/records/order-1").text_at("parent") == "customer-bolt"
+  })
+}
+
+test "a story that comes in beside an old copy is stale at once, and a dropped one isn't" {
+  with_server(() => {
+    (cy, ann, demo) = set_up_change()
+    expect retitle(cy, "customer-acme").status() == 200
+    expect listed(ann.patch(demo, listing(["dispute", "soon"])), "stories", "is_stale")
+      == "true true"
+    expect title_in(ann, demo, "customer-acme") == "About customer-acme"
+    expect stale_demos(cy) == `1["dispute","soon"]`
+
+    changed = ann.patch(demo, listing(["bolt"]))
+    expect changed.int_at("removed.size") == 6 and changed.int_at("added.size") == 3
+    expect stale_demos(cy) == ""
+  })
+}
+
+test "a deleted story may stay on the list, and is dropped as it was copied" {
+  with_server(() => {
+    (cy, ann, demo) = set_up_change()
+    expect cy.delete("/stories/dispute").status() == 204
+    changed = ann.patch(demo, listing(["dispute", "soon"]))
+    expect statuses_in(changed) == "included included"
+    expect listed(changed, "stories", "is_stale") == "true false"
+
+    expect difference(ann.patch(demo, listing(["soon"]))) == "+[] -[case-1,invoice-1,order-1]"
+    refused = ann.patch(demo, listing(["soon", "dispute"]))
+    expect refusal(refused) == "422 no_such_story" and refused.text_at("field") == "stories[1]"
+  })
+}
+
+test "a story is left out while the presenter's own record has taken one of its keys" {
+  with_server(() => {
+    (_, ann, demo) = set_up_change()
+    own = Record { ..sample("order-2"), key: "order-3" }
+    expect ann.post("{demo}/records", json.encode(own)).status() == 201
+    changed = ann.patch(demo, listing(["dispute", "bolt"], 9))
+    expect statuses_in(changed) == "included key_taken" and changed.int_at("size") == 5
+    expect difference(changed) == "+[] -[]"
+
+    expect pin(ann, demo, "order-3").status() == 204
+    expect statuses_in(reset(ann, demo)) == "included key_taken"
+    expect ann.delete("{demo}/records/order-3/pin").status() == 204
+    after = reset(ann, demo)
+    expect statuses_in(after) == "included included" and after.int_at("size") == 7
+    expect ann.get("{demo}/records/order-3").text_at("parent") == "customer-bolt"
+  })
+}
+
+test "a name alone changes nothing else, and a change is checked as a new demo is" {
+  with_server(() => {
+    (cy, ann, demo) = set_up_change()
+    expect statuses_in(ann.patch(demo, listing(["dispute", "bolt"]))) == "included too_large"
+    expect ann.delete("{demo}/records/case-1").status() == 204  // Now Bolt would fit.
+    renamed = ann.patch(demo, `{"name":"Tuesday"}`)
+    expect renamed.text_at("name") == "Tuesday" and statuses_in(renamed) == "included too_large"
+    expect difference(renamed) == "+[] -[]" and ann.patch(demo, `{}`).body == renamed.body
+
+    too_many = List.filled_by(21, at => "story-{at}")
+    for body in [
+      `{"name":""}`,
+      `{"name":null}`,
+      `{"size_limit":0}`,
+      `{"size_limit":5001}`,
+      `{"stories":null}`,
+    ] {
+      expect ann.patch(demo, body).status() == 400
+    }
+
+    expect ann.patch(demo, listing([])).status() == 400
+    expect ann.patch(demo, listing(too_many.map(name => name[..]))).status() == 400
+    expect refusal(ann.patch(demo, listing(["dispute", "dispute"]))) == "422 repeated"
+    expect cy.delete("/stories/bolt").status() == 204
+    expect statuses_in(ann.patch(demo, `{"size_limit":6}`)) == "included deleted"
+  })
+}
+
+test "a preview neither uses up an idempotency key nor repeats an old reply, but a change does" {
+  with_server(() => {
+    (_, ann, demo) = set_up_change()
+    (keyed, body) = (ann.with_header("idempotency-key", "k"), listing(["soon"]))
+    expect preview(keyed, demo, body).int_at("removed.size") == 3
+    expect pin(ann, demo, "invoice-1").status() == 204
+    previewed = preview(keyed, demo, body)
+    expect previewed.int_at("removed.size") == 1
+
+    for _ in 0..2 { expect keyed.patch(demo, body).body == previewed.body }
+    expect difference(preview(keyed, demo, body)) == "+[] -[]"
+    expect ann.delete(demo).status() == 204 and keyed.patch(demo, body).status() == 409
+  })
+}
