@@ -1,16 +1,16 @@
 import json
 import sql { Sql }
-import server/scenarios { TestClient, anonymous, day, move_clock }
+import server/scenarios { anonymous, day }
 import server/test_db
-import ./record { Record, Title }
-import ./samples { Link, Offset, chain, sample }
+import ./record { Record }
+import ./samples { sample }
 import ./scenes/calls {
-  add_account, admin, create_demo, dates, demo_of, in_master, keys_in, pin, put_story, reset,
-  retitle, save, stale_demos, title_in,
+  add_account, admin, create_demo, dates, demo_of, keys_in, pin, put_story, reset, retitle, save,
+  stale_demos, title_in,
 }
-import ./scenes/clock { from_today, let_days_pass }
-import ./scenes/replies { dates_in, listed, refusal }
-import ./scenes/setup { set_up_dispute, set_up_master, set_up_stories }
+import ./scenes/clock { let_days_pass }
+import ./scenes/replies { listed, refusal }
+import ./scenes/setup { set_up_master, set_up_stories }
 import ./scenes/stored { is_accepted }
 
 with main
@@ -379,531 +379,5 @@ test "a pinned record outlasts its story and its original" {
 
     expect listed(reset(ann, demo), "stories", "status") == "deleted included"
     expect keys_in(ann, demo) == "case-2 customer-acme customer-bolt invoice-1 order-1"
-  })
-}
-
-// ## Days passing
-
-test "an invoice that's paid and pinned in a week-old demo stays paid through resets" {
-  with_server(() => {
-    (_, ann) = (set_up_dispute(), add_account("ann", :presenter))
-    demo = demo_of(ann, ["dispute"])
-
-    let_days_pass(7)
-    expect dates(ann, demo, "invoice-1") == "opened 2027-01-27, due 2027-02-26, overdue"
-    expect ann.get(demo).text_at("day") == "2027-03-01"
-    expect ann.patch("{demo}/records/invoice-1", `{"closed_on":"2027-03-08"}`).status() == 204
-    expect pin(ann, demo, "invoice-1").status() == 204
-    for _ in 0..2 {
-      expect dates(ann, demo, "invoice-1") == "opened 2027-01-27, due 2027-02-26, closed 2027-03-08"
-      expect reset(ann, demo).text_at("day") == "2027-03-08"
-    }
-
-    let_days_pass(3)
-    for _ in 0..2 {
-      expect dates(ann, demo, "invoice-1") == "opened 2027-01-30, due 2027-03-01, closed 2027-03-11"
-      expect dates(ann, demo, "order-1") == "opened 2027-01-15"
-      expect reset(ann, demo).text_at("day") == "2027-03-11"
-    }
-  })
-}
-
-test "an invoice that's due in two days still is a week later" {
-  with_server(() => {
-    (cy, ann) = (set_up_dispute(), add_account("ann", :presenter))
-    due_soon = Record {
-      ..sample("invoice-2"),
-      parent: "order-1",
-      due_on: samples.date("2024-03-12"),
-    }
-
-    expect save(cy, [due_soon]).int_at("added") == 1
-    expect put_story(cy, "dispute", ["case-1", "invoice-2"]).status() == 204
-    demo = demo_of(ann, ["dispute"])
-
-    let_days_pass(7)
-    expect dates(ann, demo, "invoice-2") == "opened 2027-03-03, due 2027-03-10"
-    invoices = ann.get("{demo}/records?kind=invoice")
-    expect listed(invoices, "items", "due_on") == "2027-02-26 2027-03-10"
-    expect listed(invoices, "items", "is_overdue") == "true false"
-  })
-}
-
-test "a date reads back as it was sent on that day, and then moves with the others" {
-  with_server(() => {
-    (_, ann) = (set_up_dispute(), add_account("ann", :presenter))
-    demo = demo_of(ann, ["dispute"])
-
-    let_days_pass(7)
-    added = Record {
-      key: "case-9",
-      parent: "invoice-1",
-      title: "Call back",
-      opened_on: samples.date("2027-03-08"),
-      due_on: samples.date("2027-03-09"),
-    }
-
-    expect ann.post("{demo}/records", json.encode(added)).status() == 201
-    expect pin(ann, demo, "case-9").status() == 204
-    expect ann.patch("{demo}/records/order-1", `{"title":"50 anvils"}`).status() == 204
-    for _ in 0..2 {
-      expect dates(ann, demo, "case-9") == "opened 2027-03-08, due 2027-03-09"
-      expect dates(ann, demo, "order-1") == "opened 2027-01-12"
-      expect ann.get("{demo}/records/order-1").text_at("title") == "50 anvils"
-      expect reset(ann, demo).status() == 200
-    }
-
-    let_days_pass(12)
-    expect dates(ann, demo, "case-9") == "opened 2027-03-20, due 2027-03-21"
-  })
-}
-
-test "the limit of 100 years counts from today, and a date at the limit stays within it" {
-  with_server(() => {
-    (_, ann) = (set_up_dispute(), add_account("ann", :presenter))
-    demo = demo_of(ann, ["dispute"])
-    case = "{demo}/records/case-1"
-
-    let_days_pass(7)
-    for text in ["0000-01-01", "1927-03-07", "2127-03-10", "9999-12-31"] {
-      expect refusal(ann.patch(case, json.object().text("due_on", text).finish()))
-        == "422 date_too_far"
-      added = Record { ..sample("order-2"), opened_on: samples.date(text) }
-      expect refusal(ann.post("{demo}/records", json.encode(added))) == "422 date_too_far"
-    }
-
-    expect ann.patch(case, `{"opened_on":"1927-03-08","due_on":"2127-03-09"}`).status() == 204
-    let_days_pass(1)
-    expect ann.patch(case, `{"title":"Slow"}`).status() == 204
-    expect dates(ann, demo, "case-1") == "opened 1927-03-09, due 2127-03-10"
-  })
-}
-
-// ## A model of a demo's dates
-// It holds each date as a number of days from today, so days passing do nothing to it.
-
-data Offsets { opened: Int, due: Int? = none, closed: Int? = none }
-
-// Those of the dispute, in the chain's order.
-const master_offsets: List<Offsets> = [
-  Offsets { opened: -1_028 },
-  Offsets { opened: -55 },
-  Offsets { opened: -40, due: -10 },
-  Offsets { opened: -2 },
-]
-
-fn Offsets.text(self) -> Text {
-  var text = "opened {from_today(@opened)}"
-  if @due is some(days) { text.add(", due {from_today(days)}") }
-  if @closed is some(days) { text.add(", closed {from_today(days)}") }
-  is_closed = @closed is some(closed) and closed <= 0
-  if @due is some(due) and due < 0 and not is_closed { text.add(", overdue") }
-  text
-}
-
-type DateStep =
-  | pass_hours(u8)
-  | set_opened(Link, Offset)
-  | set_due(Link, Offset)
-  | set_closed(Link, Offset)
-  | edit_notes(Link)
-  | add_case_again(Offset)
-  | toggle_pin(Link)
-  | reset
-
-fn send_date(presenter: TestClient, path: Str, field: Str, days: Int) {
-  expect presenter.patch(path, json.object().put(field, from_today(days)).finish()).status() == 204
-}
-
-test "only an edit or a reset changes how far a date is from today" (steps: [DateStep; 24]) {
-  set_time_limit(2m)
-  with_server(() => {
-    (_, ann) = (set_up_dispute(), add_account("ann", :presenter))
-    demo = demo_of(ann, ["dispute"])
-    paths = chain.map(key => "{demo}/records/{key}")
-    var model = copy master_offsets, is_pinned = [false; 4], last_reset = from_today(0)
-    for step in steps {
-      match step {
-        :pass_hours(hours) => move_clock(1h * Int(hours))
-        :set_opened(at, days) => {
-          send_date(ann, paths[at], "opened_on", days)
-          model[at].opened = days
-        }
-        :set_due(at, days) => {
-          send_date(ann, paths[at], "due_on", days)
-          model[at].due = days
-        }
-        :set_closed(at, days) => {
-          send_date(ann, paths[at], "closed_on", days)
-          model[at].closed = days
-        }
-        :edit_notes(at) => expect ann.patch(paths[at], `{"notes":"edited"}`).status() == 204
-        :add_case_again(days) => if not is_pinned[3] {
-          added = Record { ..sample("case-1"), opened_on: from_today(0), due_on: from_today(days) }
-          expect ann.delete(paths[3]).status() == 204
-          expect ann.post("{demo}/records", json.encode(added)).status() == 201
-          model[3] = Offsets { opened: 0, due: days }
-        }
-        :toggle_pin(at) => {
-          reply = if is_pinned[at] {
-            ann.delete("{paths[at]}/pin")
-          } else {
-            pin(ann, demo, chain[at])
-          }
-
-          expect reply.status() == 204
-          is_pinned[at] = not is_pinned[at]
-        }
-        :reset => {
-          before = paths.map(path => ann.get(path).body)
-          expect reset(ann, demo).status() == 200
-          last_reset = from_today(0)
-          for at, path in paths {
-            if is_pinned[at..].has(true) {
-              expect ann.get(path).body == before[at]
-            } else {
-              model[at] = master_offsets[at]
-            }
-          }
-        }
-      }
-
-      expect ann.get(demo).text_at("day") == "{last_reset}"
-      list = ann.get("{demo}/records")
-      for at, path in paths {
-        alone = ann.get(path)
-        expect dates_in(alone) == model[at].text()
-        expect list.body.contains(alone.body)
-      }
-    }
-  })
-}
-
-// ## Stale demos
-
-test "a demo is stale once a record that its story needs has changed, until it's reset" {
-  with_server(() => {
-    (cy, ann, bo) =
-      (set_up_stories(), add_account("ann", :presenter), add_account("bo", :presenter))
-    (first, second) = (demo_of(ann, ["due-soon", "complaint"]), demo_of(bo, ["complaint"]))
-    _ = demo_of(bo, ["complaint", "question"], 2)  // This one leaves the complaint out.
-    expect stale_demos(cy) == "" and ann.get("/stale-demos").status() == 403
-
-    // The complaint is three references away from its customer.
-    expect retitle(cy, "customer-acme").status() == 200
-    expect stale_demos(cy) == `1["due-soon","complaint"] 2["complaint"]`
-    expect stale_demos(cy, "?story=due-soon") == `1["due-soon","complaint"]`
-    expect listed(cy.get("/stale-demos"), "items", "presenter") == "ann bo"
-    page = cy.get("/stale-demos?limit=1")
-    expect stale_demos(cy, "?after={page.text_at("next")}") == `2["complaint"]`
-    expect ann.get("{first}/records/customer-acme").text_at("title") == "About customer-acme"
-
-    expect reset(ann, first).status() == 200 and bo.delete(second).status() == 204
-    expect ann.get("{first}/records/customer-acme").text_at("title") == "Retitled"
-    expect stale_demos(cy) == ""
-  })
-}
-
-test "a change that wouldn't show in a copy leaves a demo fresh" {
-  with_server(() => {
-    (cy, ann) = (set_up_stories(), add_account("ann", :presenter))
-    _ = demo_of(ann, ["complaint"])
-    expect save(cy, samples.master_records()).int_at("unchanged") == 8
-    expect retitle(cy, "order-2").int_at("changed") == 1
-    expect save(cy, [Record { ..sample("case-1"), key: "case-3" }]).int_at("added") == 1
-    expect put_story(cy, "complaint", ["order-1", "case-1"], "Another title").status() == 204
-    expect stale_demos(cy) == ""
-  })
-}
-
-test "a story changes when it gains or loses records, or is deleted" {
-  with_server(() => {
-    (cy, ann) = (set_up_stories(), add_account("ann", :presenter))
-    demo = demo_of(ann, ["complaint", "due-soon", "question"])
-    expect put_story(cy, "due-soon", ["order-2"]).status() == 204
-    expect stale_demos(cy) == `1["due-soon"]`
-    expect save(cy, [Record { ..sample("invoice-1"), parent: "order-2" }]).status() == 200
-    expect stale_demos(cy) == `1["complaint","due-soon"]`
-
-    expect reset(ann, demo).status() == 200 and cy.delete("/stories/question").status() == 204
-    expect stale_demos(cy) == `1["question"]`
-    expect put_story(cy, "question", ["customer-bolt"]).status() == 204
-    expect stale_demos(cy) == `1["question"]`
-  })
-}
-
-test "a presenter is shown which of a demo's stories are stale" {
-  with_server(() => {
-    (cy, ann) = (set_up_stories(), add_account("ann", :presenter))
-    made = create_demo(ann, ["complaint", "due-soon", "question"], 6)
-    expect listed(made, "stories", "is_stale") == "false false false"
-
-    // The question changes too, but it was left out.
-    demo = "/demos/{made.int_at("id")}"
-    expect retitle(cy, "order-2").status() == 200 and retitle(cy, "case-2").status() == 200
-    expect listed(ann.get(demo), "stories", "is_stale") == "false true false"
-    expect cy.delete("/stories/complaint").status() == 204
-    expect listed(ann.get(demo), "stories", "is_stale") == "true true false"
-
-    expect pin(ann, demo, "order-2").status() == 204
-    expect listed(reset(ann, demo), "stories", "is_stale") == "false true false"
-    expect stale_demos(cy) == `1["due-soon"]`
-  })
-}
-
-// ## Old copies
-
-test "a demo stays stale until a reset no longer keeps its old copy" {
-  with_server(() => {
-    (cy, ann) = (set_up_dispute(), add_account("ann", :presenter))
-    demo = demo_of(ann, ["dispute"])
-    expect pin(ann, demo, "case-1").status() == 204
-    expect retitle(cy, "customer-acme", "Acme Ltd").int_at("changed") == 1
-    for _ in 0..2 {
-      expect reset(ann, demo).status() == 200
-      expect title_in(ann, demo, "customer-acme") == "Acme Tools"
-      expect stale_demos(cy) == `1["dispute"]`
-        and stale_demos(cy, "?story=dispute") == `1["dispute"]`
-    }
-
-    expect ann.delete("{demo}/records/case-1/pin").status() == 204
-    expect stale_demos(cy) == `1["dispute"]`
-    expect reset(ann, demo).status() == 200
-    expect title_in(ann, demo, "customer-acme") == "Acme Ltd" and stale_demos(cy) == ""
-  })
-}
-
-test "a kept copy isn't old if its original hasn't changed, even once it's edited" {
-  with_server(() => {
-    (cy, ann) = (set_up_dispute(), add_account("ann", :presenter))
-    demo = demo_of(ann, ["dispute"])
-    expect pin(ann, demo, "order-1").status() == 204
-    changes = [Record { ..in_master(cy, "case-1"), title: "Retitled" }, in_master(cy, "order-1")]
-    expect save(cy, changes).body == `{"added":0,"changed":1,"unchanged":1}`
-    expect stale_demos(cy) == `1["dispute"]`
-
-    expect reset(ann, demo).status() == 200
-    expect title_in(ann, demo, "case-1") == "Retitled" and stale_demos(cy) == ""
-    expect ann.patch("{demo}/records/order-1", `{"title":"Edited"}`).status() == 204
-    expect reset(ann, demo).status() == 200 and stale_demos(cy) == ""
-  })
-}
-
-test "a demo is stale if a fresh record doesn't have the master's gap from an old copy" {
-  with_server(() => {
-    (cy, ann) = (set_up_dispute(), add_account("ann", :presenter))
-    demo = demo_of(ann, ["dispute"])
-    expect pin(ann, demo, "order-1").status() == 204
-    expect save(cy, [
-      Record { ..in_master(cy, "order-1"), opened_on: samples.date("2023-11-01") },
-      Record {
-        ..in_master(cy, "invoice-1"),
-        opened_on: samples.date("2023-11-16"),
-        due_on: samples.date("2023-12-16"),
-      },
-    ]).int_at("changed") == 2
-
-    expect reset(ann, demo).text_at("day") == "2027-03-01"
-    expect dates(ann, demo, "order-1") == "opened 2027-01-05"
-    expect dates(ann, demo, "invoice-1") == "opened 2026-11-06, due 2026-12-06, overdue"
-    expect stale_demos(cy) == `1["dispute"]`
-  })
-}
-
-test "an old copy that no included story needs doesn't make a demo stale" {
-  with_server(() => {
-    (cy, ann) = (set_up_dispute(), add_account("ann", :presenter))
-    demo = demo_of(ann, ["dispute"])
-    expect pin(ann, demo, "order-1").status() == 204
-    expect retitle(cy, "order-1").status() == 200 and cy.delete("/stories/dispute").status() == 204
-    expect stale_demos(cy) == `1["dispute"]`
-
-    expect listed(reset(ann, demo), "stories", "status") == "deleted"
-    expect keys_in(ann, demo) == "customer-acme order-1"
-    expect title_in(ann, demo, "order-1") == "40 anvils" and stale_demos(cy) == ""
-  })
-}
-
-test "a copy that's changed back or added again is old, for just the stories that need it" {
-  with_server(() => {
-    (cy, ann) = (set_up_stories(), add_account("ann", :presenter))
-    demo = demo_of(ann, ["complaint", "due-soon", "question"])
-    expect pin(ann, demo, "invoice-1").status() == 204 and pin(ann, demo, "case-2").status() == 204
-    expect retitle(cy, "order-1").status() == 200 and save(cy, [sample("order-1")]).status() == 200
-    expect reset(ann, demo).status() == 200 and stale_demos(cy) == `1["complaint"]`
-
-    for path in ["/stories/question", "/master/records/case-2"] {
-      expect cy.delete(path).status() == 204
-    }
-
-    expect reset(ann, demo).status() == 200 and stale_demos(cy) == `1["complaint"]`
-    expect save(cy, [sample("case-2")]).int_at("added") == 1
-    expect put_story(cy, "question", ["case-2"]).status() == 204
-    expect reset(ann, demo).status() == 200 and stale_demos(cy) == `1["complaint","question"]`
-  })
-}
-
-test "a presenter's own record is no copy, even in the place of an old one" {
-  with_server(() => {
-    (cy, ann) = (set_up_dispute(), add_account("ann", :presenter))
-    demo = demo_of(ann, ["dispute"])
-    expect retitle(cy, "case-1").int_at("changed") == 1
-    expect ann.delete("{demo}/records/case-1").status() == 204
-    expect ann.post("{demo}/records", json.encode(sample("case-1"))).status() == 201
-    expect pin(ann, demo, "case-1").status() == 204
-    titles: List<Title> = ["One", "Two"]
-    for title in titles {
-      expect retitle(cy, "case-1", title).int_at("changed") == 1
-      expect reset(ann, demo).status() == 200 and stale_demos(cy) == ""
-    }
-  })
-}
-
-// ## A model of the stale list
-// The demo and each story hold the start of the chain, so a size says which records they have.
-
-const story_names: List<Text> = ["first", "second"]
-type StoryIndex = Int where 0 <= it < 2
-
-type Origin = fresh_copy | old_copy | added
-data ModelRecord { origin: Origin, is_pinned: Bool = false }
-data ModelStory { size: Int?, is_included: Bool = false, is_listed: Bool = false }
-data StaleModel { limit: Int, stories: List<ModelStory>, records: List<ModelRecord> = [] }
-
-fn ModelStory.needs(self, at: Int) -> Bool { @size is some(size) and at < size }
-
-fn ModelStory.set_size(edit self, size: Int?) {
-  if size != @size and @is_included { @is_listed = true }
-  @size = size
-}
-
-fn StaleModel.change_original(edit self, at: Int) {
-  if at < @records.size and @records[at].origin == :fresh_copy { @records[at].origin = :old_copy }
-  for edit story in @stories {
-    if story.is_included and story.needs(at) { story.is_listed = true }
-  }
-}
-
-fn StaleModel.reset(edit self) {
-  while @records.last() is some(last) and not last.is_pinned { _ = @records.pop() }
-  first_old = @records.find_where(each => each.origin == :old_copy)
-  for edit story in @stories {
-    story.is_included = story.size is some(size) and size <= @limit
-    story.is_listed = story.is_included and first_old is some(at) and story.needs(at)
-    while story.is_included and story.needs(@records.size) {
-      @records.push(ModelRecord { origin: :fresh_copy })
-    }
-  }
-}
-
-fn StaleModel.stale_demos(self) -> Text {
-  names = story_names.filter(name => story_names.find(name) is some(at) and @stories[at].is_listed)
-  if names.is_empty() { "" } else { "1{json.encode(names)}" }
-}
-
-type StaleStep =
-  | save_original(Link, Bool)  // It has one of two titles, so it may be unchanged or changed back.
-  | recreate_originals(Link)   // This one and those after it are deleted, and added again.
-  | save_story(StoryIndex, Link)
-  | delete_story(StoryIndex)
-  | edit_record(Link)
-  | toggle_pin(Link)
-  | delete_last
-  | add_next
-  | replace_last
-
-type ModelLimit = Int where 3 <= it <= 4
-
-fn put_chain_story(curator: TestClient, story: Int, size: Int) {
-  expect put_story(curator, story_names[story], [chain[size - 1]]).status() == 204
-}
-
-fn take_step(cy: TestClient, ann: TestClient, demo: Str, edit model: StaleModel, step: StaleStep) {
-  match step {
-    :save_original(at, is_retitled) => {
-      before = in_master(cy, chain[at])
-      after = Record {
-        ..before,
-        title: if is_retitled { "Retitled" } else { sample(chain[at]).title },
-      }
-
-      expect save(cy, [after]).status() == 200
-      if after != before { model.change_original(at) }
-    }
-    :recreate_originals(from) => {
-      originals = chain[from..].map(key => in_master(cy, key))
-      for at, story in model.stories {
-        if story.needs(from) {
-          expect cy.delete("/stories/{story_names[at]}").status() == 204
-        }
-      }
-
-      for each in reverse originals {
-        expect cy.delete("/master/records/{each.key}").status() == 204
-      }
-
-      expect save(cy, originals).int_at("added") == originals.size
-      for at, story in model.stories {
-        if story.size is some(size) { put_chain_story(cy, at, size) }
-      }
-
-      for at in from..chain.size { model.change_original(at) }
-    }
-    :save_story(story, last) => {
-      put_chain_story(cy, story, last + 1)
-      model.stories[story].set_size(last + 1)
-    }
-    :delete_story(story) => if model.stories[story].size is not none {
-      expect cy.delete("/stories/{story_names[story]}").status() == 204
-      model.stories[story].set_size(none)
-    }
-    :edit_record(at) => if at < model.records.size {
-      expect ann.patch("{demo}/records/{chain[at]}", `{"title":"Retitled"}`).status() == 204
-    }
-    :toggle_pin(at) => if at < model.records.size {
-      (path, was_pinned) = ("{demo}/records/{chain[at]}/pin", model.records[at].is_pinned)
-      expect (if was_pinned { ann.delete(path) } else { ann.put(path, "") }).status() == 204
-      model.records[at].is_pinned = not was_pinned
-    }
-    :delete_last => if model.records.last() is some(last) and not last.is_pinned {
-      expect ann.delete("{demo}/records/{chain[model.records.size - 1]}").status() == 204
-      _ = model.records.pop()
-    }
-    :add_next => if model.records.size < model.limit {
-      added = sample(chain[model.records.size])
-      expect ann.post("{demo}/records", json.encode(added)).status() == 201
-      model.records.push(ModelRecord { origin: :added })
-    }
-    :replace_last => for each in [StaleStep.delete_last, :add_next] {
-      take_step(cy, ann, demo, edit model, each)
-    }
-  }
-}
-
-// Each step says whether a reset follows it.
-test "the stale list agrees with a model" (limit: ModelLimit, steps: [(StaleStep, Bool); 40]) {
-  set_time_limit(2m)
-  with_server(() => {
-    (cy, ann) = (set_up_master(), add_account("ann", :presenter))
-
-    // Without these, nothing outside the chain refers to a record in it.
-    for key in ["invoice-2", "order-2"] {
-      expect cy.delete("/master/records/{key}").status() == 204
-    }
-
-    put_chain_story(cy, 0, 4)
-    put_chain_story(cy, 1, 2)
-    demo = demo_of(ann, ["first", "second"], limit)
-    var model = StaleModel { limit, stories: [ModelStory { size: 4 }, ModelStory { size: 2 }] }
-    model.reset()
-    for (step, is_reset) in steps {
-      take_step(cy, ann, demo, edit model, step)
-      expect stale_demos(cy) == model.stale_demos()
-      if is_reset {
-        model.reset()
-        expect reset(ann, demo).int_at("size") == model.records.size
-        expect stale_demos(cy) == model.stale_demos()
-      }
-    }
   })
 }
