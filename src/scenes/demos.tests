@@ -1,0 +1,151 @@
+// A presenter makes and deletes demos, and edits their records.
+import json
+import server/scenarios { day }
+import server/test_db
+import ../main { with_server }
+import ../samples { sample }
+import ./calls { add_account, admin, create_demo, dates, demo_of, keys_in, pin }
+import ./clock { let_days_pass }
+import ./replies { listed, refusal }
+import ./setup { set_up_stories }
+import ./stored { is_accepted }
+
+with main
+
+// ## Demos
+
+test "a demo gets each story that fits, and counts a shared record once" {
+  with_server(() => {
+    (_, ann) = (set_up_stories(), add_account("ann", :presenter))
+    made = create_demo(ann, ["complaint", "due-soon", "question"], 6)
+    expect made.status() == 201 and made.int_at("size") == 6 and made.text_at("day") == "2027-03-01"
+    expect listed(made, "stories", "status") == "included included too_large"
+    expect ann.get("/demos/{made.int_at("id")}").body == made.body
+
+    small = create_demo(ann, ["complaint", "question"], 3)
+    expect listed(small, "stories", "status") == "too_large included" and small.int_at("size") == 2
+    expect create_demo(ann, ["complaint"], 1).int_at("size") == 0
+    expect ann.get("/demos").int_at("items.size") == 3
+  })
+}
+
+test "a demo is refused if its stories or its limit make no sense" {
+  with_server(() => {
+    (_, ann) = (set_up_stories(), add_account("ann", :presenter))
+    expect refusal(create_demo(ann, ["question", "heist"])) == "422 no_such_story"
+    expect refusal(create_demo(ann, ["question", "question"])) == "422 repeated"
+    expect create_demo(ann, []).status() == 400
+      and create_demo(ann, ["question"], 0).status() == 400
+    expect ann.get("/demos").int_at("items.size") == 0
+  })
+}
+
+test "only its presenter sees or deletes a demo" {
+  with_server(() => {
+    (cy, ann, bo) =
+      (set_up_stories(), add_account("ann", :presenter), add_account("bo", :presenter))
+    demo = demo_of(ann, ["complaint"])
+    for other in [bo, cy, admin()] {
+      expect other.get(demo).status() == 404 and other.delete(demo).status() == 404
+      expect other.get("/demos").int_at("items.size") == 0
+    }
+
+    expect ann.delete(demo).status() == 204 and ann.get(demo).status() == 404
+    expect test_db.rows("select key from demo_record").is_empty()
+  })
+}
+
+test "the database refuses a reference out of a demo, and a demo over its limit" {
+  with_server(() => {
+    (_, ann) = (set_up_stories(), add_account("ann", :presenter))
+    expect demo_of(ann, ["complaint"]) == "/demos/1" and demo_of(ann, ["question"]) == "/demos/2"
+
+    // The master and the second demo have Bolt, and the first doesn't.
+    expect not is_accepted("update demo_record set parent = 'customer-bolt' where key = 'case-1'")
+    expect is_accepted("update demo_record set parent = 'customer-acme' where key = 'case-1'")
+    expect not is_accepted("delete from demo_record where key = 'order-1'")
+    expect not is_accepted("update demo_record set key = 'order-9' where key = 'order-1'")
+    expect not is_accepted("update demo_record set demo_id = 2 where key = 'case-1'")
+    expect not is_accepted("""
+      insert into demo_record (demo_id, key, parent, title, notes, opened_on)
+      values (1, 'case-9', 'customer-bolt', 'Lost', '', '2027-03-01')
+      """)
+    expect not is_accepted("update demo set size_limit = 3 where id = 1")
+    expect is_accepted("update demo set size_limit = 4 where id = 1")
+  })
+}
+
+// ## A demo's records
+
+test "a demo's dates are as far from today as the master's are from its day" {
+  with_server(() => {
+    (_, ann) = (set_up_stories(), add_account("ann", :presenter))
+    demo = demo_of(ann, ["complaint", "due-soon"])
+    records = ann.get("{demo}/records")
+    expect listed(records, "items", "key")
+      == "case-1 customer-acme invoice-1 invoice-2 order-1 order-2"
+    expect listed(records, "items", "opened_on")
+      == "2027-02-27 2024-05-07 2027-01-20 2027-02-24 2027-01-05 2027-02-20"
+
+    invoices = ann.get("{demo}/records?kind=invoice")
+    expect listed(invoices, "items", "due_on") == "2027-02-19 2027-03-06"
+    expect listed(invoices, "items", "is_overdue") == "true false"
+
+    // The case is due today, whichever day that is.
+    expect dates(ann, demo, "case-1") == "opened 2027-02-27, due 2027-03-01"
+    let_days_pass(1)
+    expect dates(ann, demo, "case-1") == "opened 2027-02-28, due 2027-03-02"
+  })
+}
+
+test "an edit reaches neither the master nor another demo" {
+  with_server(() => {
+    (cy, ann) = (set_up_stories(), add_account("ann", :presenter))
+    (demo, other) = (demo_of(ann, ["complaint"]), demo_of(ann, ["complaint"]))
+    untouched = ann.get("{other}/records").body
+    expect ann.patch("{demo}/records/invoice-1", `{"cents":900,"due_on":null}`).status() == 204
+    expect ann.delete("{demo}/records/case-1").status() == 204
+    expect pin(ann, demo, "order-1").status() == 204
+
+    edited = ann.get("{demo}/records/invoice-1")
+    expect edited.int_at("cents") == 900 and not edited.contains("due_on")
+    expect keys_in(ann, demo) == "customer-acme invoice-1 order-1"
+    expect ann.get("{other}/records").body == untouched
+    expect cy.get("/master/records/invoice-1").body == json.encode(sample("invoice-1"))
+  })
+}
+
+test "an edit can't refer out of its demo, leave a record without its parent or pass the limit" {
+  with_server(() => {
+    (_, ann) = (set_up_stories(), add_account("ann", :presenter))
+    (demo, _) = (demo_of(ann, ["complaint"], 5), demo_of(ann, ["question"]))
+    case = "{demo}/records/case-1"
+    expect refusal(ann.patch(case, `{"parent":"customer-bolt"}`)) == "422 no_such_record"
+    expect refusal(ann.patch(case, `{"parent":null}`)) == "422 wrong_parent"
+    expect refusal(ann.patch(case, `{"key":"case-7"}`)) == "422 key_is_fixed"
+    expect refusal(ann.patch(case, `{"due_on":"9999-12-31"}`)) == "422 date_too_far"
+    expect refusal(ann.delete("{demo}/records/invoice-1")) == "409 required"
+
+    records = "{demo}/records"
+    expect refusal(ann.post(records, json.encode(sample("case-2")))) == "422 no_such_record"
+    expect refusal(ann.post(records, json.encode(sample("order-1")))) == "409 key_taken"
+    expect ann.post(records, json.encode(sample("order-2"))).status() == 201
+    expect refusal(ann.post(records, json.encode(sample("invoice-2")))) == "409 demo_full"
+  })
+}
+
+test "a pinned record is only deleted with its demo" {
+  with_server(() => {
+    (_, ann) = (set_up_stories(), add_account("ann", :presenter))
+    demo = demo_of(ann, ["complaint"])
+    expect pin(ann, demo, "case-1").status() == 204 and pin(ann, demo, "case-2").status() == 404
+    expect refusal(ann.delete("{demo}/records/case-1")) == "409 pinned"
+    expect not is_accepted("delete from demo_record where key = 'case-1'")
+
+    expect pin(ann, demo, "order-1").status() == 204
+    expect keys_in(ann, demo, "?is_pinned=true") == "case-1 order-1"
+    expect ann.delete("{demo}/records/case-1/pin").status() == 204
+    expect ann.delete("{demo}/records/case-1").status() == 204
+    expect ann.delete(demo).status() == 204 and ann.get("{demo}/records").status() == 404
+  })
+}
