@@ -18,7 +18,7 @@ pub fn master_records() -> List<Record> {
   [
     made_up("customer-acme", none, "2021-05-17"),
     made_up("order-1", "customer-acme", "2024-01-15"),
-    made_up("invoice-1", "order-1", "2024-01-30", due: "2024-02-29"),
+    Record { ..made_up("invoice-1", "order-1", "2024-01-30", due: "2024-02-29"), cents: 480_000 },
     made_up("case-1", "invoice-1", "2024-03-08", due: "2024-03-10"),
     made_up("order-2", "customer-acme", "2024-03-01"),
     made_up("invoice-2", "order-2", "2024-03-05", due: "2024-03-15"),

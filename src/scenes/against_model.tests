@@ -3,7 +3,7 @@
 import format { Flat }
 import json { Json }
 import sql { Sql }
-import server/scenarios { TestClient, day, move_clock }
+import server/scenarios { TestClient, move_clock }
 import server/test_db
 import ../main { with_server }
 import ../model
@@ -112,9 +112,9 @@ fn expect_stale(curator: TestClient, expected: model.Model) {
 fn start_model(cy: TestClient, presenters: [TestClient], limits: [DemoLimit]) -> model.Model {
   var expected = model.Model {}
   _ = expected.master.save(samples.master_records())
-  save_story(cy, edit expected.master, "complaint", ["case-1", "order-2"])
-  save_story(cy, edit expected.master, "due-soon", ["invoice-2"])
-  save_story(cy, edit expected.master, "question", ["case-2", "invoice-1"])
+  save_story(cy, edit expected.master, "first", ["case-1", "order-2"])
+  save_story(cy, edit expected.master, "second", ["invoice-2"])
+  save_story(cy, edit expected.master, "third", ["case-2", "invoice-1"])
   for at, limit in limits {
     expected.demos.push(make_demo(presenters[at], expected.master, at, limit))
   }

@@ -1,21 +1,33 @@
 // A presenter changes a demo's name, limit or stories, or previews that.
 import json
-import server/scenarios { day }
+import server/scenarios { TestClient }
 import ../main { with_server }
 import ../record { Record }
 import ../samples { sample }
 import ./calls {
-  call_it_prospect, dates, demo_of, listing, pin, preview, reset, retitle, stale_demos, title_in,
+  call_it_prospect, dates, demo_of, listing, pin, preview, put_story, reset, retitle, save,
+  stale_demos, title_in,
 }
 import ./clock { let_days_pass }
 import ./replies { difference, listed, refusal, statuses_in }
-import ./setup { set_up_change }
+import ./setup { set_up_demo }
 
 with main
 
+// `late` is the dispute without its case, and `bolt-sale` needs 3 records that Acme's don't share.
+fn add_more_stories(curator: TestClient) {
+  expect save(curator, [
+    Record { ..sample("order-2"), key: "order-3", parent: "customer-bolt" },
+    Record { ..sample("invoice-2"), key: "invoice-3", parent: "order-3" },
+  ]).status() == 200
+  expect put_story(curator, "late", ["invoice-1"]).status() == 204
+  expect put_story(curator, "bolt-sale", ["invoice-3"]).status() == 204
+}
+
 test "a story that's added a week later is as of today, and the demo keeps its edits and its day" {
   with_server(() => {
-    (_, ann, demo) = set_up_change()
+    (cy, ann, demo) = set_up_demo(["dispute"], 6)
+    add_more_stories(cy)
     let_days_pass(7)
     call_it_prospect(ann, demo)
     expect ann.delete("{demo}/records/case-1").status() == 204
@@ -30,7 +42,7 @@ test "a story that's added a week later is as of today, and the demo keeps its e
       and changed.int_at("size") == 5
     expect difference(changed) == "+[invoice-2,order-2] -[]"
     expect changed.body.starts_with(ann.get(demo).body.trim_suffix("}"))
-    expect dates(ann, demo, "invoice-2") == "opened 2027-03-03, due 2027-03-10"
+    expect dates(ann, demo, "invoice-2") == "opened 2027-03-03, due 2027-03-13"
     expect title_in(ann, demo, "customer-acme") == "Prospect"
     expect ann.get("{demo}/records/case-1").status() == 404
     expect ann.get(demo).text_at("day") == "2027-03-01"
@@ -43,8 +55,9 @@ test "a story that's added a week later is as of today, and the demo keeps its e
 
 test "a change never pushes out a listed story, and is refused whole if too much stays" {
   with_server(() => {
-    (_, ann, demo) = set_up_change()
-    changed = ann.patch(demo, listing(["bolt", "dispute", "soon"]))
+    (cy, ann, demo) = set_up_demo(["dispute"], 6)
+    add_more_stories(cy)
+    changed = ann.patch(demo, listing(["bolt-sale", "dispute", "soon"]))
     expect statuses_in(changed) == "too_large included included" and changed.int_at("size") == 6
     expect difference(ann.patch(demo, `{"size_limit":9}`))
       == "+[customer-bolt,invoice-3,order-3] -[]"
@@ -56,7 +69,7 @@ test "a change never pushes out a listed story, and is refused whole if too much
       == "+[] -[customer-bolt,invoice-3,order-3]"
 
     // A reset goes by the new list and limit alone.
-    expect statuses_in(ann.patch(demo, listing(["bolt", "dispute", "soon"], 7)))
+    expect statuses_in(ann.patch(demo, listing(["bolt-sale", "dispute", "soon"], 7)))
       == "too_large included included"
     expect statuses_in(reset(ann, demo)) == "included included too_large"
   })
@@ -64,7 +77,7 @@ test "a change never pushes out a listed story, and is refused whole if too much
 
 test "a dropped story takes its records, but not those that are shared, pinned or required" {
   with_server(() => {
-    (_, ann, demo) = set_up_change()
+    (_, ann, demo) = set_up_demo(["dispute"], 6)
     call_it_prospect(ann, demo)
     expect difference(ann.patch(demo, listing(["soon"])))
       == "+[invoice-2,order-2] -[case-1,invoice-1,order-1]"
@@ -82,8 +95,9 @@ test "a dropped story takes its records, but not those that are shared, pinned o
 
 test "a story that comes in keeps a held record where it was moved to" {
   with_server(() => {
-    (_, ann, demo) = set_up_change()
-    expect ann.patch(demo, listing(["dispute", "bolt"], 7)).int_at("size") == 7
+    (cy, ann, demo) = set_up_demo(["dispute"], 6)
+    add_more_stories(cy)
+    expect ann.patch(demo, listing(["dispute", "bolt-sale"], 7)).int_at("size") == 7
     expect ann.patch("{demo}/records/order-1", `{"parent":"customer-bolt"}`).status() == 204
 
     previewed = preview(ann, demo, listing(["late"], 3))
@@ -98,14 +112,15 @@ test "a story that comes in keeps a held record where it was moved to" {
 
 test "a story that comes in beside an old copy is stale at once, and a dropped one isn't" {
   with_server(() => {
-    (cy, ann, demo) = set_up_change()
+    (cy, ann, demo) = set_up_demo(["dispute"], 6)
+    add_more_stories(cy)
     expect retitle(cy, "customer-acme").status() == 200
     expect listed(ann.patch(demo, listing(["dispute", "soon"])), "stories", "is_stale")
       == "true true"
     expect title_in(ann, demo, "customer-acme") == "About customer-acme"
     expect stale_demos(cy) == `1["dispute","soon"]`
 
-    changed = ann.patch(demo, listing(["bolt"]))
+    changed = ann.patch(demo, listing(["bolt-sale"]))
     expect changed.int_at("removed.size") == 6 and changed.int_at("added.size") == 3
     expect stale_demos(cy) == ""
   })
@@ -113,7 +128,7 @@ test "a story that comes in beside an old copy is stale at once, and a dropped o
 
 test "a deleted story may stay on the list, and is dropped as it was copied" {
   with_server(() => {
-    (cy, ann, demo) = set_up_change()
+    (cy, ann, demo) = set_up_demo(["dispute"], 6)
     expect cy.delete("/stories/dispute").status() == 204
     changed = ann.patch(demo, listing(["dispute", "soon"]))
     expect statuses_in(changed) == "included included"
@@ -127,10 +142,11 @@ test "a deleted story may stay on the list, and is dropped as it was copied" {
 
 test "a story is left out while the presenter's own record has taken one of its keys" {
   with_server(() => {
-    (_, ann, demo) = set_up_change()
+    (cy, ann, demo) = set_up_demo(["dispute"], 6)
+    add_more_stories(cy)
     own = Record { ..sample("order-2"), key: "order-3" }
     expect ann.post("{demo}/records", json.encode(own)).status() == 201
-    changed = ann.patch(demo, listing(["dispute", "bolt"], 9))
+    changed = ann.patch(demo, listing(["dispute", "bolt-sale"], 9))
     expect statuses_in(changed) == "included key_taken" and changed.int_at("size") == 5
     expect difference(changed) == "+[] -[]"
 
@@ -145,9 +161,10 @@ test "a story is left out while the presenter's own record has taken one of its 
 
 test "a name alone changes nothing else, and a change is checked as a new demo is" {
   with_server(() => {
-    (cy, ann, demo) = set_up_change()
-    expect statuses_in(ann.patch(demo, listing(["dispute", "bolt"]))) == "included too_large"
-    expect ann.delete("{demo}/records/case-1").status() == 204  // Now Bolt would fit.
+    (cy, ann, demo) = set_up_demo(["dispute"], 6)
+    add_more_stories(cy)
+    expect statuses_in(ann.patch(demo, listing(["dispute", "bolt-sale"]))) == "included too_large"
+    expect ann.delete("{demo}/records/case-1").status() == 204  // Now Bolt's sale would fit.
     renamed = ann.patch(demo, `{"name":"Tuesday"}`)
     expect renamed.text_at("name") == "Tuesday" and statuses_in(renamed) == "included too_large"
     expect difference(renamed) == "+[] -[]" and ann.patch(demo, `{}`).body == renamed.body
@@ -166,14 +183,14 @@ test "a name alone changes nothing else, and a change is checked as a new demo i
     expect ann.patch(demo, listing([])).status() == 400
     expect ann.patch(demo, listing(too_many.map(name => name[..]))).status() == 400
     expect refusal(ann.patch(demo, listing(["dispute", "dispute"]))) == "422 repeated"
-    expect cy.delete("/stories/bolt").status() == 204
+    expect cy.delete("/stories/bolt-sale").status() == 204
     expect statuses_in(ann.patch(demo, `{"size_limit":6}`)) == "included deleted"
   })
 }
 
 test "a preview neither uses up an idempotency key nor repeats an old reply, but a change does" {
   with_server(() => {
-    (_, ann, demo) = set_up_change()
+    (_, ann, demo) = set_up_demo(["dispute"], 6)
     (keyed, body) = (ann.with_header("idempotency-key", "k"), listing(["soon"]))
     expect preview(keyed, demo, body).int_at("removed.size") == 3
     expect pin(ann, demo, "invoice-1").status() == 204

@@ -1,6 +1,5 @@
 // A curator keeps the master and its stories.
 import json
-import server/scenarios { day }
 import ../main { with_server }
 import ../record { Record }
 import ../samples { sample }
@@ -72,11 +71,11 @@ test "the master's day comes before its records, and is then fixed" {
 test "a presenter sees the stories, and how many records each needs" {
   with_server(() => {
     (cy, ann) = (set_up_stories(), add_account("ann", :presenter))
-    expect listed(ann.get("/stories"), "items", "name") == "complaint due-soon question"
-    expect ann.get("/stories/complaint").int_at("size") == 4
+    expect listed(ann.get("/stories"), "items", "name") == "bolt dispute question soon"
+    expect ann.get("/stories/dispute").int_at("size") == 4
 
-    expect put_story(cy, "complaint", ["order-2", "invoice-1"], "Unpaid").status() == 204
-    story = ann.get("/stories/complaint")
+    expect put_story(cy, "dispute", ["order-2", "invoice-1"], "Unpaid").status() == 204
+    story = ann.get("/stories/dispute")
     expect story.json_at("records") == `["invoice-1","order-2"]` and story.int_at("size") == 4
     expect story.text_at("title") == "Unpaid"
   })

@@ -1,20 +1,19 @@
 // A demo's dates follow today as days pass.
 import json
-import server/scenarios { TestClient, day, move_clock }
+import server/scenarios { TestClient, move_clock }
 import ../main { with_server }
 import ../record { Record }
 import ../samples { Link, Offset, chain, sample }
 import ./calls { add_account, dates, demo_of, pin, put_story, reset, save }
 import ./clock { from_today, let_days_pass }
 import ./replies { dates_in, listed, refusal }
-import ./setup { set_up_dispute }
+import ./setup { set_up_demo, set_up_stories }
 
 with main
 
 test "an invoice that's paid and pinned in a week-old demo stays paid through resets" {
   with_server(() => {
-    (_, ann) = (set_up_dispute(), add_account("ann", :presenter))
-    demo = demo_of(ann, ["dispute"])
+    (_, ann, demo) = set_up_demo(["dispute"])
 
     let_days_pass(7)
     expect dates(ann, demo, "invoice-1") == "opened 2027-01-27, due 2027-02-26, overdue"
@@ -37,14 +36,14 @@ test "an invoice that's paid and pinned in a week-old demo stays paid through re
 
 test "an invoice that's due in two days still is a week later" {
   with_server(() => {
-    (cy, ann) = (set_up_dispute(), add_account("ann", :presenter))
+    (cy, ann) = (set_up_stories(), add_account("ann", :presenter))
     due_soon = Record {
       ..sample("invoice-2"),
       parent: "order-1",
       due_on: samples.date("2024-03-12"),
     }
 
-    expect save(cy, [due_soon]).int_at("added") == 1
+    expect save(cy, [due_soon]).int_at("changed") == 1
     expect put_story(cy, "dispute", ["case-1", "invoice-2"]).status() == 204
     demo = demo_of(ann, ["dispute"])
 
@@ -58,8 +57,7 @@ test "an invoice that's due in two days still is a week later" {
 
 test "a date reads back as it was sent on that day, and then moves with the others" {
   with_server(() => {
-    (_, ann) = (set_up_dispute(), add_account("ann", :presenter))
-    demo = demo_of(ann, ["dispute"])
+    (_, ann, demo) = set_up_demo(["dispute"])
 
     let_days_pass(7)
     added = Record {
@@ -87,8 +85,7 @@ test "a date reads back as it was sent on that day, and then moves with the othe
 
 test "the limit of 100 years counts from today, and a date at the limit stays within it" {
   with_server(() => {
-    (_, ann) = (set_up_dispute(), add_account("ann", :presenter))
-    demo = demo_of(ann, ["dispute"])
+    (_, ann, demo) = set_up_demo(["dispute"])
     case = "{demo}/records/case-1"
 
     let_days_pass(7)
@@ -116,7 +113,7 @@ const master_offsets: List<Offsets> = [
   Offsets { opened: -1_028 },
   Offsets { opened: -55 },
   Offsets { opened: -40, due: -10 },
-  Offsets { opened: -2 },
+  Offsets { opened: -2, due: 0 },
 ]
 
 fn Offsets.text(self) -> Text {
@@ -145,8 +142,7 @@ fn send_date(presenter: TestClient, path: Str, field: Str, days: Int) {
 test "only an edit or a reset changes how far a date is from today" (steps: [DateStep; 24]) {
   set_time_limit(2m)
   with_server(() => {
-    (_, ann) = (set_up_dispute(), add_account("ann", :presenter))
-    demo = demo_of(ann, ["dispute"])
+    (_, ann, demo) = set_up_demo(["dispute"])
     paths = chain.map(key => "{demo}/records/{key}")
     var model = copy master_offsets, is_pinned = [false; 4], last_reset = from_today(0)
     for step in steps {

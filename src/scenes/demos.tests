@@ -1,13 +1,12 @@
 // A presenter makes and deletes demos, and edits their records.
 import json
-import server/scenarios { day }
 import server/test_db
 import ../main { with_server }
 import ../samples { sample }
 import ./calls { add_account, admin, create_demo, dates, demo_of, keys_in, pin }
 import ./clock { let_days_pass }
 import ./replies { listed, refusal }
-import ./setup { set_up_stories }
+import ./setup { set_up_demo, set_up_stories }
 import ./stored { is_accepted }
 
 with main
@@ -17,14 +16,14 @@ with main
 test "a demo gets each story that fits, and counts a shared record once" {
   with_server(() => {
     (_, ann) = (set_up_stories(), add_account("ann", :presenter))
-    made = create_demo(ann, ["complaint", "due-soon", "question"], 6)
+    made = create_demo(ann, ["dispute", "soon", "question"], 6)
     expect made.status() == 201 and made.int_at("size") == 6 and made.text_at("day") == "2027-03-01"
     expect listed(made, "stories", "status") == "included included too_large"
     expect ann.get("/demos/{made.int_at("id")}").body == made.body
 
-    small = create_demo(ann, ["complaint", "question"], 3)
+    small = create_demo(ann, ["dispute", "question"], 3)
     expect listed(small, "stories", "status") == "too_large included" and small.int_at("size") == 2
-    expect create_demo(ann, ["complaint"], 1).int_at("size") == 0
+    expect create_demo(ann, ["dispute"], 1).int_at("size") == 0
     expect ann.get("/demos").int_at("items.size") == 3
   })
 }
@@ -44,7 +43,7 @@ test "only its presenter sees or deletes a demo" {
   with_server(() => {
     (cy, ann, bo) =
       (set_up_stories(), add_account("ann", :presenter), add_account("bo", :presenter))
-    demo = demo_of(ann, ["complaint"])
+    demo = demo_of(ann, ["dispute"])
     for other in [bo, cy, admin()] {
       expect other.get(demo).status() == 404 and other.delete(demo).status() == 404
       expect other.get("/demos").int_at("items.size") == 0
@@ -58,7 +57,7 @@ test "only its presenter sees or deletes a demo" {
 test "the database refuses a reference out of a demo, and a demo over its limit" {
   with_server(() => {
     (_, ann) = (set_up_stories(), add_account("ann", :presenter))
-    expect demo_of(ann, ["complaint"]) == "/demos/1" and demo_of(ann, ["question"]) == "/demos/2"
+    expect demo_of(ann, ["dispute"]) == "/demos/1" and demo_of(ann, ["question"]) == "/demos/2"
 
     // The master and the second demo have Bolt, and the first doesn't.
     expect not is_accepted("update demo_record set parent = 'customer-bolt' where key = 'case-1'")
@@ -79,8 +78,7 @@ test "the database refuses a reference out of a demo, and a demo over its limit"
 
 test "a demo's dates are as far from today as the master's are from its day" {
   with_server(() => {
-    (_, ann) = (set_up_stories(), add_account("ann", :presenter))
-    demo = demo_of(ann, ["complaint", "due-soon"])
+    (_, ann, demo) = set_up_demo(["dispute", "soon"])
     records = ann.get("{demo}/records")
     expect listed(records, "items", "key")
       == "case-1 customer-acme invoice-1 invoice-2 order-1 order-2"
@@ -101,7 +99,7 @@ test "a demo's dates are as far from today as the master's are from its day" {
 test "an edit reaches neither the master nor another demo" {
   with_server(() => {
     (cy, ann) = (set_up_stories(), add_account("ann", :presenter))
-    (demo, other) = (demo_of(ann, ["complaint"]), demo_of(ann, ["complaint"]))
+    (demo, other) = (demo_of(ann, ["dispute"]), demo_of(ann, ["dispute"]))
     untouched = ann.get("{other}/records").body
     expect ann.patch("{demo}/records/invoice-1", `{"cents":900,"due_on":null}`).status() == 204
     expect ann.delete("{demo}/records/case-1").status() == 204
@@ -118,7 +116,7 @@ test "an edit reaches neither the master nor another demo" {
 test "an edit can't refer out of its demo, leave a record without its parent or pass the limit" {
   with_server(() => {
     (_, ann) = (set_up_stories(), add_account("ann", :presenter))
-    (demo, _) = (demo_of(ann, ["complaint"], 5), demo_of(ann, ["question"]))
+    (demo, _) = (demo_of(ann, ["dispute"], 5), demo_of(ann, ["question"]))
     case = "{demo}/records/case-1"
     expect refusal(ann.patch(case, `{"parent":"customer-bolt"}`)) == "422 no_such_record"
     expect refusal(ann.patch(case, `{"parent":null}`)) == "422 wrong_parent"
@@ -136,8 +134,7 @@ test "an edit can't refer out of its demo, leave a record without its parent or 
 
 test "a pinned record is only deleted with its demo" {
   with_server(() => {
-    (_, ann) = (set_up_stories(), add_account("ann", :presenter))
-    demo = demo_of(ann, ["complaint"])
+    (_, ann, demo) = set_up_demo(["dispute"])
     expect pin(ann, demo, "case-1").status() == 204 and pin(ann, demo, "case-2").status() == 404
     expect refusal(ann.delete("{demo}/records/case-1")) == "409 pinned"
     expect not is_accepted("delete from demo_record where key = 'case-1'")

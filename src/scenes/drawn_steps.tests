@@ -6,7 +6,7 @@ import server/scenarios { TestClient }
 import ../model
 import ../record { Record, RecordKey }
 import ../samples { Offset }
-import ./calls { dates, pin, put_story, restore, save }
+import ./calls { put_story, save }
 import ./clock { from_today }
 
 pub const all_keys: List<RecordKey> = [
@@ -14,7 +14,7 @@ pub const all_keys: List<RecordKey> = [
   "customer-bolt", "case-3", "invoice-3", "order-3",
 ]
 
-pub const all_stories: List<Text> = ["complaint", "due-soon", "question"]
+pub const all_stories: List<Text> = ["first", "second", "third"]
 
 // It picks one of whatever there is at the time.
 pub type Pick = Int where 0 <= it < 24

@@ -1,11 +1,10 @@
 // A request meets crashes, lost replies and other faults.
 import ../main { with_server }
 import ./calls {
-  add_account, call_it_prospect, create_demo, demo_of, keys_in, listing, pin, preview, reset,
-  restore,
+  add_account, call_it_prospect, create_demo, keys_in, listing, pin, preview, reset, restore,
 }
 import ./replies { listed }
-import ./setup { set_up_change, set_up_restore, set_up_stories }
+import ./setup { set_up_demo, set_up_stories }
 import ./stored { everything_in_demos }
 
 with main
@@ -13,8 +12,7 @@ with main
 test "a reset that meets a failure is done whole or not at all" {
   set_time_limit(5m)
   with_server(() => {
-    (_, ann) = (set_up_stories(), add_account("ann", :presenter))
-    demo = demo_of(ann, ["complaint"])
+    (_, ann, demo) = set_up_demo(["dispute"])
     expect ann.patch("{demo}/records/order-1", `{"notes":"pinned"}`).status() == 204
     expect pin(ann, demo, "order-1").status() == 204
     fresh = ann.get("{demo}/records").body
@@ -32,7 +30,7 @@ test "a change that meets a failure is done whole or not at all, and a preview n
   set_time_limit(5m)
   is_preview = each(false, true)
   with_server(() => {
-    (_, ann, demo) = set_up_change()
+    (_, ann, demo) = set_up_demo(["dispute"], 6)
     (body, before) = (listing(["soon"], 3), everything_in_demos())
     reply =
       simulate(() => if is_preview { preview(ann, demo, body) } else { ann.patch(demo, body) })
@@ -50,7 +48,7 @@ test "a change that meets a failure is done whole or not at all, and a preview n
 test "a restore that meets a failure is done whole or not at all" {
   set_time_limit(5m)
   with_server(() => {
-    (_, ann, demo) = set_up_restore()
+    (_, ann, demo) = set_up_demo(["dispute", "soon"], 10)
     call_it_prospect(ann, demo)
     whole = everything_in_demos()
     expect ann.delete("{demo}/records/case-1").status() == 204
@@ -67,8 +65,8 @@ test "a retry doesn't make a second demo, even if a reply is lost" {
   with_server(() => {
     _ = set_up_stories()
     ann = add_account("ann", :presenter).with_header("idempotency-key", "k")
-    _ = simulate(only: [:lost_reply], () => create_demo(ann, ["complaint"]))
-    expect create_demo(ann, ["complaint"]).status() == 201
+    _ = simulate(only: [:lost_reply], () => create_demo(ann, ["dispute"]))
+    expect create_demo(ann, ["dispute"]).status() == 201
     expect ann.get("/demos").int_at("items.size") == 1
   })
 }

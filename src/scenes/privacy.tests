@@ -31,7 +31,7 @@ fn set_up_presenter(name: Str) -> Customer {
   body = json.object()
     .text("name", name)
     .int("size_limit", 8)
-    .put("stories", ["complaint", "question"])
+    .put("stories", ["dispute", "question"])
     .finish()
   _ = presenter.post("/demos", body)
   demo = "/demos/{presenter.post("/demos", body).int_at("id")}"
@@ -46,15 +46,15 @@ fn set_up_presenter(name: Str) -> Customer {
   )
   _ = pin(presenter, demo, "invoice-1")
   _ = restore(presenter, demo, "order-1")
-  _ = preview(presenter, demo, listing(["complaint", "question", "due-soon"], 8))
-  _ = presenter.patch(demo, listing(["complaint", "question", "due-soon"], 8))
+  _ = preview(presenter, demo, listing(["dispute", "question", "soon"], 8))
+  _ = presenter.patch(demo, listing(["dispute", "question", "soon"], 8))
   _ = presenter.get("/demos?after={presenter.get("/demos?limit=1").text_at("next")}")
   _ = presenter.get(
     "{demo}/records?after={presenter.get("{demo}/records?limit=1").text_at("next")}"
   )
   closed_on = samples.date("2024-03-09")
   _ = save(curator, [Record { ..sample("case-1"), key: "case-3", cents: 5, closed_on }])
-  _ = put_story(curator, "due-soon", ["invoice-2", "order-2"])
+  _ = put_story(curator, "soon", ["invoice-2", "order-2"])
   _ = curator.delete("/master/records/case-3")
   Customer {
     people: [presenter],
@@ -72,7 +72,7 @@ test "nobody else reaches a demo's records, whatever their role" {
   with_server(() => {
     (cy, ann, bo) =
       (set_up_stories(), add_account("ann", :presenter), add_account("bo", :presenter))
-    (demo, _) = (demo_of(ann, ["complaint"]), demo_of(bo, ["complaint"]))
+    (demo, _) = (demo_of(ann, ["dispute"]), demo_of(bo, ["dispute"]))
     (records, case) = ("{demo}/records", "{demo}/records/case-1")
     before = ann.get(records).body
     for other in [bo, cy, admin()] {
@@ -127,7 +127,7 @@ fn change_everything(ann: TestClient, demo: Str) -> Reply {
   expect restore(ann, demo, "order-1").status() == 200
   expect ann.post(records, json.encode(own_case("case-3"))).status() == 201
   expect ann.post(records, json.encode(own_case("case-4"))).status() == 201
-  expect preview(ann, demo, listing(["due-soon"], 20)).status() == 200
+  expect preview(ann, demo, listing(["soon"], 20)).status() == 200
   pin(ann, demo, "case-2")
 }
 
@@ -138,8 +138,8 @@ test "nobody else can tell what a presenter has edited, moved, added, deleted, r
     (cy, ann, bo) =
       (set_up_stories(), add_account("ann", :presenter), add_account("bo", :presenter))
     others = [bo, cy, admin(), anonymous()]
-    demo = demo_of(ann, ["complaint", "question"], 8)
-    other_demo = demo_of(bo, ["complaint", "question"], 8)
+    demo = demo_of(ann, ["dispute", "question"], 8)
+    other_demo = demo_of(bo, ["dispute", "question"], 8)
 
     // The stale list has to show whether a reset kept an old copy, so both worlds keep this one.
     // In the first, it's edited to be just like the master's record.

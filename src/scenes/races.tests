@@ -2,7 +2,7 @@
 import json
 import sql { Sql }
 import tasks
-import server/scenarios { Reply, TestClient, day, wait }
+import server/scenarios { Reply, TestClient, wait }
 import server/test_db
 import ../access { Role }
 import ../main { with_database, with_server }
@@ -12,7 +12,7 @@ import ./calls {
   add_account, admin, create_demo, demo_of, keys_in, listing, pin, preview, put_story, reset,
   restore, retitle, save, stale_demos, title_in, with_token,
 }
-import ./setup { set_up_change, set_up_master, set_up_restore, set_up_stories }
+import ./setup { set_up_demo, set_up_master, set_up_stories }
 
 with main
 
@@ -36,8 +36,7 @@ fn race_replies(first: concurrent fn() -> Reply, second: concurrent fn() -> Repl
 
 test "a pin that races a reset is either kept or refused" {
   with_server(() => {
-    (_, ann) = (set_up_stories(), add_account("ann", :presenter))
-    demo = demo_of(ann, ["complaint"])
+    (_, ann, demo) = set_up_demo(["dispute"])
     expect ann.post("{demo}/records", json.encode(sample("order-2"))).status() == 201
 
     statuses = race(() => reset(ann, demo), () => pin(ann, demo, "order-2"))
@@ -49,8 +48,7 @@ test "a pin that races a reset is either kept or refused" {
 
 test "of two records that are added at once, only one gets the last place" {
   with_server(() => {
-    (_, ann) = (set_up_stories(), add_account("ann", :presenter))
-    demo = demo_of(ann, ["complaint"], 5)
+    (_, ann, demo) = set_up_demo(["dispute"], 5)
     statuses = race(
       () => ann.post("{demo}/records", json.encode(sample("order-2"))),
       () => ann.post("{demo}/records", json.encode(sample("customer-bolt"))),
@@ -64,7 +62,7 @@ test "a demo that's made while the master changes is stale exactly if it missed 
   with_server(() => {
     (cy, ann) = (set_up_stories(), add_account("ann", :presenter))
     changes = ["case-1", "customer-acme"].map(key => Record { ..sample(key), title: "New" })
-    statuses = race(() => save(cy, changes), () => create_demo(ann, ["complaint"]))
+    statuses = race(() => save(cy, changes), () => create_demo(ann, ["dispute"]))
 
     expect statuses == [200, 201]
 
@@ -77,7 +75,7 @@ test "a demo that's made while the master changes is stale exactly if it missed 
 test "a record that's moved as its new parent is deleted is never left without one" {
   with_server(() => {
     (_, ann) = (set_up_stories(), add_account("ann", :presenter))
-    records = "{demo_of(ann, ["complaint", "due-soon"])}/records"
+    records = "{demo_of(ann, ["dispute", "soon"])}/records"
     statuses = race(
       () => ann.delete("{records}/invoice-2"),
       () => ann.patch("{records}/case-1", `{"parent":"invoice-2"}`),
@@ -93,8 +91,7 @@ test "a record that's moved as its new parent is deleted is never left without o
 
 test "a reset that races a move in the master gets all of it, or none and is stale" {
   with_server(() => {
-    (cy, ann) = (set_up_stories(), add_account("ann", :presenter))
-    demo = demo_of(ann, ["complaint"])
+    (cy, ann, demo) = set_up_demo(["dispute"])
     changes = [
       Record { ..sample("case-1"), title: "Moved" },
       Record { ..sample("invoice-1"), parent: "order-2" },
@@ -107,13 +104,13 @@ test "a reset that races a move in the master gets all of it, or none and is sta
     is_new = title_in(ann, demo, "case-1") == "Moved"
     expect is_new == (title_in(ann, demo, "customer-acme") == "Moved")
     expect keys_in(ann, demo) == "case-1 customer-acme invoice-1 order-{if is_new { 2 } else { 1 }}"
-    expect stale_demos(cy) == if is_new { "" } else { `1["complaint"]` }
+    expect stale_demos(cy) == if is_new { "" } else { `1["dispute"]` }
   })
 }
 
 test "a pin that races a change is either kept or refused" {
   with_server(() => {
-    (_, ann, demo) = set_up_change()
+    (_, ann, demo) = set_up_demo(["dispute"], 6)
     replies =
       race_replies(() => pin(ann, demo, "order-1"), () => ann.patch(demo, listing(["soon"])))
 
@@ -126,7 +123,7 @@ test "a pin that races a change is either kept or refused" {
 
 test "of a new record and a lower limit that leaves no room for it, only one is saved" {
   with_server(() => {
-    (_, ann, demo) = set_up_change()
+    (_, ann, demo) = set_up_demo(["dispute"], 6)
     statuses = race(
       () => ann.post("{demo}/records", json.encode(sample("order-2"))),
       () => ann.patch(demo, `{"size_limit":4}`),
@@ -138,7 +135,7 @@ test "of a new record and a lower limit that leaves no room for it, only one is 
 
 test "a change that races a move in the master gets all of it, or none and is stale" {
   with_server(() => {
-    (cy, ann, demo) = set_up_change()
+    (cy, ann, demo) = set_up_demo(["dispute"], 6)
     changes = [
       Record { ..sample("invoice-2"), parent: "order-1", title: "Moved" },
       Record { ..sample("order-2"), title: "Moved" },
@@ -156,7 +153,7 @@ test "a change that races a move in the master gets all of it, or none and is st
 
 test "of a restored record and a new one, only one gets the last place" {
   with_server(() => {
-    (_, ann, demo) = set_up_change()
+    (_, ann, demo) = set_up_demo(["dispute"], 6)
     expect ann.patch(demo, `{"size_limit":4}`).status() == 200
     expect ann.delete("{demo}/records/case-1").status() == 204
     statuses = race(
@@ -172,7 +169,7 @@ test "of a restored record and a new one, only one gets the last place" {
 
 test "a record that's restored as its parent is deleted is never left without one" {
   with_server(() => {
-    (_, ann, demo) = set_up_restore()
+    (_, ann, demo) = set_up_demo(["dispute", "soon"], 10)
     expect ann.delete("{demo}/records/case-1").status() == 204
     statuses =
       race(() => restore(ann, demo, "case-1"), () => ann.delete("{demo}/records/invoice-1"))
@@ -185,7 +182,7 @@ test "a record that's restored as its parent is deleted is never left without on
 
 test "a record that's restored as its original changes is old exactly if it missed the change" {
   with_server(() => {
-    (cy, ann, demo) = set_up_restore()
+    (cy, ann, demo) = set_up_demo(["dispute", "soon"], 10)
     expect pin(ann, demo, "order-1").status() == 204
     expect retitle(cy, "order-1", "First").status() == 200
     statuses = race(() => retitle(cy, "order-1", "Second"), () => restore(ann, demo, "order-1"))
@@ -204,7 +201,7 @@ test "a record that's deleted as a curator starts to use it is either there or n
     statuses = race(
       () => admin().delete("/master/records/invoice-2"),
       () => {
-        if is_listed { put_story(cy, "due-soon", ["invoice-2"]) } else { save(cy, [child]) }
+        if is_listed { put_story(cy, "soon", ["invoice-2"]) } else { save(cy, [child]) }
       },
     )
 
@@ -234,10 +231,10 @@ test "the master's day never changes under a batch that was checked against it" 
 test "a demo that's made as its story is deleted either has the story or is refused" {
   with_server(() => {
     (cy, ann) = (set_up_stories(), add_account("ann", :presenter))
-    statuses = race(() => cy.delete("/stories/complaint"), () => create_demo(ann, ["complaint"]))
+    statuses = race(() => cy.delete("/stories/dispute"), () => create_demo(ann, ["dispute"]))
 
     expect statuses[0] == 204 and statuses[1] is 201 | 422
-    expect stale_demos(cy, "?story=complaint").is_empty() == (statuses[1] == 422)
+    expect stale_demos(cy, "?story=dispute").is_empty() == (statuses[1] == 422)
   })
 }
 
@@ -249,8 +246,7 @@ test "of two demos that are made at once, only one gets the last place" {
 
   with_database(history: [all_but_one], () => {
     _ = set_up_stories()
-    statuses =
-      race(() => create_demo(admin(), ["question"]), () => create_demo(admin(), ["due-soon"]))
+    statuses = race(() => create_demo(admin(), ["question"]), () => create_demo(admin(), ["soon"]))
 
     expect statuses.sorted() == [201, 409]
   })
@@ -286,7 +282,7 @@ type DemoWrite =
 
 fn send_write(presenter: TestClient, demo: Str, write: DemoWrite) -> Reply {
   match write {
-    :create => create_demo(presenter, ["complaint"])
+    :create => create_demo(presenter, ["dispute"])
     :add => presenter.post("{demo}/records", json.encode(sample("order-2")))
     :patch => presenter.patch("{demo}/records/order-1", `{"notes":"edited"}`)
     :delete => presenter.delete("{demo}/records/case-1")
@@ -294,8 +290,8 @@ fn send_write(presenter: TestClient, demo: Str, write: DemoWrite) -> Reply {
     :unpin => presenter.delete("{demo}/records/order-1/pin")
     :restore => restore(presenter, demo, "order-1")
     :reset => reset(presenter, demo)
-    :change => presenter.patch(demo, listing(["due-soon"]))
-    :preview => preview(presenter, demo, listing(["due-soon"]))
+    :change => presenter.patch(demo, listing(["soon"]))
+    :preview => preview(presenter, demo, listing(["soon"]))
     :delete_demo => presenter.delete(demo)
   }
 }
@@ -313,7 +309,7 @@ test "nothing is saved with a token once it has been replaced" {
   (role, head_start) = (each(Role.all), 1ms * each(List.filled_by(20, at => at * 5)))
   with_server(() => {
     (_, eve) = (set_up_stories(), add_account("eve", role))
-    demo = demo_of(eve, ["complaint"])
+    demo = demo_of(eve, ["dispute"])
     before = everything_saved()
 
     // This opens the connections, as in `race`.
@@ -351,7 +347,7 @@ const tries = 6
 
 // How long each of these presenters takes, if they all write to new demos at once.
 fn time_together(presenters: [TestClient], writes: [DemoWrite]) -> List<Duration> {
-  demos = presenters.map(presenter => demo_of(presenter, ["complaint"]))
+  demos = presenters.map(presenter => demo_of(presenter, ["dispute"]))
   tasks.map_index(presenters.size, at => time_write(presenters[at], demos[at], writes[at]))
 }
 
@@ -378,7 +374,7 @@ test "one presenter's pile of writes all get their turn, and don't hold up anoth
   set_time_limit(2m)
   with_server(() => {
     (_, ann, bo) = (set_up_stories(), add_account("ann", :presenter), add_account("bo", :presenter))
-    (demo, other) = (demo_of(ann, ["complaint"]), demo_of(bo, ["complaint"]))
+    (demo, other) = (demo_of(ann, ["dispute"]), demo_of(bo, ["dispute"]))
     alone = time_alone(bo, :reset)
     expect [0; tries].any(_ => {
       (_, beside_pile) = tasks.all(

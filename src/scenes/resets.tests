@@ -1,24 +1,20 @@
 // A presenter resets a demo around its pinned records.
 import json
 import sql { Sql }
-import server/scenarios { day }
 import server/test_db
 import ../main { with_server }
 import ../record { Record }
 import ../samples { sample }
-import ./calls {
-  add_account, demo_of, keys_in, pin, put_story, reset, retitle, save, stale_demos, title_in,
-}
+import ./calls { keys_in, pin, put_story, reset, retitle, save, stale_demos, title_in }
 import ./clock { let_days_pass }
 import ./replies { listed }
-import ./setup { set_up_stories }
+import ./setup { set_up_demo }
 
 with main
 
 test "a reset with no pins undoes every edit" {
   with_server(() => {
-    (_, ann) = (set_up_stories(), add_account("ann", :presenter))
-    demo = demo_of(ann, ["complaint"])
+    (_, ann, demo) = set_up_demo(["dispute"])
     fresh = ann.get("{demo}/records").body
     expect ann.patch("{demo}/records/order-1", `{"title":"Edited"}`).status() == 204
     expect ann.delete("{demo}/records/case-1").status() == 204
@@ -30,8 +26,7 @@ test "a reset with no pins undoes every edit" {
 
 test "a reset keeps a pinned record and what it requires, as they were left" {
   with_server(() => {
-    (_, ann) = (set_up_stories(), add_account("ann", :presenter))
-    demo = demo_of(ann, ["complaint"])
+    (_, ann, demo) = set_up_demo(["dispute"])
     expect ann.post("{demo}/records", json.encode(sample("order-2"))).status() == 201
     expect ann.patch("{demo}/records/invoice-1", `{"parent":"order-2"}`).status() == 204
     for key in ["case-1", "customer-acme", "invoice-1", "order-1", "order-2"] {
@@ -51,8 +46,7 @@ test "a reset keeps a pinned record and what it requires, as they were left" {
 
 test "a later reset moves kept and fresh records together, even if it's asked not to" {
   with_server(() => {
-    (_, ann) = (set_up_stories(), add_account("ann", :presenter))
-    demo = demo_of(ann, ["complaint"])
+    (_, ann, demo) = set_up_demo(["dispute"])
     expect ann.patch("{demo}/records/invoice-1", `{"closed_on":"2027-02-25"}`).status() == 204
     expect pin(ann, demo, "invoice-1").status() == 204
 
@@ -68,8 +62,7 @@ test "a later reset moves kept and fresh records together, even if it's asked no
 
 test "pins can crowd a story out whole, and it returns once there's room" {
   with_server(() => {
-    (_, ann) = (set_up_stories(), add_account("ann", :presenter))
-    demo = demo_of(ann, ["complaint", "question"], 4)
+    (_, ann, demo) = set_up_demo(["dispute", "question"], 4)
     expect ann.delete("{demo}/records/case-1").status() == 204
     expect ann.post("{demo}/records", json.encode(sample("customer-bolt"))).status() == 201
     expect pin(ann, demo, "customer-bolt").status() == 204
@@ -84,8 +77,7 @@ test "pins can crowd a story out whole, and it returns once there's room" {
 
 test "a reset leaves a story out while it keeps the presenter's own record in the wrong place" {
   with_server(() => {
-    (cy, ann) = (set_up_stories(), add_account("ann", :presenter))
-    demo = demo_of(ann, ["complaint", "question"])
+    (cy, ann, demo) = set_up_demo(["dispute", "question"])
     own = Record { ..sample("case-2"), parent: "order-1", title: "Ann's own" }
     expect ann.delete("{demo}/records/case-2").status() == 204
     expect ann.post("{demo}/records", json.encode(own)).status() == 201
@@ -103,8 +95,7 @@ test "a reset leaves a story out while it keeps the presenter's own record in th
 
 test "a demo remembers what each included story needed at its last reset" {
   with_server(() => {
-    (cy, ann) = (set_up_stories(), add_account("ann", :presenter))
-    demo = demo_of(ann, ["question", "complaint"], 3)
+    (cy, ann, demo) = set_up_demo(["question", "dispute"], 3)
     needs: Sql =
       "select array(select unnest(needed) order by 1)::text from demo_story order by position"
     expect put_story(cy, "question", ["order-2"]).status() == 204
@@ -116,10 +107,9 @@ test "a demo remembers what each included story needed at its last reset" {
 
 test "a pinned record outlasts its story and its original" {
   with_server(() => {
-    (cy, ann) = (set_up_stories(), add_account("ann", :presenter))
-    demo = demo_of(ann, ["complaint", "question"])
+    (cy, ann, demo) = set_up_demo(["dispute", "question"])
     expect pin(ann, demo, "invoice-1").status() == 204
-    for path in ["/stories/complaint", "/master/records/case-1", "/master/records/invoice-1"] {
+    for path in ["/stories/dispute", "/master/records/case-1", "/master/records/invoice-1"] {
       expect cy.delete(path).status() == 204
     }
 

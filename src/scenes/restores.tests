@@ -1,6 +1,5 @@
 // A presenter puts one record back as the master has it.
 import json
-import server/scenarios { day }
 import ../main { with_server }
 import ../record { Record }
 import ../samples { sample }
@@ -10,13 +9,13 @@ import ./calls {
 }
 import ./clock { let_days_pass }
 import ./replies { dates_in, difference, listed, statuses_in }
-import ./setup { set_up_all_three, set_up_restore }
+import ./setup { set_up_demo }
 
 with main
 
 test "a record that's restored a week later is as in a new demo, and other edits stay" {
   with_server(() => {
-    (_, ann, demo) = set_up_restore()
+    (_, ann, demo) = set_up_demo(["dispute", "soon"], 10)
     let_days_pass(7)
     call_it_prospect(ann, demo)
     invoice = "{demo}/records/invoice-1"
@@ -35,7 +34,7 @@ test "a record that's restored a week later is as in a new demo, and other edits
 
 test "a restored record goes back under its parent, and keeps its pin and its children" {
   with_server(() => {
-    (_, ann, demo) = set_up_restore()
+    (_, ann, demo) = set_up_demo(["dispute", "soon"], 10)
     expect ann.patch("{demo}/records/invoice-1", `{"parent":"order-2"}`).status() == 204
     expect pin(ann, demo, "invoice-1").status() == 204
 
@@ -48,7 +47,7 @@ test "a restored record goes back under its parent, and keeps its pin and its ch
 
 test "a deleted record comes back only while an included story needed it" {
   with_server(() => {
-    (cy, ann, demo) = set_up_restore()
+    (cy, ann, demo) = set_up_demo(["dispute", "soon"], 10)
     expect ann.delete("{demo}/records/case-1").status() == 204
     restored = restore(ann, demo, "case-1")
     expect restored.text_at("parent") == "invoice-1" and restored.json_at("is_pinned") == "false"
@@ -71,7 +70,7 @@ test "a deleted record comes back only while an included story needed it" {
 
 test "a restored copy is no longer old, but its stories stay stale until a reset" {
   with_server(() => {
-    (cy, ann, demo) = set_up_restore()
+    (cy, ann, demo) = set_up_demo(["dispute", "soon"], 10)
     expect pin(ann, demo, "customer-acme").status() == 204
     expect retitle(cy, "customer-acme", "Acme Ltd").status() == 200
     expect listed(reset(ann, demo), "stories", "is_stale") == "true true"
@@ -90,7 +89,7 @@ test "a restored copy is no longer old, but its stories stay stale until a reset
 
 test "a presenter's own record has no original, even once the master has its key" {
   with_server(() => {
-    (cy, ann, demo) = set_up_restore()
+    (cy, ann, demo) = set_up_demo(["dispute", "soon"], 10)
     order = Record { ..sample("order-2"), key: "order-9" }
     expect ann.post("{demo}/records", json.encode(Record { ..order, title: "Mine" })).status()
       == 201
@@ -103,7 +102,7 @@ test "a presenter's own record has no original, even once the master has its key
 
 test "a record that the master no longer has can't be restored, but the rest of its story can" {
   with_server(() => {
-    (cy, ann, demo) = set_up_restore()
+    (cy, ann, demo) = set_up_demo(["dispute", "soon"], 10)
     for path in ["/stories/dispute", "/master/records/case-1"] {
       expect cy.delete(path).status() == 204
     }
@@ -117,7 +116,7 @@ test "a record that the master no longer has can't be restored, but the rest of 
 
 test "a record isn't restored under a parent that the demo doesn't hold" {
   with_server(() => {
-    (cy, ann, demo) = set_up_restore()
+    (cy, ann, demo) = set_up_demo(["dispute", "soon"], 10)
     expect ann.patch("{demo}/records/invoice-1", `{"parent":"order-2"}`).status() == 204
     expect ann.delete("{demo}/records/order-1").status() == 204
     expect refused_restore(ann, demo, "invoice-1") == "409 parent_missing order-1"
@@ -133,7 +132,7 @@ test "a record isn't restored under a parent that the demo doesn't hold" {
 
 test "deleted records come back one at a time, parent first" {
   with_server(() => {
-    (_, ann, demo) = set_up_restore()
+    (_, ann, demo) = set_up_demo(["dispute", "soon"], 10)
     for key in ["case-1", "invoice-1"] { expect ann.delete("{demo}/records/{key}").status() == 204 }
     expect refused_restore(ann, demo, "case-1") == "409 parent_missing invoice-1"
     expect restore(ann, demo, "invoice-1").status() == 200
@@ -144,7 +143,7 @@ test "deleted records come back one at a time, parent first" {
 
 test "a parent that a dropped story took away is named, and comes back with that story" {
   with_server(() => {
-    (_, ann, demo) = set_up_all_three()
+    (_, ann, demo) = set_up_demo(["dispute", "soon", "bolt"], 10)
     move_under(ann, demo, "invoice-1", "order-2")
     expect pin(ann, demo, "invoice-1").status() == 204
     expect difference(ann.patch(demo, listing(["soon", "bolt"]))) == "+[] -[case-1,order-1]"
@@ -160,7 +159,7 @@ test "a parent that a dropped story took away is named, and comes back with that
 
 test "a parent that the demo never had only comes in with a story that needs it" {
   with_server(() => {
-    (cy, ann, demo) = set_up_restore()
+    (cy, ann, demo) = set_up_demo(["dispute", "soon"], 10)
     expect pin(ann, demo, "invoice-1").status() == 204
     expect save(cy, [
       Record { ..sample("order-2"), key: "order-9" },
@@ -185,7 +184,7 @@ test "a parent that the demo never had only comes in with a story that needs it"
 
 test "a record isn't restored under the presenter's own order for another customer" {
   with_server(() => {
-    (_, ann, demo) = set_up_all_three()
+    (_, ann, demo) = set_up_demo(["dispute", "soon", "bolt"], 10)
     delete_all(ann, demo, ["case-1", "invoice-1", "order-1"])
     add_own(ann, demo, "order-1", "customer-bolt")
     expect refused_restore(ann, demo, "invoice-1") == "409 key_taken"
@@ -200,7 +199,7 @@ test "a record isn't restored under the presenter's own order for another custom
 
 test "the presenter's own records stand in for the master's once each has the master's parent" {
   with_server(() => {
-    (_, ann, demo) = set_up_all_three()
+    (_, ann, demo) = set_up_demo(["dispute", "soon", "bolt"], 10)
     delete_all(ann, demo, ["case-1", "invoice-1", "order-1"])
     add_own(ann, demo, "order-1", "customer-bolt")
     add_own(ann, demo, "invoice-1", "order-1")
@@ -214,7 +213,7 @@ test "the presenter's own records stand in for the master's once each has the ma
 
 test "a held record isn't restored once a curator moves it under a key that's taken" {
   with_server(() => {
-    (cy, ann, demo) = set_up_all_three()
+    (cy, ann, demo) = set_up_demo(["dispute", "soon", "bolt"], 10)
     add_own(ann, demo, "order-9", "customer-bolt")
     expect ann.patch("{demo}/records/invoice-2", `{"cents":1}`).status() == 204
     expect save(cy, [
@@ -231,7 +230,7 @@ test "a held record isn't restored once a curator moves it under a key that's ta
 
 test "a copy that was moved to another customer still takes a restored record under it" {
   with_server(() => {
-    (_, ann, demo) = set_up_all_three()
+    (_, ann, demo) = set_up_demo(["dispute", "soon", "bolt"], 10)
     move_under(ann, demo, "order-1", "customer-bolt")
     expect ann.patch("{demo}/records/invoice-1", `{"title":"Edited"}`).status() == 204
 
@@ -244,7 +243,7 @@ test "a copy that was moved to another customer still takes a restored record un
 
 test "a full demo can restore a record that it holds, but not one that was deleted" {
   with_server(() => {
-    (_, ann, demo) = set_up_restore()
+    (_, ann, demo) = set_up_demo(["dispute", "soon"], 10)
     expect ann.delete("{demo}/records/case-1").status() == 204
     expect ann.patch(demo, `{"size_limit":5}`).status() == 200
     expect refused_restore(ann, demo, "case-1") == "409 demo_full"
@@ -257,7 +256,7 @@ test "a full demo can restore a record that it holds, but not one that was delet
 
 test "only its presenter restores a demo's record" {
   with_server(() => {
-    (cy, ann, demo) = set_up_restore()
+    (cy, ann, demo) = set_up_demo(["dispute", "soon"], 10)
     expect ann.patch("{demo}/records/invoice-1", `{"cents":1}`).status() == 204
     for other in [add_account("bo", :presenter), cy, admin()] {
       _ = demo_of(other, ["dispute"])
@@ -270,7 +269,7 @@ test "only its presenter restores a demo's record" {
 
 test "a repeated restore undoes no later edit, and shows nothing once its demo is deleted" {
   with_server(() => {
-    (_, ann, demo) = set_up_restore()
+    (_, ann, demo) = set_up_demo(["dispute", "soon"], 10)
     keyed = ann.with_header("idempotency-key", "k")
     first = restore(keyed, demo, "customer-acme")
     call_it_prospect(ann, demo)

@@ -1,6 +1,6 @@
 // Which demos the stale list names.
 import json
-import server/scenarios { TestClient, day }
+import server/scenarios { TestClient }
 import ../main { with_server }
 import ../model
 import ../record { Record, Title }
@@ -9,9 +9,8 @@ import ./calls {
   add_account, create_demo, dates, demo_of, in_master, keys_in, pin, put_story, reset, retitle,
   save, stale_demos, title_in,
 }
-import ./drawn_steps { save_story }
 import ./replies { listed }
-import ./setup { set_up_dispute, set_up_master, set_up_stories }
+import ./setup { set_up_demo, set_up_master, set_up_stories }
 
 with main
 
@@ -19,17 +18,17 @@ test "a demo is stale once a record that its story needs has changed, until it's
   with_server(() => {
     (cy, ann, bo) =
       (set_up_stories(), add_account("ann", :presenter), add_account("bo", :presenter))
-    (first, second) = (demo_of(ann, ["due-soon", "complaint"]), demo_of(bo, ["complaint"]))
-    _ = demo_of(bo, ["complaint", "question"], 2)  // This one leaves the complaint out.
+    (first, second) = (demo_of(ann, ["soon", "dispute"]), demo_of(bo, ["dispute"]))
+    _ = demo_of(bo, ["dispute", "question"], 2)  // This one leaves the dispute out.
     expect stale_demos(cy) == "" and ann.get("/stale-demos").status() == 403
 
-    // The complaint is three references away from its customer.
+    // The dispute is three references away from its customer.
     expect retitle(cy, "customer-acme").status() == 200
-    expect stale_demos(cy) == `1["due-soon","complaint"] 2["complaint"]`
-    expect stale_demos(cy, "?story=due-soon") == `1["due-soon","complaint"]`
+    expect stale_demos(cy) == `1["soon","dispute"] 2["dispute"]`
+    expect stale_demos(cy, "?story=soon") == `1["soon","dispute"]`
     expect listed(cy.get("/stale-demos"), "items", "presenter") == "ann bo"
     page = cy.get("/stale-demos?limit=1")
-    expect stale_demos(cy, "?after={page.text_at("next")}") == `2["complaint"]`
+    expect stale_demos(cy, "?after={page.text_at("next")}") == `2["dispute"]`
     expect ann.get("{first}/records/customer-acme").text_at("title") == "About customer-acme"
 
     expect reset(ann, first).status() == 200 and bo.delete(second).status() == 204
@@ -40,24 +39,22 @@ test "a demo is stale once a record that its story needs has changed, until it's
 
 test "a change that wouldn't show in a copy leaves a demo fresh" {
   with_server(() => {
-    (cy, ann) = (set_up_stories(), add_account("ann", :presenter))
-    _ = demo_of(ann, ["complaint"])
+    (cy, _, _) = set_up_demo(["dispute"])
     expect save(cy, samples.master_records()).int_at("unchanged") == 8
     expect retitle(cy, "order-2").int_at("changed") == 1
     expect save(cy, [Record { ..sample("case-1"), key: "case-3" }]).int_at("added") == 1
-    expect put_story(cy, "complaint", ["order-1", "case-1"], "Another title").status() == 204
+    expect put_story(cy, "dispute", ["order-1", "case-1"], "Another title").status() == 204
     expect stale_demos(cy) == ""
   })
 }
 
 test "a story changes when it gains or loses records, or is deleted" {
   with_server(() => {
-    (cy, ann) = (set_up_stories(), add_account("ann", :presenter))
-    demo = demo_of(ann, ["complaint", "due-soon", "question"])
-    expect put_story(cy, "due-soon", ["order-2"]).status() == 204
-    expect stale_demos(cy) == `1["due-soon"]`
+    (cy, ann, demo) = set_up_demo(["dispute", "soon", "question"])
+    expect put_story(cy, "soon", ["order-2"]).status() == 204
+    expect stale_demos(cy) == `1["soon"]`
     expect save(cy, [Record { ..sample("invoice-1"), parent: "order-2" }]).status() == 200
-    expect stale_demos(cy) == `1["complaint","due-soon"]`
+    expect stale_demos(cy) == `1["dispute","soon"]`
 
     expect reset(ann, demo).status() == 200 and cy.delete("/stories/question").status() == 204
     expect stale_demos(cy) == `1["question"]`
@@ -69,19 +66,19 @@ test "a story changes when it gains or loses records, or is deleted" {
 test "a presenter is shown which of a demo's stories are stale" {
   with_server(() => {
     (cy, ann) = (set_up_stories(), add_account("ann", :presenter))
-    made = create_demo(ann, ["complaint", "due-soon", "question"], 6)
+    made = create_demo(ann, ["dispute", "soon", "question"], 6)
     expect listed(made, "stories", "is_stale") == "false false false"
 
     // The question changes too, but it was left out.
     demo = "/demos/{made.int_at("id")}"
     expect retitle(cy, "order-2").status() == 200 and retitle(cy, "case-2").status() == 200
     expect listed(ann.get(demo), "stories", "is_stale") == "false true false"
-    expect cy.delete("/stories/complaint").status() == 204
+    expect cy.delete("/stories/dispute").status() == 204
     expect listed(ann.get(demo), "stories", "is_stale") == "true true false"
 
     expect pin(ann, demo, "order-2").status() == 204
     expect listed(reset(ann, demo), "stories", "is_stale") == "false true false"
-    expect stale_demos(cy) == `1["due-soon"]`
+    expect stale_demos(cy) == `1["soon"]`
   })
 }
 
@@ -89,13 +86,12 @@ test "a presenter is shown which of a demo's stories are stale" {
 
 test "a demo stays stale until a reset no longer keeps its old copy" {
   with_server(() => {
-    (cy, ann) = (set_up_dispute(), add_account("ann", :presenter))
-    demo = demo_of(ann, ["dispute"])
+    (cy, ann, demo) = set_up_demo(["dispute"])
     expect pin(ann, demo, "case-1").status() == 204
     expect retitle(cy, "customer-acme", "Acme Ltd").int_at("changed") == 1
     for _ in 0..2 {
       expect reset(ann, demo).status() == 200
-      expect title_in(ann, demo, "customer-acme") == "Acme Tools"
+      expect title_in(ann, demo, "customer-acme") == "About customer-acme"
       expect stale_demos(cy) == `1["dispute"]`
         and stale_demos(cy, "?story=dispute") == `1["dispute"]`
     }
@@ -109,8 +105,7 @@ test "a demo stays stale until a reset no longer keeps its old copy" {
 
 test "a kept copy isn't old if its original hasn't changed, even once it's edited" {
   with_server(() => {
-    (cy, ann) = (set_up_dispute(), add_account("ann", :presenter))
-    demo = demo_of(ann, ["dispute"])
+    (cy, ann, demo) = set_up_demo(["dispute"])
     expect pin(ann, demo, "order-1").status() == 204
     changes = [Record { ..in_master(cy, "case-1"), title: "Retitled" }, in_master(cy, "order-1")]
     expect save(cy, changes).body == `{"added":0,"changed":1,"unchanged":1}`
@@ -125,8 +120,7 @@ test "a kept copy isn't old if its original hasn't changed, even once it's edite
 
 test "a demo is stale if a fresh record doesn't have the master's gap from an old copy" {
   with_server(() => {
-    (cy, ann) = (set_up_dispute(), add_account("ann", :presenter))
-    demo = demo_of(ann, ["dispute"])
+    (cy, ann, demo) = set_up_demo(["dispute"])
     expect pin(ann, demo, "order-1").status() == 204
     expect save(cy, [
       Record { ..in_master(cy, "order-1"), opened_on: samples.date("2023-11-01") },
@@ -146,41 +140,38 @@ test "a demo is stale if a fresh record doesn't have the master's gap from an ol
 
 test "an old copy that no included story needs doesn't make a demo stale" {
   with_server(() => {
-    (cy, ann) = (set_up_dispute(), add_account("ann", :presenter))
-    demo = demo_of(ann, ["dispute"])
+    (cy, ann, demo) = set_up_demo(["dispute"])
     expect pin(ann, demo, "order-1").status() == 204
     expect retitle(cy, "order-1").status() == 200 and cy.delete("/stories/dispute").status() == 204
     expect stale_demos(cy) == `1["dispute"]`
 
     expect listed(reset(ann, demo), "stories", "status") == "deleted"
     expect keys_in(ann, demo) == "customer-acme order-1"
-    expect title_in(ann, demo, "order-1") == "40 anvils" and stale_demos(cy) == ""
+    expect title_in(ann, demo, "order-1") == "About order-1" and stale_demos(cy) == ""
   })
 }
 
 test "a copy that's changed back or added again is old, for just the stories that need it" {
   with_server(() => {
-    (cy, ann) = (set_up_stories(), add_account("ann", :presenter))
-    demo = demo_of(ann, ["complaint", "due-soon", "question"])
+    (cy, ann, demo) = set_up_demo(["dispute", "soon", "question"])
     expect pin(ann, demo, "invoice-1").status() == 204 and pin(ann, demo, "case-2").status() == 204
     expect retitle(cy, "order-1").status() == 200 and save(cy, [sample("order-1")]).status() == 200
-    expect reset(ann, demo).status() == 200 and stale_demos(cy) == `1["complaint"]`
+    expect reset(ann, demo).status() == 200 and stale_demos(cy) == `1["dispute"]`
 
     for path in ["/stories/question", "/master/records/case-2"] {
       expect cy.delete(path).status() == 204
     }
 
-    expect reset(ann, demo).status() == 200 and stale_demos(cy) == `1["complaint"]`
+    expect reset(ann, demo).status() == 200 and stale_demos(cy) == `1["dispute"]`
     expect save(cy, [sample("case-2")]).int_at("added") == 1
     expect put_story(cy, "question", ["case-2"]).status() == 204
-    expect reset(ann, demo).status() == 200 and stale_demos(cy) == `1["complaint","question"]`
+    expect reset(ann, demo).status() == 200 and stale_demos(cy) == `1["dispute","question"]`
   })
 }
 
 test "a presenter's own record is no copy, even in the place of an old one" {
   with_server(() => {
-    (cy, ann) = (set_up_dispute(), add_account("ann", :presenter))
-    demo = demo_of(ann, ["dispute"])
+    (cy, ann, demo) = set_up_demo(["dispute"])
     expect retitle(cy, "case-1").int_at("changed") == 1
     expect ann.delete("{demo}/records/case-1").status() == 204
     expect ann.post("{demo}/records", json.encode(sample("case-1"))).status() == 201

@@ -2,16 +2,16 @@
 // its.
 import sql { Sql }
 import server/db { Schema }
-import server/scenarios { day, kill, start }
+import server/scenarios { kill, start }
 import server/test_db
 import ../database
 import ../main { with_database }
 import ./calls {
-  admin, dates, listing, pin, preview, put_story, refused_restore, reset, restore, retitle,
-  stale_demos, with_token,
+  admin, dates, listing, preview, put_story, refused_restore, reset, restore, retitle, stale_demos,
+  with_token,
 }
 import ./replies { difference, refusal, statuses_in }
-import ./setup { set_up_all_three }
+import ./setup { set_up_demo }
 import ./stored { everything_in_demos }
 
 with main
@@ -195,7 +195,7 @@ test "a version from before changes were added refuses to start, and changes not
   history: List<Sql> = each([], ["update st_step set blocks_rollback = false"])
 
   with_database(17, history, () => {
-    (_, ann, demo) = set_up_all_three()
+    (_, ann, demo) = set_up_demo(["dispute", "soon", "bolt"], 10)
     kill()
     before = everything_in_demos() + migrations_run()
     expect not starts<Version<10>>() and not starts<Version<15>>()
