@@ -15,7 +15,7 @@ import ./drawn_steps {
   CuratorStep, Pick, PresenterStep, all_keys, all_stories, as_of, curate, near_master_day,
   patch_between, picked, present, save_story,
 }
-import ./replies { listed }
+import ./replies { listed, statuses_in }
 import ./setup { set_up_master }
 import ./stored { everything_in_demos }
 
@@ -74,8 +74,7 @@ fn expect_shown(presenter: TestClient, demo: model.Demo) {
   expect reply.text_at("name") == demo.name and reply.int_at("size_limit") == demo.limit
   expect reply.int_at("size") == demo.records.size and reply.text_at("day") == "{demo.day}"
   expect listed(reply, "stories", "name") == demo.stories.map(story => copy story.name).join(" ")
-  expect listed(reply, "stories", "status")
-    == demo.stories.map(story => copy story.status).join(" ")
+  expect statuses_in(reply) == demo.stories.map(story => copy story.status).join(" ")
   expect listed(reply, "stories", "is_stale")
     == demo.stories.map(story => "{story.is_listed}").join(" ")
 

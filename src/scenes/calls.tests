@@ -94,9 +94,17 @@ pub fn pin(presenter: TestClient, demo: Str, key: Str) -> Reply {
   presenter.put("{demo}/records/{key}/pin", "")
 }
 
+pub fn unpin(presenter: TestClient, demo: Str, key: Str) -> Reply {
+  presenter.delete("{demo}/records/{key}/pin")
+}
+
+pub fn add_record(presenter: TestClient, demo: Str, new: Record) -> Reply {
+  presenter.post("{demo}/records", json.encode(new))
+}
+
 pub fn add_own(presenter: TestClient, demo: Str, key: RecordKey, parent: RecordKey) {
   own = Record { key, parent, title: "Mine", opened_on: from_today(0) }
-  expect presenter.post("{demo}/records", json.encode(own)).status() == 201
+  expect add_record(presenter, demo, own).status() == 201
 }
 
 pub fn move_under(presenter: TestClient, demo: Str, key: Str, parent: Str) {

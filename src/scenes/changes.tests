@@ -1,12 +1,11 @@
 // A presenter changes a demo's name, limit or stories, or previews that.
-import json
 import server/scenarios { TestClient }
 import ../main { with_server }
 import ../record { Record }
 import ../samples { sample }
 import ./calls {
-  call_it_prospect, dates, demo_of, listing, pin, preview, put_story, reset, retitle, save,
-  stale_demos, title_in,
+  add_record, call_it_prospect, dates, delete_all, demo_of, listing, move_under, pin, preview,
+  put_story, reset, retitle, save, stale_demos, title_in, unpin,
 }
 import ./clock { let_days_pass }
 import ./replies { difference, listed, refusal, statuses_in }
@@ -30,7 +29,7 @@ test "a story that's added a week later is as of today, and the demo keeps its e
     add_more_stories(cy)
     let_days_pass(7)
     call_it_prospect(ann, demo)
-    expect ann.delete("{demo}/records/case-1").status() == 204
+    delete_all(ann, demo, ["case-1"])
 
     previewed = preview(ann, demo, listing(["dispute", "soon"]))
     expect previewed.status() == 200
@@ -86,7 +85,7 @@ test "a dropped story takes its records, but not those that are shared, pinned o
     (with_pin, with_own) = (demo_of(ann, ["dispute"], 6), demo_of(ann, ["dispute"], 6))
     expect pin(ann, with_pin, "invoice-1").status() == 204
     own = Record { ..sample("case-1"), key: "case-9" }
-    expect ann.post("{with_own}/records", json.encode(own)).status() == 201
+    expect add_record(ann, with_own, own).status() == 201
     for other in [with_pin, with_own] {
       expect difference(ann.patch(other, listing(["soon"]))) == "+[invoice-2,order-2] -[case-1]"
     }
@@ -98,7 +97,7 @@ test "a story that comes in keeps a held record where it was moved to" {
     (cy, ann, demo) = set_up_demo(["dispute"], 6)
     add_more_stories(cy)
     expect ann.patch(demo, listing(["dispute", "bolt-sale"], 7)).int_at("size") == 7
-    expect ann.patch("{demo}/records/order-1", `{"parent":"customer-bolt"}`).status() == 204
+    move_under(ann, demo, "order-1", "customer-bolt")
 
     previewed = preview(ann, demo, listing(["late"], 3))
     expect statuses_in(previewed) == "too_large" and previewed.int_at("removed.size") == 7
@@ -145,14 +144,14 @@ test "a story is left out while the presenter's own record has taken one of its 
     (cy, ann, demo) = set_up_demo(["dispute"], 6)
     add_more_stories(cy)
     own = Record { ..sample("order-2"), key: "order-3" }
-    expect ann.post("{demo}/records", json.encode(own)).status() == 201
+    expect add_record(ann, demo, own).status() == 201
     changed = ann.patch(demo, listing(["dispute", "bolt-sale"], 9))
     expect statuses_in(changed) == "included key_taken" and changed.int_at("size") == 5
     expect difference(changed) == "+[] -[]"
 
     expect pin(ann, demo, "order-3").status() == 204
     expect statuses_in(reset(ann, demo)) == "included key_taken"
-    expect ann.delete("{demo}/records/order-3/pin").status() == 204
+    expect unpin(ann, demo, "order-3").status() == 204
     after = reset(ann, demo)
     expect statuses_in(after) == "included included" and after.int_at("size") == 7
     expect ann.get("{demo}/records/order-3").text_at("parent") == "customer-bolt"
@@ -164,7 +163,7 @@ test "a name alone changes nothing else, and a change is checked as a new demo i
     (cy, ann, demo) = set_up_demo(["dispute"], 6)
     add_more_stories(cy)
     expect statuses_in(ann.patch(demo, listing(["dispute", "bolt-sale"]))) == "included too_large"
-    expect ann.delete("{demo}/records/case-1").status() == 204  // Now Bolt's sale would fit.
+    delete_all(ann, demo, ["case-1"])  // Now Bolt's sale would fit.
     renamed = ann.patch(demo, `{"name":"Tuesday"}`)
     expect renamed.text_at("name") == "Tuesday" and statuses_in(renamed) == "included too_large"
     expect difference(renamed) == "+[] -[]" and ann.patch(demo, `{}`).body == renamed.body

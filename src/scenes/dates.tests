@@ -4,7 +4,9 @@ import server/scenarios { TestClient, move_clock }
 import ../main { with_server }
 import ../record { Record }
 import ../samples { Link, Offset, chain, sample }
-import ./calls { add_account, dates, demo_of, pin, put_story, reset, save }
+import ./calls {
+  add_account, add_record, dates, delete_all, demo_of, pin, put_story, reset, save, title_in, unpin,
+}
 import ./clock { from_today, let_days_pass }
 import ./replies { dates_in, listed, refusal }
 import ./setup { set_up_demo, set_up_stories }
@@ -68,13 +70,13 @@ test "a date reads back as it was sent on that day, and then moves with the othe
       due_on: samples.date("2027-03-09"),
     }
 
-    expect ann.post("{demo}/records", json.encode(added)).status() == 201
+    expect add_record(ann, demo, added).status() == 201
     expect pin(ann, demo, "case-9").status() == 204
     expect ann.patch("{demo}/records/order-1", `{"title":"50 anvils"}`).status() == 204
     for _ in 0..2 {
       expect dates(ann, demo, "case-9") == "opened 2027-03-08, due 2027-03-09"
       expect dates(ann, demo, "order-1") == "opened 2027-01-12"
-      expect ann.get("{demo}/records/order-1").text_at("title") == "50 anvils"
+      expect title_in(ann, demo, "order-1") == "50 anvils"
       expect reset(ann, demo).status() == 200
     }
 
@@ -93,7 +95,7 @@ test "the limit of 100 years counts from today, and a date at the limit stays wi
       expect refusal(ann.patch(case, json.object().text("due_on", text).finish()))
         == "422 date_too_far"
       added = Record { ..sample("order-2"), opened_on: samples.date(text) }
-      expect refusal(ann.post("{demo}/records", json.encode(added))) == "422 date_too_far"
+      expect refusal(add_record(ann, demo, added)) == "422 date_too_far"
     }
 
     expect ann.patch(case, `{"opened_on":"1927-03-08","due_on":"2127-03-09"}`).status() == 204
@@ -163,13 +165,13 @@ test "only an edit or a reset changes how far a date is from today" (steps: [Dat
         :edit_notes(at) => expect ann.patch(paths[at], `{"notes":"edited"}`).status() == 204
         :add_case_again(days) => if not is_pinned[3] {
           added = Record { ..sample("case-1"), opened_on: from_today(0), due_on: from_today(days) }
-          expect ann.delete(paths[3]).status() == 204
-          expect ann.post("{demo}/records", json.encode(added)).status() == 201
+          delete_all(ann, demo, ["case-1"])
+          expect add_record(ann, demo, added).status() == 201
           model[3] = Offsets { opened: 0, due: days }
         }
         :toggle_pin(at) => {
           reply = if is_pinned[at] {
-            ann.delete("{paths[at]}/pin")
+            unpin(ann, demo, chain[at])
           } else {
             pin(ann, demo, chain[at])
           }

@@ -3,9 +3,11 @@ import json
 import server/test_db
 import ../main { with_server }
 import ../samples { sample }
-import ./calls { add_account, admin, create_demo, dates, demo_of, keys_in, pin }
+import ./calls {
+  add_account, add_record, admin, create_demo, dates, delete_all, demo_of, keys_in, pin, unpin,
+}
 import ./clock { let_days_pass }
-import ./replies { listed, refusal }
+import ./replies { listed, refusal, statuses_in }
 import ./setup { set_up_demo, set_up_stories }
 import ./stored { is_accepted }
 
@@ -18,11 +20,11 @@ test "a demo gets each story that fits, and counts a shared record once" {
     (_, ann) = (set_up_stories(), add_account("ann", :presenter))
     made = create_demo(ann, ["dispute", "soon", "question"], 6)
     expect made.status() == 201 and made.int_at("size") == 6 and made.text_at("day") == "2027-03-01"
-    expect listed(made, "stories", "status") == "included included too_large"
+    expect statuses_in(made) == "included included too_large"
     expect ann.get("/demos/{made.int_at("id")}").body == made.body
 
     small = create_demo(ann, ["dispute", "question"], 3)
-    expect listed(small, "stories", "status") == "too_large included" and small.int_at("size") == 2
+    expect statuses_in(small) == "too_large included" and small.int_at("size") == 2
     expect create_demo(ann, ["dispute"], 1).int_at("size") == 0
     expect ann.get("/demos").int_at("items.size") == 3
   })
@@ -102,7 +104,7 @@ test "an edit reaches neither the master nor another demo" {
     (demo, other) = (demo_of(ann, ["dispute"]), demo_of(ann, ["dispute"]))
     untouched = ann.get("{other}/records").body
     expect ann.patch("{demo}/records/invoice-1", `{"cents":900,"due_on":null}`).status() == 204
-    expect ann.delete("{demo}/records/case-1").status() == 204
+    delete_all(ann, demo, ["case-1"])
     expect pin(ann, demo, "order-1").status() == 204
 
     edited = ann.get("{demo}/records/invoice-1")
@@ -124,11 +126,10 @@ test "an edit can't refer out of its demo, leave a record without its parent or 
     expect refusal(ann.patch(case, `{"due_on":"9999-12-31"}`)) == "422 date_too_far"
     expect refusal(ann.delete("{demo}/records/invoice-1")) == "409 required"
 
-    records = "{demo}/records"
-    expect refusal(ann.post(records, json.encode(sample("case-2")))) == "422 no_such_record"
-    expect refusal(ann.post(records, json.encode(sample("order-1")))) == "409 key_taken"
-    expect ann.post(records, json.encode(sample("order-2"))).status() == 201
-    expect refusal(ann.post(records, json.encode(sample("invoice-2")))) == "409 demo_full"
+    expect refusal(add_record(ann, demo, sample("case-2"))) == "422 no_such_record"
+    expect refusal(add_record(ann, demo, sample("order-1"))) == "409 key_taken"
+    expect add_record(ann, demo, sample("order-2")).status() == 201
+    expect refusal(add_record(ann, demo, sample("invoice-2"))) == "409 demo_full"
   })
 }
 
@@ -141,8 +142,8 @@ test "a pinned record is only deleted with its demo" {
 
     expect pin(ann, demo, "order-1").status() == 204
     expect keys_in(ann, demo, "?is_pinned=true") == "case-1 order-1"
-    expect ann.delete("{demo}/records/case-1/pin").status() == 204
-    expect ann.delete("{demo}/records/case-1").status() == 204
+    expect unpin(ann, demo, "case-1").status() == 204
+    delete_all(ann, demo, ["case-1"])
     expect ann.delete(demo).status() == 204 and ann.get("{demo}/records").status() == 404
   })
 }

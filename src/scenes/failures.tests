@@ -1,7 +1,8 @@
 // A request meets crashes, lost replies and other faults.
 import ../main { with_server }
 import ./calls {
-  add_account, call_it_prospect, create_demo, keys_in, listing, pin, preview, reset, restore,
+  add_account, call_it_prospect, create_demo, delete_all, keys_in, listing, pin, preview, reset,
+  restore,
 }
 import ./replies { listed }
 import ./setup { set_up_demo, set_up_stories }
@@ -17,7 +18,7 @@ test "a reset that meets a failure is done whole or not at all" {
     expect pin(ann, demo, "order-1").status() == 204
     fresh = ann.get("{demo}/records").body
     expect ann.patch("{demo}/records/invoice-1", `{"notes":"loose"}`).status() == 204
-    expect ann.delete("{demo}/records/case-1").status() == 204
+    delete_all(ann, demo, ["case-1"])
     edited = ann.get("{demo}/records").body
 
     reply = simulate(() => reset(ann, demo))
@@ -51,7 +52,7 @@ test "a restore that meets a failure is done whole or not at all" {
     (_, ann, demo) = set_up_demo(["dispute", "soon"], 10)
     call_it_prospect(ann, demo)
     whole = everything_in_demos()
-    expect ann.delete("{demo}/records/case-1").status() == 204
+    delete_all(ann, demo, ["case-1"])
     before = everything_in_demos()
 
     reply = simulate(() => restore(ann, demo, "case-1"))

@@ -9,7 +9,8 @@ import ../main { with_database, with_server }
 import ../record { Record, RecordKey }
 import ../samples { sample }
 import ./calls {
-  add_account, admin, demo_of, listing, pin, preview, put_story, reset, restore, retitle, save,
+  add_account, add_record, admin, delete_all, demo_of, listing, move_under, pin, preview, put_story,
+  reset, restore, retitle, save, unpin,
 }
 import ./setup { set_up_stories }
 
@@ -35,11 +36,7 @@ fn set_up_presenter(name: Str) -> Customer {
     .finish()
   _ = presenter.post("/demos", body)
   demo = "/demos/{presenter.post("/demos", body).int_at("id")}"
-  _ = presenter.post("{demo}/records", json.encode(Record {
-    ..sample("order-2"),
-    notes: "By {name}",
-  }))
-
+  _ = add_record(presenter, demo, Record { ..sample("order-2"), notes: "By {name}" })
   _ = presenter.patch(
     "{demo}/records/invoice-1",
     json.object().text("notes", "For {name}").finish(),
@@ -78,12 +75,12 @@ test "nobody else reaches a demo's records, whatever their role" {
     for other in [bo, cy, admin()] {
       replies = [
         other.get(records),
-        other.post(records, json.encode(sample("order-2"))),
+        add_record(other, demo, sample("order-2")),
         other.get(case),
         other.patch(case, `{"notes":"mine"}`),
         other.delete(case),
-        other.put("{case}/pin", ""),
-        other.delete("{case}/pin"),
+        pin(other, demo, "case-1"),
+        unpin(other, demo, "case-1"),
         restore(other, demo, "case-1"),
         reset(other, demo),
         other.patch(demo, listing(["question"])),
@@ -117,16 +114,15 @@ test "no run of requests breaks a rule or gets a 500" (seed: request_search.Seed
 fn own_case(key: RecordKey) -> Record { Record { ..sample("case-2"), key, notes: "Ann's own" } }
 
 fn change_everything(ann: TestClient, demo: Str) -> Reply {
-  records = "{demo}/records"
   edits = `{"title":"Secret","cents":7,"due_on":"2027-01-01"}`
-  expect ann.patch("{records}/invoice-1", edits).status() == 204
-  expect ann.patch("{records}/case-2", `{"parent":"order-1"}`).status() == 204
-  expect ann.delete("{records}/case-1").status() == 204
+  expect ann.patch("{demo}/records/invoice-1", edits).status() == 204
+  move_under(ann, demo, "case-2", "order-1")
+  delete_all(ann, demo, ["case-1"])
   expect restore(ann, demo, "case-1").status() == 200
-  expect ann.delete("{records}/case-1").status() == 204
+  delete_all(ann, demo, ["case-1"])
   expect restore(ann, demo, "order-1").status() == 200
-  expect ann.post(records, json.encode(own_case("case-3"))).status() == 201
-  expect ann.post(records, json.encode(own_case("case-4"))).status() == 201
+  expect add_record(ann, demo, own_case("case-3")).status() == 201
+  expect add_record(ann, demo, own_case("case-4")).status() == 201
   expect preview(ann, demo, listing(["soon"], 20)).status() == 200
   pin(ann, demo, "case-2")
 }
@@ -155,7 +151,7 @@ test "nobody else can tell what a presenter has edited, moved, added, deleted, r
     _ = worlds.secretly(owner: ann, outsiders: others, () => change_everything(ann, demo))
 
     // These writes name the very keys that Ann has added and pinned.
-    _ = bo.post("{other_demo}/records", json.encode(own_case("case-3")))
+    _ = add_record(bo, other_demo, own_case("case-3"))
     _ = put_story(cy, "probe", ["case-3"])
     _ = save(cy, [own_case("case-3")])
     for path in ["/master/records/case-3", "/stories/question", "/master/records/case-2"] {

@@ -1,5 +1,4 @@
 // Several callers act at once.
-import json
 import sql { Sql }
 import tasks
 import server/scenarios { Reply, TestClient, wait }
@@ -9,8 +8,8 @@ import ../main { with_database, with_server }
 import ../record { Record }
 import ../samples { sample }
 import ./calls {
-  add_account, admin, create_demo, demo_of, keys_in, listing, pin, preview, put_story, reset,
-  restore, retitle, save, stale_demos, title_in, with_token,
+  add_account, add_record, admin, create_demo, delete_all, demo_of, keys_in, listing, pin, preview,
+  put_story, reset, restore, retitle, save, stale_demos, title_in, unpin, with_token,
 }
 import ./setup { set_up_demo, set_up_master, set_up_stories }
 
@@ -37,7 +36,7 @@ fn race_replies(first: concurrent fn() -> Reply, second: concurrent fn() -> Repl
 test "a pin that races a reset is either kept or refused" {
   with_server(() => {
     (_, ann, demo) = set_up_demo(["dispute"])
-    expect ann.post("{demo}/records", json.encode(sample("order-2"))).status() == 201
+    expect add_record(ann, demo, sample("order-2")).status() == 201
 
     statuses = race(() => reset(ann, demo), () => pin(ann, demo, "order-2"))
 
@@ -50,8 +49,8 @@ test "of two records that are added at once, only one gets the last place" {
   with_server(() => {
     (_, ann, demo) = set_up_demo(["dispute"], 5)
     statuses = race(
-      () => ann.post("{demo}/records", json.encode(sample("order-2"))),
-      () => ann.post("{demo}/records", json.encode(sample("customer-bolt"))),
+      () => add_record(ann, demo, sample("order-2")),
+      () => add_record(ann, demo, sample("customer-bolt")),
     )
 
     expect statuses.sorted() == [201, 409] and ann.get(demo).int_at("size") == 5
@@ -67,7 +66,7 @@ test "a demo that's made while the master changes is stale exactly if it missed 
     expect statuses == [200, 201]
 
     demo = "/demos/{ann.get("/demos").int_at("items.0.id")}"
-    is_new = changes.map(change => ann.get("{demo}/records/{change.key}").text_at("title") == "New")
+    is_new = changes.map(change => title_in(ann, demo, change.key) == "New")
     expect is_new[0] == is_new[1] and is_new[0] == (stale_demos(cy) == "")
   })
 }
@@ -125,7 +124,7 @@ test "of a new record and a lower limit that leaves no room for it, only one is 
   with_server(() => {
     (_, ann, demo) = set_up_demo(["dispute"], 6)
     statuses = race(
-      () => ann.post("{demo}/records", json.encode(sample("order-2"))),
+      () => add_record(ann, demo, sample("order-2")),
       () => ann.patch(demo, `{"size_limit":4}`),
     )
 
@@ -155,11 +154,9 @@ test "of a restored record and a new one, only one gets the last place" {
   with_server(() => {
     (_, ann, demo) = set_up_demo(["dispute"], 6)
     expect ann.patch(demo, `{"size_limit":4}`).status() == 200
-    expect ann.delete("{demo}/records/case-1").status() == 204
-    statuses = race(
-      () => restore(ann, demo, "case-1"),
-      () => ann.post("{demo}/records", json.encode(sample("order-2"))),
-    )
+    delete_all(ann, demo, ["case-1"])
+    statuses =
+      race(() => restore(ann, demo, "case-1"), () => add_record(ann, demo, sample("order-2")))
 
     is_back = ann.get("{demo}/records/case-1").status() == 200
     expect statuses == if is_back { [200, 409] } else { [409, 201] }
@@ -170,7 +167,7 @@ test "of a restored record and a new one, only one gets the last place" {
 test "a record that's restored as its parent is deleted is never left without one" {
   with_server(() => {
     (_, ann, demo) = set_up_demo(["dispute", "soon"], 10)
-    expect ann.delete("{demo}/records/case-1").status() == 204
+    delete_all(ann, demo, ["case-1"])
     statuses =
       race(() => restore(ann, demo, "case-1"), () => ann.delete("{demo}/records/invoice-1"))
 
@@ -283,11 +280,11 @@ type DemoWrite =
 fn send_write(presenter: TestClient, demo: Str, write: DemoWrite) -> Reply {
   match write {
     :create => create_demo(presenter, ["dispute"])
-    :add => presenter.post("{demo}/records", json.encode(sample("order-2")))
+    :add => add_record(presenter, demo, sample("order-2"))
     :patch => presenter.patch("{demo}/records/order-1", `{"notes":"edited"}`)
     :delete => presenter.delete("{demo}/records/case-1")
     :pin => pin(presenter, demo, "order-1")
-    :unpin => presenter.delete("{demo}/records/order-1/pin")
+    :unpin => unpin(presenter, demo, "order-1")
     :restore => restore(presenter, demo, "order-1")
     :reset => reset(presenter, demo)
     :change => presenter.patch(demo, listing(["soon"]))

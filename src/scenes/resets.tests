@@ -1,13 +1,15 @@
 // A presenter resets a demo around its pinned records.
-import json
 import sql { Sql }
 import server/test_db
 import ../main { with_server }
 import ../record { Record }
 import ../samples { sample }
-import ./calls { keys_in, pin, put_story, reset, retitle, save, stale_demos, title_in }
+import ./calls {
+  add_record, delete_all, keys_in, move_under, pin, put_story, reset, retitle, save, stale_demos,
+  title_in, unpin,
+}
 import ./clock { let_days_pass }
-import ./replies { listed }
+import ./replies { listed, statuses_in }
 import ./setup { set_up_demo }
 
 with main
@@ -17,8 +19,8 @@ test "a reset with no pins undoes every edit" {
     (_, ann, demo) = set_up_demo(["dispute"])
     fresh = ann.get("{demo}/records").body
     expect ann.patch("{demo}/records/order-1", `{"title":"Edited"}`).status() == 204
-    expect ann.delete("{demo}/records/case-1").status() == 204
-    expect ann.post("{demo}/records", json.encode(sample("order-2"))).status() == 201
+    delete_all(ann, demo, ["case-1"])
+    expect add_record(ann, demo, sample("order-2")).status() == 201
 
     expect reset(ann, demo).int_at("size") == 4 and ann.get("{demo}/records").body == fresh
   })
@@ -27,8 +29,8 @@ test "a reset with no pins undoes every edit" {
 test "a reset keeps a pinned record and what it requires, as they were left" {
   with_server(() => {
     (_, ann, demo) = set_up_demo(["dispute"])
-    expect ann.post("{demo}/records", json.encode(sample("order-2"))).status() == 201
-    expect ann.patch("{demo}/records/invoice-1", `{"parent":"order-2"}`).status() == 204
+    expect add_record(ann, demo, sample("order-2")).status() == 201
+    move_under(ann, demo, "invoice-1", "order-2")
     for key in ["case-1", "customer-acme", "invoice-1", "order-1", "order-2"] {
       expect ann.patch("{demo}/records/{key}", `{"notes":"edited"}`).status() == 204
     }
@@ -63,15 +65,15 @@ test "a later reset moves kept and fresh records together, even if it's asked no
 test "pins can crowd a story out whole, and it returns once there's room" {
   with_server(() => {
     (_, ann, demo) = set_up_demo(["dispute", "question"], 4)
-    expect ann.delete("{demo}/records/case-1").status() == 204
-    expect ann.post("{demo}/records", json.encode(sample("customer-bolt"))).status() == 201
+    delete_all(ann, demo, ["case-1"])
+    expect add_record(ann, demo, sample("customer-bolt")).status() == 201
     expect pin(ann, demo, "customer-bolt").status() == 204
 
-    expect listed(reset(ann, demo), "stories", "status") == "too_large included"
+    expect statuses_in(reset(ann, demo)) == "too_large included"
     expect keys_in(ann, demo) == "case-2 customer-bolt"
 
-    expect ann.delete("{demo}/records/customer-bolt/pin").status() == 204
-    expect listed(reset(ann, demo), "stories", "status") == "included too_large"
+    expect unpin(ann, demo, "customer-bolt").status() == 204
+    expect statuses_in(reset(ann, demo)) == "included too_large"
   })
 }
 
@@ -79,16 +81,16 @@ test "a reset leaves a story out while it keeps the presenter's own record in th
   with_server(() => {
     (cy, ann, demo) = set_up_demo(["dispute", "question"])
     own = Record { ..sample("case-2"), parent: "order-1", title: "Ann's own" }
-    expect ann.delete("{demo}/records/case-2").status() == 204
-    expect ann.post("{demo}/records", json.encode(own)).status() == 201
+    delete_all(ann, demo, ["case-2"])
+    expect add_record(ann, demo, own).status() == 201
     expect pin(ann, demo, "case-2").status() == 204
 
-    expect listed(reset(ann, demo), "stories", "status") == "included key_taken"
+    expect statuses_in(reset(ann, demo)) == "included key_taken"
     expect keys_in(ann, demo) == "case-1 case-2 customer-acme invoice-1 order-1"
     expect retitle(cy, "customer-bolt").status() == 200 and stale_demos(cy) == ""
 
     expect save(cy, [Record { ..sample("case-2"), parent: "order-1" }]).status() == 200
-    expect listed(reset(ann, demo), "stories", "status") == "included included"
+    expect statuses_in(reset(ann, demo)) == "included included"
     expect title_in(ann, demo, "case-2") == "Ann's own"
   })
 }
@@ -113,7 +115,7 @@ test "a pinned record outlasts its story and its original" {
       expect cy.delete(path).status() == 204
     }
 
-    expect listed(reset(ann, demo), "stories", "status") == "deleted included"
+    expect statuses_in(reset(ann, demo)) == "deleted included"
     expect keys_in(ann, demo) == "case-2 customer-acme customer-bolt invoice-1 order-1"
   })
 }

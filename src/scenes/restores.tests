@@ -1,11 +1,10 @@
 // A presenter puts one record back as the master has it.
-import json
 import ../main { with_server }
 import ../record { Record }
 import ../samples { sample }
 import ./calls {
-  add_account, add_own, admin, call_it_prospect, delete_all, demo_of, keys_in, listing, move_under,
-  pin, put_story, refused_restore, reset, restore, retitle, save, stale_demos, title_in,
+  add_account, add_own, add_record, admin, call_it_prospect, delete_all, demo_of, keys_in, listing,
+  move_under, pin, put_story, refused_restore, reset, restore, retitle, save, stale_demos, title_in,
 }
 import ./clock { let_days_pass }
 import ./replies { dates_in, difference, listed, statuses_in }
@@ -35,7 +34,7 @@ test "a record that's restored a week later is as in a new demo, and other edits
 test "a restored record goes back under its parent, and keeps its pin and its children" {
   with_server(() => {
     (_, ann, demo) = set_up_demo(["dispute", "soon"], 10)
-    expect ann.patch("{demo}/records/invoice-1", `{"parent":"order-2"}`).status() == 204
+    move_under(ann, demo, "invoice-1", "order-2")
     expect pin(ann, demo, "invoice-1").status() == 204
 
     restored = restore(ann, demo, "invoice-1")
@@ -48,7 +47,7 @@ test "a restored record goes back under its parent, and keeps its pin and its ch
 test "a deleted record comes back only while an included story needed it" {
   with_server(() => {
     (cy, ann, demo) = set_up_demo(["dispute", "soon"], 10)
-    expect ann.delete("{demo}/records/case-1").status() == 204
+    delete_all(ann, demo, ["case-1"])
     restored = restore(ann, demo, "case-1")
     expect restored.text_at("parent") == "invoice-1" and restored.json_at("is_pinned") == "false"
     expect restored.body == ann.get("{demo}/records/case-1").body
@@ -63,7 +62,7 @@ test "a deleted record comes back only while an included story needed it" {
     expect statuses_in(ann.patch(demo, listing(["soon", "dispute"], 4))) == "included too_large"
     expect put_story(cy, "soon", ["order-1"]).status() == 204
     expect refused_restore(ann, demo, "order-1") == "404"
-    expect ann.delete("{demo}/records/invoice-2").status() == 204
+    delete_all(ann, demo, ["invoice-2"])
     expect restore(ann, demo, "invoice-2").status() == 200
   })
 }
@@ -91,8 +90,7 @@ test "a presenter's own record has no original, even once the master has its key
   with_server(() => {
     (cy, ann, demo) = set_up_demo(["dispute", "soon"], 10)
     order = Record { ..sample("order-2"), key: "order-9" }
-    expect ann.post("{demo}/records", json.encode(Record { ..order, title: "Mine" })).status()
-      == 201
+    expect add_record(ann, demo, Record { ..order, title: "Mine" }).status() == 201
     expect refused_restore(ann, demo, "order-9") == "409 no_original"
     expect save(cy, [order]).int_at("added") == 1
     expect refused_restore(ann, demo, "order-9") == "409 no_original"
@@ -108,7 +106,7 @@ test "a record that the master no longer has can't be restored, but the rest of 
     }
 
     expect refused_restore(ann, demo, "case-1") == "409 no_original"
-    expect ann.delete("{demo}/records/case-1").status() == 204
+    delete_all(ann, demo, ["case-1"])
     expect refused_restore(ann, demo, "case-1") == "409 no_original"
     expect restore(ann, demo, "invoice-1").status() == 200
   })
@@ -117,8 +115,8 @@ test "a record that the master no longer has can't be restored, but the rest of 
 test "a record isn't restored under a parent that the demo doesn't hold" {
   with_server(() => {
     (cy, ann, demo) = set_up_demo(["dispute", "soon"], 10)
-    expect ann.patch("{demo}/records/invoice-1", `{"parent":"order-2"}`).status() == 204
-    expect ann.delete("{demo}/records/order-1").status() == 204
+    move_under(ann, demo, "invoice-1", "order-2")
+    delete_all(ann, demo, ["order-1"])
     expect refused_restore(ann, demo, "invoice-1") == "409 parent_missing order-1"
 
     // Only the master and another demo have Bolt, until a change brings it in.
@@ -133,7 +131,7 @@ test "a record isn't restored under a parent that the demo doesn't hold" {
 test "deleted records come back one at a time, parent first" {
   with_server(() => {
     (_, ann, demo) = set_up_demo(["dispute", "soon"], 10)
-    for key in ["case-1", "invoice-1"] { expect ann.delete("{demo}/records/{key}").status() == 204 }
+    delete_all(ann, demo, ["case-1", "invoice-1"])
     expect refused_restore(ann, demo, "case-1") == "409 parent_missing invoice-1"
     expect restore(ann, demo, "invoice-1").status() == 200
     expect ann.get("{demo}/records/case-1").status() == 404
@@ -244,12 +242,12 @@ test "a copy that was moved to another customer still takes a restored record un
 test "a full demo can restore a record that it holds, but not one that was deleted" {
   with_server(() => {
     (_, ann, demo) = set_up_demo(["dispute", "soon"], 10)
-    expect ann.delete("{demo}/records/case-1").status() == 204
+    delete_all(ann, demo, ["case-1"])
     expect ann.patch(demo, `{"size_limit":5}`).status() == 200
     expect refused_restore(ann, demo, "case-1") == "409 demo_full"
     expect restore(ann, demo, "invoice-1").status() == 200
 
-    expect ann.delete("{demo}/records/invoice-2").status() == 204
+    delete_all(ann, demo, ["invoice-2"])
     expect restore(ann, demo, "case-1").status() == 200
   })
 }

@@ -6,10 +6,10 @@ import ../model
 import ../record { Record, Title }
 import ../samples { Link, chain, sample }
 import ./calls {
-  add_account, create_demo, dates, demo_of, in_master, keys_in, pin, put_story, reset, retitle,
-  save, stale_demos, title_in,
+  add_account, add_record, create_demo, dates, delete_all, demo_of, in_master, keys_in, pin,
+  put_story, reset, retitle, save, stale_demos, title_in, unpin,
 }
-import ./replies { listed }
+import ./replies { listed, statuses_in }
 import ./setup { set_up_demo, set_up_master, set_up_stories }
 
 with main
@@ -29,10 +29,10 @@ test "a demo is stale once a record that its story needs has changed, until it's
     expect listed(cy.get("/stale-demos"), "items", "presenter") == "ann bo"
     page = cy.get("/stale-demos?limit=1")
     expect stale_demos(cy, "?after={page.text_at("next")}") == `2["dispute"]`
-    expect ann.get("{first}/records/customer-acme").text_at("title") == "About customer-acme"
+    expect title_in(ann, first, "customer-acme") == "About customer-acme"
 
     expect reset(ann, first).status() == 200 and bo.delete(second).status() == 204
-    expect ann.get("{first}/records/customer-acme").text_at("title") == "Retitled"
+    expect title_in(ann, first, "customer-acme") == "Retitled"
     expect stale_demos(cy) == ""
   })
 }
@@ -96,7 +96,7 @@ test "a demo stays stale until a reset no longer keeps its old copy" {
         and stale_demos(cy, "?story=dispute") == `1["dispute"]`
     }
 
-    expect ann.delete("{demo}/records/case-1/pin").status() == 204
+    expect unpin(ann, demo, "case-1").status() == 204
     expect stale_demos(cy) == `1["dispute"]`
     expect reset(ann, demo).status() == 200
     expect title_in(ann, demo, "customer-acme") == "Acme Ltd" and stale_demos(cy) == ""
@@ -145,7 +145,7 @@ test "an old copy that no included story needs doesn't make a demo stale" {
     expect retitle(cy, "order-1").status() == 200 and cy.delete("/stories/dispute").status() == 204
     expect stale_demos(cy) == `1["dispute"]`
 
-    expect listed(reset(ann, demo), "stories", "status") == "deleted"
+    expect statuses_in(reset(ann, demo)) == "deleted"
     expect keys_in(ann, demo) == "customer-acme order-1"
     expect title_in(ann, demo, "order-1") == "About order-1" and stale_demos(cy) == ""
   })
@@ -173,8 +173,8 @@ test "a presenter's own record is no copy, even in the place of an old one" {
   with_server(() => {
     (cy, ann, demo) = set_up_demo(["dispute"])
     expect retitle(cy, "case-1").int_at("changed") == 1
-    expect ann.delete("{demo}/records/case-1").status() == 204
-    expect ann.post("{demo}/records", json.encode(sample("case-1"))).status() == 201
+    delete_all(ann, demo, ["case-1"])
+    expect add_record(ann, demo, sample("case-1")).status() == 201
     expect pin(ann, demo, "case-1").status() == 204
     titles: List<Title> = ["One", "Two"]
     for title in titles {
@@ -286,17 +286,17 @@ fn take_step(cy: TestClient, ann: TestClient, demo: Str, edit model: StaleModel,
       expect ann.patch("{demo}/records/{chain[at]}", `{"title":"Retitled"}`).status() == 204
     }
     :toggle_pin(at) => if at < model.records.size {
-      (path, was_pinned) = ("{demo}/records/{chain[at]}/pin", model.records[at].is_pinned)
-      expect (if was_pinned { ann.delete(path) } else { ann.put(path, "") }).status() == 204
+      (key, was_pinned) = (chain[at], model.records[at].is_pinned)
+      expect (if was_pinned { unpin(ann, demo, key) } else { pin(ann, demo, key) }).status() == 204
       model.records[at].is_pinned = not was_pinned
     }
     :delete_last => if model.records.last() is some(last) and not last.is_pinned {
-      expect ann.delete("{demo}/records/{chain[model.records.size - 1]}").status() == 204
+      delete_all(ann, demo, [chain[model.records.size - 1]])
       _ = model.records.pop()
     }
     :add_next => if model.records.size < model.limit {
       added = sample(chain[model.records.size])
-      expect ann.post("{demo}/records", json.encode(added)).status() == 201
+      expect add_record(ann, demo, added).status() == 201
       model.records.push(ModelRecord { origin: :added })
     }
     :replace_last => for each in [StaleStep.delete_last, :add_next] {

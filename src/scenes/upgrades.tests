@@ -7,8 +7,8 @@ import server/test_db
 import ../database
 import ../main { with_database }
 import ./calls {
-  admin, dates, listing, preview, put_story, refused_restore, reset, restore, retitle, stale_demos,
-  with_token,
+  admin, dates, delete_all, listing, preview, put_story, refused_restore, reset, restore, retitle,
+  stale_demos, unpin, with_token,
 }
 import ./replies { difference, refusal, statuses_in }
 import ./setup { set_up_demo }
@@ -80,7 +80,7 @@ test "a copy that was old before the upgrade keeps its demo stale" {
   after_upgrade(history, () => {
     expect stale_demos(admin()) == `1["sale"]`
     expect reset(admin(), "/demos/1").status() == 200 and stale_demos(admin()) == `1["sale"]`
-    expect admin().delete("/demos/1/records/customer-acme/pin").status() == 204
+    expect unpin(admin(), "/demos/1", "customer-acme").status() == 204
     expect reset(admin(), "/demos/1").status() == 200 and stale_demos(admin()) == ""
   })
 }
@@ -141,17 +141,18 @@ test "a demo from before changes were added can't bring a record back until it's
     (ann, demo) = (admin(), "/demos/1")
     expect ann.patch("{demo}/records/invoice-1", `{"cents":1}`).status() == 204
     expect restore(ann, demo, "invoice-1").int_at("cents") == 480_000
-    expect ann.delete("{demo}/records/case-1").status() == 204
+    delete_all(ann, demo, ["case-1"])
 
     // It's the same for a record that a change has brought in, and for a key that nobody has.
     expect put_story(admin(), "bolt", ["customer-bolt"]).status() == 204
     expect difference(ann.patch(demo, listing(["dispute", "bolt"]))) == "+[customer-bolt] -[]"
-    expect ann.delete("{demo}/records/customer-bolt").status() == 204
+    delete_all(ann, demo, ["customer-bolt"])
     for key in ["case-1", "customer-bolt", "order-99"] {
       expect refused_restore(ann, demo, key) == "409 reset_first"
     }
 
-    expect reset(ann, demo).status() == 200 and ann.delete("{demo}/records/case-1").status() == 204
+    expect reset(ann, demo).status() == 200
+    delete_all(ann, demo, ["case-1"])
     expect restore(ann, demo, "case-1").status() == 200
   })
 }
@@ -202,7 +203,7 @@ test "a version from before changes were added refuses to start, and changes not
     expect everything_in_demos() + migrations_run() == before
 
     start([])
-    expect ann.delete("{demo}/records/case-1").status() == 204
+    delete_all(ann, demo, ["case-1"])
     expect restore(ann, demo, "case-1").status() == 200
     expect difference(ann.patch(demo, listing(["soon", "bolt"])))
       == "+[] -[case-1,invoice-1,order-1]"
