@@ -21,18 +21,7 @@ import ./stored { everything_in_demos }
 
 with main
 
-type DemoLimit = Int where 3 <= it <= 10
-
-// The demo has all the stories that there are, beginning with the picked one.
-fn make_demo(presenter: TestClient, master: model.Master, first: Pick, limit: Int) -> model.Demo {
-  all = master.stories.keys()
-  names = all[first % all.size..] + all[..first % all.size]
-  id = create_demo(presenter, names.map(name => name[..]), limit).int_at("id")
-  stories = names.map(name => model.Chosen { name })
-  var demo = model.Demo { id, limit, day: from_today(0), stories }
-  demo.reset(master, from_today(0))
-  demo
-}
+// ## Comparing the two
 
 data SavedRecord is Json { demo_id: Int, record: Flat<Record>, is_pinned: Bool, origin: Text }
 data ShownRecord is Json { record: Flat<Record>, is_pinned: Bool, is_overdue: Bool }
@@ -107,21 +96,70 @@ fn expect_stale(curator: TestClient, expected: model.Model) {
   expect curator.get("/stale-demos").body == "\{\"items\":[{items.join(",")}]}"
 }
 
-// Saves the three stories, and makes a demo for each of the presenters.
-fn start_model(cy: TestClient, presenters: [TestClient], limits: [DemoLimit]) -> model.Model {
-  var expected = model.Model {}
-  _ = expected.master.save(samples.master_records())
-  save_story(cy, edit expected.master, "first", ["case-1", "order-2"])
-  save_story(cy, edit expected.master, "second", ["invoice-2"])
-  save_story(cy, edit expected.master, "third", ["case-2", "invoice-1"])
-  for at, limit in limits {
-    expected.demos.push(make_demo(presenters[at], expected.master, at, limit))
-  }
-
-  expected
-}
+// ## A run
 
 type DemoIndex = Int where 0 <= it < 3
+type DemoLimit = Int where 3 <= it <= 10
+
+// The server's callers, and what the model has made of their steps so far.
+data Run {
+  curator: TestClient,
+  presenters: List<TestClient>,  // For each demo.
+  expected: model.Model,
+}
+
+// The demo has all the stories that there are, beginning with the picked one.
+fn make_demo(presenter: TestClient, master: model.Master, first: Pick, limit: Int) -> model.Demo {
+  all = master.stories.keys()
+  names = all[first % all.size..] + all[..first % all.size]
+  id = create_demo(presenter, names.map(name => name[..]), limit).int_at("id")
+  stories = names.map(name => model.Chosen { name })
+  var demo = model.Demo { id, limit, day: from_today(0), stories }
+  demo.reset(master, from_today(0))
+  demo
+}
+
+// Saves the sample records and the three stories, and makes a demo with each of the limits.
+fn start_run(limits: [DemoLimit]) -> Run {
+  (cy, ann, bo) = (set_up_master(), add_account("ann", :presenter), add_account("bo", :presenter))
+  var run = Run { curator: cy, presenters: [ann, ann, bo], expected: model.Model {} }
+  edit master = run.expected.master
+  _ = master.save(samples.master_records())
+  save_story(cy, edit master, "first", ["case-1", "order-2"])
+  save_story(cy, edit master, "second", ["invoice-2"])
+  save_story(cy, edit master, "third", ["case-2", "invoice-1"])
+  for at, limit in limits {
+    run.expected.demos.push(make_demo(run.presenters[at], master, at, limit))
+  }
+
+  run
+}
+
+fn Run.present(edit self, at: DemoIndex, steps: [PresenterStep]) {
+  for step in steps { present(@presenters[at], edit @expected.demos[at], step) }
+}
+
+fn Run.curate_and_wait(edit self, step: CuratorStep, hours: u8) {
+  before = @expected.master
+  curate(@curator, edit @expected.master, step)
+  @expected.notice_changes(before)
+  move_clock(1h * Int(hours))
+}
+
+fn Run.reset(edit self, at: DemoIndex) {
+  edit demo = @expected.demos[at]
+  expect reset(@presenters[at], "/demos/{demo.id}").status() == 200
+  demo.reset(@expected.master, from_today(0))
+}
+
+// Compares the saved records, the stale list, and what's shown of these demos.
+fn Run.expect_agreement(self, shown: [DemoIndex]) {
+  expect_saved(@expected)
+  expect_stale(@curator, @expected)
+  for at in shown { expect_shown(@presenters[at], @expected.demos[at]) }
+}
+
+// ## Edits and resets
 
 type Ending = carry_on | reset | reset_all | remake(Pick, DemoLimit)
 
@@ -133,40 +171,35 @@ data Round {
   ending: Ending,
 }
 
+fn Run.remake(edit self, at: DemoIndex, first: Pick, limit: Int) {
+  if @expected.master.stories.is_empty() { return }
+  expect @presenters[at].delete("/demos/{@expected.demos[at].id}").status() == 204
+  @expected.demos[at] = make_demo(@presenters[at], @expected.master, first, limit)
+}
+
 test "the whole service agrees with a model" (limits: [DemoLimit; 3], rounds: [Round; 12]) {
   set_time_limit(2m)
   with_server(() => {
-    (cy, ann, bo) = (set_up_master(), add_account("ann", :presenter), add_account("bo", :presenter))
-    presenters = [ann, ann, bo]
-    var expected = start_model(cy, presenters, limits)
+    var run = start_run(limits)
     for round in rounds {
-      presenter = presenters[round.demo]
-      for step in round.by_presenter { present(presenter, edit expected.demos[round.demo], step) }
-      before = expected.master
-      curate(cy, edit expected.master, round.by_curator)
-      expected.notice_changes(before)
-      move_clock(1h * Int(round.hours))
-      expect_saved(expected)
-      expect_stale(cy, expected)
+      run.present(round.demo, round.by_presenter)
+      run.curate_and_wait(round.by_curator, round.hours)
+      run.expect_agreement(shown: [])
 
-      for at in 0..3 {
-        if round.ending == :reset_all or (round.ending == :reset and at == round.demo) {
-          expect reset(presenters[at], "/demos/{expected.demos[at].id}").status() == 200
-          expected.demos[at].reset(expected.master, from_today(0))
-        }
+      match round.ending {
+        :carry_on => {}
+        :reset => run.reset(round.demo)
+        :reset_all => for at in 0..3 { run.reset(at) }
+        :remake(first, limit) => run.remake(round.demo, first, limit)
       }
 
-      if round.ending is :remake(first, limit) and not expected.master.stories.is_empty() {
-        expect presenter.delete("/demos/{expected.demos[round.demo].id}").status() == 204
-        expected.demos[round.demo] = make_demo(presenter, expected.master, first, limit)
-      }
-
-      expect_saved(expected)
-      expect_stale(cy, expected)
-      for at, demo in expected.demos { expect_shown(presenters[at], demo) }
+      run.expect_agreement(shown: [0, 1, 2])
     }
   })
 }
+
+// ## Changes
+// From here on only the first demo is used, so that one step builds on another.
 
 type NewList = unsent | one(Pick) | two(Pick, Pick) | all(Pick)
 
@@ -196,19 +229,16 @@ fn ChangeRound.patch(self) -> model.Patch {
 }
 
 // Previews the change, and then makes it.
-fn change_demo(
-  presenter: TestClient,
-  edit demo: model.Demo,
-  master: model.Master,
-  patch: model.Patch,
-) {
+fn Run.change(edit self, patch: model.Patch) {
+  presenter = @presenters[0]
+  edit demo = @expected.demos[0]
   (path, body, untouched) = ("/demos/{demo.id}", json.encode(patch), everything_in_demos())
   previewed = preview(presenter, path, body)
   expect everything_in_demos() == untouched
 
   before = Set.of(demo.records.keys())
   changed = presenter.patch(path, body)
-  expect changed.status() == demo.change(master, patch)
+  expect changed.status() == demo.change(@expected.master, patch)
   expect previewed.status() == changed.status() and previewed.body == changed.body
   if changed.status() != 200 {
     expect everything_in_demos() == untouched
@@ -221,35 +251,28 @@ fn change_demo(
   expect changed.body.starts_with(presenter.get(path).body.trim_suffix("}"))
 }
 
-// Only the first demo is changed, so that one change builds on another.
 test "changes and their previews agree with the model" (
   limits: [DemoLimit; 3],
   rounds: [ChangeRound; 16],
 ) {
   set_time_limit(2m)
   with_server(() => {
-    (cy, ann, bo) = (set_up_master(), add_account("ann", :presenter), add_account("bo", :presenter))
-    var expected = start_model(cy, [ann, ann, bo], limits)
+    var run = start_run(limits)
     for round in rounds {
-      for step in round.by_presenter { present(ann, edit expected.demos[0], step) }
-      before = expected.master
-      curate(cy, edit expected.master, round.by_curator)
-      expected.notice_changes(before)
-      move_clock(1h * Int(round.hours))
-
-      change_demo(ann, edit expected.demos[0], expected.master, round.patch())
-      expect_saved(expected)
-      expect_stale(cy, expected)
-      expect_shown(ann, expected.demos[0])
+      run.present(0, round.by_presenter)
+      run.curate_and_wait(round.by_curator, round.hours)
+      run.change(round.patch())
+      run.expect_agreement(shown: [0])
 
       if round.reset % 6 == 4 {
-        expect reset(ann, "/demos/{expected.demos[0].id}").status() == 200
-        expected.demos[0].reset(expected.master, from_today(0))
-        expect_shown(ann, expected.demos[0])
+        run.reset(0)
+        run.expect_agreement(shown: [0])
       }
     }
   })
 }
+
+// ## Restores
 
 data RestoreRound {
   before: ChangeRound,  // Its change is only made if `is_changed`.
@@ -261,11 +284,12 @@ data RestoreRound {
   restored: [Pick; 4],
 }
 
-fn delete_unrequired(presenter: TestClient, edit demo: model.Demo, pick: Pick) {
+fn Run.delete_unrequired(edit self, pick: Pick) {
+  edit demo = @expected.demos[0]
   keys = demo.records.keys().filter(key => demo.records.all((_, held) => held.record.parent != key))
   if keys.is_empty() { return }
   key = picked(keys, pick)
-  expect presenter.delete("/demos/{demo.id}/records/{key}").status() == demo.delete(key)
+  expect @presenters[0].delete("/demos/{demo.id}/records/{key}").status() == demo.delete(key)
 }
 
 // It's usually one that has been edited, added or deleted, or whose original has changed.
@@ -278,14 +302,10 @@ fn key_to_restore(demo: model.Demo, master: model.Master, pick: Pick) -> RecordK
   picked(differing + [picked(all_keys, pick)], pick)
 }
 
-fn restore_record(
-  presenter: TestClient,
-  edit demo: model.Demo,
-  master: model.Master,
-  key: RecordKey,
-) {
-  path = "/demos/{demo.id}"
-  if demo.restore(master, key) is some(refused) {
+fn Run.restore(edit self, key: RecordKey) {
+  edit demo = @expected.demos[0]
+  (presenter, path) = (@presenters[0], "/demos/{demo.id}")
+  if demo.restore(@expected.master, key) is some(refused) {
     expect refused_restore(presenter, path, key) == refused
   } else {
     reply = restore(presenter, path, key)
@@ -299,40 +319,28 @@ test "restores agree with the model, and so do the changes and resets that follo
 ) {
   set_time_limit(2m)
   with_server(() => {
-    (cy, ann, bo) = (set_up_master(), add_account("ann", :presenter), add_account("bo", :presenter))
-    var expected = start_model(cy, [ann, ann, bo], limits)
+    var run = start_run(limits)
     for round in rounds {
-      master_before = expected.master
-      curate(cy, edit expected.master, round.before.by_curator)
-      expected.notice_changes(master_before)
-      move_clock(1h * Int(round.before.hours))
+      run.curate_and_wait(round.before.by_curator, round.before.hours)
+      if round.is_changed { run.change(round.before.patch()) }
 
-      edit demo = expected.demos[0]
-      if round.is_changed {
-        change_demo(ann, edit demo, expected.master, round.before.patch())
-      }
-
-      for step in round.before.by_presenter { present(ann, edit demo, step) }
-      present(ann, edit demo, :edit_record(round.moved.0, :move_to(round.moved.1)))
-      for pick in round.deleted { delete_unrequired(ann, edit demo, pick) }
-      if round.is_filled and demo.records.size >= 3 {
-        lowered = model.Patch { name: none, size_limit: demo.records.size, stories: none }
-        change_demo(ann, edit demo, expected.master, lowered)
+      run.present(0, round.before.by_presenter)
+      run.present(0, [:edit_record(round.moved.0, :move_to(round.moved.1))])
+      for pick in round.deleted { run.delete_unrequired(pick) }
+      size = run.expected.demos[0].records.size
+      if round.is_filled and size >= 3 {
+        run.change(model.Patch { name: none, size_limit: size, stories: none })
       }
 
       for pick in round.restored {
-        key = key_to_restore(demo, expected.master, pick)
-        restore_record(ann, edit demo, expected.master, key)
+        run.restore(key_to_restore(run.expected.demos[0], run.expected.master, pick))
       }
 
-      expect_saved(expected)
-      expect_stale(cy, expected)
-      expect_shown(ann, expected.demos[0])
+      run.expect_agreement(shown: [0])
 
       if round.before.reset % 3 == 2 {
-        expect reset(ann, "/demos/{expected.demos[0].id}").status() == 200
-        expected.demos[0].reset(expected.master, from_today(0))
-        expect_shown(ann, expected.demos[0])
+        run.reset(0)
+        run.expect_agreement(shown: [0])
       }
     }
   })
@@ -365,9 +373,9 @@ fn meet_fate(presenter: TestClient, edit demo: model.Demo, key: RecordKey, fate:
 
 test "restores agree with the model, whatever has become of each record in a chain" {
   with_server(() => {
-    (cy, ann) = (set_up_master(), add_account("ann", :presenter))
-    var expected = start_model(cy, [ann], [10])
-    edit demo = expected.demos[0]
+    var run = start_run([10])
+    ann = run.presenters[0]
+    edit demo = run.expected.demos[0]
     move_record(ann, edit demo, "case-1", "customer-bolt")
     move_record(ann, edit demo, "invoice-1", "order-2")
     move_record(ann, edit demo, "order-1", "customer-bolt")
@@ -376,7 +384,7 @@ test "restores agree with the model, whatever has become of each record in a cha
     for key in keys { meet_fate(ann, edit demo, key, each(Fate.all)) }
 
     // Children come first, and again once their parents have had their turn.
-    for key in keys.reversed() + keys { restore_record(ann, edit demo, expected.master, key) }
-    expect_saved(expected)
+    for key in keys.reversed() + keys { run.restore(key) }
+    expect_saved(run.expected)
   })
 }

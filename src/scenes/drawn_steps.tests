@@ -6,7 +6,7 @@ import server/scenarios { TestClient }
 import ../model
 import ../record { Record, RecordKey }
 import ../samples { Offset }
-import ./calls { put_story, save }
+import ./calls { pin, put_story, save, unpin }
 import ./clock { from_today }
 
 pub const all_keys: List<RecordKey> = [
@@ -34,7 +34,7 @@ pub type CuratorStep =
   | delete(Pick)
   | save_story(Pick, Pick, Pick)
   | delete_story(Pick)
-  | restore  // Saves the sample records again.
+  | save_samples
 
 pub type PresenterStep =
   | edit_record(Pick, Edit)
@@ -141,7 +141,7 @@ pub fn curate(cy: TestClient, edit master: model.Master, step: CuratorStep) {
       name = picked(all_stories, story)
       expect cy.delete("/stories/{name}").status() == master.delete_story(name)
     }
-    :restore => save_originals(cy, edit master, samples.master_records())
+    :save_samples => save_originals(cy, edit master, samples.master_records())
   }
 }
 
@@ -183,12 +183,12 @@ pub fn present(presenter: TestClient, edit demo: model.Demo, step: PresenterStep
     }
     :pin(pick) => {
       key = picked(keys, pick)
-      expect presenter.put("{path}/{key}/pin", "").status() == 204
+      expect pin(presenter, "/demos/{demo.id}", key).status() == 204
       demo.records[key].is_pinned = true
     }
     :unpin(pick) => {
       key = picked(keys.filter(each => demo.records[each].is_pinned) + keys[..1], pick)
-      expect presenter.delete("{path}/{key}/pin").status() == 204
+      expect unpin(presenter, "/demos/{demo.id}", key).status() == 204
       demo.records[key].is_pinned = false
     }
   }
