@@ -1,5 +1,4 @@
-// The server starts on a database that an older version made, and older versions try to start on
-// its.
+// Upgrading a database that an older version made, and going back to an older version.
 import sql { Sql }
 import server/db { Schema }
 import server/scenarios { kill, start }
@@ -16,7 +15,15 @@ import ./stored { everything_in_demos }
 
 with main
 
-// ## Demos from before records had revisions
+// ## Older versions
+// A version is known by how many of the migrations it has, and named for the first that it lacks.
+
+const before_record_revisions = 10  // The first version, 871fd5f.
+const before_admin_token_rule = 14
+const before_story_needs = 15  // bc6bbc4, which had no changes or restores.
+const before_parent_rule = 17  // 13488ef.
+
+// ## Upgrading
 
 // The story needs a customer and its order.
 const old_master: Sql = """
@@ -53,14 +60,15 @@ const order_changed: Sql = """
 const demo_restored: Sql = "update demo set name = name"
 const master_restored: Sql = "update master_record set title = title"
 
-// The server runs the later migrations as it starts.
-fn after_upgrade(history: [Sql], scene: fn()) { with_database(10, history, scene) }
+fn from_first_version(history: [Sql], scene: fn()) {
+  with_database(before_record_revisions, history, scene)
+}
 
 test "a demo from before the upgrade follows today, and its copies can become old" {
   history: List<Sql> =
     each([old_master, old_demo], [old_master, old_demo, demo_restored, master_restored])
 
-  after_upgrade(history, () => {
+  from_first_version(history, () => {
     expect dates(admin(), "/demos/1", "order-1") == "opened 2027-01-05"
     expect stale_demos(admin()) == ""
     expect reset(admin(), "/demos/1").status() == 200 and stale_demos(admin()) == ""
@@ -77,7 +85,7 @@ test "a copy that was old before the upgrade keeps its demo stale" {
     [old_master, old_demo, customer_changed, master_restored, demo_restored],
   )
 
-  after_upgrade(history, () => {
+  from_first_version(history, () => {
     expect stale_demos(admin()) == `1["sale"]`
     expect reset(admin(), "/demos/1").status() == 200 and stale_demos(admin()) == `1["sale"]`
     expect unpin(admin(), "/demos/1", "customer-acme").status() == 204
@@ -86,7 +94,7 @@ test "a copy that was old before the upgrade keeps its demo stale" {
 }
 
 test "a copy isn't old because another record of its story changed before the upgrade" {
-  after_upgrade([old_master, old_demo, order_changed], () => {
+  from_first_version([old_master, old_demo, order_changed], () => {
     expect stale_demos(admin()) == `1["sale"]`
     expect reset(admin(), "/demos/1").status() == 200 and stale_demos(admin()) == ""
   })
@@ -100,7 +108,7 @@ test "a demo from before the upgrade can't drop an included story until it's res
     insert into story_record values ('soon', 'order-2')
     """
 
-  after_upgrade([old_master, old_demo, more_stories], () => {
+  from_first_version([old_master, old_demo, more_stories], () => {
     (ann, demo) = (admin(), "/demos/1")
 
     // A story that was left out can go.
@@ -137,7 +145,7 @@ test "a demo from before changes were added can't bring a record back until it's
     from master_record where key <> 'customer-bolt'
     """
 
-  with_database(15, history: [dispute], () => {
+  with_database(before_story_needs, history: [dispute], () => {
     (ann, demo) = (admin(), "/demos/1")
     expect ann.patch("{demo}/records/invoice-1", `{"cents":1}`).status() == 204
     expect restore(ann, demo, "invoice-1").int_at("cents") == 480_000
@@ -164,7 +172,7 @@ test "an upgrade ends a second token that the first admin was given, and no othe
     values ('eve', 'admin', sha256('22222222222222222222222222222222'))
     """
 
-  with_database(14, history: [tokens], () => {
+  with_database(before_admin_token_rule, history: [tokens], () => {
     expect with_token("eve", "2".repeat(32)).get("/master").status() == 200
     expect with_token("admin", "1".repeat(32)).get("/master").status() == 401
   })
@@ -172,7 +180,7 @@ test "an upgrade ends a second token that the first admin was given, and no othe
 
 // ## Going back a version
 
-// A version that has just the first `count` migrations. 871fd5f has 10, bc6bbc4 15 and 13488ef 17.
+// A version that has just the first `count` migrations.
 type Version<count> {}
 Version<count> is Schema { steps = copy database.Migrations.steps[..count] }
 
@@ -192,14 +200,16 @@ fn migrations_run() -> List<List<Text?>> {
 }
 
 test "a version from before changes were added refuses to start, and changes nothing" {
-  // This version made the database, or else 13488ef did, and marked none of its migrations.
+  // This version made the database, or else the real 13488ef did, and marked none of its
+  // migrations.
   history: List<Sql> = each([], ["update st_step set blocks_rollback = false"])
 
-  with_database(17, history, () => {
+  with_database(before_parent_rule, history, () => {
     (_, ann, demo) = set_up_demo(["dispute", "soon", "bolt"], 10)
     kill()
     before = everything_in_demos() + migrations_run()
-    expect not starts<Version<10>>() and not starts<Version<15>>()
+    expect not starts<Version<before_record_revisions>>()
+      and not starts<Version<before_story_needs>>()
     expect everything_in_demos() + migrations_run() == before
 
     start([])
@@ -212,7 +222,7 @@ test "a version from before changes were added refuses to start, and changes not
 
 // An older version may only start if it does no harm without the migrations that it lacks. So a new
 // migration has to be counted in one of these, and in the first it has to block a rollback.
-const oldest_safe = 17
+const oldest_safe = before_parent_rule
 const harmless_since = 3
 expect database.Migrations.steps.size == oldest_safe + harmless_since
 
@@ -228,9 +238,9 @@ test "whichever version made the database, only one that can't damage its demos 
 }
 
 test "nor does an older version start after an upgrade that stopped partway" {
-  done = each(11..database.Migrations.steps.size)
+  done = each(before_record_revisions + 1..database.Migrations.steps.size)
   with_database(done, autostart: false, () => {
-    expect not starts<Version<10>>()
-    expect starts<Version<15>>() == (done <= 15)
+    expect not starts<Version<before_record_revisions>>()
+    expect starts<Version<before_story_needs>>() == (done <= before_story_needs)
   })
 }
