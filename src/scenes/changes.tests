@@ -4,12 +4,13 @@ import ../main { with_server }
 import ../record { Record }
 import ../samples { sample }
 import ./calls {
-  add_record, call_it_prospect, dates, delete_all, demo_of, listing, move_under, pin, preview,
-  put_story, reset, retitle, save, stale_demos, title_in, unpin,
+  add_account, add_record, call_it_prospect, dates, delete_all, demo_of, listing, move_under, pin,
+  preview, put_story, reset, retitle, save, stale_demos, title_in, unpin,
 }
 import ./clock { let_days_pass }
 import ./replies { difference, listed, refusal, statuses_in }
 import ./setup { set_up_demo }
+import ./stored { everything_in_demos }
 
 with main
 
@@ -125,6 +126,21 @@ test "a story that comes in beside an old copy is stale at once, and a dropped o
   })
 }
 
+test "stories that are only put in another order are just as stale, and keep their old copies" {
+  with_server(() => {
+    (cy, ann, demo) = set_up_demo(["dispute", "soon", "bolt"], 10)
+    expect retitle(cy, "customer-acme").status() == 200
+    expect stale_demos(cy) == `1["dispute","soon"]`
+
+    changed = ann.patch(demo, listing(["bolt", "soon", "dispute"]))
+    expect difference(changed) == "+[] -[]" and statuses_in(changed) == "included included included"
+    expect listed(changed, "stories", "name") == "bolt soon dispute"
+    expect listed(changed, "stories", "is_stale") == "false true true"
+    expect stale_demos(cy) == `1["soon","dispute"]`
+    expect title_in(ann, demo, "customer-acme") == "About customer-acme"
+  })
+}
+
 test "a deleted story may stay on the list, and is dropped as it was copied" {
   with_server(() => {
     (cy, ann, demo) = set_up_demo(["dispute"], 6)
@@ -184,6 +200,33 @@ test "a name alone changes nothing else, and a change is checked as a new demo i
     expect refusal(ann.patch(demo, listing(["dispute", "dispute"]))) == "422 repeated"
     expect cy.delete("/stories/bolt-sale").status() == 204
     expect statuses_in(ann.patch(demo, `{"size_limit":6}`)) == "included deleted"
+  })
+}
+
+test "a change and a preview give their refusals in the same order, and save nothing" {
+  is_preview = each(false, true)
+  with_server(() => {
+    (_, ann, demo) = set_up_demo(["dispute", "soon", "bolt"], 10)
+    (bo, before) = (add_account("bo", :presenter), everything_in_demos())
+    requests = [
+      (bo, `{"size_limit":0}`),
+      (bo, listing(["heist", "heist"])),
+      (ann, listing(["heist", "heist"], 1)),
+      (ann, listing(["soon", "heist"], 1)),
+      (ann, listing(["soon"], 2)),
+    ]
+
+    replies = requests.map(((caller, body)) => {
+      if is_preview { preview(caller, demo, body) } else { caller.patch(demo, body) }
+    })
+
+    expect replies[0].status() == 400 and replies[1].status() == 404
+    expect refusal(replies[2]) == "422 repeated"
+    expect refusal(replies[3]) == "422 no_such_story"
+      and replies[3].text_at("field") == "stories[1]"
+    expect refusal(replies[4]) == "409 over_limit"
+    expect replies[4].text_at("error").starts_with("3 records would stay")
+    expect everything_in_demos() == before
   })
 }
 

@@ -2,6 +2,7 @@
 import json
 import server/test_db
 import ../main { with_server }
+import ../record { Record }
 import ../samples { sample }
 import ./calls {
   add_account, add_record, admin, create_demo, dates, delete_all, demo_of, keys_in, pin, unpin,
@@ -38,6 +39,19 @@ test "a demo is refused if its stories or its limit make no sense" {
     expect create_demo(ann, []).status() == 400
       and create_demo(ann, ["question"], 0).status() == 400
     expect ann.get("/demos").int_at("items.size") == 0
+  })
+}
+
+test "a presenter's quota is checked after repeated stories, and before missing ones" {
+  with_server(() => {
+    (_, ann, demo) = set_up_demo(["dispute", "soon", "bolt"], 10)
+    for _ in 0..99 { expect create_demo(ann, ["bolt"]).status() == 201 }
+    expect refusal(create_demo(ann, ["heist", "heist"])) == "422 repeated"
+    expect refusal(create_demo(ann, ["heist"])) == "409 over_quota"
+
+    expect ann.delete(demo).status() == 204
+    expect refusal(create_demo(ann, ["heist"])) == "422 no_such_story"
+    expect create_demo(ann, ["bolt"]).status() == 201
   })
 }
 
@@ -145,5 +159,31 @@ test "a pinned record is only deleted with its demo" {
     expect unpin(ann, demo, "case-1").status() == 204
     delete_all(ann, demo, ["case-1"])
     expect ann.delete(demo).status() == 204 and ann.get("{demo}/records").status() == 404
+  })
+}
+
+test "a new record's parent is checked before its key, and its key before the limit" {
+  with_server(() => {
+    (_, ann, demo) = set_up_demo(["dispute", "soon", "bolt"], 10)
+    expect ann.patch(demo, `{"size_limit":7}`).status() == 200
+    order = sample("order-1")
+    expect refusal(add_record(ann, demo, Record { ..order, parent: "customer-nobody" }))
+      == "422 no_such_record"
+    expect refusal(add_record(ann, demo, order)) == "409 key_taken"
+    expect refusal(add_record(ann, demo, Record { ..order, key: "order-9" })) == "409 demo_full"
+  })
+}
+
+test "pinning or unpinning twice does no harm, and records are listed by kind and pin" {
+  with_server(() => {
+    (_, ann, demo) = set_up_demo(["dispute", "soon", "bolt"], 10)
+    for _ in 0..2 { expect pin(ann, demo, "invoice-1").status() == 204 }
+    expect unpin(ann, demo, "invoice-2").status() == 204
+    expect unpin(ann, demo, "invoice-9").status() == 404
+
+    expect keys_in(ann, demo, "?kind=invoice&is_pinned=false") == "invoice-2"
+    expect keys_in(ann, demo, "?kind=invoice&is_pinned=true") == "invoice-1"
+    expect keys_in(ann, demo, "?kind=support_case") == "case-1"
+    expect ann.get("{demo}/records?kind=case").status() == 400
   })
 }

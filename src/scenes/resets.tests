@@ -9,7 +9,7 @@ import ./calls {
   title_in, unpin,
 }
 import ./clock { let_days_pass }
-import ./replies { listed, statuses_in }
+import ./replies { listed, refusal, statuses_in }
 import ./setup { set_up_demo }
 
 with main
@@ -117,5 +117,19 @@ test "a pinned record outlasts its story and its original" {
 
     expect statuses_in(reset(ann, demo)) == "deleted included"
     expect keys_in(ann, demo) == "case-2 customer-acme customer-bolt invoice-1 order-1"
+  })
+}
+
+test "a repeated reset undoes no later edit, and shows nothing once its demo is deleted" {
+  with_server(() => {
+    (_, ann, demo) = set_up_demo(["dispute", "soon", "bolt"], 10)
+    keyed = ann.with_header("idempotency-key", "k")
+    first = reset(keyed, demo)
+    expect ann.patch("{demo}/records/invoice-1", `{"cents":1}`).status() == 204
+    expect first.status() == 200 and reset(keyed, demo).body == first.body
+    expect ann.get("{demo}/records/invoice-1").int_at("cents") == 1
+
+    expect ann.delete(demo).status() == 204
+    expect refusal(reset(keyed, demo)) == "409 already_done"
   })
 }

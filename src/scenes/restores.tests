@@ -277,3 +277,16 @@ test "a repeated restore undoes no later edit, and shows nothing once its demo i
       and restore(keyed, demo, "customer-acme").status() == 409
   })
 }
+
+test "a restore that's refused for its parent doesn't use up its idempotency key" {
+  with_server(() => {
+    (_, ann, demo) = set_up_demo(["dispute", "soon", "bolt"], 10)
+    keyed = ann.with_header("idempotency-key", "k")
+    delete_all(ann, demo, ["case-1", "invoice-1"])
+    expect refused_restore(keyed, demo, "case-1") == "409 parent_missing invoice-1"
+
+    expect restore(ann, demo, "invoice-1").status() == 200
+    expect restore(keyed, demo, "case-1").status() == 200
+    expect refused_restore(keyed, demo, "invoice-1") == "409 key_reused"
+  })
+}
