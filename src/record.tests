@@ -1,4 +1,4 @@
-fn date(text: Str) -> Date { Date.parse(text) else panic("not a date") }
+import ./samples { date }
 
 fn invoice() -> Record {
   Record {

@@ -4,13 +4,9 @@ import concurrent.futures
 import datetime
 import time
 
-from service import MASTER_DAY, add_account, call, running
+from service import MASTER_DAY, add_account, call, key, put_story, running
 
 KINDS = ["customer", "order", "invoice", "case"]
-
-
-def key(kind, number):
-    return f"{kind}-{number}-".ljust(64, "x")
 
 
 def chain(number, is_long):
@@ -34,9 +30,8 @@ def batch(number):
     return {"records": [record for each in chains for record in chain(each, number < 20)]}
 
 
-def put_story(curator, name, chains, expect=204):
-    body = {"title": name, "records": [key("case", number) for number in chains]}
-    call(curator, "PUT", f"/stories/{name}", body, expect, "save a story")
+def cases_of(chains):
+    return [key("case", number) for number in chains]
 
 
 def all_records(presenter, demo):
@@ -55,10 +50,10 @@ def fill_master(curator):
     call(curator, "POST", "/master/records", batch(100), 409)
 
     for number in range(20):
-        put_story(curator, f"large-{number}", range(number * 250, (number + 1) * 250))
+        put_story(curator, f"large-{number}", cases_of(range(number * 250, (number + 1) * 250)))
     for number in range(980):
-        put_story(curator, f"small-{number}", range(5000 + number * 5, 5005 + number * 5))
-    put_story(curator, "one-too-many", [0], 409)
+        put_story(curator, f"small-{number}", cases_of(range(5000 + number * 5, 5005 + number * 5)))
+    put_story(curator, "one-too-many", cases_of([0]), 409)
 
 
 def longest_bodies(curator):
@@ -97,7 +92,7 @@ def largest_demo(curator, presenter):
     assert [story["status"] for story in made["stories"]] == ["included"] * 5 + ["too_large"] * 15
     demo = f"/demos/{made['id']}"
 
-    pinned = [key("case", number) for number in range(0, 1250, 5)]
+    pinned = cases_of(range(0, 1250, 5))
     for each in pinned:
         call(presenter, "PUT", f"{demo}/records/{each}/pin", expect=204, label="pin")
 
@@ -157,7 +152,7 @@ def largest_restore(curator, presenter):
     """Restores the longest record in a full demo, whose 20 stories each needed 1,000 records."""
     names = [f"small-{n}" for n in range(960, 980)]  # There's no room for new stories.
     for at, name in enumerate(names):
-        put_story(curator, name, range(at // 4 * 250, (at // 4 + 1) * 250))
+        put_story(curator, name, cases_of(range(at // 4 * 250, (at // 4 + 1) * 250)))
     body = {"name": "Large", "size_limit": 5000, "stories": names}
     made = call(presenter, "POST", "/demos", body, 201)
     assert made["size"] == 5000 and all(story["status"] == "included" for story in made["stories"])

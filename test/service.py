@@ -52,6 +52,15 @@ def add_account(name, role):
     return call(ADMIN, "POST", f"/accounts/{account['id']}/token", expect=201)["token"]
 
 
+def key(kind, number):
+    """A key that's as long as one can be."""
+    return f"{kind}-{number}-".ljust(64, "x")
+
+
+def put_story(curator, name, keys, expect=204):
+    call(curator, "PUT", f"/stories/{name}", {"title": name, "records": keys}, expect, "save a story")
+
+
 @contextlib.contextmanager
 def running():
     with open("server.log", "w") as log:

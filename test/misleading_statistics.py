@@ -4,7 +4,7 @@ import os
 import subprocess
 import time
 
-from service import ADMIN, MASTER_DAY, add_account, call, running, slowest
+from service import ADMIN, MASTER_DAY, add_account, call, key, put_story, running, slowest
 
 TABLES = ["master_record", "story", "story_record", "demo", "demo_story", "demo_record"]
 LARGE = [f"large-{n}" for n in range(7)]
@@ -29,28 +29,20 @@ def record(key, parent=None):
     return {"key": key, "parent": parent, "title": "A record", "opened_on": str(MASTER_DAY)}
 
 
-def key(kind, number):
-    return f"{kind}-{number}-".ljust(64, "x")
-
-
-def put_story(name, keys):
-    call(ADMIN, "PUT", f"/stories/{name}", {"title": name, "records": keys}, 204)
-
-
 def fill_master():
     """The large stories need 1,666 chains of an order, an invoice and a case, and their customer."""
     call(ADMIN, "PUT", "/master", {"day": str(MASTER_DAY)}, 204)
     records = [record("customer-acme"), record("customer-bolt"), record("order-x", "customer-bolt")]
     call(ADMIN, "POST", "/master/records", {"records": records})
-    put_story("bolt", ["customer-bolt"])
-    put_story("pair", ["order-x"])
+    put_story(ADMIN, "bolt", ["customer-bolt"])
+    put_story(ADMIN, "pair", ["order-x"])
     for at, name in enumerate(LARGE):
         numbers = range(at * 238, (at + 1) * 238)
         records = [record(key("order", n), "customer-acme") for n in numbers]
         records += [record(key("invoice", n), key("order", n)) for n in numbers]
         records += [record(key("case", n), key("invoice", n)) for n in numbers]
         call(ADMIN, "POST", "/master/records", {"records": records})
-        put_story(name, [key("case", n) for n in numbers])
+        put_story(ADMIN, name, [key("case", n) for n in numbers])
 
 
 def make_demo(presenter, stories, label=None):
