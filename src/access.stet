@@ -176,7 +176,9 @@ pub Demos is row_ids.Table {
   fn column() -> row_ids.Column { Demos.whole().ids_in("id") }
 }
 
-pub fn own_demos(presenter: Presenter) -> sql.Writable<Demos> { Demos.writable(presenter.owner) }
+pub fn demos_for_presenter(presenter: Presenter) -> sql.Writable<Demos> {
+  Demos.writable(presenter.owner)
+}
 
 pub type Choices {}
 
@@ -187,7 +189,7 @@ Choices is tables.OfParent {
   outlives = ["needed"]  // A story still needs a record that the presenter has deleted.
 }
 
-pub fn own_choices(presenter: Presenter, demo_id: Int) -> sql.Writable<Choices> {
+pub fn choices_for_presenter(presenter: Presenter, demo_id: Int) -> sql.Writable<Choices> {
   Choices.under(Demos.as_parents(presenter.owner)).writable().under_parent(demo_id)
 }
 
@@ -203,7 +205,7 @@ DemoRecords is tables.OfParent {
   outlives = ["parent"]
 }
 
-pub fn own_records(presenter: Presenter, demo_id: Int) -> sql.Writable<DemoRecords> {
+pub fn records_for_presenter(presenter: Presenter, demo_id: Int) -> sql.Writable<DemoRecords> {
   DemoRecords.under(Demos.as_parents(presenter.owner)).writable().under_parent(demo_id)
 }
 

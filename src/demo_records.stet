@@ -69,7 +69,8 @@ fn list_records(
 ) -> Page<RecordView> {
   demo = demos.find(presenter, edit tx, id)
 
-  var rows = access.own_records(presenter, id).where("starts_with(key, {filter.key_prefix()})")
+  var rows =
+    access.records_for_presenter(presenter, id).where("starts_with(key, {filter.key_prefix()})")
   if pins.is_pinned is some(is_pinned) { rows = rows.where("is_pinned = {is_pinned}") }
   page = tx.page<Stored>(rows, "key", paging.page())
   today = demos.today()
@@ -78,14 +79,15 @@ fn list_records(
 
 fn show_record(presenter: Presenter, edit tx: Tx, id: Int, key: RecordKey) -> RecordView {
   demo = demos.find(presenter, edit tx, id)
-  error.found(tx.find<Stored>(access.own_records(presenter, id), key)).view(demo, demos.today())
+  error.found(tx.find<Stored>(access.records_for_presenter(presenter, id), key))
+    .view(demo, demos.today())
 }
 
 // ## Editing
 
 // The parent is only looked for in this demo.
 fn has_parent(presenter: Presenter, edit tx: Tx, demo: Demo, new: Record) -> Bool {
-  records = access.own_records(presenter, demo.id.value)
+  records = access.records_for_presenter(presenter, demo.id.value)
   new.parent is some(parent) and tx.find<Record>(records, parent) is not none
 }
 
@@ -104,7 +106,7 @@ fn add_record(presenter: Presenter, edit tx: Tx, id: Int, new: Record) -> http.R
   today = demos.today()
   check_in_demo(presenter, edit tx, demo, new, today)
 
-  records = access.own_records(presenter, id)
+  records = access.records_for_presenter(presenter, id)
   if tx.find<Record>(records, new.key) is not none {
     fail error.conflict("the demo has a record with that key", code: "key_taken")
   }
@@ -122,7 +124,7 @@ fn edit_record(
   patch: http.Patch<Record>,
 ) {
   demo = demos.find(presenter, edit tx, id)
-  records = access.own_records(presenter, id)
+  records = access.records_for_presenter(presenter, id)
   before = error.found(tx.find<Record>(records, key))
   today = demos.today()
   after = patch.applied_to(demo.shown(before, today))
@@ -135,7 +137,7 @@ fn edit_record(
 }
 
 fn delete_record(presenter: Presenter, edit tx: Tx, id: Int, key: RecordKey) {
-  records = access.own_records(presenter, id)
+  records = access.records_for_presenter(presenter, id)
   stored = error.found(tx.find<Stored>(records, key))
   if stored.is_pinned {
     fail error.conflict("unpin the record first", code: "pinned")
@@ -152,13 +154,13 @@ fn delete_record(presenter: Presenter, edit tx: Tx, id: Int, key: RecordKey) {
 
 fn pin(presenter: Presenter, edit tx: Tx, id: Int, key: RecordKey) {
   tx.must_change(
-    "update {access.own_records(presenter, id)} set is_pinned = true where key = {key}"
+    "update {access.records_for_presenter(presenter, id)} set is_pinned = true where key = {key}"
   )
 }
 
 fn unpin(presenter: Presenter, edit tx: Tx, id: Int, key: RecordKey) {
   tx.must_change(
-    "update {access.own_records(presenter, id)} set is_pinned = false where key = {key}"
+    "update {access.records_for_presenter(presenter, id)} set is_pinned = false where key = {key}"
   )
 }
 
@@ -241,7 +243,7 @@ fn restore_record(presenter: Presenter, edit tx: Tx, id: Int, key: RecordKey) ->
   claim before master.slice(_, _) { access.hold_master returned _ }
 
   demo = demos.find(presenter, edit tx, id)
-  records = access.own_records(presenter, id)
+  records = access.records_for_presenter(presenter, id)
   held = find_tracked(edit tx, records, key)
   match held {
     some(before) => if before.revision is none { fail no_original() }

@@ -68,11 +68,11 @@ fn near_end_of_calendar() -> error.Error {
 
 // Someone else's demo gets 404, as if it didn't exist.
 pub fn find(presenter: Presenter, edit tx: Tx, id: Int) -> Demo {
-  error.found(tx.find<Demo>(access.own_demos(presenter), id))
+  error.found(tx.find<Demo>(access.demos_for_presenter(presenter), id))
 }
 
 pub fn count_records(presenter: Presenter, edit tx: Tx, id: Int) -> Int {
-  row.required(tx.one<Int>("select count(*) from {access.own_records(presenter, id)}"))
+  row.required(tx.one<Int>("select count(*) from {access.records_for_presenter(presenter, id)}"))
 }
 
 // ## Showing
@@ -97,7 +97,7 @@ DemoView is row_ids.Searchable { skip stories }  // They last as long as their d
 fn chosen_stories(presenter: Presenter, edit tx: Tx, id: Int) -> List<ChosenStory> {
   tx.all<ChosenStory>("""
     select choice.name, choice.status, {stale.is_stale} as is_stale
-    from {access.own_choices(presenter, id)} choice
+    from {access.choices_for_presenter(presenter, id)} choice
     left join {access.stories()} story on story.name = choice.name
     order by choice.position
     """)
@@ -116,7 +116,7 @@ fn show_demo(presenter: Presenter, edit tx: Tx, id: Int) -> DemoView {
 }
 
 fn list_demos(presenter: Presenter, edit tx: Tx, paging: Paging) -> Page<Demo> {
-  tx.page<Demo>(access.own_demos(presenter), "id", paging.page())
+  tx.page<Demo>(access.demos_for_presenter(presenter), "id", paging.page())
 }
 
 // ## Making and deleting
@@ -128,7 +128,7 @@ data NewDemo is Json { name: Title, size_limit: SizeLimit, stories: StoryNames }
 fn create_demo(presenter: Presenter, edit tx: Tx, new: NewDemo) -> Created<DemoView> {
   if Set.of(new.stories).size < new.stories.size { fail requests.repeated("stories") }
 
-  demos = access.own_demos(presenter)
+  demos = access.demos_for_presenter(presenter)
   if row.required(tx.one<Int>("select count(*) from {demos}")) >= max_demos_each {
     fail error.conflict("you can have {max_demos_each} demos", code: "over_quota")
   }
@@ -157,7 +157,7 @@ fn no_such_story(at: Int) -> error.Error {
 
 // Its records go with it, pinned or not.
 fn delete_demo(presenter: Presenter, edit tx: Tx, id: Int) {
-  tx.must_change("delete from {access.own_demos(presenter)} where id = {id}")
+  tx.must_change("delete from {access.demos_for_presenter(presenter)} where id = {id}")
 }
 
 // ## Resetting
@@ -245,7 +245,7 @@ fn refill(presenter: Presenter, edit tx: Tx, demo: Demo, names: [StoryName], day
   claim before stories.find_contents(_, _) { access.hold_master returned _ }
   claim before master.find_revisions(_, _) { access.hold_master returned _ }
 
-  records = access.own_records(presenter, demo.id.value)
+  records = access.records_for_presenter(presenter, demo.id.value)
   Held { current, pinned, own } = load_held(edit tx, records, demo.day)
   (revisions, slices) = load_stories(presenter, edit tx, names, day)
 
@@ -260,11 +260,11 @@ fn refill(presenter: Presenter, edit tx: Tx, demo: Demo, names: [StoryName], day
 
   old_copies = replace_records(edit tx, records, tenant, kept)
   choices = choices_after(names, revisions, slices, outcomes, old_copies)
-  stored_choices = access.own_choices(presenter, demo.id.value)
+  stored_choices = access.choices_for_presenter(presenter, demo.id.value)
   tx.execute("delete from {stored_choices}")
   _ = tx.insert_all(stored_choices, choices)
   tx.must_change(
-    "update {access.own_demos(presenter)} set day = {day}, has_all_needs = true where id = {demo.id}"
+    "update {access.demos_for_presenter(presenter)} set day = {day}, has_all_needs = true where id = {demo.id}"
   )
 }
 
@@ -387,7 +387,7 @@ fn change_demo(presenter: Presenter, edit tx: Tx, id: Int, patch: DemoPatch) -> 
     change_stories(presenter, edit tx, demo, patch.stories else listed)
   }
 
-  tx.save(access.own_demos(presenter), before, demo)
+  tx.save(access.demos_for_presenter(presenter), before, demo)
   ChangeView { demo: Flat(show_demo(presenter, edit tx, id)), difference: Flat(difference) }
 }
 
@@ -425,7 +425,7 @@ fn change_stories(presenter: Presenter, edit tx: Tx, demo: Demo, names: [StoryNa
   claim before stories.find_contents(_, _) { access.hold_master returned _ }
   claim before master.find_revisions(_, _) { access.hold_master returned _ }
 
-  stored_choices = access.own_choices(presenter, demo.id.value)
+  stored_choices = access.choices_for_presenter(presenter, demo.id.value)
   included = tx.all<Choice>("select * from {stored_choices} where status = 'included'")
   staying = included.filter(choice => names.any(name => name == choice.name))
   dropped = included.filter(choice => names.all(name => name != choice.name))
@@ -433,7 +433,7 @@ fn change_stories(presenter: Presenter, edit tx: Tx, demo: Demo, names: [StoryNa
     fail error.conflict("reset this demo before you drop a story from it", code: "reset_first")
   }
 
-  records = access.own_records(presenter, demo.id.value)
+  records = access.records_for_presenter(presenter, demo.id.value)
   Held { current, pinned, own } = load_held(edit tx, records, demo.day)
   tried = names.filter(name => included.all(choice => choice.name != name))
   (revisions, slices) = load_stories(presenter, edit tx, tried, demo.day)
@@ -466,14 +466,16 @@ fn change_stories(presenter: Presenter, edit tx: Tx, demo: Demo, names: [StoryNa
 
 pub fn has_all_needs(presenter: Presenter, edit tx: Tx, demo: Demo) -> Bool {
   row.required(
-    tx.one<Bool>("select has_all_needs from {access.own_demos(presenter)} where id = {demo.id}")
+    tx.one<Bool>(
+      "select has_all_needs from {access.demos_for_presenter(presenter)} where id = {demo.id}"
+    )
   )
 }
 
 // Whether one of the demo's included stories needed the record when it was last copied in.
 pub fn was_needed(presenter: Presenter, edit tx: Tx, demo: Demo, key: RecordKey) -> Bool {
   tx.one<Int>("""
-    select 1 from {access.own_choices(presenter, demo.id.value)}
+    select 1 from {access.choices_for_presenter(presenter, demo.id.value)}
     where status = 'included' and {key} = any(needed) limit 1
     """)
     is not none

@@ -24,8 +24,13 @@ import ./stories
 // Only a demo's own routes reach its records, and only as its presenter. `under` and `whole` are
 // the library's two ways to a demo's rows, so a new function in access.stet can't hand them out
 // either.
-claim never uses access.own_records except [demos.add_routes, demo_records.add_routes]
-claim never uses tables.OfParent.under except [access.own_records, access.own_choices]
+claim never uses access.records_for_presenter except [demos.add_routes, demo_records.add_routes]
+
+claim never uses tables.OfParent.under except [
+  access.records_for_presenter,
+  access.choices_for_presenter,
+]
+
 claim never uses tables.OfParent.whole except [access.choices_for_curator]
 
 // The stale list relies on these handlers to revise each story that they change, so no other may
