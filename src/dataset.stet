@@ -196,3 +196,40 @@ pub fn Dataset.add_all(edit self, other: Dataset) {
     @records[key] = other.records[key]
   }
 }
+
+// The tenant has the source's record, with each date as far from its day as it was from the
+// source's.
+pub spec fn holds_copy(tenant: Dataset, source: Dataset, key: RecordKey) -> Bool {
+  tenant.records.get(key) is some(copied)
+    and source.records.get(key) is some(original)
+    and is_moved(copied, original, days_between(source.day, tenant.day))
+}
+
+pub proof fn union_grows(a: Dataset, b: Dataset, more_a: Dataset, more_b: Dataset) {
+  require every key, _ in a.records { more_a.records.has(key) }
+  require every key, _ in b.records { more_b.records.has(key) }
+  claim size_with(a, b) <= size_with(more_a, more_b)
+
+  pigeonhole(keys_of_both(a, b), key => key, keys_of_both(more_a, more_b))
+}
+
+pub proof fn size_of_union(a: Dataset, b: Dataset, both: SpecSet<RecordKey>) {
+  require every key: RecordKey { both.has(key) == (a.records.has(key) or b.records.has(key)) }
+  claim size_with(a, b) == both.size()
+
+  pigeonhole(keys_of_both(a, b), key => key, both.keys())
+  pigeonhole(both.keys(), key => key, keys_of_both(a, b))
+}
+
+spec fn keys_of_both(a: Dataset, b: Dataset) -> [RecordKey] {
+  opaque
+
+  claim result.size == size_with(a, b)
+  claim every key: RecordKey {
+    result.has(key) == (a.records.has(key) or b.records.has(key))
+  }
+
+  claim result.all_distinct(key => key)
+
+  a.records.keys() + b.records.keys().filter(key => not a.records.has(key))
+}

@@ -10,8 +10,8 @@ import server/row_ids { Id }
 import server/verbs { Verbs }
 import ./access { DemoRecords, Demos, Login, Presenter }
 import ./demos { Demo }
+import ./fit
 import ./master { Original }
-import ./plan
 import ./record { Kind, Record, RecordKey, is_moved }
 import ./requests { Paging, RecordFilter }
 
@@ -307,7 +307,7 @@ fn find_own(
 fn check_keys_are_free(edit tx: Tx, records: sql.Writable<DemoRecords>, key: RecordKey) {
   needed = master.slice(edit tx, [key])
   own = find_own(edit tx, records, needed.records.keys())
-  if plan.is_key_taken(needed, own, own.keys()) {
+  if own.any((_, each) => fit.takes_key(each, needed)) {
     fail error.conflict(
       "you added a record with a key that this one requires, under another parent than the master's",
       code: "key_taken",

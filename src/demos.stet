@@ -10,12 +10,13 @@ import server/row
 import server/row_ids { Id }
 import server/verbs { Verbs }
 import ./access { DemoRecords, Demos, Login, Presenter }
-import ./change { Change, Needs }
+import ./change_plan { Change, Needs }
 import ./dataset { Dataset }
+import ./fit { Outcome }
 import ./master { Revision }
-import ./plan { Outcome, Plan }
 import ./record { Record, RecordKey, Title, is_mid_calendar, is_moved, is_near }
 import ./requests { Paging }
+import ./reset_plan { Plan }
 import ./stale
 import ./stories { StoryName }
 
@@ -232,7 +233,7 @@ fn refill(presenter: Presenter, edit tx: Tx, demo: Demo, names: [StoryName], day
   // What's saved is the plan for this demo's limit and day, just as it was made.
   claim if succeeds { replace_records returned _ }
   claim before replace_records(_, _, saved, saved_kept) {
-    any plan.reset(before, _, _, _, limit, planned_day) returned made {
+    any reset_plan.reset(before, _, _, _, limit, planned_day) returned made {
       before.day == demo.day
         and limit == demo.size_limit
         and planned_day == day
@@ -249,7 +250,7 @@ fn refill(presenter: Presenter, edit tx: Tx, demo: Demo, names: [StoryName], day
   Held { current, pinned, own } = load_held(edit tx, records, demo.day)
   (revisions, slices) = load_stories(presenter, edit tx, names, day)
 
-  Plan { tenant, kept, outcomes } = plan.reset(
+  Plan { tenant, kept, outcomes } = reset_plan.reset(
     current, pinned, own, slices, demo.size_limit, day,
   ) catch e {
     match e {
@@ -413,7 +414,7 @@ fn change_stories(presenter: Presenter, edit tx: Tx, demo: Demo, names: [StoryNa
   // What's saved is just how the plan for this demo's limit differs from what the demo held.
   claim if succeeds { save_difference returned _ }
   claim before save_difference(_, _, saved, difference) {
-    any change.decide(before, _, _, _, _, limit) returned made {
+    any change_plan.decide(before, _, _, _, _, limit) returned made {
       before.day == demo.day
         and limit == demo.size_limit
         and identical(saved, made.tenant)
@@ -443,11 +444,11 @@ fn change_stories(presenter: Presenter, edit tx: Tx, demo: Demo, names: [StoryNa
     staying: staying.flat_map(choice => copy choice.needed),
   }
 
-  Change { tenant, outcomes } = change.decide(
+  Change { tenant, outcomes } = change_plan.decide(
     current, pinned, own, needs, slices, demo.size_limit,
   ) catch e {
     match e {
-      change.OverLimit(over) => fail over_limit(over.size)
+      change_plan.OverLimit(over) => fail over_limit(over.size)
       record.OutsideCalendar(_) => fail near_end_of_calendar()
     }
   }

@@ -1,10 +1,8 @@
 // Decides what a demo holds after a reset. A new demo is the reset of an empty one.
 import time { Date, days_between }
-import ./dataset { Dataset, has_near_dates, size_with }
+import ./dataset { Dataset, has_near_dates, holds_copy, size_with }
+import ./fit { Outcome, clashes }
 import ./record { Record, RecordKey, is_mid_calendar, is_moved }
-
-// What became of a story that was tried.
-pub type Outcome = included | key_taken | too_large
 
 pub data Plan {
   tenant: Dataset,
@@ -154,13 +152,13 @@ pub fn reset(
         == outcome_of(stories[at], kept, own, keys_after(kept, own, stories[..at], limit), limit)
     }
 
-    if is_key_taken(story, kept.records, own) {
+    if fit.is_key_taken(story, kept, own) {
       outcomes.push(:key_taken)
       continue
     }
 
     moved = story.moved_to(today)
-    proof size_of_union(
+    proof dataset.size_of_union(
       tenant,
       moved,
       keys_after(kept, own, stories[..done], limit).union(keys_in(story)),
@@ -168,11 +166,11 @@ pub fn reset(
     spec earlier = tenant
     outcomes.push(if tenant.add_whole(moved, limit) { :included } else { :too_large })
 
-    proof union_grows(earlier, moved, tenant, story)
+    proof dataset.union_grows(earlier, moved, tenant, story)
     prove every at in 0..done {
       size_with(earlier, stories[at]) <= size_with(tenant, stories[at])
     } by {
-      union_grows(earlier, stories[at], tenant, stories[at])
+      dataset.union_grows(earlier, stories[at], tenant, stories[at])
     }
   }
 
@@ -191,24 +189,6 @@ pub fn reset(
   }
 
   Plan { tenant, kept: kept.records.keys(), outcomes }
-}
-
-// Presenters number their records as curators do, so one of their own may have a key that the story
-// needs. It can only stand in for the story's record if it has the same parent.
-pub fn is_key_taken(story: Dataset, held: Map<RecordKey, Record>, own: [RecordKey]) -> Bool {
-  claim result == clashes(story, held, own)
-
-  own.any(key => {
-    story.records.get(key) is some(original)
-      and held.get(key) is some(added)
-      and added.parent != original.parent
-  })
-}
-
-pub spec fn clashes(story: Dataset, held: Map<RecordKey, Record>, own: [RecordKey]) -> Bool {
-  any key, original in story.records {
-    own.has(key) and held.has(key) and held[key].parent != original.parent
-  }
 }
 
 spec fn keys_in(story: Dataset) -> SpecSet<RecordKey> { SpecSet.of(story.records.keys()) }
@@ -241,14 +221,6 @@ spec fn keys_after(
   }
 }
 
-// The tenant has the source's record, with each date as far from its day as it was from the
-// source's.
-pub spec fn holds_copy(tenant: Dataset, source: Dataset, key: RecordKey) -> Bool {
-  tenant.records.get(key) is some(copied)
-    and source.records.get(key) is some(original)
-    and is_moved(copied, original, days_between(source.day, tenant.day))
-}
-
 // A demo's records are read moved from its day to today. On the day of a reset or any other, a kept
 // record then reads just as it would have without the reset.
 pub proof fn kept_reads_the_same(demo: Dataset, tenant: Dataset, key: RecordKey, today: Date) {
@@ -277,33 +249,4 @@ proof fn slice_is_closed(whole: Dataset, part: Dataset, start: RecordKey, steps:
   claim if follow(whole, start, steps) is some(key) { part.records.has(key) }
 
   if steps > 0 { slice_is_closed(whole, part, start, steps - 1) }
-}
-
-pub proof fn union_grows(a: Dataset, b: Dataset, more_a: Dataset, more_b: Dataset) {
-  require every key, _ in a.records { more_a.records.has(key) }
-  require every key, _ in b.records { more_b.records.has(key) }
-  claim size_with(a, b) <= size_with(more_a, more_b)
-
-  pigeonhole(keys_of_both(a, b), key => key, keys_of_both(more_a, more_b))
-}
-
-proof fn size_of_union(a: Dataset, b: Dataset, both: SpecSet<RecordKey>) {
-  require every key: RecordKey { both.has(key) == (a.records.has(key) or b.records.has(key)) }
-  claim size_with(a, b) == both.size()
-
-  pigeonhole(keys_of_both(a, b), key => key, both.keys())
-  pigeonhole(both.keys(), key => key, keys_of_both(a, b))
-}
-
-spec fn keys_of_both(a: Dataset, b: Dataset) -> [RecordKey] {
-  opaque
-
-  claim result.size == size_with(a, b)
-  claim every key: RecordKey {
-    result.has(key) == (a.records.has(key) or b.records.has(key))
-  }
-
-  claim result.all_distinct(key => key)
-
-  a.records.keys() + b.records.keys().filter(key => not a.records.has(key))
 }

@@ -1,7 +1,7 @@
 // Decides what a demo holds once its stories or its limit have changed. Unlike a reset, this moves
 // no dates and undoes no edits.
-import ./dataset { Dataset, has_near_dates, size_with }
-import ./plan { Outcome, clashes, holds_copy }
+import ./dataset { Dataset, has_near_dates, holds_copy, size_with }
+import ./fit { Outcome, clashes }
 import ./record { RecordKey, is_mid_calendar }
 
 // The records that each included story needed when it was last copied in. The presenter may have
@@ -139,7 +139,7 @@ pub fn decide(
       outcomes[at] != :too_large or size_with(tenant, as_it_comes_in(stories[at], demo)) > limit
     }
 
-    if plan.is_key_taken(story, demo.records, own) {
+    if fit.is_key_taken(story, demo, own) {
       outcomes.push(:key_taken)
       continue
     }
@@ -148,11 +148,11 @@ pub fn decide(
     spec earlier = tenant
     outcomes.push(if tenant.add_whole(brought, limit) { :included } else { :too_large })
 
-    proof plan.union_grows(earlier, brought, tenant, brought)
+    proof dataset.union_grows(earlier, brought, tenant, brought)
     prove every at in 0..done {
       outcomes[at] != :too_large or size_with(tenant, as_it_comes_in(stories[at], demo)) > limit
     } by {
-      plan.union_grows(
+      dataset.union_grows(
         earlier,
         as_it_comes_in(stories[at], demo),
         tenant,
