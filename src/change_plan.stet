@@ -25,7 +25,7 @@ pub fn decide(
   pinned: [RecordKey],
   own: [RecordKey],
   needs: Needs,
-  stories: [Dataset],
+  stories: [Frozen<Dataset>],
   limit: Int,
 ) -> Change {
   // It's refused exactly if too many records stay, given records that the routes have let in.

@@ -1,7 +1,7 @@
 import ./record { Record }
 import ./samples { date, keys_of, master }
 
-fn story(key: RecordKey) -> Dataset { master().slice([key]) }
+fn story(key: RecordKey) -> Frozen<Dataset> { Frozen.of(master().slice([key])) }
 fn needed_by(keys: [RecordKey]) -> List<RecordKey> { master().slice(keys).records.keys() }
 
 // The presenter has edited every record of a demo that was made on 2027-03-01.

@@ -11,8 +11,8 @@ import server/row_ids { Id }
 import server/verbs { Verbs }
 import ./access { DemoRecords, Demos, Login, Presenter }
 import ./change_plan { Change, Needs }
+import ./choices { ChosenStory, StoryNames }
 import ./dataset { Dataset }
-import ./fit { Outcome }
 import ./master { Revision }
 import ./record { Record, RecordKey, Title, is_mid_calendar, is_moved, is_near }
 import ./requests { Paging }
@@ -78,12 +78,6 @@ pub fn count_records(presenter: Presenter, edit tx: Tx, id: Int) -> Int {
 
 // ## Showing
 
-type Status = included | too_large | deleted | key_taken
-Status is Json
-Status is Row
-
-data ChosenStory is Json, Row { name: StoryName, status: Status, is_stale: Bool }
-
 data DemoView is Json {
   id: Id<Demos>,
   name: Text,
@@ -95,15 +89,6 @@ data DemoView is Json {
 
 DemoView is row_ids.Searchable { skip stories }  // They last as long as their demo.
 
-fn chosen_stories(presenter: Presenter, edit tx: Tx, id: Int) -> List<ChosenStory> {
-  tx.all<ChosenStory>("""
-    select choice.name, choice.status, {stale.is_stale} as is_stale
-    from {access.choices_for_presenter(presenter, id)} choice
-    left join {access.stories()} story on story.name = choice.name
-    order by choice.position
-    """)
-}
-
 fn show_demo(presenter: Presenter, edit tx: Tx, id: Int) -> DemoView {
   demo = find(presenter, edit tx, id)
   DemoView {
@@ -112,7 +97,7 @@ fn show_demo(presenter: Presenter, edit tx: Tx, id: Int) -> DemoView {
     size_limit: demo.size_limit,
     size: count_records(presenter, edit tx, id),
     day: demo.day,
-    stories: chosen_stories(presenter, edit tx, id),
+    stories: choices.show(presenter, edit tx, id),
   }
 }
 
@@ -123,37 +108,23 @@ fn list_demos(presenter: Presenter, edit tx: Tx, paging: Paging) -> Page<Demo> {
 // ## Making and deleting
 
 type SizeLimit = Int where 1 <= it <= 5_000
-type StoryNames = List<StoryName> where 1 <= it.size <= 20
 data NewDemo is Json { name: Title, size_limit: SizeLimit, stories: StoryNames }
 
 fn create_demo(presenter: Presenter, edit tx: Tx, new: NewDemo) -> Created<DemoView> {
-  if Set.of(new.stories).size < new.stories.size { fail requests.repeated("stories") }
+  choices.check_no_repeats(new.stories)
 
   demos = access.demos_for_presenter(presenter)
   if row.required(tx.one<Int>("select count(*) from {demos}")) >= max_demos_each {
     fail error.conflict("you can have {max_demos_each} demos", code: "over_quota")
   }
 
-  check_stories_exist(presenter, edit tx, new.stories, listed: [])
+  choices.check_exist(presenter, edit tx, new.stories, listed: [])
   demo = row.required(tx.execute_one<Demo>("""
     insert into {demos} (name, size_limit, day) values ({new.name}, {new.size_limit}, {today()})
     returning *
     """))
   refill(presenter, edit tx, demo, new.stories, demo.day)
   Created(show_demo(presenter, edit tx, demo.id.value))
-}
-
-// A story that the demo already lists may have been deleted.
-fn check_stories_exist(presenter: Presenter, edit tx: Tx, names: [StoryName], listed: [StoryName]) {
-  access.hold_master(presenter, edit tx)  // So a story that's found here is still there to copy.
-  if names.find_where(name => not listed.has(name) and not stories.exists(edit tx, name))
-      is some(at) {
-    fail no_such_story(at)
-  }
-}
-
-fn no_such_story(at: Int) -> error.Error {
-  error.with_field(error.new(422, "there's no such story", code: "no_such_story"), "stories[{at}]")
 }
 
 // Its records go with it, pinned or not.
@@ -165,66 +136,8 @@ fn delete_demo(presenter: Presenter, edit tx: Tx, id: Int) {
 
 fn reset_demo(presenter: Presenter, edit tx: Tx, id: Int) -> DemoView {
   demo = find(presenter, edit tx, id)
-  refill(presenter, edit tx, demo, listed_stories(presenter, edit tx, id), today())
+  refill(presenter, edit tx, demo, choices.listed_names(presenter, edit tx, id), today())
   show_demo(presenter, edit tx, id)
-}
-
-fn listed_stories(presenter: Presenter, edit tx: Tx, id: Int) -> List<StoryName> {
-  chosen_stories(presenter, edit tx, id).map(chosen => copy chosen.name)
-}
-
-data Choice is Row {
-  position: Int,
-  name: Text,
-  status: Status,
-  revision: Int?,
-  // When it came in, the demo had an old copy of a record that it needs.
-  has_old_copy: Bool = false,
-  needed: List<RecordKey> = [],  // If it's included, the records that it needed then.
-}
-
-table status_of(revision: Int?, outcome: Outcome) -> Status {
-  none | _          => :deleted
-  _    | :included  => :included
-  _    | :key_taken => :key_taken
-  _    | :too_large => :too_large
-}
-
-// What's saved about each story that was tried, which with the demo's day is all that it tells a
-// curator. A deleted story has no revision.
-fn choices_after(
-  names: [StoryName],
-  revisions: [Int?],
-  slices: [Dataset],
-  outcomes: [Outcome],
-  old_copies: [RecordKey],
-) -> List<Choice> {
-  proved require names.size == revisions.size == slices.size == outcomes.size
-
-  claim result.size == names.size
-  claim every at, choice in result {
-    choice.position == at
-      and choice.name == names[at]
-      and choice.revision == revisions[at]
-      and (choice.status == :deleted) == (revisions[at] is none)
-      and (choice.status == :included) == (revisions[at] is not none and outcomes[at] == :included)
-      and (choice.status == :key_taken)
-        == (revisions[at] is not none and outcomes[at] == :key_taken)
-      and choice.has_old_copy == any key, _ in slices[at].records { old_copies.has(key) }
-  }
-
-  claim every at, choice in result {
-    if choice.status == :included { choice.needed == slices[at].records.keys() }
-  }
-
-  List.filled_by(names.size, at => Choice {
-    position: at,
-    name: names[at],
-    status: status_of(revisions[at], outcomes[at]),
-    revision: revisions[at],
-    has_old_copy: old_copies.any(key => slices[at].records.has(key)),
-    needed: if outcomes[at] == :included { slices[at].records.keys() } else { [] },
-  })
 }
 
 // Replaces the demo's contents with its pinned records, all that they require, and fresh copies of
@@ -248,10 +161,15 @@ fn refill(presenter: Presenter, edit tx: Tx, demo: Demo, names: [StoryName], day
 
   records = access.records_for_presenter(presenter, demo.id.value)
   Held { current, pinned, own } = load_held(edit tx, records, demo.day)
-  (revisions, slices) = load_stories(presenter, edit tx, names, day)
+  tried = choices.load_candidates(presenter, edit tx, names, day)
 
   Plan { tenant, kept, outcomes } = reset_plan.reset(
-    current, pinned, own, slices, demo.size_limit, day,
+    current,
+    pinned,
+    own,
+    tried.map(story => story.slice),
+    demo.size_limit,
+    day,
   ) catch e {
     match e {
       dataset.NoSuchRecord(_) => panic("a pinned record is in its demo")
@@ -260,10 +178,8 @@ fn refill(presenter: Presenter, edit tx: Tx, demo: Demo, names: [StoryName], day
   }
 
   old_copies = replace_records(edit tx, records, tenant, kept)
-  choices = choices_after(names, revisions, slices, outcomes, old_copies)
-  stored_choices = access.choices_for_presenter(presenter, demo.id.value)
-  tx.execute("delete from {stored_choices}")
-  _ = tx.insert_all(stored_choices, choices)
+  chosen = choices.after_trying(tried, outcomes, old_copies)
+  choices.save(presenter, edit tx, demo.id.value, names, chosen)
   tx.must_change(
     "update {access.demos_for_presenter(presenter)} set day = {day}, has_all_needs = true where id = {demo.id}"
   )
@@ -291,28 +207,6 @@ fn load_held(edit tx: Tx, records: sql.Writable<DemoRecords>, day: Date) -> Held
     pinned: tx.all<RecordKey>("select key from {records} where is_pinned"),
     own: tx.all<RecordKey>("select key from {records} where revision is null"),
   }
-}
-
-// Returns each story's revision and its records. No curator can change those until the commit.
-fn load_stories(
-  presenter: Presenter,
-  edit tx: Tx,
-  names: [StoryName],
-  day: Date,
-) -> (List<Int?>, List<Dataset>) {
-  access.hold_master(presenter, edit tx)
-  sources = names.map(name => stories.find_contents(edit tx, name))
-  revisions = sources.map(source => source?.revision)
-
-  // A deleted story needs no records, so it makes no difference to the plan.
-  var slices = List<Dataset>()
-  for source in take sources {
-    slices.push(
-      if take source is some(contents) { take contents.slice } else { Dataset.empty(day) }
-    )
-  }
-
-  (revisions, slices)
 }
 
 data Copied is Row { record: Record, revision: Int? }
@@ -370,10 +264,10 @@ ChangeView is row_ids.Searchable { skip difference }
 
 fn change_demo(presenter: Presenter, edit tx: Tx, id: Int, patch: DemoPatch) -> ChangeView {
   before = find(presenter, edit tx, id)
-  listed = listed_stories(presenter, edit tx, id)
+  listed = choices.listed_names(presenter, edit tx, id)
   if patch.stories is some(names) {
-    if Set.of(names).size < names.size { fail requests.repeated("stories") }
-    check_stories_exist(presenter, edit tx, names, listed)
+    choices.check_no_repeats(names)
+    choices.check_exist(presenter, edit tx, names, listed)
   }
 
   demo = Demo {
@@ -426,8 +320,7 @@ fn change_stories(presenter: Presenter, edit tx: Tx, demo: Demo, names: [StoryNa
   claim before stories.find_contents(_, _) { access.hold_master returned _ }
   claim before master.find_revisions(_, _) { access.hold_master returned _ }
 
-  stored_choices = access.choices_for_presenter(presenter, demo.id.value)
-  included = tx.all<Choice>("select * from {stored_choices} where status = 'included'")
+  included = choices.load_included(presenter, edit tx, demo.id.value)
   staying = included.filter(choice => names.any(name => name == choice.name))
   dropped = included.filter(choice => names.all(name => name != choice.name))
   if not dropped.is_empty() and not has_all_needs(presenter, edit tx, demo) {
@@ -436,8 +329,8 @@ fn change_stories(presenter: Presenter, edit tx: Tx, demo: Demo, names: [StoryNa
 
   records = access.records_for_presenter(presenter, demo.id.value)
   Held { current, pinned, own } = load_held(edit tx, records, demo.day)
-  tried = names.filter(name => included.all(choice => choice.name != name))
-  (revisions, slices) = load_stories(presenter, edit tx, tried, demo.day)
+  others = names.filter(name => included.all(choice => choice.name != name))
+  tried = choices.load_candidates(presenter, edit tx, others, demo.day)
 
   needs = Needs {
     dropped: dropped.flat_map(choice => copy choice.needed),
@@ -445,7 +338,12 @@ fn change_stories(presenter: Presenter, edit tx: Tx, demo: Demo, names: [StoryNa
   }
 
   Change { tenant, outcomes } = change_plan.decide(
-    current, pinned, own, needs, slices, demo.size_limit,
+    current,
+    pinned,
+    own,
+    needs,
+    tried.map(story => story.slice),
+    demo.size_limit,
   ) catch e {
     match e {
       change_plan.OverLimit(over) => fail over_limit(over.size)
@@ -459,9 +357,8 @@ fn change_stories(presenter: Presenter, edit tx: Tx, demo: Demo, names: [StoryNa
   }
 
   old_copies = save_difference(edit tx, records, tenant, difference)
-  choices = staying + choices_after(tried, revisions, slices, outcomes, old_copies)
-  tx.execute("delete from {stored_choices}")
-  _ = tx.insert_all(stored_choices, in_order_of(names, choices))
+  chosen = staying + choices.after_trying(tried, outcomes, old_copies)
+  choices.save(presenter, edit tx, demo.id.value, names, chosen)
   difference
 }
 
@@ -492,13 +389,6 @@ fn keys_only_in(these: Dataset, others: Dataset) -> List<RecordKey> {
   }
 
   these.records.keys().filter(key => not others.records.has(key)).sorted()
-}
-
-fn in_order_of(names: [StoryName], choices: [Choice]) -> List<Choice> {
-  choices.map(choice => Choice {
-    ..choice,
-    position: names.find_where(name => name == choice.name) else panic("each choice is listed"),
-  })
 }
 
 // Saves the records that came and went, and writes to none that stays. Returns the keys of the old

@@ -17,7 +17,7 @@ pub fn reset(
   demo: Dataset,
   pinned: [RecordKey],
   own: [RecordKey],
-  stories: [Dataset],
+  stories: [Frozen<Dataset>],
   limit: Int,
   today: Date,
 ) -> Plan {
@@ -209,7 +209,7 @@ spec fn outcome_of(
 spec fn keys_after(
   kept: Dataset,
   own: [RecordKey],
-  stories: [Dataset],
+  stories: [Frozen<Dataset>],
   limit: Int,
 ) -> SpecSet<RecordKey> {
   last = stories.last() else return keys_in(kept)

@@ -1,7 +1,9 @@
 import ./record { Record }
 import ./samples { date, keys_of, master, master_records }
 
-fn stories(listed: [RecordKey]) -> List<Dataset> { listed.map(key => master().slice([key])) }
+fn stories(listed: [RecordKey]) -> List<Frozen<Dataset>> {
+  listed.map(key => Frozen.of(master().slice([key])))
+}
 
 fn new_demo(listed: [RecordKey], limit: Int) -> Plan {
   reset(Dataset.empty(date("2027-03-01")), [], [], stories(listed), limit, date("2027-03-01"))
@@ -46,10 +48,17 @@ test "dates a hundred years away can be copied, until the calendar's last centur
   expect far.fault(master().day) is none
   story = Dataset.of(master().day, [far]) else panic("complete")
   for today in ["0101-01-01", "9898-12-31"] {
-    expect reset(story, [far.key], [], [story], 1, date(today)).outcomes == [:included]
+    expect reset(story, [far.key], [], [Frozen.of(story)], 1, date(today)).outcomes == [:included]
   }
 
-  expect reset(story, [], [], [story], 1, date("9900-01-01")) fails record.OutsideCalendar {}
+  expect reset(
+    story,
+    [],
+    [],
+    [Frozen.of(story)],
+    1,
+    date("9900-01-01"),
+  ) fails record.OutsideCalendar {}
 }
 
 // ## A slow model, written from the spec's words
@@ -80,8 +89,8 @@ test "a reset agrees with a slow model" (
   edited = master_records().map(each => Record { ..each, notes: "edited" })
   demo = (Dataset.of(master().day, edited) else panic("complete")).moved_to(date("2027-03-01"))
   today = date("2027-03-01").plus_days(days) else panic("in the calendar")
-  plan =
-    reset(demo, picked(pins), [], chosen.map(story => master().slice(picked(story))), limit, today)
+  slices = chosen.map(story => Frozen.of(master().slice(picked(story))))
+  plan = reset(demo, picked(pins), [], slices, limit, today)
 
   kept = with_all_required(picked(pins))
   var held = copy kept
