@@ -2,13 +2,14 @@
 import error
 import format { Flat }
 import json { Json }
-import sql { Row }
+import sql
 import time { Date, days_between }
 import server/db { Db, Page, Tx }
 import server/http
 import server/row_ids { Id }
 import server/verbs { Verbs }
 import ./access { DemoRecords, Demos, Login, Presenter }
+import ./demo_rows { DemoRecord }
 import ./demos { Demo }
 import ./fit
 import ./master { Original }
@@ -33,26 +34,23 @@ pub fn add_routes(edit router: http.Router<Login>) {
 
 // ## Reading
 
-data Stored { record: Record, is_pinned: Bool }
-Stored is Row { keyed_by = ["key"] }
-
 data RecordView is Json { kind: Kind, record: Flat<Record>, is_pinned: Bool, is_overdue: Bool }
 
-fn Stored.view(self, demo: Demo, today: Date) -> RecordView {
+fn view(stored: DemoRecord, demo: Demo, today: Date) -> RecordView {
   claim if succeeds {
-    is_moved(result.record.value, @record, days_between(demo.day, today))
+    is_moved(result.record.value, stored.record, days_between(demo.day, today))
   }
 
-  claim if succeeds { result.is_pinned == @is_pinned }
+  claim if succeeds { result.is_pinned == stored.is_pinned }
 
   // However many days have passed, just the same records are overdue.
-  claim if succeeds { result.is_overdue == @record.is_overdue(demo.day) }
+  claim if succeeds { result.is_overdue == stored.record.is_overdue(demo.day) }
 
-  shown = demo.shown(@record, today)
+  shown = demo.shown(stored.record, today)
   RecordView {
     kind: shown.kind(),
     record: Flat(shown),
-    is_pinned: @is_pinned,
+    is_pinned: stored.is_pinned,
     is_overdue: shown.is_overdue(today),
   }
 }
@@ -72,15 +70,15 @@ fn list_records(
   var rows =
     access.records_for_presenter(presenter, id).where("starts_with(key, {filter.key_prefix()})")
   if pins.is_pinned is some(is_pinned) { rows = rows.where("is_pinned = {is_pinned}") }
-  page = tx.page<Stored>(rows, "key", paging.page())
+  page = tx.page<DemoRecord>(rows, "key", paging.page())
   today = demos.today()
-  Page { items: page.items.map(stored => stored.view(demo, today)), next: page.next }
+  Page { items: page.items.map(stored => view(stored, demo, today)), next: page.next }
 }
 
 fn show_record(presenter: Presenter, edit tx: Tx, id: Int, key: RecordKey) -> RecordView {
   demo = demos.find(presenter, edit tx, id)
-  error.found(tx.find<Stored>(access.records_for_presenter(presenter, id), key))
-    .view(demo, demos.today())
+  stored = demo_rows.find(edit tx, access.records_for_presenter(presenter, id), key)
+  view(error.found(stored), demo, demos.today())
 }
 
 // ## Editing
@@ -88,7 +86,7 @@ fn show_record(presenter: Presenter, edit tx: Tx, id: Int, key: RecordKey) -> Re
 // The parent is only looked for in this demo.
 fn has_parent(presenter: Presenter, edit tx: Tx, demo: Demo, new: Record) -> Bool {
   records = access.records_for_presenter(presenter, demo.id.value)
-  new.parent is some(parent) and tx.find<Record>(records, parent) is not none
+  new.parent is some(parent) and demo_rows.has(edit tx, records, parent)
 }
 
 fn check_in_demo(presenter: Presenter, edit tx: Tx, demo: Demo, new: Record, today: Date) {
@@ -107,12 +105,12 @@ fn add_record(presenter: Presenter, edit tx: Tx, id: Int, new: Record) -> http.R
   check_in_demo(presenter, edit tx, demo, new, today)
 
   records = access.records_for_presenter(presenter, id)
-  if tx.find<Record>(records, new.key) is not none {
+  if demo_rows.has(edit tx, records, new.key) {
     fail error.conflict("the demo has a record with that key", code: "key_taken")
   }
 
   check_room(presenter, edit tx, demo)
-  tx.insert(records, demo.to_store(new, today))
+  tx.insert(records, DemoRecord.own(demo.to_store(new, today)))
   http.empty(201)
 }
 
@@ -125,7 +123,7 @@ fn edit_record(
 ) {
   demo = demos.find(presenter, edit tx, id)
   records = access.records_for_presenter(presenter, id)
-  before = error.found(tx.find<Record>(records, key))
+  before = error.found(tx.find<Record>(records, key))  // A patch only reaches these columns.
   today = demos.today()
   after = patch.applied_to(demo.shown(before, today))
   if after.key != key {
@@ -138,7 +136,7 @@ fn edit_record(
 
 fn delete_record(presenter: Presenter, edit tx: Tx, id: Int, key: RecordKey) {
   records = access.records_for_presenter(presenter, id)
-  stored = error.found(tx.find<Stored>(records, key))
+  stored = error.found(demo_rows.find(edit tx, records, key))
   if stored.is_pinned {
     fail error.conflict("unpin the record first", code: "pinned")
   }
@@ -166,14 +164,6 @@ fn unpin(presenter: Presenter, edit tx: Tx, id: Int, key: RecordKey) {
 
 // ## Restoring
 
-data Tracked {
-  record: Record,
-  revision: Int?,  // That of the original when it was copied. The presenter's own record has none.
-  is_pinned: Bool,
-}
-
-Tracked is Row { keyed_by = ["key"] }
-
 // Only the record is sent. The demo's id keeps a repeat from showing it once the demo is deleted.
 data Restored { demo: Id<Demos>, view: RecordView }
 Restored is row_ids.Searchable { skip view }
@@ -197,11 +187,11 @@ fn restore_record(presenter: Presenter, edit tx: Tx, id: Int, key: RecordKey) ->
   // changes a pin.
   claim if succeeds { Tx.save.calls.size + Tx.insert.calls.size == 1 }
   claim never uses Db.write except [Tx.save, Tx.insert]
-  claim before Tx.save<DemoRecords, sql.OneOwner, Tracked>(_, _, replaced, sent) {
+  claim before Tx.save<DemoRecords, sql.OneOwner, DemoRecord>(_, _, replaced, sent) {
     last demos.find(_, _, _) returned demo
       and last master.find_original(_, _) returned some(original)
       and is_fresh_copy(sent, original, demo.day)
-      and last find_tracked(_, _, asked) returned some(held)
+      and last demo_rows.find(_, _, asked) returned some(held)
       and asked == key
       and replaced == held
       and held.revision is not none
@@ -209,7 +199,7 @@ fn restore_record(presenter: Presenter, edit tx: Tx, id: Int, key: RecordKey) ->
   }
 
   // A record only comes back if a story needed it, and never takes the demo over its limit.
-  claim before Tx.insert<DemoRecords, sql.OneOwner, Tracked>(_, _, sent) {
+  claim before Tx.insert<DemoRecords, sql.OneOwner, DemoRecord>(_, _, sent) {
     last demos.find(_, _, _) returned demo
       and last master.find_original(_, _) returned some(original)
       and is_fresh_copy(sent, original, demo.day)
@@ -244,9 +234,9 @@ fn restore_record(presenter: Presenter, edit tx: Tx, id: Int, key: RecordKey) ->
 
   demo = demos.find(presenter, edit tx, id)
   records = access.records_for_presenter(presenter, id)
-  held = find_tracked(edit tx, records, key)
+  held = demo_rows.find(edit tx, records, key)
   match held {
-    some(before) => if before.revision is none { fail no_original() }
+    some(before) => if before.origin() is :own { fail no_original() }
     none => check_can_come_back(presenter, edit tx, demo, key)
   }
 
@@ -258,7 +248,7 @@ fn restore_record(presenter: Presenter, edit tx: Tx, id: Int, key: RecordKey) ->
     fail parent_missing(parent)
   }
 
-  after = Tracked {
+  after = DemoRecord {
     record: demo.to_store(original.record, original.day),
     revision: original.revision,
     is_pinned: held?.is_pinned else false,
@@ -271,17 +261,12 @@ fn restore_record(presenter: Presenter, edit tx: Tx, id: Int, key: RecordKey) ->
     tx.insert(records, after)
   }
 
-  stored = Stored { record: after.record, is_pinned: after.is_pinned }
-  Restored { demo: demo.id, view: stored.view(demo, demos.today()) }
+  Restored { demo: demo.id, view: view(after, demo, demos.today()) }
 }
 
-spec fn is_fresh_copy(row: Tracked, original: Original, day: Date) -> Bool {
+spec fn is_fresh_copy(row: DemoRecord, original: Original, day: Date) -> Bool {
   is_moved(row.record, original.record, days_between(original.day, day))
     and row.revision == original.revision
-}
-
-fn find_tracked(edit tx: Tx, records: sql.Writable<DemoRecords>, key: RecordKey) -> Tracked? {
-  tx.find<Tracked>(records, key)
 }
 
 // A presenter can't read the master, so this is decided without a look at what it has.
@@ -299,8 +284,11 @@ fn find_own(
   records: sql.Writable<DemoRecords>,
   keys: [RecordKey],
 ) -> Map<RecordKey, Record> {
-  found = tx.all<Record>("select * from {records} where revision is null and key = any({keys})")
-  Map.of(found, each => (copy each.key, copy each))
+  found = tx.all<DemoRecord>("select * from {records} where key = any({keys})")
+  Map.of(
+    found.filter(each => each.origin() is :own),
+    each => (copy each.record.key, copy each.record),
+  )
 }
 
 // A restore is refused for the same clash as a story that lists just this record would be.

@@ -9,11 +9,12 @@ import server/http { Created }
 import server/row
 import server/row_ids { Id }
 import server/verbs { Verbs }
-import ./access { DemoRecords, Demos, Login, Presenter }
+import ./access { Demos, Login, Presenter }
 import ./change_plan { Change, Needs }
 import ./choices { ChosenStory, StoryNames }
 import ./dataset { Dataset }
-import ./master { Revision }
+import ./demo_rows
+import ./master
 import ./record { Record, RecordKey, Title, is_mid_calendar, is_moved, is_near }
 import ./requests { Paging }
 import ./reset_plan { Plan }
@@ -144,32 +145,39 @@ fn reset_demo(presenter: Presenter, edit tx: Tx, id: Int) -> DemoView {
 // the stories that fit, with every date moved to `day`.
 fn refill(presenter: Presenter, edit tx: Tx, demo: Demo, names: [StoryName], day: Date) {
   // What's saved is the plan for this demo's limit and day, just as it was made.
-  claim if succeeds { replace_records returned _ }
-  claim before replace_records(_, _, saved, saved_kept) {
+  claim if succeeds {
+    demo_rows.save returned _ and demo_rows.move_dates returned _
+  }
+
+  claim before demo_rows.save(_, _, _, saved, removed, fresh) {
     any reset_plan.reset(before, _, _, _, limit, planned_day) returned made {
       before.day == demo.day
         and limit == demo.size_limit
         and planned_day == day
         and identical(saved, made.tenant)
-        and saved_kept == made.kept
+        and removed == keys_besides(before, made.kept)
+        and fresh == keys_besides(made.tenant, made.kept)
     }
+  }
+
+  claim before demo_rows.move_dates(_, _, saved, saved_kept) {
+    last reset_plan.reset(_, _, _, _, _, _) returned made
+      and identical(saved, made.tenant)
+      and saved_kept == made.kept
   }
 
   // The master can't change between one read of it and the next.
   claim before stories.find_contents(_, _) { access.hold_master returned _ }
   claim before master.find_revisions(_, _) { access.hold_master returned _ }
 
-  records = access.records_for_presenter(presenter, demo.id.value)
-  Held { current, pinned, own } = load_held(edit tx, records, demo.day)
+  demo_rows.prefer_indexes(edit tx)
+  rows = access.records_for_presenter(presenter, demo.id.value)
+  held = demo_rows.load(edit tx, rows, demo.day)
   tried = choices.load_candidates(presenter, edit tx, names, day)
 
+  slices = tried.map(story => story.slice)
   Plan { tenant, kept, outcomes } = reset_plan.reset(
-    current,
-    pinned,
-    own,
-    tried.map(story => story.slice),
-    demo.size_limit,
-    day,
+    held.dataset, held.pinned, held.own, slices, demo.size_limit, day,
   ) catch e {
     match e {
       dataset.NoSuchRecord(_) => panic("a pinned record is in its demo")
@@ -177,7 +185,9 @@ fn refill(presenter: Presenter, edit tx: Tx, demo: Demo, names: [StoryName], day
     }
   }
 
-  old_copies = replace_records(edit tx, records, tenant, kept)
+  (removed, fresh) = (keys_besides(held.dataset, kept), keys_besides(tenant, kept))
+  old_copies = demo_rows.save(edit tx, rows, held, tenant, removed, fresh)
+  demo_rows.move_dates(edit tx, rows, tenant, kept)
   chosen = choices.after_trying(tried, outcomes, old_copies)
   choices.save(presenter, edit tx, demo.id.value, names, chosen)
   tx.must_change(
@@ -185,70 +195,13 @@ fn refill(presenter: Presenter, edit tx: Tx, demo: Demo, names: [StoryName], day
   )
 }
 
-data Held {
-  current: Dataset,
-  pinned: List<RecordKey>,
-  own: List<RecordKey>,  // The records that the presenter added.
-}
-
-// Postgres plans by statistics that may be those of tiny demos. It would then scan every demo for
-// each of this one's records, to see whose it is. This has it use indexes until the commit. A scan
-// that it can't avoid then looks costly enough to compile, which takes longer than running it.
-fn prefer_indexes(edit tx: Tx) {
-  tx.execute("set local enable_seqscan = off")
-  tx.execute("set local jit = off")
-}
-
-fn load_held(edit tx: Tx, records: sql.Writable<DemoRecords>, day: Date) -> Held {
-  prefer_indexes(edit tx)
-  Held {
-    current: Dataset.of(day, tx.all<Record>("select * from {records}"))
-      else panic("the database keeps each parent"),
-    pinned: tx.all<RecordKey>("select key from {records} where is_pinned"),
-    own: tx.all<RecordKey>("select key from {records} where revision is null"),
-  }
-}
-
-data Copied is Row { record: Record, revision: Int? }
-
-// Saves the tenant's records, and returns the keys of the old copies among those that are kept.
-fn replace_records(
-  edit tx: Tx,
-  records: sql.Writable<DemoRecords>,
-  tenant: Dataset,
-  kept: [RecordKey],
-) -> List<RecordKey> {
-  // One row is sent for each of the tenant's records, with its original's revision.
-  claim if succeeds { Tx.insert_all returned _ }
-  claim before Tx.insert_all<DemoRecords, sql.OneOwner, Copied>(_, _, sent, _) {
-    sent.map(each => each.record) == tenant.records.values()
-      and last master.find_revisions(_, _) returned found
-      and every each in sent { each.revision == found.get(each.record.key) }
-  }
-
-  // The kept rows stay in place, with their pins and revisions. Only their dates can differ.
-  tx.execute("delete from {records} where key not in (select unnest({kept}::text[]))")
-  kept_copies = tx.all<Revision>("select key, revision from {records} where revision is not null")
-
-  latest = master.find_revisions(edit tx, tenant.records.keys())
-  copies = tenant.records.map((key, each) => Copied { record: each, revision: latest.get(key) })
-  _ = tx.insert_all(records, copies, """
-    (key) do update set
-      opened_on = excluded.opened_on, due_on = excluded.due_on, closed_on = excluded.closed_on
-    """)
-
-  old_among(kept_copies, latest)
-}
-
-// A copy is old if its original has another revision now, or is gone.
-fn old_among(copies: [Revision], latest: Map<RecordKey, Int>) -> List<RecordKey> {
+fn keys_besides(dataset: Dataset, kept: [RecordKey]) -> List<RecordKey> {
   claim every key: RecordKey {
-    result.has(key) == any each in copies {
-      each.key == key and not (latest.has(key) and latest[key] == each.revision)
-    }
+    result.has(key) == (dataset.records.has(key) and not kept.has(key))
   }
 
-  copies.filter(each => latest.get(each.key) != each.revision).map(each => copy each.key)
+  excluded = Set.of(kept)
+  dataset.records.keys().filter(key => not excluded.has(key))
 }
 
 // ## Changing
@@ -306,14 +259,14 @@ fn preview_change(presenter: Presenter, edit tx: Tx, id: Int, patch: DemoPatch) 
 // included. The others are saved as they were, and so are just as stale.
 fn change_stories(presenter: Presenter, edit tx: Tx, demo: Demo, names: [StoryName]) -> Difference {
   // What's saved is just how the plan for this demo's limit differs from what the demo held.
-  claim if succeeds { save_difference returned _ }
-  claim before save_difference(_, _, saved, difference) {
+  claim if succeeds { demo_rows.save returned _ }
+  claim before demo_rows.save(_, _, _, saved, removed, fresh) {
     any change_plan.decide(before, _, _, _, _, limit) returned made {
       before.day == demo.day
         and limit == demo.size_limit
         and identical(saved, made.tenant)
-        and difference.added == keys_only_in(made.tenant, before)
-        and difference.removed == keys_only_in(before, made.tenant)
+        and fresh == keys_only_in(made.tenant, before)
+        and removed == keys_only_in(before, made.tenant)
     }
   }
 
@@ -327,8 +280,9 @@ fn change_stories(presenter: Presenter, edit tx: Tx, demo: Demo, names: [StoryNa
     fail error.conflict("reset this demo before you drop a story from it", code: "reset_first")
   }
 
-  records = access.records_for_presenter(presenter, demo.id.value)
-  Held { current, pinned, own } = load_held(edit tx, records, demo.day)
+  demo_rows.prefer_indexes(edit tx)
+  rows = access.records_for_presenter(presenter, demo.id.value)
+  held = demo_rows.load(edit tx, rows, demo.day)
   others = names.filter(name => included.all(choice => choice.name != name))
   tried = choices.load_candidates(presenter, edit tx, others, demo.day)
 
@@ -337,13 +291,9 @@ fn change_stories(presenter: Presenter, edit tx: Tx, demo: Demo, names: [StoryNa
     staying: staying.flat_map(choice => copy choice.needed),
   }
 
+  slices = tried.map(story => story.slice)
   Change { tenant, outcomes } = change_plan.decide(
-    current,
-    pinned,
-    own,
-    needs,
-    tried.map(story => story.slice),
-    demo.size_limit,
+    held.dataset, held.pinned, held.own, needs, slices, demo.size_limit,
   ) catch e {
     match e {
       change_plan.OverLimit(over) => fail over_limit(over.size)
@@ -351,15 +301,11 @@ fn change_stories(presenter: Presenter, edit tx: Tx, demo: Demo, names: [StoryNa
     }
   }
 
-  difference = Difference {
-    added: keys_only_in(tenant, current),
-    removed: keys_only_in(current, tenant),
-  }
-
-  old_copies = save_difference(edit tx, records, tenant, difference)
+  (added, removed) = (keys_only_in(tenant, held.dataset), keys_only_in(held.dataset, tenant))
+  old_copies = demo_rows.save(edit tx, rows, held, tenant, removed, fresh: added)
   chosen = staying + choices.after_trying(tried, outcomes, old_copies)
   choices.save(presenter, edit tx, demo.id.value, names, chosen)
-  difference
+  Difference { added, removed }
 }
 
 pub fn has_all_needs(presenter: Presenter, edit tx: Tx, demo: Demo) -> Bool {
@@ -389,38 +335,4 @@ fn keys_only_in(these: Dataset, others: Dataset) -> List<RecordKey> {
   }
 
   these.records.keys().filter(key => not others.records.has(key)).sorted()
-}
-
-// Saves the records that came and went, and writes to none that stays. Returns the keys of the old
-// copies among those that stay.
-fn save_difference(
-  edit tx: Tx,
-  records: sql.Writable<DemoRecords>,
-  tenant: Dataset,
-  difference: Difference,
-) -> List<RecordKey> {
-  // One row is sent for each record that came, with its original's revision.
-  claim if succeeds { Tx.insert_all returned _ }
-  claim before Tx.insert_all<DemoRecords, sql.OneOwner, Copied>(_, _, sent, _) {
-    sent.size == difference.added.size
-      and last master.find_revisions(_, _) returned found
-      and every at, each in sent {
-        tenant.records.get(difference.added[at]) == each.record
-          and each.revision == found.get(each.record.key)
-      }
-  }
-
-  // `is true` has Postgres hash the keys, as `not in` does. As a join, it might compare each of
-  // them with each record.
-  tx.execute(
-    "delete from {records} where (key in (select unnest({difference.removed}::text[]))) is true"
-  )
-  kept_copies = tx.all<Revision>("select key, revision from {records} where revision is not null")
-
-  latest = master.find_revisions(edit tx, tenant.records.keys())
-  copies =
-    difference.added.map(key => Copied { record: tenant.records[key], revision: latest.get(key) })
-  _ = tx.insert_all(records, copies)
-
-  old_among(kept_copies, latest)
 }
