@@ -14,17 +14,24 @@ import server/slots { SlotTable, Slots }
 import server/tables
 import ./access { Login, Role }
 import ./accounts
+import ./changes
 import ./database
 import ./demo_records
 import ./demos
 import ./master
+import ./resets
 import ./stale
 import ./stories
 
-// Only a demo's own routes reach its records, and only as its presenter. `under` and `whole` are
+// Only a demo's routes reach its records, and only as its presenter. `under` and `whole` are
 // the library's two ways to a demo's rows, so a new function in access.stet can't hand them out
 // either.
-claim never uses access.records_for_presenter except [demos.add_routes, demo_records.add_routes]
+claim never uses access.records_for_presenter except [
+  demos.add_routes,
+  resets.add_routes,
+  changes.add_routes,
+  demo_records.add_routes,
+]
 
 claim never uses tables.OfParent.under except [
   access.records_for_presenter,
@@ -62,6 +69,8 @@ fn add_routes(edit router: http.Router<Login>) {
   master.add_routes(edit router)
   stories.add_routes(edit router)
   demos.add_routes(edit router)
+  resets.add_routes(edit router)
+  changes.add_routes(edit router)
   demo_records.add_routes(edit router)
   stale.add_routes(edit router)
   router.health("/healthz", () => true)
