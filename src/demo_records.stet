@@ -1,18 +1,14 @@
-// A presenter reads, edits, pins and restores the records of their demo.
+// A presenter reads, edits and pins the records of their demo.
 import error
 import format { Flat }
 import json { Json }
-import sql
 import time { Date, days_between }
-import server/db { Db, Page, Tx }
+import server/db { Page, Tx }
 import server/http
-import server/row_ids { Id }
 import server/verbs { Verbs }
-import ./access { DemoRecords, Demos, Login, Presenter }
+import ./access { Login, Presenter }
 import ./demo_rows { DemoRecord }
 import ./demos { Demo }
-import ./fit
-import ./master { Original }
 import ./record { Kind, Record, RecordKey, is_moved }
 import ./requests { Paging, RecordFilter }
 
@@ -24,19 +20,14 @@ pub fn add_routes(edit router: http.Router<Login>) {
   router.change("DELETE /demos/:id/records/:key", delete_record)
   router.change("PUT /demos/:id/records/:key/pin", pin)
   router.change("DELETE /demos/:id/records/:key/pin", unpin)
-  router.with_errors(
-    (_, e) => name_missing_parent(e),
-    group => {
-      group.change("POST /demos/:id/records/:key/restore", restore_record)
-    },
-  )
 }
 
 // ## Reading
 
-data RecordView is Json { kind: Kind, record: Flat<Record>, is_pinned: Bool, is_overdue: Bool }
+pub data RecordView { kind: Kind, record: Flat<Record>, is_pinned: Bool, is_overdue: Bool }
+pub RecordView is Json
 
-fn view(stored: DemoRecord, demo: Demo, today: Date) -> RecordView {
+pub fn view(stored: DemoRecord, demo: Demo, today: Date) -> RecordView {
   claim if succeeds {
     is_moved(result.record.value, stored.record, days_between(demo.day, today))
   }
@@ -84,7 +75,7 @@ fn show_record(presenter: Presenter, edit tx: Tx, id: Int, key: RecordKey) -> Re
 // ## Editing
 
 // The parent is only looked for in this demo.
-fn has_parent(presenter: Presenter, edit tx: Tx, demo: Demo, new: Record) -> Bool {
+pub fn has_parent(presenter: Presenter, edit tx: Tx, demo: Demo, new: Record) -> Bool {
   records = access.records_for_presenter(presenter, demo.id.value)
   new.parent is some(parent) and demo_rows.has(edit tx, records, parent)
 }
@@ -93,7 +84,7 @@ fn check_in_demo(presenter: Presenter, edit tx: Tx, demo: Demo, new: Record, tod
   requests.check_record(new, today, has_parent(presenter, edit tx, demo, new))
 }
 
-fn check_room(presenter: Presenter, edit tx: Tx, demo: Demo) {
+pub fn check_room(presenter: Presenter, edit tx: Tx, demo: Demo) {
   if demos.count_records(presenter, edit tx, demo.id.value) >= demo.size_limit {
     fail error.conflict("the demo is at its limit of {demo.size_limit} records", code: "demo_full")
   }
@@ -160,165 +151,4 @@ fn unpin(presenter: Presenter, edit tx: Tx, id: Int, key: RecordKey) {
   tx.must_change(
     "update {access.records_for_presenter(presenter, id)} set is_pinned = false where key = {key}"
   )
-}
-
-// ## Restoring
-
-// Only the record is sent. The demo's id keeps a repeat from showing it once the demo is deleted.
-data Restored { demo: Id<Demos>, view: RecordView }
-Restored is row_ids.Searchable { skip view }
-
-Restored is http.Reply {
-  fn respond(take self) -> http.Response { http.Reply.respond(@view) }
-}
-
-// Makes one record a fresh copy of the master's, and writes to no other.
-fn restore_record(presenter: Presenter, edit tx: Tx, id: Int, key: RecordKey) -> Restored {
-  // The reply is the master's record as a new demo would show it today, whatever this demo's day.
-  claim if succeeds {
-    last master.find_original(_, asked) returned some(original)
-      and asked == key
-      and last demos.today() returned today
-      and is_moved(result.view.record.value, original.record, days_between(original.day, today))
-      and result.view.is_overdue == original.record.is_overdue(original.day)
-  }
-
-  // Just one row is sent, and it's a fresh copy. It never replaces the presenter's own record, or
-  // changes a pin.
-  claim if succeeds { Tx.save.calls.size + Tx.insert.calls.size == 1 }
-  claim never uses Db.write except [Tx.save, Tx.insert]
-  claim before Tx.save<DemoRecords, sql.OneOwner, DemoRecord>(_, _, replaced, sent) {
-    last demos.find(_, _, _) returned demo
-      and last master.find_original(_, _) returned some(original)
-      and is_fresh_copy(sent, original, demo.day)
-      and last demo_rows.find(_, _, asked) returned some(held)
-      and asked == key
-      and replaced == held
-      and held.revision is not none
-      and sent.is_pinned == held.is_pinned
-  }
-
-  // A record only comes back if a story needed it, and never takes the demo over its limit.
-  claim before Tx.insert<DemoRecords, sql.OneOwner, DemoRecord>(_, _, sent) {
-    last demos.find(_, _, _) returned demo
-      and last master.find_original(_, _) returned some(original)
-      and is_fresh_copy(sent, original, demo.day)
-      and not sent.is_pinned
-      and last demos.has_all_needs(_, _, _) returned true
-      and last demos.was_needed(_, _, _, asked) returned true
-      and asked == key
-      and last demos.count_records(_, _, _) returned size
-      and size + 1 <= demo.size_limit
-  }
-
-  // It's never left without its parent.
-  claim if succeeds {
-    result.view.record.value.parent is none
-      or (last has_parent(_, _, _, child) returned true
-        and child.parent == result.view.record.value.parent)
-  }
-
-  // Of all that it requires in the master, none is stood in for by a record that the presenter
-  // added under another parent.
-  claim if succeeds {
-    last master.slice(_, listed) returned needed
-      and listed == [key]
-      and last find_own(_, _, asked) returned own
-      and every required, original in needed.records {
-        asked.has(required) and (not own.has(required) or own[required].parent == original.parent)
-      }
-  }
-
-  claim before master.find_original(_, _) { access.hold_master returned _ }
-  claim before master.slice(_, _) { access.hold_master returned _ }
-
-  demo = demos.find(presenter, edit tx, id)
-  records = access.records_for_presenter(presenter, id)
-  held = demo_rows.find(edit tx, records, key)
-  match held {
-    some(before) => if before.origin() is :own { fail no_original() }
-    none => check_can_come_back(presenter, edit tx, demo, key)
-  }
-
-  access.hold_master(presenter, edit tx)
-  original = master.find_original(edit tx, key) else fail no_original()
-  check_keys_are_free(edit tx, records, key)
-  if original.record.parent is some(parent)
-      and not has_parent(presenter, edit tx, demo, original.record) {
-    fail parent_missing(parent)
-  }
-
-  after = DemoRecord {
-    record: demo.to_store(original.record, original.day),
-    revision: original.revision,
-    is_pinned: held?.is_pinned else false,
-  }
-
-  if held is some(before) {
-    tx.save(records, before, after)
-  } else {
-    check_room(presenter, edit tx, demo)
-    tx.insert(records, after)
-  }
-
-  Restored { demo: demo.id, view: view(after, demo, demos.today()) }
-}
-
-spec fn is_fresh_copy(row: DemoRecord, original: Original, day: Date) -> Bool {
-  is_moved(row.record, original.record, days_between(original.day, day))
-    and row.revision == original.revision
-}
-
-// A presenter can't read the master, so this is decided without a look at what it has.
-fn check_can_come_back(presenter: Presenter, edit tx: Tx, demo: Demo, key: RecordKey) {
-  if not demos.has_all_needs(presenter, edit tx, demo) {
-    fail error.conflict("reset this demo before you bring a record back", code: "reset_first")
-  }
-
-  if not demos.was_needed(presenter, edit tx, demo, key) { fail error.not_found() }
-}
-
-// Returns those of the records that the presenter added.
-fn find_own(
-  edit tx: Tx,
-  records: sql.Writable<DemoRecords>,
-  keys: [RecordKey],
-) -> Map<RecordKey, Record> {
-  found = tx.all<DemoRecord>("select * from {records} where key = any({keys})")
-  Map.of(
-    found.filter(each => each.origin() is :own),
-    each => (copy each.record.key, copy each.record),
-  )
-}
-
-// A restore is refused for the same clash as a story that lists just this record would be.
-fn check_keys_are_free(edit tx: Tx, records: sql.Writable<DemoRecords>, key: RecordKey) {
-  needed = master.slice(edit tx, [key])
-  own = find_own(edit tx, records, needed.records.keys())
-  if own.any((_, each) => fit.takes_key(each, needed)) {
-    fail error.conflict(
-      "you added a record with a key that this one requires, under another parent than the master's",
-      code: "key_taken",
-    )
-  }
-}
-
-fn no_original() -> error.Error {
-  error.conflict("the master has no original of this record", code: "no_original")
-}
-
-// An error's own message is logged, and so can't hold a key. This one carries it to the reply.
-fn parent_missing(parent: RecordKey) -> error.Error {
-  error.with_sentence(
-    error.conflict(code: "parent_missing"),
-    `the demo doesn't have this record's original parent, {parent}`,
-    [("parent", copy parent)],
-  )
-}
-
-// Any other failure goes on to the server's usual reply.
-fn name_missing_parent(take e: error.Error) -> http.Response {
-  (sentence, [(name, value)]) = e.sentence() else fail e
-  message = sentence.replace("\{{name}}", value)
-  http.json(e.status, json.object().text("error", message).text("code", e.client_code()).finish())
 }

@@ -12,7 +12,7 @@ import server/row_ids { Id }
 import server/verbs { Verbs }
 import ./access { Demos, Login, Presenter }
 import ./choices { ChosenStory }
-import ./record { Record, RecordKey, is_mid_calendar, is_moved, is_near }
+import ./record { Record, is_mid_calendar, is_moved, is_near }
 import ./requests { Paging }
 
 pub fn add_routes(edit router: http.Router<Login>) {
@@ -73,15 +73,6 @@ pub fn has_all_needs(presenter: Presenter, edit tx: Tx, demo: Demo) -> Bool {
       "select has_all_needs from {access.demos_for_presenter(presenter)} where id = {demo.id}"
     )
   )
-}
-
-// Whether one of the demo's included stories needed the record when it was last copied in.
-pub fn was_needed(presenter: Presenter, edit tx: Tx, demo: Demo, key: RecordKey) -> Bool {
-  tx.one<Int>("""
-    select 1 from {access.choices_for_presenter(presenter, demo.id.value)}
-    where status = 'included' and {key} = any(needed) limit 1
-    """)
-    is not none
 }
 
 // ## Showing and deleting

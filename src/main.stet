@@ -20,6 +20,7 @@ import ./demo_records
 import ./demos
 import ./master
 import ./resets
+import ./restores
 import ./stale
 import ./stories
 
@@ -31,6 +32,7 @@ claim never uses access.records_for_presenter except [
   resets.add_routes,
   changes.add_routes,
   demo_records.add_routes,
+  restores.add_routes,
 ]
 
 claim never uses tables.OfParent.under except [
@@ -72,6 +74,7 @@ fn add_routes(edit router: http.Router<Login>) {
   resets.add_routes(edit router)
   changes.add_routes(edit router)
   demo_records.add_routes(edit router)
+  restores.add_routes(edit router)
   stale.add_routes(edit router)
   router.health("/healthz", () => true)
 }
