@@ -1,5 +1,6 @@
-// A slow model of the whole service, written from NOTES.md. It calls none of the service's code.
-// Each method that changes it returns the status or the refusal that its route should send.
+// A slow model of the whole service, written from README.md and NOTES.md. It calls none of the
+// service's code. Each method that changes it returns the status or the refusal that its route
+// should send.
 //
 // Every date here is as of the master's day, even in a demo. So days passing do nothing to it.
 import json { Json }
@@ -106,8 +107,8 @@ pub fn Demo.delete(edit self, key: RecordKey) -> Int {
   204
 }
 
-// Returns the refusal, if there is one, and any key that it names. Every demo here was made since
-// changes were added.
+// Returns the refusal, if there is one, and any key that it names. Every demo here was made by this
+// version, so none has to be reset first.
 pub fn Demo.restore(edit self, master: Master, key: RecordKey) -> Text? {
   was_needed = @stories.any(story => story.status == "included" and story.copied.has(key))
   if not @records.has(key) and not was_needed { return "404" }
